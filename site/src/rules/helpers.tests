@@ -1,9 +1,35 @@
 // Shapes and slow, plain measurements that several files' tests share.
 import ./plane { Point, point }
 import ./shape { Ring }
+import ./sketch { Sketch }
 
 pub fn path(corners: [(F64, F64)]) -> List<Point> { corners.map(((x, y)) => point(x, y)) }
 
 pub fn block(left: F64, top: F64, right: F64, bottom: F64) -> Ring {
   path([(left, top), (right, top), (right, bottom), (left, bottom)])
+}
+
+// Whether any two edges of the outlines pass through each other.
+pub fn has_crossing(rings: [Ring]) -> Bool {
+  edges =
+    rings.flat_map(ring => List.filled_by(ring.size, i => (ring[i], ring[(i + 1) % ring.size])))
+  edges.any(((a, b)) => edges.any(((c, d)) => straddles(a, b, c, d) and straddles(c, d, a, b)))
+}
+
+fn straddles(a: Point, b: Point, c: Point, d: Point) -> Bool {
+  (b - a).cross(c - a) * (b - a).cross(d - a) < -1e-9
+}
+
+// Generated numbers as a wandering stroke, which may dip under the water.
+pub fn scribble(steps: [(u8, u8)]) -> List<Point> {
+  steps.map(((x, y)) => point(F64(x) - 128.0, 20.0 - F64(y)))
+}
+
+pub fn sketch_of(strokes: [List<Point>]) -> Sketch {
+  var sketch = Sketch()
+  for stroke in strokes {
+    _ = sketch.add_stroke(stroke) catch _ { continue }
+  }
+
+  sketch
 }

@@ -1,0 +1,79 @@
+// Open lines, such as the strokes of a pen.
+import ./plane { Point, at_surface, distance, distance_to_segment, nearest_on_segment }
+
+pub type Line = List<Point>
+
+pub fn length_of(line: [Point]) -> F64 {
+  var total = 0.0
+  for i in 1..line.size { total += distance(line[i - 1], line[i]) }
+  total
+}
+
+pub fn nearest_on(lines: [Line], target: Point) -> Point? {
+  var nearest: Point? = none, least = F64.infinity()
+  for line in lines {
+    var from = line.first() else continue
+    for to in line {
+      spot = nearest_on_segment(target, from, to)
+      if distance(spot, target) < least {
+        nearest = spot
+        least = distance(spot, target)
+      }
+
+      from = to
+    }
+  }
+
+  nearest
+}
+
+// The stretches of a line that are out of the water, each cut where it meets the surface.
+pub fn dry_parts(line: [Point]) -> List<Line> {
+  var parts = List<Line>(), part = Line()
+  var from = line.first() else return parts
+  for to in line {
+    if (from.y < 0.0) != (to.y < 0.0) { part.push(at_surface(from, to)) }
+    if to.y < 0.0 {
+      part.push(to)
+    } else if not part.is_empty() {
+      parts.push(replace(edit part, []))
+    }
+
+    from = to
+  }
+
+  if not part.is_empty() { parts.push(part) }
+  parts
+}
+
+// Leaves out the points that the line doesn't need in order to stay within `tolerance` of itself.
+// This is Douglas and Peucker's method, and it always keeps both ends.
+pub fn simplified(line: [Point], tolerance: F64) -> Line {
+  if line.size <= 2 { return line.list() }
+  var kept: Line = [line[0]], from = 0
+  var targets: List<Int> = [line.size - 1]
+  while targets.last() is some(to) {
+    if farthest_between(line, from, to, tolerance) is some(corner) {
+      targets.push(corner)
+    } else {
+      kept.push(line[to])
+      from = to
+      _ = targets.pop()
+    }
+  }
+
+  kept
+}
+
+fn farthest_between(line: [Point], from: Int, to: Int, tolerance: F64) -> Int? {
+  var farthest: Int? = none, most = tolerance
+  for i in from + 1..to {
+    away = distance_to_segment(line[i], line[from], line[to])
+    if away > most {
+      farthest = i
+      most = away
+    }
+  }
+
+  farthest
+}

@@ -1,0 +1,77 @@
+import ./helpers { block, has_crossing, path, scribble, sketch_of }
+import ./shape { bulk_of }
+
+fn is_ice(sketch: Sketch, x: F64, y: F64) -> Bool { sketch.is_on_ice([point(x, y)]) }
+
+fn hut() -> Line {
+  path([(0.0, 0.0), (0.0, -100.0), (200.0, -100.0), (200.0, 0.0)])
+}
+
+test "an outline is filled, out to the edge of the pen" {
+  sketch = sketch_of([hut()])
+  tip = sketch.tip else panic("a hut is a tip")
+  expect is_ice(sketch, -3.9, -50.0) and not is_ice(sketch, -4.1, -50.0)
+
+  // Each foot flares out to the next node of the grid.
+  expect tip.left_foot() == -6.0 and tip.right_foot() == 206.0
+  expect bulk_of([tip.points]).area.is_near(208.0 * 104.0, 60.0)
+}
+
+test "a hill that stops in the air goes down to the sea, whichever way it's drawn" {
+  hill = path([(0.0, -60.0), (100.0, -150.0), (200.0, -60.0)])
+  for sketch in [sketch_of([hill]), sketch_of([hill.reversed()])] {
+    expect is_ice(sketch, 100.0, -10.0) and not is_ice(sketch, 20.0, -140.0)
+  }
+}
+
+test "three strokes that nearly meet make one shape" {
+  wall = path([(0.0, -8.0), (0.0, -100.0)])
+  roof = path([(15.0, -105.0), (190.0, -105.0)])
+  other_wall = path([(200.0, -92.0), (200.0, -12.0)])
+  expect not is_ice(sketch_of([wall, roof]), 100.0, -50.0)
+  expect is_ice(sketch_of([wall, roof, other_wall]), 100.0, -50.0)
+}
+
+test "a whisker sticks out, with nothing under it" {
+  sketch = sketch_of([hut(), path([(150.0, -60.0), (300.0, -60.0)])])
+  expect is_ice(sketch, 280.0, -60.0) and not is_ice(sketch, 280.0, -30.0)
+}
+
+test "a loop in the sky gets a stalk" {
+  sketch = sketch_of([
+    path([(0.0, -200.0), (50.0, -150.0), (0.0, -100.0), (-50.0, -150.0), (-5.0, -195.0)]),
+  ])
+  expect is_ice(sketch, 0.0, -150.0) and is_ice(sketch, 0.0, -40.0)
+  expect not is_ice(sketch, 30.0, -40.0)
+}
+
+test "two hills keep the sea between them" {
+  sketch = sketch_of([hut(), hut().map(spot => spot + point(300.0, 0.0))])
+  expect is_ice(sketch, 100.0, -5.0) and is_ice(sketch, 400.0, -5.0)
+  expect not is_ice(sketch, 250.0, -1.0)
+}
+
+test "a dot can be an eye, but not a berg" {
+  var sketch = sketch_of([hut()])
+  before = sketch.tip
+  sketch.add_stroke([point(50.0, -50.0)])
+  expect sketch.lines.size == 2 and sketch.tip == before
+  expect sketch.add_stroke([point(300.0, -50.0)]) fails Refusal.too_small
+}
+
+test "only what's above the water is kept" {
+  var sketch = Sketch()
+  expect sketch.add_stroke(block(0.0, 10.0, 90.0, 90.0)) fails Refusal.under_water
+  sketch.add_stroke(path([(-50.0, 50.0), (50.0, -50.0), (150.0, 50.0)]))
+  expect sketch.lines == [path([(0.0, 0.0), (50.0, -50.0), (100.0, 0.0)])]
+}
+
+test "any scribbles make one clean outline round every drawn point" (strokes: [[(u8, u8); 6]; 3]) {
+  sketch = sketch_of(strokes.map(steps => scribble(steps)))
+  expect (sketch.tip is none) == sketch.lines.is_empty()
+  tip = sketch.tip else return
+  expect not has_crossing([tip.points])
+  for line in sketch.lines {
+    expect line.all(spot => is_ice(sketch, spot.x, min(spot.y, -0.01)))
+  }
+}
