@@ -1,7 +1,9 @@
 // Shapes and slow, plain measurements that several files' tests share.
 import ./plane { Point, point }
+import ./samples { Sample }
 import ./shape { Ring }
 import ./sketch { Sketch }
+import ./tip { Tip }
 
 pub fn path(corners: [(F64, F64)]) -> List<Point> { corners.map(((x, y)) => point(x, y)) }
 
@@ -33,3 +35,5 @@ pub fn sketch_of(strokes: [List<Point>]) -> Sketch {
 
   sketch
 }
+
+pub fn tip_of(sample: Sample) -> Tip { sample.sketch().tip else panic("a sample has a tip") }

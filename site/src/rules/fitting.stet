@@ -1,0 +1,91 @@
+// The search for an underside that holds a tip upright.
+import random
+import ./buoyancy { floating_at, turning_arm }
+import ./plane { Point }
+import ./shape { Ring }
+import ./tip { Tip }
+import ./underside { Design, invent }
+import ./verdict { Verdict, is_balanced, judge, rights_itself, supports_weight, trial_tilts }
+
+// The search begins with the deep, narrow berg of the posters, and works outward. It stops short of
+// a thin raft, which could hold up anything but wouldn't be an iceberg.
+const breadths: List<F64> = [0.6, 0.9, 1.2, 1.5, 1.8, 2.1, 2.4, 2.7, 3.0, 3.4, 3.8, 4.2, 4.6]
+const least_breadth_for_ledges = 1.6
+
+// A berg that has turned this many degrees has plainly fallen, and isn't just leaning.
+const right_over = 75
+
+// A tip with one underside joined to it, and how that turned out. There's no other way to get a
+// berg, so these claims hold for every one that's put in the water.
+pub type Attempt {
+  pub readonly tip: Tip,
+  pub readonly outline: Ring,
+  pub readonly verdict: Verdict,
+}
+  // No point of the tip has moved, and nothing has been added above the water.
+  claim @outline.size >= @tip.points.size
+  claim every i in 0..@tip.points.size { identical(@outline[i], @tip.points[i]) }
+  claim every i in @tip.points.size..@outline.size { @outline[i].y >= 0.0 }
+  // It's accepted if, and only if, it holds the tip up and comes back from each small tilt.
+  claim (@verdict == :floats)
+    == (supports_weight(@outline)
+      and is_balanced(@outline)
+      and every degrees in trial_tilts { rights_itself(@outline, degrees) })
+
+pub fn Attempt.new(tip: Tip, underside: [Point]) -> Attempt {
+  claim identical(result.tip, tip)
+
+  outline = tip.points + underside.filter(spot => spot.y >= 0.0)
+  Attempt { tip, verdict: judge(outline), outline }
+}
+
+// `rejected` has the undersides that were turned down, in order. `kept` is the one that was
+// accepted or, if none was, one to show tipping over.
+pub data Search { rejected: List<Attempt>, kept: Attempt }
+
+pub fn search(tip: Tip, seed: Int) -> Search {
+  claim identical(result.kept.tip, tip)
+  claim every attempt in result.rejected {
+    identical(attempt.tip, tip) and attempt.verdict != :floats
+  }
+
+  claim result.kept.verdict == :floats or result.rejected.size == breadths.size
+
+  var rng = random.new(seed), rejected = List<Attempt>()
+  for breadth in breadths {
+    design = Design { breadth, has_ledges: breadth >= least_breadth_for_ledges }
+    attempt = Attempt(tip, invent(tip, design, edit rng))
+    if attempt.verdict == :floats { return Search { rejected, kept: attempt } }
+    rejected.push(attempt)
+  }
+
+  // A near miss may only lean, so this shows the widest one that goes right over. If none does, it
+  // shows the one that goes furthest.
+  var kept = 0, furthest = 0
+  for i, attempt in rejected {
+    invariant 0 <= kept < rejected.size
+
+    fall = attempt.fall().abs()
+    if fall >= furthest { (kept, furthest) = (i, fall) }
+  }
+
+  Search { kept: rejected[kept], rejected }
+}
+
+// How many degrees the berg keeps on turning, up to `right_over`, once it's nudged toward its
+// weaker side. That's positive if it goes clockwise.
+pub fn Attempt.fall(self) -> Int {
+  (clockwise, other_way) = (fall_toward([@outline], 1.0), fall_toward([@outline], -1.0))
+  if clockwise >= other_way { clockwise } else { -other_way }
+}
+
+fn fall_toward(rings: [Ring], side: F64) -> Int {
+  var fallen = 0
+  for degrees in 3..=right_over by 6 {
+    arm = turning_arm(rings, floating_at(rings, side * F64(degrees).to_radians()))
+    if arm * side <= 0.0 { break }
+    fallen = degrees
+  }
+
+  fallen
+}

@@ -1,0 +1,55 @@
+import ./helpers { has_crossing, path, scribble, sketch_of, tip_of }
+import ./plane { Bounds }
+import ./samples { Sample }
+import ./shape { bulk_of }
+
+test "the castle, the rabbit and the whale are held up by nine times their bulk" {
+  for sample in [Sample.castle, Sample.rabbit, Sample.whale] {
+    tip = tip_of(sample)
+    for seed in 0..8 {
+      kept = search(tip, seed).kept
+      expect kept.verdict == :floats and kept.fall() == 0
+      expect (bulk_of([kept.outline]).area / bulk_of([tip.points]).area).is_near(10.0, 1e-6)
+    }
+  }
+}
+
+test "nothing holds up the flamingo, and what's kept goes right over" {
+  for seed in 0..8 {
+    kept = search(tip_of(:flamingo), seed).kept
+    expect kept.verdict == :tips_over and kept.fall().abs() == 75
+  }
+}
+
+test "a low, wide tip is given a deep underside without ledges" {
+  tip = Tip.of(path([(-300.0, 0.0), (0.0, -60.0), (300.0, 0.0)])) else panic("it's a tip")
+  found = search(tip, 1)
+  expect found.rejected.is_empty()
+  expect found.kept.outline[3..].all(spot => spot.y > 0.0)
+}
+
+test "an underside goes under the weight, even if that hangs out past the feet" {
+  crane =
+    path([(0.0, 0.0), (0.0, -90.0), (400.0, -90.0), (400.0, -30.0), (90.0, -30.0), (90.0, 0.0)])
+  tip = Tip.of(crane) else panic("it's a tip")
+  kept = search(tip, 1).kept
+  expect is_balanced(kept.outline) and Bounds.around(kept.outline).high.x > 400.0
+}
+
+test "another seed finds another underside" {
+  expect search(tip_of(:castle), 1).kept.outline != search(tip_of(:castle), 2).kept.outline
+}
+
+test "any scribble gets sound undersides, and either floats or falls" (
+  strokes: [[(u8, u8); 4]; 2],
+  seed: u8,
+) {
+  tip = sketch_of(strokes.map(steps => scribble(steps))).tip else return
+  found = search(tip, seed)
+  for attempt in found.rejected + [found.kept] {
+    expect attempt.verdict is :floats | :tips_over
+    expect not has_crossing([attempt.outline])
+  }
+
+  expect (found.kept.verdict == :floats) == (found.kept.fall() == 0)
+}
