@@ -1,0 +1,49 @@
+// The canvas, and the loop that keeps it moving.
+import browser
+import ./paint/easel { Easel }
+import ./paint/scenery { paint_scenery, paint_surface }
+import ./rules/camera { Camera }
+import ./rules/plane { Point, point }
+
+// A hidden tab gets no frames, so a long gap counts as a short one.
+const longest_frame = 0.25
+
+pub view Picture() {
+  <canvas role="img" aria-label="The sea at dusk" on.mount={await animate(element)}></canvas>
+}
+
+fn animate(canvas: HTMLCanvasElement) {
+  pen = canvas.get_context("2d", alpha: false) else return
+  var time = 0.0, last_frame = await Window.next_frame()
+  loop {
+    now = await Window.next_frame()
+    seconds = min((now - last_frame) / 1000.0, longest_frame)
+    last_frame = now
+    time += seconds
+
+    screen = fit_to_element(canvas, pen)
+    paint(Easel { pen, camera: Camera.for_drawing(screen), screen, time })
+  }
+}
+
+// Gives the canvas a pixel for each of the screen's, and returns its size in CSS pixels.
+fn fit_to_element(canvas: HTMLCanvasElement, pen: CanvasRenderingContext2D) -> Point {
+  screen = point(F64(max(canvas.client_width, 1)), F64(max(canvas.client_height, 1)))
+  sharpness = min(window.device_pixel_ratio, 2.0)
+  width = (screen.x * sharpness).to_int_clamped(1, 8192)
+  height = (screen.y * sharpness).to_int_clamped(1, 8192)
+  if canvas.width != width or canvas.height != height {
+    canvas.width = width
+    canvas.height = height
+  }
+
+  pen.set_transform(F64(width) / screen.x, 0, 0, F64(height) / screen.y, 0, 0)
+  pen.line_cap = :round
+  pen.line_join = :round
+  screen
+}
+
+fn paint(easel: Easel) {
+  paint_scenery(easel)
+  paint_surface(easel)
+}

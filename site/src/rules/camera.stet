@@ -1,0 +1,38 @@
+// Which part of the world the canvas shows.
+import ./plane { Bounds, Point, point }
+
+// The heading covers this many pixels at the top of the canvas.
+const heading_height = 104.0
+const closest_zoom = 3.0
+
+// `origin` is the pixel where the world's origin is, and `zoom` is pixels for each of its units.
+pub data Camera { origin: Point, zoom: F64 }
+
+pub fn Camera.to_screen(self, spot: Point) -> Point { @origin + spot * @zoom }
+pub fn Camera.to_world(self, pixel: Point) -> Point { (pixel - @origin) / @zoom }
+
+// Mostly sky, with just enough sea to show that there's a secret in it.
+pub fn Camera.for_drawing(screen: Point) -> Camera {
+  horizon = screen.y * 0.75
+  zoom = min(screen.x / 560.0, max(horizon - heading_height, 60.0) / 400.0)
+  Camera { origin: point(screen.x / 2.0, horizon), zoom }
+}
+
+pub fn Camera.framing(subject: Bounds, screen: Point) -> Camera {
+  top = min(heading_height, screen.y / 4.0)
+  room = Bounds { low: point(0.0, top), high: screen }
+  fit = room.size().over(subject.size())
+  zoom = min(min(fit.x, fit.y), closest_zoom)
+  Camera { origin: room.middle() - subject.middle() * zoom, zoom }
+}
+
+pub fn Camera.shows(self, subject: Bounds, screen: Point) -> Bool {
+  (low, high) = (@to_screen(subject.low), @to_screen(subject.high))
+  low.x >= -1.0 and low.y >= -1.0 and high.x <= screen.x + 1.0 and high.y <= screen.y + 1.0
+}
+
+pub fn Camera.glide_toward(edit self, goal: Camera, seconds: F64) {
+  share = 1.0 - (-3.5 * seconds).exp()
+  @origin = @origin.mix(goal.origin, share)
+  @zoom += (goal.zoom - @zoom) * share
+}
