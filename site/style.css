@@ -18,8 +18,9 @@ body {
 
 .app {
   display: grid;
-  grid-template: "seascape" minmax(260px, 1fr) / minmax(0, 1fr);
+  grid-template: "seascape" minmax(220px, 1fr) "toolbar" auto / minmax(0, 1fr);
   height: 100dvh;
+  background: var(--deep);
   color: var(--frost);
 }
 
@@ -31,6 +32,8 @@ body {
     position: absolute;
     width: 100%;
     height: 100%;
+    cursor: crosshair;
+    touch-action: none;
   }
 
   > header {
@@ -46,5 +49,48 @@ body {
     font-size: clamp(1.3rem, 3.2vw, 2rem);
     font-style: italic;
     font-weight: 500;
+  }
+}
+
+.caption {
+  max-width: 46rem;
+  margin: 2px 0 0;
+  font-size: clamp(0.95rem, 1.7vw, 1.15rem);
+  line-height: 1.3;
+}
+
+.toolbar {
+  grid-area: toolbar;
+  display: flex;
+  flex-wrap: wrap;
+  gap: 10px 24px;
+  align-items: center;
+  justify-content: space-between;
+  padding: 10px 20px 16px;
+
+  .group {
+    display: flex;
+    gap: 6px;
+    align-items: center;
+  }
+
+  button {
+    min-width: 44px;
+    min-height: 44px;
+    border-radius: 22px;
+    font-size: 1rem;
+  }
+
+  button:not(.primary, .ghost) {
+    border-color: rgb(160 220 255 / 0.22);
+    background: rgb(120 190 255 / 0.1);
+
+    &:hover {
+      background: rgb(120 190 255 / 0.2);
+    }
+  }
+
+  .samples > span {
+    margin-inline-end: 4px;
   }
 }

@@ -1,12 +1,27 @@
+import widgets/shortcuts
+import widgets/tooltips
+import ./caption
+import ./commands
 import ./picture { Picture }
+import ./toolbar { Toolbar }
+
+var listener = shortcuts.Listener()
 
 view Page() {
-  <main class="app dark">
+  <main
+    class="app dark"
+    on.keydown={
+      if @listener.press(event, commands.all_shortcuts()) is some(command) { commands.run(command) }
+    }
+  >
     <div class="seascape">
       <Picture/>
       <header>
         <h1>"The Rest of the Iceberg"</h1>
+        <p class="caption" role="status">{caption.text}</p>
       </header>
     </div>
+    <Toolbar/>
+    <tooltips.Tooltips/>
   </main>
 }

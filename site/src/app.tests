@@ -1,10 +1,76 @@
-import test_tabs { css, open_tab, wait }
+import test_tabs { css, wait }
+import ./visitor {
+  canvas, caption, drag_along, draw_hut, horizon, is_white_ice, open_page, press_along,
+}
 
-test "the page opens on a dusk sky over a dark sea" with test_tabs {
-  tab = open_tab("/")
-  wait(100ms)
+with test_tabs
+
+test "the page opens on a dusk sky over a dark sea, and says what to do" {
+  tab = open_page()
   expect tab.texts(css("h1")) == ["The Rest of the Iceberg"]
-  (glow, deep) =
-    (tab.color_at(css("canvas"), 640.0, 590.0), tab.color_at(css("canvas"), 640.0, 790.0))
-  expect glow.r > 220 and deep.r < 30 and deep.b > deep.g
+  expect caption(tab).starts_with("Draw anything above the water.")
+  expect tab.color_at(canvas(), 640.0, horizon - 5.0).r > 220
+  expect tab.color_at(canvas(), 640.0, horizon + 5.0).r < 60
+  expect tab.is_disabled("Undo") and tab.is_disabled("New drawing")
+}
+
+test "an outline turns to ice just where it was drawn" {
+  tab = open_page()
+  draw_hut(tab)
+  expect is_white_ice(tab, 450.0, 440.0) and is_white_ice(tab, 830.0, 535.0)
+  expect not is_white_ice(tab, 430.0, 440.0) and not is_white_ice(tab, 640.0, 420.0)
+}
+
+test "a stroke under the water, or a dot in the sky, is explained and makes nothing" {
+  tab = open_page()
+  drag_along(tab, [(400.0, 600.0), (700.0, 650.0)])
+  expect caption(tab) == "The sea keeps that part secret. Draw above the water."
+  drag_along(tab, [(400.0, 300.0)])
+  expect caption(tab) == "That's too small to be ice. Try a longer line."
+  expect tab.is_disabled("Undo")
+  draw_hut(tab)
+  expect caption(tab).starts_with("Add more lines")
+}
+
+test "strokes and a new drawing can be undone and redone" {
+  tab = open_page()
+  draw_hut(tab)
+  drag_along(tab, [(560.0, 430.0), (640.0, 250.0), (720.0, 430.0)])
+  tab.click("New drawing")
+  wait(400ms)
+  expect not is_white_ice(tab, 460.0, 500.0)
+  tab.click("Undo")
+  wait(400ms)
+  expect is_white_ice(tab, 640.0, 350.0)
+  tab.press("ctrl+z")
+  wait(400ms)
+  expect not is_white_ice(tab, 640.0, 350.0) and is_white_ice(tab, 460.0, 500.0)
+  tab.click("Redo")
+  wait(400ms)
+  expect is_white_ice(tab, 640.0, 350.0)
+}
+
+test "a second finger doesn't join the stroke, and an interrupted one is dropped" {
+  tab = open_page()
+  tab.finger_down(canvas(), 300.0, horizon)
+  tab.finger_move(canvas(), 400.0, 350.0)
+  tab.finger_down(canvas(), 900.0, 300.0, finger: 2)
+  tab.finger_move(canvas(), 1000.0, 400.0, finger: 2)
+  tab.finger_up(finger: 2)
+  tab.finger_move(canvas(), 500.0, horizon)
+  tab.finger_up()
+  tab.finger_down(canvas(), 700.0, 400.0)
+  tab.finger_move(canvas(), 1000.0, 400.0)
+  tab.cancel_touch()
+  wait(400ms)
+  expect is_white_ice(tab, 400.0, 480.0) and not is_white_ice(tab, 850.0, 480.0)
+}
+
+test "a shortcut in the middle of a stroke ends it" {
+  tab = open_page()
+  draw_hut(tab)
+  press_along(tab, [(200.0, 400.0), (300.0, 300.0), (400.0, 400.0)])
+  tab.press("n")
+  tab.pointer_up()
+  expect caption(tab).starts_with("Draw anything")
 }

@@ -1,15 +1,26 @@
 // The canvas, and the loop that keeps it moving.
 import browser
+import ./hand
+import ./paint/drawing { paint_invitation, paint_question, paint_sketch, paint_wet_ink }
 import ./paint/easel { Easel }
 import ./paint/scenery { paint_scenery, paint_surface }
-import ./rules/camera { Camera }
 import ./rules/plane { Point, point }
+import ./session
+import ./viewpoint
 
 // A hidden tab gets no frames, so a long gap counts as a short one.
 const longest_frame = 0.25
 
 pub view Picture() {
-  <canvas role="img" aria-label="The sea at dusk" on.mount={await animate(element)}></canvas>
+  <canvas
+    role="img"
+    aria-label="The sea at dusk"
+    on.pointerdown={hand.press(event)}
+    on.pointermove={hand.move(event)}
+    on.pointerup={hand.lift(event)}
+    on.pointercancel={hand.interrupt(event)}
+    on.mount={await animate(element)}
+  ></canvas>
 }
 
 fn animate(canvas: HTMLCanvasElement) {
@@ -21,8 +32,9 @@ fn animate(canvas: HTMLCanvasElement) {
     last_frame = now
     time += seconds
 
-    screen = fit_to_element(canvas, pen)
-    paint(Easel { pen, camera: Camera.for_drawing(screen), screen, time })
+    viewpoint.resize(fit_to_element(canvas, pen))
+    if hand.gesture is :idle { viewpoint.glide(seconds) }
+    paint(Easel { pen, camera: viewpoint.camera, screen: viewpoint.screen, time })
   }
 }
 
@@ -45,5 +57,13 @@ fn fit_to_element(canvas: HTMLCanvasElement, pen: CanvasRenderingContext2D) -> P
 
 fn paint(easel: Easel) {
   paint_scenery(easel)
+  paint_question(easel)
+  paint_sketch(easel, session.sketch)
+  if hand.gesture is :drawing(stroke) {
+    paint_wet_ink(easel, stroke)
+  } else if session.sketch.tip is none {
+    paint_invitation(easel)
+  }
+
   paint_surface(easel)
 }

@@ -6,7 +6,8 @@ import ./easel { Easel, scatter }
 pub fn paint_scenery(easel: Easel) {
   paint_sky(easel)
   paint_stars(easel)
-  paint_far_ice(easel)
+  paint_hills(easel, 1, "#c598b4", 46.0)
+  paint_hills(easel, 2, "#8c7bb0", 24.0)
   easel.layer(() => {
     easel.clip_from_surface_to(easel.screen.y)
     paint_sea(easel)
@@ -27,7 +28,7 @@ fn paint_sky(easel: Easel) {
   ])
   easel.pen.fill_rect(0, 0, easel.screen.x, easel.horizon() + 4.0)
 
-  sun = point(easel.screen.x * 0.86, easel.horizon() - 10.0)
+  sun = point(easel.screen.x * 0.86, easel.horizon() - 20.0)
   easel.glow(sun, 220.0, "255 214 160", 0.6)
   easel.pen.fill_style = "#fff3d6"
   easel.fill_disc(sun, 24.0)
@@ -45,29 +46,21 @@ fn paint_stars(easel: Easel) {
   }
 }
 
-fn paint_far_ice(easel: Easel) {
-  for (range, color, tallest) in [
-    (1, "rgb(150 126 184 / 0.55)", 46.0),
-    (2, "rgb(104 102 168 / 0.6)", 24.0),
-  ] {
-    ridge = List.filled_by(61, i => {
-      share = F64(i) / 60.0
+// The hills keep to the sides, which leaves the middle clear for the drawing.
+fn paint_hills(easel: Easel, range: Int, color: Str, tallest: F64) {
+  width = max(easel.screen.x, 900.0)
+  left = (easel.screen.x - width) / 2.0
+  ridge = List.filled_by(61, i => {
+    share = F64(i) / 60.0
+    rise = max((share - 0.47).abs() * 4.0 - 0.9, 0.0)
+    swell = 0.6 + 0.4 * (share * 23.0 + F64(range)).sin()
+    height = tallest * rise * swell * (0.55 + 0.6 * scatter(i, range))
+    point(left + share * width, easel.horizon() - height)
+  })
 
-      // The hills keep to the sides, which leaves the middle clear for the drawing.
-      envelope =
-        max((share - 0.47).abs() * 4.0 - 0.9, 0.0) * (0.6 + 0.4 * (share * 23.0 + F64(range)).sin())
-      height = tallest * envelope * (0.55 + 0.6 * scatter(i, range))
-      point(
-        easel.screen.x / 2.0 + (share - 0.5) * max(easel.screen.x, 900.0),
-        easel.horizon() - height,
-      )
-    })
-
-    easel.pen.fill_style = color
-    easel.fill_polygon(
-      ridge + [point(easel.screen.x, easel.horizon() + 3.0), point(0.0, easel.horizon() + 3.0)]
-    )
-  }
+  base = easel.horizon() + 3.0
+  easel.pen.fill_style = color
+  easel.fill_polygon(ridge + [point(left + width, base), point(left, base)])
 }
 
 fn paint_sea(easel: Easel) {

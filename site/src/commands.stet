@@ -1,0 +1,44 @@
+// Everything that a button or a shortcut can ask for.
+import icons
+import widgets/shortcuts
+import ./hand
+import ./rules/samples { Sample }
+import ./session
+
+pub table Command | label: Str    | keys: Str     | icon: icons.Drawing {
+  undo            | "Undo"        | "mod+z"       | icons.undo_2
+  redo            | "Redo"        | "mod+shift+z" | icons.redo_2
+  start_afresh    | "New drawing" | "n"           | icons.file_plus
+}
+
+pub fn is_available(command: Command) -> Bool {
+  match command {
+    :undo => session.can_undo
+    :redo => session.can_redo
+    :start_afresh => not session.sketch.lines.is_empty()
+  }
+}
+
+// A key or a second finger can do this in the middle of a gesture, which has to end first.
+pub fn run(command: Command) {
+  hand.let_go()
+  if not is_available(command) { return }
+  match command {
+    :undo => session.step_back()
+    :redo => session.step_forward()
+    :start_afresh => session.start_afresh()
+  }
+}
+
+pub fn try_sample(sample: Sample) {
+  hand.let_go()
+  session.draw_sample(sample)
+}
+
+pub fn all_shortcuts() -> List<shortcuts.Command<Command>> {
+  Command.all.map(command => shortcuts.Command {
+    id: command,
+    label: command.label,
+    keys: command.keys,
+  })
+}

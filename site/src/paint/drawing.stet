@@ -1,0 +1,50 @@
+// The tip while it's being drawn.
+import browser
+import ../rules/buoyancy { as_drawn }
+import ../rules/floe { Floe }
+import ../rules/line { Line }
+import ../rules/samples { Sample }
+import ../rules/sketch { Sketch }
+import ../rules/skyline { pen_radius }
+import ./easel { Easel }
+import ./ice { paint_grooves, paint_ice }
+
+pub fn paint_sketch(easel: Easel, sketch: Sketch) {
+  tip = sketch.tip else return
+  paint_ice(easel, Floe([tip.points], as_drawn), 0.0, () => paint_grooves(easel, sketch.lines))
+}
+
+pub fn paint_wet_ink(easel: Easel, stroke: Line) {
+  easel.in_world(() => {
+    easel.stroke_lines([stroke], "rgb(170 230 255 / 0.3)", pen_radius * 4.5)
+    easel.stroke_lines([stroke], "#ffffff", pen_radius * 2.0)
+    easel.stroke_lines([stroke], "rgb(28 98 168 / 0.62)", 3.2)
+  })
+}
+
+// On an empty page, a spark runs round a dotted rabbit to show what to do.
+pub fn paint_invitation(easel: Easel) {
+  strokes = Sample.rabbit.strokes()
+  outline = strokes[0]
+  drawn = ((easel.time / 5.0).floor_mod(1.2) * F64(outline.size)).to_int_clamped(1, outline.size)
+  easel.in_world(() => {
+    easel.stroke_lines([outline[..drawn].list()], "rgb(255 255 255 / 0.3)", pen_radius * 2.0)
+    easel.glow(outline[drawn - 1], 30.0, "255 255 255", 0.9)
+    easel.pen.set_line_dash([0.1, 10.0])
+    easel.stroke_lines(strokes, "rgb(255 255 255 / 0.75)", 3.5)
+  })
+}
+
+// Stands in for the underside until there is one.
+pub fn paint_question(easel: Easel) {
+  depth = easel.screen.y - easel.horizon()
+  easel.pen.font = "italic {(depth * 0.55).to_fixed(0)}px Georgia, serif"
+  easel.pen.text_align = :center
+  easel.pen.text_baseline = :middle
+  easel.pen.fill_style = "rgb(170 230 255 / 0.2)"
+  easel.pen.fill_text(
+    "?",
+    easel.camera.origin.x,
+    easel.horizon() + depth * 0.5 + 4.0 * easel.time.sin(),
+  )
+}

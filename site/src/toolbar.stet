@@ -1,0 +1,36 @@
+// The buttons under the picture.
+import icons { Icon }
+import ./commands { Command }
+import ./rules/samples { Sample }
+
+pub view Toolbar() {
+  <footer class="toolbar">
+    <div class="group" role="group" aria-label="History">
+      <IconButton command={:undo}/>
+      <IconButton command={:redo}/>
+      <IconButton command={:start_afresh}/>
+    </div>
+    <Samples/>
+  </footer>
+}
+
+view Samples() {
+  <div class="group samples" role="group" aria-label="Drawings to try">
+    <span class="muted wide-only">"Or try"</span>
+    for sample in Sample.all {
+      <button on.click={commands.try_sample(sample)}>{sample.label}</button>
+    }
+  </div>
+}
+
+view IconButton(command: Command) {
+  <button
+    class="ghost icon"
+    aria-label={command.label}
+    data-tip={command.label}
+    disabled={not commands.is_available(command)}
+    on.click={commands.run(command)}
+  >
+    <Icon name={command.icon}/>
+  </button>
+}
