@@ -59,6 +59,32 @@ body {
   line-height: 1.3;
 }
 
+.gauges {
+  position: absolute;
+  bottom: 8px;
+  left: 24px;
+  display: grid;
+  grid-template-columns: none;
+  gap: 10px;
+  margin: 0;
+  pointer-events: none;
+  user-select: none;
+  text-shadow: 0 1px 6px var(--deep);
+
+  dt {
+    color: #9cc7e4;
+    font-size: 0.8rem;
+  }
+
+  dd {
+    margin: 0;
+    font-size: 1.4rem;
+    font-variant-numeric: tabular-nums;
+    font-weight: 600;
+    line-height: 1.15;
+  }
+}
+
 .toolbar {
   grid-area: toolbar;
   display: flex;

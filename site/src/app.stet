@@ -2,7 +2,9 @@ import widgets/shortcuts
 import widgets/tooltips
 import ./caption
 import ./commands
+import ./gauges { Gauges }
 import ./picture { Picture }
+import ./session
 import ./toolbar { Toolbar }
 
 var listener = shortcuts.Listener()
@@ -20,6 +22,7 @@ view Page() {
         <h1>"The Rest of the Iceberg"</h1>
         <p class="caption" role="status">{caption.text}</p>
       </header>
+      if session.phase is :afloat(berg) { <Gauges berg={berg}/> }
     </div>
     <Toolbar/>
     <tooltips.Tooltips/>

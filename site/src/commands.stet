@@ -5,10 +5,13 @@ import ./hand
 import ./rules/samples { Sample }
 import ./session
 
-pub table Command | label: Str    | keys: Str     | icon: icons.Drawing {
-  undo            | "Undo"        | "mod+z"       | icons.undo_2
-  redo            | "Redo"        | "mod+shift+z" | icons.redo_2
-  start_afresh    | "New drawing" | "n"           | icons.file_plus
+pub table Command | label: Str              | keys: Str     | icon: icons.Drawing {
+  undo            | "Undo"                  | "mod+z"       | icons.undo_2
+  redo            | "Redo"                  | "mod+shift+z" | icons.redo_2
+  start_afresh    | "New drawing"           | "n"           | icons.file_plus
+  find            | "Find the rest"         | "f"           | icons.sparkles
+  find_another    | "Try another underside" | "a"           | icons.dices
+  redraw          | "Change the drawing"    | "d"           | icons.pencil
 }
 
 pub fn is_available(command: Command) -> Bool {
@@ -16,6 +19,9 @@ pub fn is_available(command: Command) -> Bool {
     :undo => session.can_undo
     :redo => session.can_redo
     :start_afresh => not session.sketch.lines.is_empty()
+    :find => session.phase is :drawing and session.sketch.tip is not none
+    :find_another => session.phase is :afloat(_)
+    :redraw => session.phase is not :drawing
   }
 }
 
@@ -27,6 +33,8 @@ pub fn run(command: Command) {
     :undo => session.step_back()
     :redo => session.step_forward()
     :start_afresh => session.start_afresh()
+    :find | :find_another => session.find_underside()
+    :redraw => session.return_to_drawing()
   }
 }
 

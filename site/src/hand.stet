@@ -17,7 +17,7 @@ var pixel = point(0.0, 0.0)
 pub live spot = viewpoint.camera.to_world(@pixel)
 
 pub fn press(event: PointerEvent) {
-  if event.button != 0 or @gesture is not :idle { return }
+  if event.button != 0 or @gesture is not :idle or session.phase is not :drawing { return }
   @owner = event.id
   point_at(point(event.x, event.y))
   @gesture = :drawing([@spot])

@@ -1,9 +1,11 @@
 // The canvas, and the loop that keeps it moving.
 import browser
 import ./hand
+import ./paint/afloat { paint_berg }
 import ./paint/drawing { paint_invitation, paint_question, paint_sketch, paint_wet_ink }
 import ./paint/easel { Easel }
-import ./paint/scenery { paint_scenery, paint_surface }
+import ./paint/scenery { paint_foreground, paint_scenery }
+import ./paint/search { paint_search }
 import ./rules/plane { Point, point }
 import ./session
 import ./viewpoint
@@ -32,6 +34,7 @@ fn animate(canvas: HTMLCanvasElement) {
     last_frame = now
     time += seconds
 
+    session.advance(seconds)
     viewpoint.resize(fit_to_element(canvas, pen))
     if hand.gesture is :idle { viewpoint.glide(seconds) }
     paint(Easel { pen, camera: viewpoint.camera, screen: viewpoint.screen, time })
@@ -57,6 +60,16 @@ fn fit_to_element(canvas: HTMLCanvasElement, pen: CanvasRenderingContext2D) -> P
 
 fn paint(easel: Easel) {
   paint_scenery(easel)
+  match session.phase {
+    :drawing => paint_drawing(easel)
+    :searching(replay) => paint_search(easel, replay, session.sketch.lines)
+    :afloat(berg) => paint_berg(easel, berg)
+  }
+
+  paint_foreground(easel)
+}
+
+fn paint_drawing(easel: Easel) {
   paint_question(easel)
   paint_sketch(easel, session.sketch)
   if hand.gesture is :drawing(stroke) {
@@ -64,6 +77,4 @@ fn paint(easel: Easel) {
   } else if session.sketch.tip is none {
     paint_invitation(easel)
   }
-
-  paint_surface(easel)
 }

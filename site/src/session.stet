@@ -1,11 +1,18 @@
 // What's in the sea, and the changes that can be made to it and undone.
 import extra/undo
+import ./rules/berg { Berg }
+import ./rules/fitting { search }
 import ./rules/line { Line }
+import ./rules/replay { Replay }
 import ./rules/samples { Sample }
 import ./rules/sketch { Refusal, Sketch }
 
+pub type Phase = drawing | searching(Replay) | afloat(Berg)
+
+// Undo brings back both of these.
 pub var sketch = Sketch()
-var history = undo.History<Sketch>.new(max_steps: 100)
+pub var phase = Phase.drawing
+var history = undo.History<(Sketch, Phase)>.new(max_steps: 100)
 
 // Why the last stroke made no ice, if it didn't.
 pub var refusal: Refusal? = none
@@ -20,23 +27,43 @@ pub fn add_stroke(stroke: Line) {
     return
   }
 
-  change_to(changed)
+  change_to(changed, :drawing)
 }
 
-pub fn start_afresh() { change_to(Sketch()) }
-pub fn draw_sample(sample: Sample) { change_to(sample.sketch()) }
+pub fn start_afresh() { change_to(Sketch(), :drawing) }
+pub fn draw_sample(sample: Sample) { change_to(sample.sketch(), :drawing) }
+pub fn return_to_drawing() { change_to(@sketch, :drawing) }
+
+pub fn find_underside() {
+  tip = @sketch.tip else return
+  change_to(@sketch, :searching(Replay(search(tip, Random.below(1_000_000_000)))))
+}
+
+pub fn advance(seconds: F64) {
+  if edit @phase is :afloat(berg) { berg.advance(seconds) }
+  if edit @phase is :searching(replay) { replay.advance(seconds) }
+  if @phase is :searching(replay) and replay.showing() is :done {
+    @phase = :afloat(Berg.launch(replay.search.kept, @sketch.lines))
+  }
+}
 
 pub fn step_back() {
-  @history.undo(edit @sketch)
-  @refusal = none
+  var state = copy (@sketch, @phase)
+  if @history.undo(edit state) { show(state.0, state.1) }
 }
 
 pub fn step_forward() {
-  @history.redo(edit @sketch)
-  @refusal = none
+  var state = copy (@sketch, @phase)
+  if @history.redo(edit state) { show(state.0, state.1) }
 }
 
-fn change_to(take next: Sketch) {
-  @history.record(replace(edit @sketch, next))
+fn change_to(take next_sketch: Sketch, take next_phase: Phase) {
+  @history.record((@sketch, @phase))
+  show(next_sketch, next_phase)
+}
+
+fn show(take next_sketch: Sketch, take next_phase: Phase) {
+  @sketch = next_sketch
+  @phase = next_phase
   @refusal = none
 }

@@ -2,6 +2,7 @@
 import icons { Icon }
 import ./commands { Command }
 import ./rules/samples { Sample }
+import ./session
 
 pub view Toolbar() {
   <footer class="toolbar">
@@ -10,7 +11,15 @@ pub view Toolbar() {
       <IconButton command={:redo}/>
       <IconButton command={:start_afresh}/>
     </div>
-    <Samples/>
+    if session.phase is :drawing {
+      <Samples/>
+      <Button command={:find} class="primary"/>
+    } else {
+      <div class="group">
+        <IconButton command={:redraw}/>
+        <IconButton command={:find_another}/>
+      </div>
+    }
   </footer>
 }
 
@@ -21,6 +30,13 @@ view Samples() {
       <button on.click={commands.try_sample(sample)}>{sample.label}</button>
     }
   </div>
+}
+
+view Button(command: Command, ...button) {
+  <button disabled={not commands.is_available(command)} on.click={commands.run(command)} ...>
+    <Icon name={command.icon}/>
+    {command.label}
+  </button>
 }
 
 view IconButton(command: Command) {

@@ -1,5 +1,5 @@
 // What a visitor does and sees, for the page tests. Places are pixels of a 1280 by 800 window.
-import test_tabs { BrowserTab, css, open_tab, wait }
+import test_tabs { BrowserTab, becomes_true, css, open_tab, wait }
 
 // The surface is at this height while a tip is being drawn.
 pub const horizon = 547.5
@@ -35,4 +35,32 @@ pub fn draw_hut(tab: BrowserTab) {
 pub fn is_white_ice(tab: BrowserTab, x: F64, y: F64) -> Bool {
   color = tab.color_at(canvas(), x, y)
   color.r > 160 and color.g > 200 and color.b > 230
+}
+
+pub fn is_blue_ice(tab: BrowserTab, x: F64, y: F64) -> Bool {
+  color = tab.color_at(canvas(), x, y)
+  color.b > 185 and color.b > color.r + 70
+}
+
+pub fn gauge(tab: BrowserTab, name: Str) -> Text {
+  tab.texts(css(".gauges div:has(dt) dd"))[
+    tab.texts(css(".gauges dt")).find(name) else panic("there's no such gauge")
+  ]
+}
+
+pub fn reading(tab: BrowserTab, name: Str) -> Int {
+  gauge(tab, name).replace("%", "").replace("°", "").to_int() else panic("a gauge shows a number")
+}
+
+pub fn find_the_rest(tab: BrowserTab) {
+  tab.click("Find the rest")
+  expect becomes_true(8s, () => tab.is_visible(css(".gauges")))
+}
+
+pub fn open_afloat(sample: Str) -> BrowserTab {
+  tab = open_page()
+  tab.click(sample)
+  find_the_rest(tab)
+  wait(1s)
+  tab
 }

@@ -53,6 +53,17 @@ pub fn Easel.fill_disc(self, center: Point, radius: F64) {
   @pen.fill()
 }
 
+pub fn Easel.label(self, text: Str, center: Point, color: Str) {
+  @pen.font = "600 17px ui-rounded, system-ui, sans-serif"
+  @pen.text_align = :center
+  @pen.text_baseline = :middle
+  @pen.line_width = 4
+  @pen.stroke_style = "rgb(7 26 54 / 0.55)"
+  @pen.stroke_text(text, center.x, center.y)
+  @pen.fill_style = color
+  @pen.fill_text(text, center.x, center.y)
+}
+
 // Colors from `top` down to `bottom`, each at its share of the way.
 pub fn Easel.gradient(self, top: F64, bottom: F64, stops: [(F64, Str)]) -> CanvasGradient {
   gradient = @pen.create_linear_gradient(0, top, 0, bottom)

@@ -16,10 +16,16 @@ pub fn paint_scenery(easel: Easel) {
   })
 }
 
-// The bright line of the surface goes in front of everything that floats.
-pub fn paint_surface(easel: Easel) {
+// The bright line of the surface goes in front of everything that floats, and so does the dark of
+// the deep, where the canvas meets the page.
+pub fn paint_foreground(easel: Easel) {
   easel.stroke_lines([easel.surface()], "rgb(190 245 255 / 0.25)", 6.0)
   easel.stroke_lines([easel.surface()], "rgb(235 253 255 / 0.9)", 1.5)
+
+  top = easel.screen.y - 36.0
+  easel.pen.fill_style =
+    easel.gradient(top, easel.screen.y, [(0.0, "rgb(7 26 54 / 0)"), (1.0, "#071a36")])
+  easel.pen.fill_rect(0, top, easel.screen.x, 36)
 }
 
 fn paint_sky(easel: Easel) {

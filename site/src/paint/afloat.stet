@@ -1,0 +1,20 @@
+// The berg once it's in the water.
+import browser
+import ../rules/berg { Berg }
+import ./easel { Easel }
+import ./ice { paint_grooves, paint_ice }
+
+pub fn paint_berg(easel: Easel, berg: Berg) {
+  floe = berg.floe
+  easel.layer(() => {
+    easel.clip_from_surface_to(easel.screen.y)
+    easel.glow(
+      easel.camera.to_screen(floe.position),
+      floe.size() * easel.camera.zoom * 1.1,
+      "80 200 255",
+      0.3,
+    )
+  })
+
+  paint_ice(easel, floe, 1.0, () => paint_grooves(easel, berg.grooves.value))
+}

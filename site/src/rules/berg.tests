@@ -1,0 +1,17 @@
+import ./fitting { search }
+import ./helpers { tip_of }
+import ./samples { Sample }
+
+fn launched(sample: Sample) -> Berg { Berg.launch(search(tip_of(sample), 1).kept, []) }
+
+test "left alone, an accepted berg keeps every point of its tip where it was drawn" {
+  var berg = launched(:rabbit)
+  berg.advance(60.0)
+  expect tip_of(:rabbit).points.all(spot => (berg.floe.to_world(spot) - spot).length() < 0.001)
+}
+
+test "left alone, a rejected berg falls over within a few seconds" {
+  var berg = launched(:flamingo)
+  berg.advance(4.0)
+  expect berg.floe.degrees_from_upright() > 75.0 and not berg.was_accepted
+}
