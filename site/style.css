@@ -34,6 +34,10 @@ body {
     height: 100%;
     cursor: crosshair;
     touch-action: none;
+
+    &.pushing {
+      cursor: grab;
+    }
   }
 
   > header {

@@ -1,10 +1,15 @@
 // What the pointer is doing to the picture.
+import ./rules/floe { Grip }
 import ./rules/line { Line }
 import ./rules/plane { Point, point }
 import ./session
 import ./viewpoint
 
-pub type Gesture = idle | drawing(Line)
+// A push that misses the ice by this many pixels still counts.
+const fingertip = 16.0
+
+// `holding` has the spot of the ice that's held.
+pub type Gesture = idle | drawing(Line) | holding(Point)
 
 pub var gesture = Gesture.idle
 
@@ -16,11 +21,17 @@ var pixel = point(0.0, 0.0)
 
 pub live spot = viewpoint.camera.to_world(@pixel)
 
+pub live grip: Grip? = if @gesture is :holding(held) {
+  Grip { spot: held, target: @spot }
+} else {
+  none
+}
+
 pub fn press(event: PointerEvent) {
-  if event.button != 0 or @gesture is not :idle or session.phase is not :drawing { return }
+  if event.button != 0 or @gesture is not :idle { return }
   @owner = event.id
   point_at(point(event.x, event.y))
-  @gesture = :drawing([@spot])
+  begin()
 }
 
 pub fn move(event: PointerEvent) {
@@ -39,6 +50,14 @@ pub fn interrupt(event: PointerEvent) {
 
 // Ends the gesture without finishing it, so a stroke that's half drawn is dropped.
 pub fn let_go() { @gesture = :idle }
+
+fn begin() {
+  if session.phase is :drawing {
+    @gesture = :drawing([@spot])
+  } else if session.push(@spot, fingertip / viewpoint.camera.zoom) is some(held) {
+    @gesture = :holding(held)
+  }
+}
 
 fn point_at(target: Point) {
   @pixel = target.max(point(0.0, 0.0)).min(viewpoint.screen)

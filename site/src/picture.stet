@@ -1,7 +1,7 @@
 // The canvas, and the loop that keeps it moving.
 import browser
 import ./hand
-import ./paint/afloat { paint_berg }
+import ./paint/afloat { paint_berg, paint_grip }
 import ./paint/drawing { paint_invitation, paint_question, paint_sketch, paint_wet_ink }
 import ./paint/easel { Easel }
 import ./paint/scenery { paint_foreground, paint_scenery }
@@ -17,6 +17,7 @@ pub view Picture() {
   <canvas
     role="img"
     aria-label="The sea at dusk"
+    class.pushing={session.phase is :afloat(_)}
     on.pointerdown={hand.press(event)}
     on.pointermove={hand.move(event)}
     on.pointerup={hand.lift(event)}
@@ -34,7 +35,7 @@ fn animate(canvas: HTMLCanvasElement) {
     last_frame = now
     time += seconds
 
-    session.advance(seconds)
+    session.advance(seconds, hand.grip)
     viewpoint.resize(fit_to_element(canvas, pen))
     if hand.gesture is :idle { viewpoint.glide(seconds) }
     paint(Easel { pen, camera: viewpoint.camera, screen: viewpoint.screen, time })
@@ -63,7 +64,10 @@ fn paint(easel: Easel) {
   match session.phase {
     :drawing => paint_drawing(easel)
     :searching(replay) => paint_search(easel, replay, session.sketch.lines)
-    :afloat(berg) => paint_berg(easel, berg)
+    :afloat(berg) => {
+      paint_berg(easel, berg)
+      if hand.grip is some(grip) { paint_grip(easel, berg, grip) }
+    }
   }
 
   paint_foreground(easel)

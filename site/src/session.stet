@@ -2,7 +2,9 @@
 import extra/undo
 import ./rules/berg { Berg }
 import ./rules/fitting { search }
+import ./rules/floe { Grip }
 import ./rules/line { Line }
+import ./rules/plane { Point }
 import ./rules/replay { Replay }
 import ./rules/samples { Sample }
 import ./rules/sketch { Refusal, Sketch }
@@ -39,8 +41,13 @@ pub fn find_underside() {
   change_to(@sketch, :searching(Replay(search(tip, Random.below(1_000_000_000)))))
 }
 
-pub fn advance(seconds: F64) {
-  if edit @phase is :afloat(berg) { berg.advance(seconds) }
+// Returns the spot of the ice that was pushed, unless the push missed.
+pub fn push(place: Point, reach: F64) -> Point? {
+  if edit @phase is :afloat(berg) { berg.push(place, reach) } else { none }
+}
+
+pub fn advance(seconds: F64, grip: Grip?) {
+  if edit @phase is :afloat(berg) { berg.advance(seconds, grip: grip) }
   if edit @phase is :searching(replay) { replay.advance(seconds) }
   if @phase is :searching(replay) and replay.showing() is :done {
     @phase = :afloat(Berg.launch(replay.search.kept, @sketch.lines))

@@ -2,8 +2,9 @@
 import ./buoyancy { as_drawn }
 import ./fitting { Attempt }
 import ./floe { Floe, Grip }
-import ./line { Line }
-import ./plane { Bounds, point }
+import ./line { Line, nearest_on }
+import ./plane { Bounds, Point, distance, point }
+import ./shape { covers }
 
 // A berg that's balanced on a knife's edge would stay there, so one that was rejected is given this
 // much spin, in radians a second. That tilts it about as far as the trials did.
@@ -35,4 +36,14 @@ pub fn Berg.launch(attempt: Attempt, take grooves: List<Line>) -> Berg {
 
 pub fn Berg.advance(edit self, seconds: F64, grip: Grip? = none) {
   @floe.advance(seconds, grip: grip)
+}
+
+// Pushes the ice at or near a place in the world, and returns the spot of the ice that's now held.
+pub fn Berg.push(edit self, place: Point, reach: F64) -> Point? {
+  spot = @floe.to_ice(place)
+  rings = @floe.rings.value[..]
+  is_near = nearest_on(rings, spot) is some(edge) and distance(edge, spot) <= reach
+  if not (is_near or covers(rings, spot)) { return none }
+  @floe.poke(place.x)
+  spot
 }
