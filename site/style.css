@@ -124,3 +124,14 @@ body {
     margin-inline-end: 4px;
   }
 }
+
+.toolbar .tools button[aria-pressed="true"]:not(:disabled) {
+  border-color: transparent;
+  background: var(--frost);
+  color: var(--deep);
+
+  &.warm {
+    background: linear-gradient(#ffd28a, #ff9d4d);
+    box-shadow: 0 0 22px rgb(255 150 60 / 0.5);
+  }
+}

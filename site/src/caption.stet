@@ -1,11 +1,16 @@
 // The sentence that says what's going on, and what to do next.
+import ./hand
 import ./rules/berg { Berg }
 import ./session
+
+// A berg that's further than this from upright, in degrees, has rolled over.
+const rolled = 45.0
 
 pub live text = match session.phase {
   :drawing => while_drawing()
   :searching(_) => "Trying shapes under the water, to find one that holds it up…"
   :afloat(berg) => while_afloat(berg)
+  :melted => "It's all melted. Undo brings it back, or you can start a new drawing."
 }
 
 fn while_drawing() -> Text {
@@ -19,9 +24,17 @@ fn while_drawing() -> Text {
 }
 
 fn while_afloat(berg: Berg) -> Text {
-  if berg.was_accepted {
-    "It floats, just as you drew it! Give it a push, or try the warm brush."
-  } else {
+  is_whole = berg.share_left() >= 1.0
+  has_rolled = berg.floe.degrees_from_upright() > rolled
+  if is_whole and not berg.was_accepted {
     "No shape we tried could hold that up, so over it goes. A wider base would help."
+  } else if is_whole and has_rolled {
+    "That was more than a small push! It rolled over."
+  } else if is_whole and hand.tool == :push {
+    "It floats, just as you drew it! Give it a push, or melt it with the warm brush."
+  } else if has_rolled {
+    "It rolled over, to find a new way to float."
+  } else {
+    "Rub the ice to melt it. Take enough off its sides, and it will roll."
   }
 }

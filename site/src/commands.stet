@@ -12,6 +12,8 @@ pub table Command | label: Str              | keys: Str     | icon: icons.Drawin
   find            | "Find the rest"         | "f"           | icons.sparkles
   find_another    | "Try another underside" | "a"           | icons.dices
   redraw          | "Change the drawing"    | "d"           | icons.pencil
+  push            | "Push"                  | "p"           | icons.hand
+  melt            | "Melt"                  | "m"           | icons.flame
 }
 
 pub fn is_available(command: Command) -> Bool {
@@ -20,7 +22,8 @@ pub fn is_available(command: Command) -> Bool {
     :redo => session.can_redo
     :start_afresh => not session.sketch.lines.is_empty()
     :find => session.phase is :drawing and session.sketch.tip is not none
-    :find_another => session.phase is :afloat(_)
+    :find_another => session.phase is :afloat(_) | :melted
+    :push | :melt => session.phase is :afloat(_)
     :redraw => session.phase is not :drawing
   }
 }
@@ -33,7 +36,12 @@ pub fn run(command: Command) {
     :undo => session.step_back()
     :redo => session.step_forward()
     :start_afresh => session.start_afresh()
-    :find | :find_another => session.find_underside()
+    :find | :find_another => {
+      session.find_underside()
+      hand.choose(:push)
+    }
+    :push => hand.choose(:push)
+    :melt => hand.choose(:melt)
     :redraw => session.return_to_drawing()
   }
 }

@@ -5,6 +5,7 @@ pub view Gauges(berg: Berg) {
   <dl class="gauges">
     <Gauge name="Above water" reading={percent(berg.floe.share_above_water())}/>
     <Gauge name="Tilt" reading="{berg.floe.degrees_from_upright().to_fixed(0)}°"/>
+    <Gauge name="Ice left" reading={percent(berg.share_left())}/>
   </dl>
 }
 

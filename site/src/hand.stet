@@ -1,16 +1,20 @@
 // What the pointer is doing to the picture.
+import ./rules/bite { Disc }
 import ./rules/floe { Grip }
 import ./rules/line { Line }
-import ./rules/plane { Point, point }
+import ./rules/plane { Point, distance, point }
 import ./session
 import ./viewpoint
 
 // A push that misses the ice by this many pixels still counts.
 const fingertip = 16.0
 
-// `holding` has the spot of the ice that's held.
-pub type Gesture = idle | drawing(Line) | holding(Point)
+pub type Tool = push | melt
 
+// `holding` has the spot of the ice that's held.
+pub type Gesture = idle | drawing(Line) | holding(Point) | melting(has_bitten: Bool)
+
+pub var tool = Tool.push
 pub var gesture = Gesture.idle
 
 // The pointer that began the gesture. Other fingers are ignored until it lifts.
@@ -18,6 +22,7 @@ var owner = 0
 
 // Where the pointer is on the canvas, in pixels.
 var pixel = point(0.0, 0.0)
+pub var is_over_canvas = false
 
 pub live spot = viewpoint.camera.to_world(@pixel)
 
@@ -26,6 +31,14 @@ pub live grip: Grip? = if @gesture is :holding(held) {
 } else {
   none
 }
+
+// The brush is the same size on the screen for any berg, and smaller on a phone.
+pub live brush = Disc {
+  center: @spot,
+  radius: (viewpoint.screen.x / 20.0).clamp(18.0, 34.0) / viewpoint.camera.zoom,
+}
+
+pub fn choose(choice: Tool) { @tool = choice }
 
 pub fn press(event: PointerEvent) {
   if event.button != 0 or @gesture is not :idle { return }
@@ -48,18 +61,43 @@ pub fn interrupt(event: PointerEvent) {
   if event.id == @owner { let_go() }
 }
 
+pub fn leave() { @is_over_canvas = false }
+
 // Ends the gesture without finishing it, so a stroke that's half drawn is dropped.
 pub fn let_go() { @gesture = :idle }
 
 fn begin() {
   if session.phase is :drawing {
     @gesture = :drawing([@spot])
+  } else if @tool == :melt {
+    @gesture = :melting(false)
+    keep_melting()
   } else if session.push(@spot, fingertip / viewpoint.camera.zoom) is some(held) {
     @gesture = :holding(held)
   }
 }
 
+// The berg moves too, so a brush that's held still has to bite again in every frame.
+pub fn keep_melting() {
+  if @gesture is :melting(has_bitten) and session.melt(@brush, not has_bitten) {
+    @gesture = :melting(true)
+  }
+}
+
 fn point_at(target: Point) {
-  @pixel = target.max(point(0.0, 0.0)).min(viewpoint.screen)
+  (from, to) = (@pixel, target.max(point(0.0, 0.0)).min(viewpoint.screen))
+  if @gesture is :melting(_) { sweep_brush(from, to) }
+  @pixel = to
+  @is_over_canvas = true
   if edit @gesture is :drawing(stroke) { stroke.push(@spot) }
+}
+
+// A quick sweep comes as a few long moves, and has to melt the ice between them too.
+fn sweep_brush(from: Point, to: Point) {
+  stride = @brush.radius * viewpoint.camera.zoom / 2.0
+  steps = (distance(from, to) / stride).ceil().to_int_clamped(1, 1000)
+  for i in 1..=steps {
+    @pixel = from.mix(to, F64(i) / F64(steps))
+    keep_melting()
+  }
 }

@@ -1,5 +1,7 @@
 import test_tabs { becomes_true, wait }
-import ./visitor { drag_along, gauge, open_afloat, press_along, reading }
+import ./visitor {
+  canvas, caption, drag_along, gauge, is_blue_ice, open_afloat, press_along, reading,
+}
 
 with test_tabs
 
@@ -26,4 +28,49 @@ test "a berg stays tilted for as long as it's held down" {
   tab.pointer_up()
   wait(12s)
   expect gauge(tab, "Tilt") == "0°"
+}
+
+test "the warm brush melts all along a quick sweep, and one Undo brings it back" {
+  tab = open_afloat("Castle")
+  tab.click("Melt")
+  expect is_blue_ice(tab, 640.0, 480.0) and gauge(tab, "Ice left") == "100%"
+  drag_along(tab, [(540.0, 480.0), (740.0, 480.0)])
+
+  // The brush clears 17,000 square pixels, of a berg that has about 190,000.
+  expect not is_blue_ice(tab, 640.0, 480.0) and 89 <= reading(tab, "Ice left") <= 92
+  tab.click("Undo")
+  wait(400ms)
+  expect is_blue_ice(tab, 640.0, 480.0) and gauge(tab, "Ice left") == "100%"
+}
+
+test "a brush that only hovers, or that misses, melts nothing and leaves nothing to undo" {
+  tab = open_afloat("Castle")
+  tab.click("Melt")
+  drag_along(tab, [(1200.0, 600.0), (1200.0, 400.0)])
+  tab.point_at(canvas(), 640.0, 480.0)
+  wait(400ms)
+  expect gauge(tab, "Ice left") == "100%"
+  tab.click("Undo")
+  expect caption(tab).starts_with("Add more lines")
+}
+
+test "slicing off both flanks rolls the berg over" {
+  tab = open_afloat("Rabbit")
+  tab.click("Melt")
+  drag_along(tab, [(760.0, 280.0), (760.0, 720.0)])
+  drag_along(tab, [(520.0, 280.0), (520.0, 720.0)])
+  expect becomes_true(10s, () => caption(tab).starts_with("It rolled over"))
+  expect reading(tab, "Tilt") >= 45
+}
+
+test "a berg can be melted away altogether, and brought back" {
+  tab = open_afloat("Whale")
+  tab.click("Melt")
+  drag_along(
+    tab,
+    List.filled_by(36, i => (250.0 + F64((i + 1) / 2 % 2) * 780.0, 20.0 + F64(i / 2) * 41.0)),
+  )
+  expect caption(tab).starts_with("It's all melted") and tab.is_disabled("Melt")
+  tab.click("Undo")
+  expect gauge(tab, "Ice left") == "100%"
 }

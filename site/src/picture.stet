@@ -4,8 +4,10 @@ import ./hand
 import ./paint/afloat { paint_berg, paint_grip }
 import ./paint/drawing { paint_invitation, paint_question, paint_sketch, paint_wet_ink }
 import ./paint/easel { Easel }
+import ./paint/melting { paint_brush, paint_debris }
 import ./paint/scenery { paint_foreground, paint_scenery }
 import ./paint/search { paint_search }
+import ./rules/berg { Berg }
 import ./rules/plane { Point, point }
 import ./session
 import ./viewpoint
@@ -17,11 +19,12 @@ pub view Picture() {
   <canvas
     role="img"
     aria-label="The sea at dusk"
-    class.pushing={session.phase is :afloat(_)}
+    class.pushing={session.phase is :afloat(_) and hand.tool == :push}
     on.pointerdown={hand.press(event)}
     on.pointermove={hand.move(event)}
     on.pointerup={hand.lift(event)}
     on.pointercancel={hand.interrupt(event)}
+    on.pointerleave={hand.leave()}
     on.mount={await animate(element)}
   ></canvas>
 }
@@ -36,6 +39,7 @@ fn animate(canvas: HTMLCanvasElement) {
     time += seconds
 
     session.advance(seconds, hand.grip)
+    hand.keep_melting()
     viewpoint.resize(fit_to_element(canvas, pen))
     if hand.gesture is :idle { viewpoint.glide(seconds) }
     paint(Easel { pen, camera: viewpoint.camera, screen: viewpoint.screen, time })
@@ -64,10 +68,8 @@ fn paint(easel: Easel) {
   match session.phase {
     :drawing => paint_drawing(easel)
     :searching(replay) => paint_search(easel, replay, session.sketch.lines)
-    :afloat(berg) => {
-      paint_berg(easel, berg)
-      if hand.grip is some(grip) { paint_grip(easel, berg, grip) }
-    }
+    :afloat(berg) => paint_afloat(easel, berg)
+    :melted => paint_debris(easel, session.debris, session.sketch.lines)
   }
 
   paint_foreground(easel)
@@ -80,5 +82,14 @@ fn paint_drawing(easel: Easel) {
     paint_wet_ink(easel, stroke)
   } else if session.sketch.tip is none {
     paint_invitation(easel)
+  }
+}
+
+fn paint_afloat(easel: Easel, berg: Berg) {
+  paint_berg(easel, berg)
+  paint_debris(easel, session.debris, berg.grooves.value)
+  if hand.grip is some(grip) { paint_grip(easel, berg, grip) }
+  if hand.tool == :melt and hand.is_over_canvas {
+    paint_brush(easel, hand.brush, hand.gesture is :melting(_))
   }
 }

@@ -1,6 +1,7 @@
 // The buttons under the picture.
 import icons { Icon }
 import ./commands { Command }
+import ./hand
 import ./rules/samples { Sample }
 import ./session
 
@@ -15,6 +16,7 @@ pub view Toolbar() {
       <Samples/>
       <Button command={:find} class="primary"/>
     } else {
+      <Tools/>
       <div class="group">
         <IconButton command={:redraw}/>
         <IconButton command={:find_another}/>
@@ -29,6 +31,13 @@ view Samples() {
     for sample in Sample.all {
       <button on.click={commands.try_sample(sample)}>{sample.label}</button>
     }
+  </div>
+}
+
+view Tools() {
+  <div class="group tools" role="group" aria-label="Tools">
+    <Button command={:push} aria-pressed={hand.tool == :push}/>
+    <Button command={:melt} class="warm" aria-pressed={hand.tool == :melt}/>
   </div>
 }
 

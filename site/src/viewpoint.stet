@@ -21,6 +21,7 @@ fn goal() -> Camera {
     :searching(replay) =>
       with_margin(Bounds.around(replay.on_show().outline + replay.search.kept.outline))
     :afloat(berg) => with_margin(room_for(berg))
+    :melted => Camera { ..@camera, origin: point(@camera.origin.x, @screen.y * 0.4) }
   }
 }
 

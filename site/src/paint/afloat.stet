@@ -7,8 +7,7 @@ import ./ice { paint_grooves, paint_ice }
 
 pub fn paint_berg(easel: Easel, berg: Berg) {
   floe = berg.floe
-  easel.layer(() => {
-    easel.clip_from_surface_to(easel.screen.y)
+  easel.in_water(() => {
     easel.glow(
       easel.camera.to_screen(floe.position),
       floe.size() * easel.camera.zoom * 1.1,

@@ -2,12 +2,12 @@
 import browser
 import math { tau }
 import ../rules/camera { Camera }
-import ../rules/plane { Point, point }
+import ../rules/plane { Point }
 
 // `screen` is the canvas's size in CSS pixels, and `time` is in seconds.
 pub data Easel { pen: CanvasRenderingContext2D, camera: Camera, screen: Point, time: F64 }
 
-pub fn Easel.horizon(self) -> F64 { @camera.origin.y }
+pub fn Easel.horizon(self) -> F64 { @camera.origin.y.round() }
 
 // Whatever `paint` changes about the pen, such as its clip, is put back afterward.
 pub fn Easel.layer(self, paint: fn()) {
@@ -81,28 +81,22 @@ pub fn Easel.glow(self, center: Point, radius: F64, rgb: Str, strength: F64) {
   @fill_disc(center, radius)
 }
 
-// The surface, in pixels from left to right. Its ripples are only for show, and lift nothing.
-pub fn Easel.surface(self) -> List<Point> {
-  List.filled_by((@screen.x / 12.0).to_int_clamped(0, 1000) + 2, i => {
-    x = F64(i) * 12.0
-    point(
-      x,
-      @horizon()
-        + 1.1 * (x / 41.0 + @time * 1.3).sin()
-        + 0.7 * (x / 19.0 - @time * 1.9).sin()
-        - 0.8,
-    )
-  })
-}
+// Runs `paint` with the pen kept out of the water.
+pub fn Easel.in_air(self, paint: fn()) { @between(0.0, @horizon(), paint) }
 
-// Keeps the pen to one side of the surface, which is the side that has the height `edge` in it.
-pub fn Easel.clip_from_surface_to(self, edge: F64) {
-  @pen.begin_path()
-  @trace(@surface() + [point(@screen.x + 24.0, edge), point(0.0, edge)])
-  @pen.clip()
+pub fn Easel.in_water(self, paint: fn()) { @between(@horizon(), @screen.y, paint) }
+
+fn Easel.between(self, top: F64, bottom: F64, paint: fn()) {
+  @layer(() => {
+    @pen.begin_path()
+    @pen.rect(0, top, @screen.x, max(bottom - top, 0.0))
+    @pen.clip()
+    paint()
+  })
 }
 
 // A number from 0 to 1 that looks random, but is the same for the same arguments in every frame.
 pub fn scatter(a: Int, b: Int) -> F64 {
-  ((F64(a) * 127.1 + F64(b) * 311.7 + 0.5).sin() * 43758.5453).floor_mod(1.0)
+  mixed = (F64(a) * 127.1 + F64(b) * 311.7 + 0.5).sin() * 43758.5453
+  mixed - mixed.floor()
 }

@@ -7,7 +7,14 @@ import ../rules/plane { Bounds, Point, point }
 import ./easel { Easel, scatter }
 
 const facet_size = 62.0
-const facet_shades = 5
+
+const facet_shades: List<Text> = [
+  "rgb(40 110 200 / 0.13)",
+  "rgb(40 120 200 / 0.07)",
+  "rgb(40 130 200 / 0.02)",
+  "rgb(255 255 255 / 0.06)",
+  "rgb(255 255 255 / 0.13)",
+]
 
 // `paint_markings` paints on the ice, in the coordinates that it was drawn in. `depths_shown` fades
 // in the part that's under water, from 0 to 1.
@@ -15,23 +22,20 @@ pub fn paint_ice(easel: Easel, floe: Floe, depths_shown: F64, paint_markings: fn
   bounds = floe.bounds()
   (top, bottom) = (easel.camera.to_screen(bounds.low).y, easel.camera.to_screen(bounds.high).y)
   horizon = easel.horizon()
-  in_air = easel.gradient(top, max(horizon, top + 1.0), [
+  facets = facets_by_shade(floe)
+  white = easel.gradient(top, max(horizon, top + 1.0), [
     (0.0, "#ffffff"), (0.6, "#eaf6ff"), (1.0, "#c9e8fb"),
   ])
-  in_water = easel.gradient(horizon, max(bottom, horizon + 1.0), [
+  blue = easel.gradient(horizon, max(bottom, horizon + 1.0), [
     (0.0, "#7fe0f2"), (0.35, "#43b2e2"), (1.0, "#1c68bd"),
   ])
 
-  easel.layer(() => {
-    easel.clip_from_surface_to(0.0)
-    paint_body(easel, floe, in_air, paint_markings)
-  })
+  easel.in_air(() => paint_body(easel, floe, white, facets, paint_markings))
 
   if depths_shown > 0.0 {
-    easel.layer(() => {
-      easel.clip_from_surface_to(easel.screen.y)
+    easel.in_water(() => {
       easel.pen.global_alpha *= depths_shown
-      paint_body(easel, floe, in_water, paint_markings)
+      paint_body(easel, floe, blue, facets, paint_markings)
     })
   }
 }
@@ -41,13 +45,19 @@ pub fn paint_grooves(easel: Easel, lines: [Line]) {
   easel.stroke_lines(lines, "rgb(28 98 168 / 0.62)", max(3.2, 1.4 / easel.camera.zoom))
 }
 
-fn paint_body(easel: Easel, floe: Floe, color: CanvasGradient, paint_markings: fn()) {
+fn paint_body(
+  easel: Easel,
+  floe: Floe,
+  color: CanvasGradient,
+  facets: [List<Line>],
+  paint_markings: fn(),
+) {
   on_ice(easel, floe, () => trace_outline(easel, floe))
   easel.pen.fill_style = color
   easel.pen.fill()
   easel.pen.clip()
   on_ice(easel, floe, () => {
-    paint_facets(easel, floe)
+    paint_facets(easel, facets)
     paint_markings()
     trace_outline(easel, floe)
   })
@@ -77,34 +87,31 @@ fn trace_outline(easel: Easel, floe: Floe) {
   }
 }
 
+fn paint_facets(easel: Easel, facets: [List<Line>]) {
+  for shade, triangles in facets {
+    easel.pen.begin_path()
+    for triangle in triangles { easel.trace(triangle) }
+    easel.pen.fill_style = facet_shades[shade]
+    easel.pen.fill()
+  }
+}
+
 // The facets are a crooked lattice of triangles that's fixed in the ice. Each faces its own way, so
 // they catch the light in turn as the berg rolls.
-fn paint_facets(easel: Easel, floe: Floe) {
+fn facets_by_shade(floe: Floe) -> List<List<Line>> {
   bounds = Bounds.around(floe.rings.value.flat_map(ring => ring))
-  var by_shade = List.filled(facet_shades, List<Line>())
+  shades = facet_shades.size
+  var facets = List.filled(shades, List<Line>())
   for row in cell_of(bounds.low.y) - 1..=cell_of(bounds.high.y) + 1 {
     for column in cell_of(bounds.low.x) - 1..=cell_of(bounds.high.x) + 1 {
       for half, triangle in triangles_of(column, row) {
-        light = 0.5 + 0.499 * (tau * scatter(column * 2 + half, row + 99) + floe.tilt).cos()
-        by_shade[(light * F64(facet_shades)).floor().to_int_clamped(0, facet_shades - 1)].push(
-          triangle
-        )
+        light = 0.5 + 0.5 * (tau * scatter(column * 2 + half, row + 99) + floe.tilt).cos()
+        facets[(light * F64(shades)).floor().to_int_clamped(0, shades - 1)].push(triangle)
       }
     }
   }
 
-  for shade, color in [
-    "rgb(40 110 200 / 0.13)",
-    "rgb(40 120 200 / 0.07)",
-    "rgb(40 130 200 / 0.02)",
-    "rgb(255 255 255 / 0.06)",
-    "rgb(255 255 255 / 0.13)",
-  ] {
-    easel.pen.begin_path()
-    for triangle in by_shade[shade] { easel.trace(triangle) }
-    easel.pen.fill_style = color
-    easel.pen.fill()
-  }
+  facets
 }
 
 fn cell_of(along: F64) -> Int { (along / facet_size).floor().to_int_clamped(-1000, 1000) }

@@ -1,15 +1,15 @@
 // The polar dusk and the sea, behind the berg.
 import browser
+import ../rules/line { Line }
 import ../rules/plane { point }
 import ./easel { Easel, scatter }
 
 pub fn paint_scenery(easel: Easel) {
   paint_sky(easel)
-  paint_stars(easel)
+  easel.layer(() => paint_stars(easel))
   paint_hills(easel, 1, "#c598b4", 46.0)
   paint_hills(easel, 2, "#8c7bb0", 24.0)
-  easel.layer(() => {
-    easel.clip_from_surface_to(easel.screen.y)
+  easel.in_water(() => {
     paint_sea(easel)
     paint_sunbeams(easel)
     paint_fish(easel)
@@ -19,13 +19,23 @@ pub fn paint_scenery(easel: Easel) {
 // The bright line of the surface goes in front of everything that floats, and so does the dark of
 // the deep, where the canvas meets the page.
 pub fn paint_foreground(easel: Easel) {
-  easel.stroke_lines([easel.surface()], "rgb(190 245 255 / 0.25)", 6.0)
-  easel.stroke_lines([easel.surface()], "rgb(235 253 255 / 0.9)", 1.5)
+  ripples = [surface(easel)]
+  easel.stroke_lines(ripples, "rgb(190 245 255 / 0.25)", 6.0)
+  easel.stroke_lines(ripples, "rgb(235 253 255 / 0.9)", 1.5)
 
   top = easel.screen.y - 36.0
   easel.pen.fill_style =
     easel.gradient(top, easel.screen.y, [(0.0, "rgb(7 26 54 / 0)"), (1.0, "#071a36")])
   easel.pen.fill_rect(0, top, easel.screen.x, 36)
+}
+
+// The ripples are only for show, and lift nothing.
+fn surface(easel: Easel) -> Line {
+  List.filled_by((easel.screen.x / 12.0).to_int_clamped(0, 1000) + 2, i => {
+    x = F64(i) * 12.0
+    ripple = (x / 41.0 + easel.time * 1.3).sin() + 0.6 * (x / 19.0 - easel.time * 1.9).sin()
+    point(x, easel.horizon() + 0.7 * ripple)
+  })
 }
 
 fn paint_sky(easel: Easel) {
@@ -41,10 +51,11 @@ fn paint_sky(easel: Easel) {
 }
 
 fn paint_stars(easel: Easel) {
+  easel.pen.fill_style = "#ffffff"
   for i in 0..70 {
     height = scatter(i, 2).powi(2) * 0.6
     twinkle = 0.7 + 0.3 * (easel.time * (0.6 + scatter(i, 3)) + F64(i)).sin()
-    easel.pen.fill_style = "rgb(255 255 255 / {((0.6 - height) * twinkle).to_fixed(2)})"
+    easel.pen.global_alpha = (0.6 - height) * twinkle
     easel.fill_disc(
       point(scatter(i, 1) * easel.screen.x, height * easel.horizon()),
       0.6 + scatter(i, 4),

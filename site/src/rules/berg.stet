@@ -1,4 +1,5 @@
 // A berg in the water, and what it remembers.
+import ./bite { Disc, bite, pieces_of }
 import ./buoyancy { as_drawn }
 import ./fitting { Attempt }
 import ./floe { Floe, Grip }
@@ -10,13 +11,21 @@ import ./shape { covers }
 // much spin, in radians a second. That tilts it about as far as the trials did.
 const nudge = 0.08
 
+// A berg is gone once it's down to this share of its ice, and a loose piece this small isn't shown.
+const least_berg = 0.01
+const least_chip = 0.0003
+
 // `grooves` are the lines that were drawn. `berth` is the room that it took up at first.
 pub type Berg {
   pub readonly floe: Floe,
   pub readonly grooves: Frozen<List<Line>>,
   pub readonly was_accepted: Bool,
   pub readonly berth: Bounds,
+  first_area: F64,
 }
+
+// Both of the last two have the pieces that came loose.
+pub type Melt = missed | shrank(List<Floe>) | vanished(List<Floe>)
 
 pub fn Berg.launch(attempt: Attempt, take grooves: List<Line>) -> Berg {
   // What goes in the water is exactly what was judged, and it's only called a success if it was
@@ -31,7 +40,13 @@ pub fn Berg.launch(attempt: Attempt, take grooves: List<Line>) -> Berg {
     floe.shove(point(0.0, 0.0), if attempt.fall() < 0 { -nudge } else { nudge })
   }
 
-  Berg { berth: floe.bounds(), floe, grooves: Frozen.of(grooves), was_accepted }
+  Berg {
+    berth: floe.bounds(),
+    first_area: floe.bulk.area,
+    floe,
+    grooves: Frozen.of(grooves),
+    was_accepted,
+  }
 }
 
 pub fn Berg.advance(edit self, seconds: F64, grip: Grip? = none) {
@@ -46,4 +61,29 @@ pub fn Berg.push(edit self, place: Point, reach: F64) -> Point? {
   if not (is_near or covers(rings, spot)) { return none }
   @floe.poke(place.x)
   spot
+}
+
+pub fn Berg.share_left(self) -> F64 { @floe.bulk.area / @first_area }
+
+// Melts what's under a brush in the world. If that cuts the berg in two, it's the larger piece that
+// goes on being the berg.
+pub fn Berg.melt(edit self, brush: Disc) -> Melt {
+  claim if result is :shrank(_) {
+    @floe.bulk.area < old @floe.bulk.area
+  } else {
+    identical(self, old self)
+  }
+
+  claim identical(@floe.tilt, old @floe.tilt)
+
+  left = bite(@floe.rings.value, Disc { ..brush, center: @floe.to_ice(brush.center) })
+    else return :missed
+  var pieces = pieces_of(left).map(rings => @floe.part(rings))
+  pieces.retain(piece => piece.bulk.area >= @first_area * least_chip)
+  if pieces.all(piece => piece.bulk.area < @first_area * least_berg) { return :vanished(pieces) }
+
+  largest = pieces.remove(0)
+  if not (largest.bulk.area < @floe.bulk.area) { return :missed }
+  @floe = largest
+  :shrank(pieces)
 }

@@ -1,5 +1,5 @@
 import ./fitting { search }
-import ./helpers { tip_of }
+import ./helpers { has_crossing, tip_of }
 import ./samples { Sample }
 
 fn launched(sample: Sample) -> Berg { Berg.launch(search(tip_of(sample), 1).kept, []) }
@@ -27,4 +27,60 @@ test "a push has to land on the ice or near it, and an accepted berg comes back 
     berg.advance(30.0)
     expect berg.floe.degrees_from_upright() < 0.1
   }
+}
+
+// Draws a brush of radius 50 straight down through the berg, and returns what came loose.
+fn slice(edit berg: Berg, x: F64) -> List<Floe> {
+  var loose = List<Floe>()
+  for y in -400..1200 by 20 {
+    if berg.melt(Disc { center: point(x, F64(y)), radius: 50.0 }) is :shrank(pieces) {
+      loose.extend(pieces)
+    }
+  }
+
+  loose
+}
+
+test "a piece that's cut off comes loose, and the rest stays put until time passes" {
+  var berg = launched(:castle)
+  [piece] = slice(edit berg, 300.0) else panic("one piece should come loose")
+  expect piece.bounds().low.x > 300.0 and berg.floe.bounds().high.x < 255.0
+  expect tip_of(:castle).points.all(spot => (berg.floe.to_world(spot) - spot).length() < 1e-6)
+  expect 0.6 < berg.share_left() < 0.9
+}
+
+test "melting both flanks rolls the berg over, and it still floats with a tenth showing" {
+  var berg = launched(:castle)
+  _ = slice(edit berg, 300.0)
+  _ = slice(edit berg, -340.0)
+  berg.advance(40.0)
+  expect berg.floe.degrees_from_upright() > 45.0
+  expect berg.floe.share_above_water().is_near(0.1, 1e-4)
+}
+
+test "the brush melts where it is in the world, however the berg lies" {
+  var berg = launched(:flamingo)
+  berg.advance(20.0)
+  place = berg.floe.position + point(60.0, 0.0)
+  expect berg.melt(Disc { center: place, radius: 20.0 }) is :shrank([])
+  expect not covers(berg.floe.rings.value, berg.floe.to_ice(place))
+  expect berg.melt(Disc { center: point(0.0, -2000.0), radius: 20.0 }) is :missed
+  expect berg.melt(Disc { center: place, radius: 2000.0 }) is :vanished([])
+}
+
+test "however it's melted, a berg stays sound and afloat" (dabs: [(i8, u8); 40]) {
+  var berg = launched(:whale)
+  for (x, y) in dabs {
+    before = berg.floe.bulk.area
+    brush = Disc { center: point(F64(x) * 4.0, F64(y) * 3.0 - 100.0), radius: 90.0 }
+    if berg.melt(brush) is :shrank(loose) {
+      expect berg.floe.bulk.area + loose.sum(piece => piece.bulk.area) < before
+    }
+
+    berg.advance(0.1)
+  }
+
+  berg.advance(20.0)
+  expect not has_crossing(berg.floe.rings.value)
+  expect berg.floe.share_above_water().is_near(0.1, 0.005)
 }
