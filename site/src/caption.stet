@@ -32,8 +32,10 @@ fn while_afloat(berg: Berg) -> Text {
     "That was more than a small push! It rolled over."
   } else if is_whole and hand.tool == :push {
     "It floats, just as you drew it! Give it a push, or melt it with the warm brush."
-  } else if has_rolled {
+  } else if has_rolled and berg.stripes().is_empty() {
     "It rolled over, to find a new way to float."
+  } else if has_rolled {
+    "It rolled over! Each stripe is a place where the waterline used to be."
   } else {
     "Rub the ice to melt it. Take enough off its sides, and it will roll."
   }

@@ -6,6 +6,7 @@ pub view Gauges(berg: Berg) {
     <Gauge name="Above water" reading={percent(berg.floe.share_above_water())}/>
     <Gauge name="Tilt" reading="{berg.floe.degrees_from_upright().to_fixed(0)}°"/>
     <Gauge name="Ice left" reading={percent(berg.share_left())}/>
+    <Gauge name="Old waterlines" reading="{berg.stripes().size}"/>
   </dl>
 }
 

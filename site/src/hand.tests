@@ -1,6 +1,6 @@
 import test_tabs { becomes_true, wait }
 import ./visitor {
-  canvas, caption, drag_along, gauge, is_blue_ice, open_afloat, press_along, reading,
+  canvas, caption, drag_along, gauge, has_stripe, is_blue_ice, open_afloat, press_along, reading,
 }
 
 with test_tabs
@@ -73,4 +73,13 @@ test "a berg can be melted away altogether, and brought back" {
   expect caption(tab).starts_with("It's all melted") and tab.is_disabled("Melt")
   tab.click("Undo")
   expect gauge(tab, "Ice left") == "100%"
+}
+
+test "a berg that has tilted shows its old waterline, along the foot of its tip" {
+  tab = open_afloat("Rabbit")
+  expect gauge(tab, "Old waterlines") == "0" and not has_stripe(tab, 700.0)
+  tab.click("Melt")
+  drag_along(tab, [(800.0, 280.0), (800.0, 720.0)])
+  wait(12s)
+  expect gauge(tab, "Old waterlines") == "1" and has_stripe(tab, 700.0)
 }

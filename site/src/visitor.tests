@@ -64,3 +64,11 @@ pub fn open_afloat(sample: Str) -> BrowserTab {
   wait(1s)
   tab
 }
+
+// Whether the first stripe's pink shows anywhere in the top of the sea, in this column.
+pub fn has_stripe(tab: BrowserTab, x: F64) -> Bool {
+  List.filled_by(30, i => 325.0 + F64(i) * 4.0).any(y => {
+    color = tab.color_at(canvas(), x, y)
+    color.r > 200 and color.g < 170
+  })
+}

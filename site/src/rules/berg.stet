@@ -6,6 +6,7 @@ import ./floe { Floe, Grip }
 import ./line { Line, nearest_on }
 import ./plane { Bounds, Point, distance, point }
 import ./shape { covers }
+import ./stripes { Mark, Marks, Stripe }
 
 // A berg that's balanced on a knife's edge would stay there, so one that was rejected is given this
 // much spin, in radians a second. That tilts it about as far as the trials did.
@@ -22,6 +23,7 @@ pub type Berg {
   pub readonly was_accepted: Bool,
   pub readonly berth: Bounds,
   first_area: F64,
+  marks: Marks,
 }
 
 // Both of the last two have the pieces that came loose.
@@ -46,12 +48,16 @@ pub fn Berg.launch(attempt: Attempt, take grooves: List<Line>) -> Berg {
     floe,
     grooves: Frozen.of(grooves),
     was_accepted,
+    marks: Marks.of(if was_accepted { [Mark { number: 0, waterline: as_drawn }] } else { [] }),
   }
 }
 
 pub fn Berg.advance(edit self, seconds: F64, grip: Grip? = none) {
   @floe.advance(seconds, grip: grip)
+  @marks.watch(@floe, seconds, grip is not none)
 }
+
+pub fn Berg.stripes(self) -> List<Stripe> { @marks.stripes(@floe) }
 
 // Pushes the ice at or near a place in the world, and returns the spot of the ice that's now held.
 pub fn Berg.push(edit self, place: Point, reach: F64) -> Point? {

@@ -81,7 +81,7 @@ pub fn Floe.degrees_from_upright(self) -> F64 {
   ((@tilt + pi).floor_mod(tau) - pi).abs().to_degrees()
 }
 
-pub fn Floe.is_still(self) -> Bool { @velocity.y.abs() < @size() * 0.012 and @spin.abs() < 0.02 }
+pub fn Floe.is_still(self) -> Bool { @velocity.y.abs() < @size() * 0.03 and @spin.abs() < 0.025 }
 
 pub fn Floe.shove(edit self, velocity: Point, spin: F64) {
   @velocity += velocity
