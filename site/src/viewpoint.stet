@@ -28,7 +28,7 @@ fn goal() -> Camera {
 // The camera keeps still for drawing, unless the window has shrunk round what's already there.
 fn for_drawing() -> Camera {
   usual = Camera.for_drawing(@screen)
-  drawn = Bounds.around(session.sketch.lines.flat_map(line => line))
+  drawn = Bounds.around_all(session.sketch.lines)
   if usual.shows(drawn, @screen) { usual } else { with_margin(drawn) }
 }
 

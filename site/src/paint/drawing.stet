@@ -11,14 +11,14 @@ import ./ice { paint_grooves, paint_ice }
 
 pub fn paint_sketch(easel: Easel, sketch: Sketch) {
   tip = sketch.tip else return
-  paint_ice(easel, Floe([tip.points], as_drawn), 0.0, () => paint_grooves(easel, sketch.lines))
+  paint_ice(easel, Floe([tip.points], as_drawn), sketch.lines, depths_shown: 0.0)
 }
 
 pub fn paint_wet_ink(easel: Easel, stroke: Line) {
   easel.in_world(() => {
     easel.stroke_lines([stroke], "rgb(170 230 255 / 0.3)", pen_radius * 4.5)
     easel.stroke_lines([stroke], "#ffffff", pen_radius * 2.0)
-    easel.stroke_lines([stroke], "rgb(28 98 168 / 0.62)", 3.2)
+    paint_grooves(easel, [stroke])
   })
 }
 

@@ -5,7 +5,7 @@ import ../rules/bite { Disc }
 import ../rules/debris { Debris, Puff }
 import ../rules/line { Line }
 import ./easel { Easel }
-import ./ice { paint_grooves, paint_ice }
+import ./ice { paint_ice }
 
 pub fn paint_brush(easel: Easel, brush: Disc, is_pressed: Bool) {
   center = easel.camera.to_screen(brush.center)
@@ -20,7 +20,7 @@ pub fn paint_debris(easel: Easel, debris: Debris, grooves: [Line]) {
   for chip in debris.chips {
     easel.layer(() => {
       easel.pen.global_alpha = min(chip.life * 1.5, 1.0)
-      paint_ice(easel, chip.floe, 1.0, () => paint_grooves(easel, grooves))
+      paint_ice(easel, chip.floe, grooves)
     })
   }
 

@@ -8,7 +8,7 @@ import ../rules/plane { point }
 import ../rules/replay { Replay }
 import ../rules/verdict { Verdict }
 import ./easel { Easel }
-import ./ice { paint_grooves, paint_ice }
+import ./ice { paint_ice }
 
 table complaint(verdict: Verdict) -> Str {
   :wrong_weight => "is the wrong size"
@@ -33,7 +33,7 @@ pub fn paint_search(easel: Easel, replay: Replay, grooves: [Line]) {
   }
 
   floe = Floe([replay.search.kept.outline], as_drawn)
-  paint_ice(easel, floe, depths_shown, () => paint_grooves(easel, grooves))
+  paint_ice(easel, floe, grooves, depths_shown: depths_shown)
 }
 
 fn underside_of(attempt: Attempt) -> Line {

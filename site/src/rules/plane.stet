@@ -39,6 +39,10 @@ pub fn Bounds.around(points: [Point]) -> Bounds {
   Bounds { low, high }
 }
 
+pub fn Bounds.around_all(lines: [List<Point>]) -> Bounds {
+  Bounds.around(lines.flat_map(line => line))
+}
+
 pub fn Bounds.size(self) -> Point { @high - @low }
 pub fn Bounds.middle(self) -> Point { @low.mix(@high, 0.5) }
 

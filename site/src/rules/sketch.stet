@@ -11,6 +11,9 @@ const near_miss = 22.0
 // A shorter stroke is a dot, which can be an eye on the ice but can't stand by itself.
 const shortest_stroke = 14.0
 
+// The pen stops this far from the middle, which is well outside a window, to limit skyline's grid.
+const edge_of_sheet = 2000.0
+
 // `lines` are as they were drawn. `props` are unseen lines that close their gaps and hold them up.
 pub type Sketch { pub readonly lines: List<Line>, props: List<Line>, pub readonly tip: Tip? }
 
@@ -21,7 +24,8 @@ pub fn Sketch.new() -> Sketch { Sketch { lines: [], props: [], tip: none } }
 pub fn Sketch.add_stroke(edit self, stroke: [Point]) {
   claim if fails { identical(self, old self) }
 
-  parts = dry_parts(simplified(stroke, 0.4))
+  on_sheet = stroke.map(spot => spot.map(along => along.clamp(-edge_of_sheet, edge_of_sheet)))
+  parts = dry_parts(simplified(on_sheet, 0.4))
   if parts.is_empty() { fail Refusal.under_water }
   lines = parts.filter(part => length_of(part) >= shortest_stroke or @is_on_ice(part))
   if lines.is_empty() { fail Refusal.too_small }

@@ -75,3 +75,8 @@ test "any scribbles make one clean outline round every drawn point" (strokes: [[
     expect line.all(spot => is_ice(sketch, spot.x, min(spot.y, -0.01)))
   }
 }
+
+test "a stroke stops at the edge of the sheet" {
+  sketch = sketch_of([path([(0.0, 0.0), (0.0, -90.0), (1e9, -90.0)])])
+  expect sketch.lines == [path([(0.0, 0.0), (0.0, -90.0), (2000.0, -90.0)])]
+}

@@ -20,7 +20,7 @@ type Grid { left: F64, columns: Int, rows: Int, ink: List<F64> }
 
 // The outline from its left foot to its right one. It's empty if no line reaches the sea.
 pub fn skyline(lines: [Line]) -> Line {
-  var grid = Grid(Bounds.around(lines.flat_map(line => line)).grown(margin))
+  var grid = Grid(Bounds.around_all(lines).grown(margin))
   for line in lines {
     var from = line.first() else continue
     for to in line {
