@@ -6,6 +6,7 @@ import ./floe { Floe, Grip }
 import ./line { Line, nearest_on }
 import ./plane { Bounds, Point, distance, point }
 import ./shape { covers }
+import ./stage { Stage }
 import ./stripes { Mark, Marks, Stripe }
 
 // A berg that's balanced on a knife's edge would stay there, so one that was rejected is given this
@@ -92,4 +93,37 @@ pub fn Berg.melt(edit self, brush: Disc) -> Melt {
   if not (largest.bulk.area < @floe.bulk.area) { return :missed }
   @floe = largest
   :shrank(pieces)
+}
+
+pub fn Berg.stage(self) -> Stage {
+  claim identical(result.rings, @floe.rings.value) and identical(result.waterline.tilt, @floe.tilt)
+
+  Stage {
+    rings: @floe.rings.value,
+    waterline: @floe.waterline(),
+    grooves: @grooves.value,
+    marks: @marks.all,
+    first_area: @first_area,
+    was_accepted: @was_accepted,
+  }
+}
+
+// The berg is put back as it lay, at rest. If it was in the middle of a roll, it goes on falling.
+pub fn Berg.from_stage(stage: Stage) -> Berg? {
+  claim (result is none) == not stage.is_sound()
+  claim if result is some(berg) {
+    identical(berg.floe.rings.value, stage.rings)
+      and identical(berg.floe.tilt, stage.waterline.tilt)
+  }
+
+  if not stage.is_sound() { return none }
+  floe = Floe(stage.rings, stage.waterline)
+  Berg {
+    berth: floe.bounds(),
+    first_area: stage.first_area,
+    floe,
+    grooves: Frozen.of(stage.grooves),
+    was_accepted: stage.was_accepted,
+    marks: Marks.of(stage.marks),
+  }
 }

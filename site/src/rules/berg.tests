@@ -1,8 +1,11 @@
+import json
 import ./fitting { search }
 import ./helpers { has_crossing, tip_of }
 import ./samples { Sample }
 
-fn launched(sample: Sample) -> Berg { Berg.launch(search(tip_of(sample), 1).kept, []) }
+fn launched(sample: Sample) -> Berg {
+  Berg.launch(search(tip_of(sample), 1).kept, sample.sketch().lines)
+}
 
 test "left alone, an accepted berg keeps every point of its tip where it was drawn" {
   var berg = launched(:rabbit)
@@ -83,4 +86,32 @@ test "however it's melted, a berg stays sound and afloat" (dabs: [(i8, u8); 40])
   berg.advance(20.0)
   expect not has_crossing(berg.floe.rings.value)
   expect berg.floe.share_above_water().is_near(0.1, 0.005)
+}
+
+test "a saved stage comes back with the same ice, pose, grooves and stripes" {
+  var berg = launched(:castle)
+  _ = slice(edit berg, 300.0)
+  for _ in 0..200 { berg.advance(0.1) }
+  back = Berg.from_stage(json.decode<Stage>(json.encode(berg.stage()))) else panic("it's sound")
+  expect back.floe.rings == berg.floe.rings and back.grooves == berg.grooves
+  expect back.floe.tilt == berg.floe.tilt
+    and back.floe.position.y.is_near(berg.floe.position.y, 1e-9)
+  expect back.stripes() == berg.stripes() and back.stripes().size == 1
+  expect back.share_left() == berg.share_left() and back.was_accepted
+  expect back.stage().looks_like(berg.stage())
+    and not back.stage().looks_like(launched(:castle).stage())
+}
+
+test "a damaged stage is refused" {
+  stage = launched(:castle).stage()
+  expect Berg.from_stage(stage) is not none
+  for damaged in [
+    Stage { ..stage, rings: [] },
+    Stage { ..stage, rings: stage.rings + [[]] },
+    Stage { ..stage, rings: [stage.rings[0].reversed()] },
+    Stage { ..stage, grooves: [[point(F64.nan(), 0.0)]] },
+    Stage { ..stage, first_area: 0.0 },
+  ] {
+    expect Berg.from_stage(damaged) is none
+  }
 }

@@ -1,4 +1,5 @@
 // Archimedes' principle, for a flat shape of solid ice.
+import json { Json }
 import ./plane { Point, at_surface, heading, point }
 import ./shape { Bulk, Ring, Tally, bulk_of }
 
@@ -8,6 +9,7 @@ pub const ice_density = 0.9
 // Where the sea's surface lies on a shape. Once the shape has been turned about its own origin by
 // `tilt` radians, the surface is at y = `level`.
 pub data Waterline { tilt: F64, level: F64 }
+pub Waterline is Json
 
 // The waterline that a tip is drawn on.
 pub const as_drawn = Waterline { tilt: 0.0, level: 0.0 }

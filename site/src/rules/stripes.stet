@@ -1,4 +1,5 @@
 // The sea marks the ice wherever a berg rests, and the marks show as stripes once it has moved on.
+import json { Json }
 import math { pi, tau }
 import ./buoyancy { Waterline, displaced, floating_at }
 import ./floe { Floe }
@@ -13,6 +14,7 @@ const least_rise = 0.025
 
 // Marks are numbered from 0 as they're made, so that each keeps its color.
 pub data Mark { number: Int, waterline: Waterline }
+pub Mark is Json
 
 // `strength` runs up to 1, so that a stripe fades in as it leaves the surface.
 pub data Stripe { mark: Mark, strength: F64 }
