@@ -10,6 +10,7 @@
   /* This is the color at the bottom of the canvas, so the sea seems to go on behind the buttons. */
   --deep: #071a36;
   --frost: #eaf7ff;
+  --mist: #9cc7e4;
 }
 
 body {
@@ -18,7 +19,7 @@ body {
 
 .app {
   display: grid;
-  grid-template: "seascape" minmax(220px, 1fr) "toolbar" auto / minmax(0, 1fr);
+  grid-template: "seascape" minmax(220px, 1fr) "shelf" auto "toolbar" auto / minmax(0, 1fr);
   height: 100dvh;
   background: var(--deep);
   color: var(--frost);
@@ -76,7 +77,7 @@ body {
   text-shadow: 0 1px 6px var(--deep);
 
   dt {
-    color: #9cc7e4;
+    color: var(--mist);
     font-size: 0.8rem;
   }
 
@@ -133,5 +134,75 @@ body {
   &.warm {
     background: linear-gradient(#ffd28a, #ff9d4d);
     box-shadow: 0 0 22px rgb(255 150 60 / 0.5);
+  }
+}
+
+.shelf {
+  grid-area: shelf;
+  display: flex;
+  gap: 10px;
+  margin: 0;
+  padding: 6px 12px;
+  overflow: auto;
+  outline: none;
+  list-style: none;
+  scrollbar-width: thin;
+
+  li {
+    display: grid;
+    flex: none;
+    grid-template-columns: 1fr auto auto;
+    align-items: center;
+    width: 160px;
+    margin: 0;
+    overflow: hidden;
+    border-radius: 12px;
+    background: #0e2a50;
+    box-shadow: 0 0 0 1px rgb(170 230 255 / 0.3), 0 6px 16px rgb(3 10 28 / 0.4);
+  }
+
+  .open {
+    grid-column: 1 / -1;
+    padding: 0;
+    border-radius: 0;
+    outline-offset: -3px;
+    cursor: pointer;
+  }
+
+  canvas {
+    display: block;
+    width: 100%;
+  }
+
+  p {
+    margin: 0;
+    padding: 5px 0 5px 10px;
+    font-size: 0.85rem;
+    line-height: 1.2;
+  }
+
+  small {
+    display: block;
+    color: var(--mist);
+  }
+}
+
+.toasts {
+  --toasts-inset: auto 16px 84px auto;
+}
+
+/* rules/camera.stet keeps the berg clear of the gauges and the album, and has this width too. */
+@media (width >= 960px) {
+  .shelf {
+    z-index: 1;
+    grid-area: seascape;
+    flex-direction: column;
+    place-self: start end;
+    max-height: 100%;
+    padding: 16px 20px;
+  }
+
+  .toasts {
+    --toasts-inset: auto 200px 84px auto;
   }
 }

@@ -1,10 +1,12 @@
 import widgets/shortcuts
+import widgets/toasts
 import widgets/tooltips
 import ./caption
 import ./commands
 import ./gauges { Gauges }
 import ./picture { Picture }
 import ./session
+import ./shelf { Shelf }
 import ./toolbar { Toolbar }
 
 var listener = shortcuts.Listener()
@@ -25,6 +27,8 @@ view Page() {
       if session.phase is :afloat(berg) { <Gauges berg={berg}/> }
     </div>
     <Toolbar/>
+    <Shelf/>
+    <toasts.ToastList/>
     <tooltips.Tooltips/>
   </main>
 }

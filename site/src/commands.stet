@@ -1,7 +1,9 @@
 // Everything that a button or a shortcut can ask for.
 import icons
 import widgets/shortcuts
+import ./album
 import ./hand
+import ./rules/berg { Berg }
 import ./rules/samples { Sample }
 import ./session
 
@@ -14,6 +16,7 @@ pub table Command | label: Str              | keys: Str     | icon: icons.Drawin
   redraw          | "Change the drawing"    | "d"           | icons.pencil
   push            | "Push"                  | "p"           | icons.hand
   melt            | "Melt"                  | "m"           | icons.flame
+  save            | "Save stage"            | "s"           | icons.camera
 }
 
 pub fn is_available(command: Command) -> Bool {
@@ -24,6 +27,7 @@ pub fn is_available(command: Command) -> Bool {
     :find => session.phase is :drawing and session.sketch.tip is not none
     :find_another => session.phase is :afloat(_) | :melted
     :push | :melt => session.phase is :afloat(_)
+    :save => session.phase is :afloat(_) and album.is_ready
     :redraw => session.phase is not :drawing
   }
 }
@@ -40,6 +44,7 @@ pub fn run(command: Command) {
       session.find_underside()
       hand.choose(:push)
     }
+    :save => if session.phase is :afloat(berg) { album.save(berg) }
     :push => hand.choose(:push)
     :melt => hand.choose(:melt)
     :redraw => session.return_to_drawing()
@@ -49,6 +54,11 @@ pub fn run(command: Command) {
 pub fn try_sample(sample: Sample) {
   hand.let_go()
   session.draw_sample(sample)
+}
+
+pub fn open_stage(berg: Berg) {
+  hand.let_go()
+  session.resume(berg)
 }
 
 pub fn all_shortcuts() -> List<shortcuts.Command<Command>> {

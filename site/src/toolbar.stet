@@ -20,6 +20,7 @@ pub view Toolbar() {
       <div class="group">
         <IconButton command={:redraw}/>
         <IconButton command={:find_another}/>
+        <Button command={:save} class="primary"/>
       </div>
     }
   </footer>

@@ -1,8 +1,13 @@
 // Which part of the world the canvas shows.
 import ./plane { Bounds, Point, point }
 
-// The heading covers this many pixels at the top of the canvas.
+// These are in pixels, and follow style.css. The heading covers the top of the canvas. On a wide
+// screen the gauges and the album cover its sides, and otherwise the gauges cover its bottom.
 const heading_height = 104.0
+const wide_screen = 960.0
+const side_width = 190.0
+const gauges_height = 48.0
+
 const closest_zoom = 3.0
 
 // `origin` is the pixel where the world's origin is, and `zoom` is pixels for each of its units.
@@ -18,9 +23,20 @@ pub fn Camera.for_drawing(screen: Point) -> Camera {
   Camera { origin: point(screen.x / 2.0, horizon), zoom }
 }
 
+// Fits the subject into the part of the canvas that nothing covers.
 pub fn Camera.framing(subject: Bounds, screen: Point) -> Camera {
   top = min(heading_height, screen.y / 4.0)
-  room = Bounds { low: point(0.0, top), high: screen }
+  (sides, bottom) = if screen.x >= wide_screen {
+    (side_width, 0.0)
+  } else {
+    (0.0, min(gauges_height, screen.y / 6.0))
+  }
+
+  Camera.fitting(subject, Bounds { low: point(sides, top), high: screen - point(sides, bottom) })
+}
+
+// `room` is in pixels.
+pub fn Camera.fitting(subject: Bounds, room: Bounds) -> Camera {
   fit = room.size().over(subject.size())
   zoom = min(min(fit.x, fit.y), closest_zoom)
   Camera { origin: room.middle() - subject.middle() * zoom, zoom }

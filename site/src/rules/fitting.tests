@@ -1,7 +1,8 @@
-import ./helpers { has_crossing, path, scribble, sketch_of, tip_of }
+import ./helpers { has_crossing, path, scribble, tip_of }
 import ./plane { Bounds }
 import ./samples { Sample }
 import ./shape { bulk_of }
+import ./sketch { Sketch }
 
 test "the castle, the rabbit and the whale are held up by nine times their bulk" {
   for sample in [Sample.castle, Sample.rabbit, Sample.whale] {
@@ -44,7 +45,7 @@ test "any scribble gets sound undersides, and either floats or falls" (
   strokes: [[(u8, u8); 4]; 2],
   seed: u8,
 ) {
-  tip = sketch_of(strokes.map(steps => scribble(steps))).tip else return
+  tip = Sketch.of(strokes.map(steps => scribble(steps))).tip else return
   found = search(tip, seed)
   for attempt in found.rejected + [found.kept] {
     expect attempt.verdict is :floats | :tips_over

@@ -1,7 +1,8 @@
 import ./buoyancy { as_drawn, floating_at }
 import ./fitting { search }
-import ./helpers { block, scribble, sketch_of, tip_of }
+import ./helpers { block, scribble, tip_of }
 import ./samples { Sample }
+import ./sketch { Sketch }
 
 fn released(outline: Ring, degrees: F64) -> Floe {
   Floe([outline], floating_at([outline], degrees.to_radians()))
@@ -71,7 +72,7 @@ test "an accepted berg comes back upright from any small tilt" (
   seed: u8,
   lean: i8,
 ) {
-  tip = sketch_of(strokes.map(steps => scribble(steps))).tip else return
+  tip = Sketch.of(strokes.map(steps => scribble(steps))).tip else return
   kept = search(tip, seed).kept
   if kept.verdict != :floats { return }
 

@@ -2,7 +2,6 @@
 import ./plane { Point, point }
 import ./samples { Sample }
 import ./shape { Ring }
-import ./sketch { Sketch }
 import ./tip { Tip }
 
 pub fn path(corners: [(F64, F64)]) -> List<Point> { corners.map(((x, y)) => point(x, y)) }
@@ -25,15 +24,6 @@ fn straddles(a: Point, b: Point, c: Point, d: Point) -> Bool {
 // Generated numbers as a wandering stroke, which may dip under the water.
 pub fn scribble(steps: [(u8, u8)]) -> List<Point> {
   steps.map(((x, y)) => point(F64(x) - 128.0, 20.0 - F64(y)))
-}
-
-pub fn sketch_of(strokes: [List<Point>]) -> Sketch {
-  var sketch = Sketch()
-  for stroke in strokes {
-    _ = sketch.add_stroke(stroke) catch _ { continue }
-  }
-
-  sketch
 }
 
 pub fn tip_of(sample: Sample) -> Tip { sample.sketch().tip else panic("a sample has a tip") }

@@ -19,14 +19,7 @@ pub fn Sample.strokes(self) -> List<Line> {
   }
 }
 
-pub fn Sample.sketch(self) -> Sketch {
-  var sketch = Sketch()
-  for stroke in @strokes() {
-    sketch.add_stroke(stroke) catch _ { panic("every stroke of a sample is above the water") }
-  }
-
-  sketch
-}
+pub fn Sample.sketch(self) -> Sketch { Sketch.of(@strokes()) }
 
 // The drawings give each corner as a distance across and a height.
 fn straight(corners: [(Int, Int)]) -> Line {

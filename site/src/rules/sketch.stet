@@ -21,6 +21,16 @@ pub type Refusal = under_water | too_small
 
 pub fn Sketch.new() -> Sketch { Sketch { lines: [], props: [], tip: none } }
 
+// Leaves out any stroke that's refused.
+pub fn Sketch.of(strokes: [Line]) -> Sketch {
+  var sketch = Sketch()
+  for stroke in strokes {
+    sketch.add_stroke(stroke) catch _ { continue }
+  }
+
+  sketch
+}
+
 pub fn Sketch.add_stroke(edit self, stroke: [Point]) {
   claim if fails { identical(self, old self) }
 

@@ -1,4 +1,4 @@
-import ./helpers { block, has_crossing, path, scribble, sketch_of }
+import ./helpers { block, has_crossing, path, scribble }
 import ./shape { bulk_of }
 
 fn is_ice(sketch: Sketch, x: F64, y: F64) -> Bool { sketch.is_on_ice([point(x, y)]) }
@@ -8,7 +8,7 @@ fn hut() -> Line {
 }
 
 test "an outline is filled, out to the edge of the pen" {
-  sketch = sketch_of([hut()])
+  sketch = Sketch.of([hut()])
   tip = sketch.tip else panic("a hut is a tip")
   expect is_ice(sketch, -3.9, -50.0) and not is_ice(sketch, -4.1, -50.0)
 
@@ -19,7 +19,7 @@ test "an outline is filled, out to the edge of the pen" {
 
 test "a hill that stops in the air goes down to the sea, whichever way it's drawn" {
   hill = path([(0.0, -60.0), (100.0, -150.0), (200.0, -60.0)])
-  for sketch in [sketch_of([hill]), sketch_of([hill.reversed()])] {
+  for sketch in [Sketch.of([hill]), Sketch.of([hill.reversed()])] {
     expect is_ice(sketch, 100.0, -10.0) and not is_ice(sketch, 20.0, -140.0)
   }
 }
@@ -28,17 +28,17 @@ test "three strokes that nearly meet make one shape" {
   wall = path([(0.0, -8.0), (0.0, -100.0)])
   roof = path([(15.0, -105.0), (190.0, -105.0)])
   other_wall = path([(200.0, -92.0), (200.0, -12.0)])
-  expect not is_ice(sketch_of([wall, roof]), 100.0, -50.0)
-  expect is_ice(sketch_of([wall, roof, other_wall]), 100.0, -50.0)
+  expect not is_ice(Sketch.of([wall, roof]), 100.0, -50.0)
+  expect is_ice(Sketch.of([wall, roof, other_wall]), 100.0, -50.0)
 }
 
 test "a whisker sticks out, with nothing under it" {
-  sketch = sketch_of([hut(), path([(150.0, -60.0), (300.0, -60.0)])])
+  sketch = Sketch.of([hut(), path([(150.0, -60.0), (300.0, -60.0)])])
   expect is_ice(sketch, 280.0, -60.0) and not is_ice(sketch, 280.0, -30.0)
 }
 
 test "a loop in the sky gets a stalk" {
-  sketch = sketch_of([
+  sketch = Sketch.of([
     path([(0.0, -200.0), (50.0, -150.0), (0.0, -100.0), (-50.0, -150.0), (-5.0, -195.0)]),
   ])
   expect is_ice(sketch, 0.0, -150.0) and is_ice(sketch, 0.0, -40.0)
@@ -46,13 +46,13 @@ test "a loop in the sky gets a stalk" {
 }
 
 test "two hills keep the sea between them" {
-  sketch = sketch_of([hut(), hut().map(spot => spot + point(300.0, 0.0))])
+  sketch = Sketch.of([hut(), hut().map(spot => spot + point(300.0, 0.0))])
   expect is_ice(sketch, 100.0, -5.0) and is_ice(sketch, 400.0, -5.0)
   expect not is_ice(sketch, 250.0, -1.0)
 }
 
 test "a dot can be an eye, but not a berg" {
-  var sketch = sketch_of([hut()])
+  var sketch = Sketch.of([hut()])
   before = sketch.tip
   sketch.add_stroke([point(50.0, -50.0)])
   expect sketch.lines.size == 2 and sketch.tip == before
@@ -67,7 +67,7 @@ test "only what's above the water is kept" {
 }
 
 test "any scribbles make one clean outline round every drawn point" (strokes: [[(u8, u8); 6]; 3]) {
-  sketch = sketch_of(strokes.map(steps => scribble(steps)))
+  sketch = Sketch.of(strokes.map(steps => scribble(steps)))
   expect (sketch.tip is none) == sketch.lines.is_empty()
   tip = sketch.tip else return
   expect not has_crossing([tip.points])
@@ -77,6 +77,6 @@ test "any scribbles make one clean outline round every drawn point" (strokes: [[
 }
 
 test "a stroke stops at the edge of the sheet" {
-  sketch = sketch_of([path([(0.0, 0.0), (0.0, -90.0), (1e9, -90.0)])])
+  sketch = Sketch.of([path([(0.0, 0.0), (0.0, -90.0), (1e9, -90.0)])])
   expect sketch.lines == [path([(0.0, 0.0), (0.0, -90.0), (2000.0, -90.0)])]
 }

@@ -1,0 +1,45 @@
+// The stages that have been saved in this browser.
+import json { Json }
+import page
+import storage
+import widgets/toasts
+import ./rules/berg { Berg }
+import ./rules/stage { Stage }
+
+// `number` counts up as stages are saved.
+pub data Saved { number: u32, stage: Stage }
+Saved is Json
+
+pub data Entry { key id: Text, number: Int, berg: Berg }
+
+live records = storage.records<Saved>("stages")
+
+// The newest comes first. One that's damaged is left out, but stays in storage.
+pub live entries = @records.all
+  .map((id, saved) => Berg.from_stage(saved.stage)
+    .map(berg => Entry { id, number: saved.number, berg }))
+  .filter_map(entry => entry)
+  .sorted_by(entry => -entry.number)
+
+pub live is_ready = not @records.is_loading
+
+pub fn save(berg: Berg) {
+  stage = berg.stage()
+  if @entries.first_where(entry => entry.berg.stage().looks_like(stage)) is some(twin) {
+    toasts.show("That's already saved, as stage {twin.number}.", duration: 3s)
+    return
+  }
+
+  number = (@records.all.values().map(saved => saved.number).max() else 0) + 1
+  @records.set(page.uuid(), Saved { number, stage })
+}
+
+pub action remove(id: Text) {
+  overlap if running
+
+  saved = copy (@records.all.get(id) else return)
+  @records.remove(id)
+  if await toasts.show_with_button("Stage {saved.number} removed.", "Put it back") {
+    @records.set(id, saved)
+  }
+}

@@ -1,0 +1,85 @@
+import test_tabs { BrowserTab, becomes_true, css, wait }
+import ./visitor { caption, drag_along, gauge, is_white_ice, open_afloat }
+
+with test_tabs
+
+fn stages(tab: BrowserTab) -> List<Text> { tab.texts(css(".shelf p")) }
+
+fn save_stage(tab: BrowserTab) {
+  tab.click("Save stage")
+  wait(200ms)
+}
+
+fn melt_flank(tab: BrowserTab) {
+  tab.click("Melt")
+  drag_along(tab, [(800.0, 280.0), (800.0, 720.0)])
+}
+
+test "stages outlast a reload, and each opens as it was saved" {
+  set_time_limit(3m)
+  tab = open_afloat("Rabbit")
+  save_stage(tab)
+  melt_flank(tab)
+  wait(12s)
+  readings = tab.texts(css(".gauges dd"))
+  left = gauge(tab, "Ice left")
+  save_stage(tab)
+  expect stages(tab) == ["Stage 2 {left} left", "Stage 1 100% left"] and left != "100%"
+
+  tab.reload()
+  wait(400ms)
+  tab.click("Open stage 2")
+  expect tab.texts(css(".gauges dd")) == readings and gauge(tab, "Old waterlines") == "1"
+  tab.click("Open stage 1")
+  expect tab.texts(css(".gauges dd")) == ["10%", "0°", "100%", "0"]
+
+  // The drawing comes back with its berg.
+  tab.click("Change the drawing")
+  wait(3s)
+  expect is_white_ice(tab, 700.0, 470.0) and tab.is_enabled("Find the rest")
+}
+
+test "saving twice keeps one, and melting afterward leaves it alone" {
+  tab = open_afloat("Castle")
+  save_stage(tab)
+  save_stage(tab)
+  expect tab.is_visible("That's already saved, as stage 1.")
+  melt_flank(tab)
+  expect stages(tab) == ["Stage 1 100% left"]
+
+  // Opening a stage doesn't lose the berg that was in the water.
+  left = gauge(tab, "Ice left")
+  tab.click("Open stage 1")
+  expect caption(tab).starts_with("Rub the ice") and gauge(tab, "Ice left") == "100%"
+  tab.click("Undo")
+  expect gauge(tab, "Ice left") == left
+}
+
+test "a stage has a picture, and can be downloaded, removed and put back" {
+  tab = open_afloat("Whale")
+  save_stage(tab)
+  ice = tab.color_at(css(".shelf canvas"), 80.0, 62.0)
+  expect ice.b > 200 and ice.g > 150
+
+  tab.click("Download stage 1")
+  expect becomes_true(5s, () => tab.downloads().size == 1)
+  picture = tab.downloads()[0]
+  expect picture.name == "iceberg-stage-1.png" and picture.body[1..].starts_with("PNG")
+  expect picture.body.be32(16) == 1600
+
+  tab.click("Remove stage 1")
+  expect stages(tab).is_empty()
+  tab.click("Put it back")
+  expect stages(tab) == ["Stage 1 100% left"]
+}
+
+test "a damaged stage is left out, and the rest still show" {
+  tab = open_afloat("Whale")
+  save_stage(tab)
+  stage = `"rings":[[]],"waterline":{"tilt":0,"level":0},"grooves":[],"marks":[],"first_area":1,"was_accepted":true`
+  tab.store_file("stages/empty", (`{"number":2,"stage":{` + stage + "}}").bytes)
+  tab.store_file("stages/junk", "junk".bytes)
+  tab.reload()
+  wait(400ms)
+  expect stages(tab) == ["Stage 1 100% left"]
+}
