@@ -11,6 +11,19 @@
   --deep: #071a36;
   --frost: #eaf7ff;
   --mist: #9cc7e4;
+  --panel: #0e2a50;
+}
+
+/* The look's gray surfaces are turned to sea blue. */
+.app {
+  --muted-foreground: var(--mist);
+  --popover: var(--panel);
+  --card: var(--panel);
+  --border: rgb(160 220 255 / 0.22);
+
+  button.ghost:hover {
+    background: rgb(120 190 255 / 0.2);
+  }
 }
 
 body {
@@ -35,6 +48,7 @@ body {
     height: 100%;
     cursor: crosshair;
     touch-action: none;
+    outline-offset: -3px;
 
     &.pushing {
       cursor: grab;
@@ -44,9 +58,17 @@ body {
   > header {
     position: absolute;
     inset: 16px 24px auto;
+    display: grid;
+    grid-template-columns: auto 1fr;
+    column-gap: 8px;
+    place-items: center start;
     pointer-events: none;
     user-select: none;
     text-shadow: 0 1px 8px #171d4d;
+
+    button {
+      pointer-events: auto;
+    }
   }
 
   h1 {
@@ -58,6 +80,7 @@ body {
 }
 
 .caption {
+  grid-column: 1 / -1;
   max-width: 46rem;
   margin: 2px 0 0;
   font-size: clamp(0.95rem, 1.7vw, 1.15rem);
@@ -157,7 +180,7 @@ body {
     margin: 0;
     overflow: hidden;
     border-radius: 12px;
-    background: #0e2a50;
+    background: var(--panel);
     box-shadow: 0 0 0 1px rgb(170 230 255 / 0.3), 0 6px 16px rgb(3 10 28 / 0.4);
   }
 
@@ -184,6 +207,22 @@ body {
   small {
     display: block;
     color: var(--mist);
+  }
+}
+
+.help {
+  width: min(40rem, 100vw - 24px);
+  background: var(--panel);
+
+  h2 {
+    outline: none;
+    font-size: 1.5rem;
+  }
+
+  dl {
+    display: grid;
+    grid-template-columns: repeat(auto-fit, minmax(15rem, 1fr));
+    column-gap: 32px;
   }
 }
 

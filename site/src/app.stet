@@ -4,10 +4,11 @@ import widgets/tooltips
 import ./caption
 import ./commands
 import ./gauges { Gauges }
+import ./help { Help }
 import ./picture { Picture }
 import ./session
 import ./shelf { Shelf }
-import ./toolbar { Toolbar }
+import ./toolbar { IconButton, Toolbar }
 
 var listener = shortcuts.Listener()
 
@@ -22,12 +23,14 @@ view Page() {
       <Picture/>
       <header>
         <h1>"The Rest of the Iceberg"</h1>
+        <IconButton command={:help}/>
         <p class="caption" role="status">{caption.text}</p>
       </header>
       if session.phase is :afloat(berg) { <Gauges berg={berg}/> }
     </div>
     <Toolbar/>
     <Shelf/>
+    if commands.shows_help { <Help on.close={commands.close_help()}/> }
     <toasts.ToastList/>
     <tooltips.Tooltips/>
   </main>

@@ -1,6 +1,7 @@
-import test_tabs { css, wait }
+import test_tabs { BrowserTab, TestColor, css, wait }
 import ./visitor {
-  canvas, caption, drag_along, draw_hut, horizon, is_white_ice, open_page, press_along,
+  canvas, caption, drag_along, draw_hut, find_the_rest, horizon, is_white_ice, open_page,
+  press_along,
 }
 
 with test_tabs
@@ -73,4 +74,30 @@ test "a shortcut in the middle of a stroke ends it" {
   tab.press("n")
   tab.pointer_up()
   expect caption(tab).starts_with("Draw anything")
+}
+
+test "the help lists the keys, which do nothing while it's open" {
+  tab = open_page()
+  tab.click("Castle")
+  tab.click("How it works")
+  expect tab.has_text(css("dialog"), "Save stage")
+  tab.press("n")
+  tab.press("escape")
+  expect not tab.is_visible(css("dialog")) and caption(tab).starts_with("Add more lines")
+}
+
+test "the forces of a berg at rest are in line, with the weight pointing down" {
+  tab = open_page()
+  draw_hut(tab)
+  find_the_rest(tab)
+  wait(1s)
+  expect not is_gold(tab, 640.0, 440.0)
+  tab.click("Show the forces")
+  wait(400ms)
+  expect is_gold(tab, 640.0, 440.0)
+  expect tab.color_at(canvas(), 640.0, 370.0) == TestColor { r: 255, g: 255, b: 255, a: 255 }
+}
+
+fn is_gold(tab: BrowserTab, x: F64, y: F64) -> Bool {
+  tab.color_at(canvas(), x, y) == TestColor { r: 255, g: 194, b: 77, a: 255 }
 }

@@ -17,7 +17,12 @@ pub table Command | label: Str              | keys: Str     | icon: icons.Drawin
   push            | "Push"                  | "p"           | icons.hand
   melt            | "Melt"                  | "m"           | icons.flame
   save            | "Save stage"            | "s"           | icons.camera
+  forces          | "Show the forces"       | "w"           | icons.arrow_down_up
+  help            | "How it works"          | "?"           | icons.circle_question_mark
 }
+
+pub var shows_forces = false
+pub var shows_help = false
 
 pub fn is_available(command: Command) -> Bool {
   match command {
@@ -26,7 +31,8 @@ pub fn is_available(command: Command) -> Bool {
     :start_afresh => not session.sketch.lines.is_empty()
     :find => session.phase is :drawing and session.sketch.tip is not none
     :find_another => session.phase is :afloat(_) | :melted
-    :push | :melt => session.phase is :afloat(_)
+    :push | :melt | :forces => session.phase is :afloat(_)
+    :help => true
     :save => session.phase is :afloat(_) and album.is_ready
     :redraw => session.phase is not :drawing
   }
@@ -45,11 +51,15 @@ pub fn run(command: Command) {
       hand.choose(:push)
     }
     :save => if session.phase is :afloat(berg) { album.save(berg) }
+    :forces => @shows_forces = not @shows_forces
+    :help => @shows_help = true
     :push => hand.choose(:push)
     :melt => hand.choose(:melt)
     :redraw => session.return_to_drawing()
   }
 }
+
+pub fn close_help() { @shows_help = false }
 
 pub fn try_sample(sample: Sample) {
   hand.let_go()

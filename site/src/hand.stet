@@ -1,4 +1,4 @@
-// What the pointer is doing to the picture.
+// What the pointer, or the keyboard in its place, is doing to the picture.
 import ./rules/bite { Disc }
 import ./rules/floe { Grip }
 import ./rules/line { Line }
@@ -8,6 +8,10 @@ import ./viewpoint
 
 // A push that misses the ice by this many pixels still counts.
 const fingertip = 16.0
+
+// The keyboard acts as one more pointer, with an id that no real one has.
+const keyboard = -100
+const pixels_per_key = 16.0
 
 pub type Tool = push | melt
 
@@ -23,6 +27,7 @@ var owner = 0
 // Where the pointer is on the canvas, in pixels.
 var pixel = point(0.0, 0.0)
 pub var is_over_canvas = false
+pub var is_on_keys = false
 
 pub live spot = viewpoint.camera.to_world(@pixel)
 
@@ -41,21 +46,12 @@ pub live brush = Disc {
 pub fn choose(choice: Tool) { @tool = choice }
 
 pub fn press(event: PointerEvent) {
-  if event.button != 0 or @gesture is not :idle { return }
-  @owner = event.id
-  point_at(point(event.x, event.y))
-  begin()
+  if event.button == 0 { begin(event.id, point(event.x, event.y)) }
 }
 
-pub fn move(event: PointerEvent) {
-  if @gesture is :idle or event.id == @owner { point_at(point(event.x, event.y)) }
-}
+pub fn move(event: PointerEvent) { point_at(event.id, point(event.x, event.y)) }
 
-pub fn lift(event: PointerEvent) {
-  if event.id != @owner { return }
-  if @gesture is :drawing(stroke) { session.add_stroke(stroke) }
-  @gesture = :idle
-}
+pub fn lift(event: PointerEvent) { finish(event.id) }
 
 pub fn interrupt(event: PointerEvent) {
   if event.id == @owner { let_go() }
@@ -63,10 +59,39 @@ pub fn interrupt(event: PointerEvent) {
 
 pub fn leave() { @is_over_canvas = false }
 
+pub fn press_key(event: KeyEvent) {
+  if event.ctrl or event.alt or event.meta { return }
+  from = if @is_over_canvas { @pixel } else { viewpoint.screen / 2.0 }
+  match event.key {
+    "ArrowLeft" => point_at(keyboard, from - point(pixels_per_key, 0.0))
+    "ArrowRight" => point_at(keyboard, from + point(pixels_per_key, 0.0))
+    "ArrowUp" => point_at(keyboard, from - point(0.0, pixels_per_key))
+    "ArrowDown" => point_at(keyboard, from + point(0.0, pixels_per_key))
+    " " => if not event.repeat { begin(keyboard, from) }
+    else => return
+  }
+
+  event.prevent_default()
+}
+
+pub fn lift_key(event: KeyEvent) {
+  if event.key == " " { finish(keyboard) }
+}
+
+// A key that's let go while something else has the focus is never reported.
+pub fn lose_keys() {
+  finish(keyboard)
+  @is_on_keys = false
+}
+
 // Ends the gesture without finishing it, so a stroke that's half drawn is dropped.
 pub fn let_go() { @gesture = :idle }
 
-fn begin() {
+fn begin(pointer: Int, target: Point) {
+  if is_busy_with_other(pointer) { return }
+  let_go()
+  @owner = pointer
+  point_at(pointer, target)
   if session.phase is :drawing {
     @gesture = :drawing([@spot])
   } else if @tool == :melt {
@@ -77,6 +102,14 @@ fn begin() {
   }
 }
 
+fn finish(pointer: Int) {
+  if pointer != @owner { return }
+  if @gesture is :drawing(stroke) { session.add_stroke(stroke) }
+  let_go()
+}
+
+fn is_busy_with_other(pointer: Int) -> Bool { @gesture is not :idle and pointer != @owner }
+
 // The berg moves too, so a brush that's held still has to bite again in every frame.
 pub fn keep_melting() {
   if @gesture is :melting(has_bitten) and session.melt(@brush, not has_bitten) {
@@ -84,11 +117,13 @@ pub fn keep_melting() {
   }
 }
 
-fn point_at(target: Point) {
+fn point_at(pointer: Int, target: Point) {
+  if is_busy_with_other(pointer) { return }
   (from, to) = (@pixel, target.max(point(0.0, 0.0)).min(viewpoint.screen))
   if @gesture is :melting(_) { sweep_brush(from, to) }
   @pixel = to
   @is_over_canvas = true
+  @is_on_keys = pointer == keyboard
   if edit @gesture is :drawing(stroke) { stroke.push(@spot) }
 }
 

@@ -1,6 +1,7 @@
 import test_tabs { becomes_true, wait }
 import ./visitor {
-  canvas, caption, drag_along, gauge, has_stripe, is_blue_ice, open_afloat, press_along, reading,
+  canvas, caption, drag_along, gauge, has_stripe, is_blue_ice, is_white_ice, open_afloat, open_page,
+  press_along, reading,
 }
 
 with test_tabs
@@ -82,4 +83,32 @@ test "a berg that has tilted shows its old waterline, along the foot of its tip"
   drag_along(tab, [(800.0, 280.0), (800.0, 720.0)])
   wait(12s)
   expect gauge(tab, "Old waterlines") == "1" and has_stripe(tab, 700.0)
+}
+
+test "the keyboard alone can draw a tip, float it and melt it" {
+  tab = open_page()
+  tab.focus(canvas())
+  tab.key_down("space")
+  for _ in 0..14 { tab.press("right") }
+  tab.key_up("space")
+  wait(400ms)
+
+  // The line ran to the right from the middle of the canvas, and its ends went down to the sea.
+  expect is_white_ice(tab, 750.0, 450.0) and not is_white_ice(tab, 600.0, 450.0)
+  tab.press("f")
+  wait(7s)
+  tab.press("m")
+  tab.key_down("space")
+  for _ in 0..20 { tab.press("left") }
+  tab.key_up("space")
+  expect reading(tab, "Ice left") < 95
+}
+
+test "a stroke by the keys ends when the focus leaves" {
+  tab = open_page()
+  tab.focus(canvas())
+  tab.key_down("space")
+  for _ in 0..5 { tab.press("right") }
+  tab.focus("Castle")
+  expect caption(tab).starts_with("Add more lines")
 }

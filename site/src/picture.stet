@@ -1,9 +1,13 @@
 // The canvas, and the loop that keeps it moving.
 import browser
+import ./commands
 import ./hand
 import ./paint/afloat { paint_berg, paint_grip }
-import ./paint/drawing { paint_invitation, paint_question, paint_sketch, paint_wet_ink }
+import ./paint/drawing {
+  paint_cursor, paint_invitation, paint_question, paint_sketch, paint_wet_ink,
+}
 import ./paint/easel { Easel }
+import ./paint/forces { paint_forces }
 import ./paint/melting { paint_brush, paint_debris }
 import ./paint/scenery { paint_foreground, paint_scenery }
 import ./paint/search { paint_search }
@@ -17,14 +21,18 @@ const longest_frame = 0.25
 
 pub view Picture() {
   <canvas
-    role="img"
-    aria-label="The sea at dusk"
+    role="application"
+    aria-label="The sea. Move with the arrow keys, and hold Space to draw, push or melt."
+    tabindex="0"
     class.pushing={session.phase is :afloat(_) and hand.tool == :push}
     on.pointerdown={hand.press(event)}
     on.pointermove={hand.move(event)}
     on.pointerup={hand.lift(event)}
     on.pointercancel={hand.interrupt(event)}
     on.pointerleave={hand.leave()}
+    on.keydown={hand.press_key(event)}
+    on.keyup={hand.lift_key(event)}
+    on.blur={hand.lose_keys()}
     on.mount={await animate(element)}
   ></canvas>
 }
@@ -36,7 +44,7 @@ fn animate(canvas: HTMLCanvasElement) {
     now = await Window.next_frame()
     seconds = min((now - last_frame) / 1000.0, longest_frame)
     last_frame = now
-    time += seconds
+    if not Window.matches_media("(prefers-reduced-motion: reduce)") { time += seconds }
 
     session.advance(seconds, hand.grip)
     hand.keep_melting()
@@ -73,6 +81,7 @@ fn paint(easel: Easel) {
   }
 
   paint_foreground(easel)
+  if hand.is_on_keys { paint_cursor(easel, hand.spot) }
 }
 
 fn paint_drawing(easel: Easel) {
@@ -88,6 +97,7 @@ fn paint_drawing(easel: Easel) {
 fn paint_afloat(easel: Easel, berg: Berg) {
   paint_berg(easel, berg)
   paint_debris(easel, session.debris, berg.grooves.value)
+  if commands.shows_forces { paint_forces(easel, berg.floe) }
   if hand.grip is some(grip) { paint_grip(easel, berg, grip) }
   if hand.tool == :melt and hand.is_over_canvas {
     paint_brush(easel, hand.brush, hand.gesture is :melting(_))

@@ -39,6 +39,7 @@ view Tools() {
   <div class="group tools" role="group" aria-label="Tools">
     <Button command={:push} aria-pressed={hand.tool == :push}/>
     <Button command={:melt} class="warm" aria-pressed={hand.tool == :melt}/>
+    <IconButton command={:forces} aria-pressed={commands.shows_forces}/>
   </div>
 }
 
@@ -49,13 +50,14 @@ view Button(command: Command, ...button) {
   </button>
 }
 
-view IconButton(command: Command) {
+pub view IconButton(command: Command, ...button) {
   <button
     class="ghost icon"
     aria-label={command.label}
     data-tip={command.label}
     disabled={not commands.is_available(command)}
     on.click={commands.run(command)}
+    ...
   >
     <Icon name={command.icon}/>
   </button>

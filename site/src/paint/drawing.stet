@@ -3,6 +3,7 @@ import browser
 import ../rules/buoyancy { as_drawn }
 import ../rules/floe { Floe }
 import ../rules/line { Line }
+import ../rules/plane { Point, point }
 import ../rules/samples { Sample }
 import ../rules/sketch { Sketch }
 import ../rules/skyline { pen_radius }
@@ -47,4 +48,13 @@ pub fn paint_question(easel: Easel) {
     easel.camera.origin.x,
     easel.horizon() + depth * 0.5 + 4.0 * easel.time.sin(),
   )
+}
+
+// Shows where the arrow keys have moved the pointer to.
+pub fn paint_cursor(easel: Easel, place: Point) {
+  center = easel.camera.to_screen(place)
+  (across, down) = (point(11.0, 0.0), point(0.0, 11.0))
+  cross: List<Line> = [[center - across, center + across], [center - down, center + down]]
+  easel.stroke_lines(cross, "#071a36", 5.0)
+  easel.stroke_lines(cross, "#ffd9a0", 2.5)
 }
