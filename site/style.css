@@ -4,7 +4,6 @@
 
 :root {
   --font-sans: ui-rounded, "SF Pro Rounded", "Nunito", "Segoe UI", system-ui, sans-serif;
-  --font-heading: "Iowan Old Style", "Palatino Linotype", Palatino, Georgia, "Liberation Serif", serif;
   --radius: 14px;
 
   /* This is the color at the bottom of the canvas, so the sea seems to go on behind the buttons. */
@@ -74,6 +73,7 @@ body {
   h1 {
     margin: 0;
     font-size: clamp(1.3rem, 3.2vw, 2rem);
+    font-family: "Iowan Old Style", "Palatino Linotype", Palatino, Georgia, serif;
     font-style: italic;
     font-weight: 500;
   }
@@ -115,12 +115,15 @@ body {
 
 .toolbar {
   grid-area: toolbar;
-  display: flex;
-  flex-wrap: wrap;
-  gap: 10px 24px;
+  display: grid;
+  grid-template-columns: 1fr auto 1fr;
+  gap: 8px 12px;
   align-items: center;
-  justify-content: space-between;
   padding: 10px 20px 16px;
+
+  > :last-child {
+    justify-self: end;
+  }
 
   .group {
     display: flex;
@@ -132,6 +135,7 @@ body {
     min-width: 44px;
     min-height: 44px;
     border-radius: 22px;
+    white-space: nowrap;
     font-size: 1rem;
   }
 
@@ -142,6 +146,11 @@ body {
     &:hover {
       background: rgb(120 190 255 / 0.2);
     }
+  }
+
+  .icon svg {
+    width: 20px;
+    height: 20px;
   }
 
   .samples > span {
@@ -214,6 +223,10 @@ body {
   width: min(40rem, 100vw - 24px);
   background: var(--panel);
 
+  p {
+    color: inherit;
+  }
+
   h2 {
     outline: none;
     font-size: 1.5rem;
@@ -230,8 +243,12 @@ body {
   --toasts-inset: auto 16px 84px auto;
 }
 
-/* rules/camera.stet keeps the berg clear of the gauges and the album, and has this width too. */
-@media (width >= 960px) {
+/* rules/camera.stet keeps the berg clear of the gauges and the album, and has this rule too. */
+@media (width >= 780px) and (orientation: landscape) {
+  .seascape > header {
+    right: 190px;
+  }
+
   .shelf {
     z-index: 1;
     grid-area: seascape;
@@ -243,5 +260,70 @@ body {
 
   .toasts {
     --toasts-inset: auto 200px 84px auto;
+  }
+}
+
+@media (width < 780px), (orientation: portrait) {
+  .seascape > header {
+    inset: 8px 14px auto;
+  }
+
+  .gauges {
+    inset: auto 0 4px;
+    display: flex;
+    justify-content: space-evenly;
+    text-align: center;
+
+    dd {
+      font-size: 1.1rem;
+    }
+  }
+
+  /* The postcards lie on their sides, to leave more height for the sea. */
+  .shelf {
+    li {
+      grid-template-columns: 76px auto auto auto;
+      width: auto;
+      padding-inline-end: 4px;
+    }
+
+    .open {
+      grid-column: 1;
+    }
+
+    p {
+      padding-inline-end: 6px;
+    }
+  }
+}
+
+@media (width < 780px) {
+  .toolbar {
+    grid-template-columns: auto 1fr;
+    column-gap: 0;
+    padding: 6px 8px 12px;
+
+    > :nth-child(2) {
+      grid-area: 1 / 1 / auto / -1;
+      justify-content: center;
+    }
+
+    .group:not(.tools, .samples) {
+      gap: 0;
+    }
+
+    button {
+      min-width: 40px;
+      padding-inline: 12px;
+      font-size: 0.9rem;
+    }
+
+    button.icon {
+      padding-inline: 0;
+    }
+  }
+
+  .toasts {
+    --toasts-inset: 96px 12px auto auto;
   }
 }

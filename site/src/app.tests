@@ -101,3 +101,24 @@ test "the forces of a berg at rest are in line, with the weight pointing down" {
 fn is_gold(tab: BrowserTab, x: F64, y: F64) -> Bool {
   tab.color_at(canvas(), x, y) == TestColor { r: 255, g: 194, b: 77, a: 255 }
 }
+
+test "every screen fits a small phone" {
+  tab = open_page()
+  tab.resize(360, 640)
+  tab.click("Whale")
+  expect not tab.overflows_horizontally(css("html"))
+  find_the_rest(tab)
+  tab.click("Save stage")
+  expect not tab.overflows_horizontally(css("html"))
+  toolbar = tab.bounding_box(css(".toolbar"))
+  expect toolbar.y + toolbar.height <= 640.0 and tab.bounding_box(canvas()).height > 400.0
+}
+
+test "random clicks, keys and reloads break nothing" {
+  set_time_limit(3m)
+  tab = open_page()
+  tab.resize(480, 480)
+  tab.click("Castle")
+  find_the_rest(tab)
+  tab.run_random_steps(60)
+}

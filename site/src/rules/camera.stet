@@ -4,7 +4,7 @@ import ./plane { Bounds, Point, point }
 // These are in pixels, and follow style.css. The heading covers the top of the canvas. On a wide
 // screen the gauges and the album cover its sides, and otherwise the gauges cover its bottom.
 const heading_height = 104.0
-const wide_screen = 960.0
+const wide_screen = 780.0
 const side_width = 190.0
 const gauges_height = 48.0
 
@@ -26,7 +26,7 @@ pub fn Camera.for_drawing(screen: Point) -> Camera {
 // Fits the subject into the part of the canvas that nothing covers.
 pub fn Camera.framing(subject: Bounds, screen: Point) -> Camera {
   top = min(heading_height, screen.y / 4.0)
-  (sides, bottom) = if screen.x >= wide_screen {
+  (sides, bottom) = if screen.x >= max(wide_screen, screen.y) {
     (side_width, 0.0)
   } else {
     (0.0, min(gauges_height, screen.y / 6.0))
