@@ -3,8 +3,11 @@ import ./hand
 import ./rules/berg { Berg }
 import ./session
 
-// A berg that's further than this from upright, in degrees, has rolled over.
+// These are degrees from upright.
+const leaning = 8.0
 const rolled = 45.0
+
+const how_to_melt = "Rub the ice to melt it. Take enough off its sides, and it will roll."
 
 pub live text = match session.phase {
   :drawing => while_drawing()
@@ -23,20 +26,32 @@ fn while_drawing() -> Text {
   }
 }
 
+// These go by how the berg really lies, and not by what was expected of it.
 fn while_afloat(berg: Berg) -> Text {
-  is_whole = berg.share_left() >= 1.0
-  has_rolled = berg.floe.degrees_from_upright() > rolled
-  if is_whole and not berg.was_accepted {
-    "No shape we tried could hold that up, so over it goes. A wider base would help."
-  } else if is_whole and has_rolled {
-    "That was more than a small push! It rolled over."
-  } else if is_whole and hand.tool == :push {
-    "It floats, just as you drew it! Give it a push, or melt it with the warm brush."
-  } else if has_rolled and berg.stripes().is_empty() {
-    "It rolled over, to find a new way to float."
-  } else if has_rolled {
-    "It rolled over! Each stripe is a place where the waterline used to be."
+  tilt = berg.floe.degrees_from_upright()
+  if berg.share_left() < 1.0 { return while_melting(berg, tilt) }
+
+  if not berg.was_accepted and tilt > rolled {
+    "No shape we tried could hold that up, so over it went. A wider base would help."
+  } else if not berg.was_accepted {
+    "No shape we tried would keep that steady and upright. Watch what it does…"
+  } else if tilt > rolled or (tilt > leaning and berg.has_resettled()) {
+    "That was more than a small push! It has found another way to float."
+  } else if hand.tool == :melt {
+    how_to_melt
   } else {
-    "Rub the ice to melt it. Take enough off its sides, and it will roll."
+    "It floats, just as you drew it! Give it a push, or melt it with the warm brush."
+  }
+}
+
+fn while_melting(berg: Berg, tilt: F64) -> Text {
+  if tilt > rolled and not berg.stripes().is_empty() {
+    "It rolled over! Each stripe is a place where the waterline used to be."
+  } else if tilt > rolled {
+    "It rolled over, to find a new way to float."
+  } else if hand.tool == :melt {
+    how_to_melt
+  } else {
+    "Give it a push. Is it as steady as it was?"
   }
 }

@@ -20,9 +20,9 @@ test "a drawn hut gets an underside, and floats upright with a tenth showing" {
 
 test "the flamingo is said to tip over, and does" {
   tab = open_afloat("Flamingo")
-  expect caption(tab).starts_with("No shape we tried")
+  expect caption(tab).starts_with("No shape we tried would keep that steady")
   wait(5s)
-  expect reading(tab, "Tilt") > 75
+  expect reading(tab, "Tilt") > 75 and caption(tab).contains("so over it went")
 }
 
 test "the drawing is as it was after a float, and can be added to" {

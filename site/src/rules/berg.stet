@@ -60,6 +60,9 @@ pub fn Berg.advance(edit self, seconds: F64, grip: Grip? = none) {
 
 pub fn Berg.stripes(self) -> List<Stripe> { @marks.stripes(@floe) }
 
+// Whether it has come to rest anywhere but at its first waterline.
+pub fn Berg.has_resettled(self) -> Bool { @marks.all.size > 1 }
+
 // Pushes the ice at or near a place in the world, and returns the spot of the ice that's now held.
 pub fn Berg.push(edit self, place: Point, reach: F64) -> Point? {
   spot = @floe.to_ice(place)

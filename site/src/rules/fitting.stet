@@ -9,7 +9,7 @@ import ./verdict { Verdict, is_balanced, judge, rights_itself, supports_weight, 
 
 // The search begins with the deep, narrow berg of the posters, and works outward. It stops short of
 // a thin raft, which could hold up anything but wouldn't be an iceberg.
-const breadths: List<F64> = [0.6, 0.9, 1.2, 1.5, 1.8, 2.1, 2.4, 2.7, 3.0, 3.4, 3.8, 4.2, 4.6]
+const breadths: List<F64> = [0.6, 1.0, 1.4, 1.8, 2.1, 2.4, 2.8, 3.2, 3.7, 4.2, 4.8, 5.4, 6.0]
 const least_breadth_for_ledges = 1.6
 
 // A berg that has turned this many degrees has plainly fallen, and isn't just leaning.
@@ -32,6 +32,7 @@ pub type Attempt {
       and is_balanced(@outline)
       and every degrees in trial_tilts { rights_itself(@outline, degrees) })
 
+// Any point of the underside that isn't under the water is left out.
 pub fn Attempt.new(tip: Tip, underside: [Point]) -> Attempt {
   claim identical(result.tip, tip)
 

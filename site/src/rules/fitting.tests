@@ -1,5 +1,5 @@
 import ./helpers { has_crossing, path, scribble, tip_of }
-import ./plane { Bounds }
+import ./plane { Bounds, point }
 import ./samples { Sample }
 import ./shape { bulk_of }
 import ./sketch { Sketch }
@@ -53,4 +53,15 @@ test "any scribble gets sound undersides, and either floats or falls" (
   }
 
   expect (found.kept.verdict == :floats) == (found.kept.fall() == 0)
+}
+
+test "each design is wider than the last, even under two posts that stand far apart" {
+  post = path([(0.0, 0.0), (0.0, -100.0)])
+  tip = Sketch.of([post, post.map(spot => spot + point(500.0, 0.0))]).tip else panic("it's a tip")
+  var rng = random.new(1), last_width = 512.0
+  for breadth in breadths {
+    width = Bounds.around(invent(tip, Design { breadth, has_ledges: true }, edit rng)).size().x
+    expect width > last_width
+    last_width = width
+  }
 }

@@ -24,8 +24,10 @@ data Rib { x: F64, sag: F64, share: F64 }
 pub fn invent(tip: Tip, design: Design, edit rng: Rng) -> Line {
   above = bulk_of([tip.points])
   area = above.area * ice_density / (1.0 - ice_density)
+
+  // However narrow the design, it has to reach out past both of the tip's feet.
   stance = max(tip.right_foot() - above.center.x, above.center.x - tip.left_foot())
-  reach = max((area * design.breadth).sqrt() / 2.0, stance * 1.08)
+  reach = max((area * design.breadth).sqrt() / 2.0, stance * (1.0 + design.breadth / 8.0))
   rim_depth = area / (2.0 * reach) * between(edit rng, 0.26, 0.36)
 
   left_rim = point(above.center.x - reach, rim_depth)
