@@ -14,6 +14,9 @@ pub data Entry { key id: Text, number: Int, berg: Berg }
 
 live records = storage.records<Saved>("stages")
 
+// A stage that's removed may yet be put back, so its number isn't given to another.
+var highest_removed: u32 = 0
+
 // The newest comes first. One that's damaged is left out, but stays in storage.
 pub live entries = @records.all
   .map((id, saved) => Berg.from_stage(saved.stage)
@@ -30,8 +33,10 @@ pub fn save(berg: Berg) {
     return
   }
 
-  number = (@records.all.values().map(saved => saved.number).max() else 0) + 1
+  highest = @records.all.values().map(saved => saved.number).max() else 0
+  number = max(highest, @highest_removed) + 1
   @records.set(page.uuid(), Saved { number, stage })
+  toasts.show("Saved as stage {number}.", kind: :success, duration: 2s)
 }
 
 pub action remove(id: Text) {
@@ -39,6 +44,7 @@ pub action remove(id: Text) {
 
   saved = copy (@records.all.get(id) else return)
   @records.remove(id)
+  @highest_removed = max(@highest_removed, saved.number)
   if await toasts.show_with_button("Stage {saved.number} removed.", "Put it back") {
     @records.set(id, saved)
   }

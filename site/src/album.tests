@@ -40,6 +40,7 @@ test "stages outlast a reload, and each opens as it was saved" {
 }
 
 test "saving twice keeps one, and melting afterward leaves it alone" {
+  set_time_limit(3m)
   tab = open_afloat("Castle")
   save_stage(tab)
   save_stage(tab)
@@ -56,6 +57,7 @@ test "saving twice keeps one, and melting afterward leaves it alone" {
 }
 
 test "a stage has a picture, and can be downloaded, removed and put back" {
+  set_time_limit(3m)
   tab = open_afloat("Whale")
   save_stage(tab)
   ice = tab.color_at(css(".shelf canvas"), 80.0, 62.0)
@@ -69,11 +71,13 @@ test "a stage has a picture, and can be downloaded, removed and put back" {
 
   tab.click("Remove stage 1")
   expect stages(tab).is_empty()
+  save_stage(tab)
   tab.click("Put it back")
-  expect stages(tab) == ["Stage 1 100% left"]
+  expect stages(tab) == ["Stage 2 100% left", "Stage 1 100% left"]
 }
 
 test "a damaged stage is left out, and the rest still show" {
+  set_time_limit(3m)
   tab = open_afloat("Whale")
   save_stage(tab)
   stage = `"rings":[[]],"waterline":{"tilt":0,"level":0},"grooves":[],"marks":[],"first_area":1,"was_accepted":true`

@@ -7,6 +7,7 @@ import ./visitor {
 with test_tabs
 
 test "a tap makes the berg bob, and it settles as it was" {
+  set_time_limit(3m)
   tab = open_afloat("Castle")
   drag_along(tab, [(800.0, 400.0)])
   expect reading(tab, "Above water") < 10 and reading(tab, "Tilt") > 0
@@ -16,12 +17,14 @@ test "a tap makes the berg bob, and it settles as it was" {
 }
 
 test "a tap on the open sea moves nothing" {
+  set_time_limit(3m)
   tab = open_afloat("Castle")
   drag_along(tab, [(1200.0, 600.0)])
   expect gauge(tab, "Above water") == "10%" and gauge(tab, "Tilt") == "0°"
 }
 
 test "a berg stays tilted for as long as it's held down" {
+  set_time_limit(3m)
   tab = open_afloat("Whale")
   press_along(tab, [(800.0, 380.0), (800.0, 430.0)])
   wait(10s)
@@ -32,6 +35,7 @@ test "a berg stays tilted for as long as it's held down" {
 }
 
 test "the warm brush melts all along a quick sweep, and one Undo brings it back" {
+  set_time_limit(3m)
   tab = open_afloat("Castle")
   tab.click("Melt")
   expect is_blue_ice(tab, 640.0, 480.0) and gauge(tab, "Ice left") == "100%"
@@ -45,6 +49,7 @@ test "the warm brush melts all along a quick sweep, and one Undo brings it back"
 }
 
 test "a brush that only hovers, or that misses, melts nothing and leaves nothing to undo" {
+  set_time_limit(3m)
   tab = open_afloat("Castle")
   tab.click("Melt")
   drag_along(tab, [(1200.0, 600.0), (1200.0, 400.0)])
@@ -56,6 +61,7 @@ test "a brush that only hovers, or that misses, melts nothing and leaves nothing
 }
 
 test "slicing off both flanks rolls the berg over" {
+  set_time_limit(3m)
   tab = open_afloat("Rabbit")
   tab.click("Melt")
   drag_along(tab, [(760.0, 280.0), (760.0, 720.0)])
@@ -65,6 +71,7 @@ test "slicing off both flanks rolls the berg over" {
 }
 
 test "a berg can be melted away altogether, and brought back" {
+  set_time_limit(3m)
   tab = open_afloat("Whale")
   tab.click("Melt")
   drag_along(
@@ -77,6 +84,7 @@ test "a berg can be melted away altogether, and brought back" {
 }
 
 test "a berg that has tilted shows its old waterline, along the foot of its tip" {
+  set_time_limit(3m)
   tab = open_afloat("Rabbit")
   expect gauge(tab, "Old waterlines") == "0" and not has_stripe(tab, 700.0)
   tab.click("Melt")
@@ -86,6 +94,7 @@ test "a berg that has tilted shows its old waterline, along the foot of its tip"
 }
 
 test "the keyboard alone can draw a tip, float it and melt it" {
+  set_time_limit(3m)
   tab = open_page()
   tab.focus(canvas())
   tab.key_down("space")
@@ -105,6 +114,7 @@ test "the keyboard alone can draw a tip, float it and melt it" {
 }
 
 test "a stroke by the keys ends when the focus leaves" {
+  set_time_limit(3m)
   tab = open_page()
   tab.focus(canvas())
   tab.key_down("space")

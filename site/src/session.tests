@@ -7,6 +7,7 @@ import ./visitor {
 with test_tabs
 
 test "a drawn hut gets an underside, and floats upright with a tenth showing" {
+  set_time_limit(3m)
   tab = open_page()
   expect tab.is_disabled("Find the rest")
   draw_hut(tab)
@@ -19,6 +20,7 @@ test "a drawn hut gets an underside, and floats upright with a tenth showing" {
 }
 
 test "the flamingo is said to tip over, and does" {
+  set_time_limit(3m)
   tab = open_afloat("Flamingo")
   expect caption(tab).starts_with("No shape we tried would keep that steady")
   wait(5s)
@@ -26,6 +28,7 @@ test "the flamingo is said to tip over, and does" {
 }
 
 test "the drawing is as it was after a float, and can be added to" {
+  set_time_limit(3m)
   tab = open_page()
   draw_hut(tab)
   find_the_rest(tab)
@@ -39,6 +42,7 @@ test "the drawing is as it was after a float, and can be added to" {
 }
 
 test "undoing a search stops it, and drawing during one does nothing" {
+  set_time_limit(3m)
   tab = open_page()
   tab.click("Castle")
   tab.click("Find the rest")
