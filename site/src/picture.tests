@@ -1,0 +1,96 @@
+// These read the canvas back, for a berg whose place on it can be worked out by hand.
+import json
+import math { pi }
+import test_tabs { BrowserTab, TestColor, wait }
+import ./album { Saved }
+import ./rules/buoyancy { Waterline }
+import ./rules/helpers { block }
+import ./rules/stage { Stage }
+import ./rules/stripes { Mark }
+import ./visitor { canvas, drag_along, gauge, is_blue_ice, is_white_ice, open_page }
+
+with test_tabs
+
+// A column 200 wide and 600 high, which has fallen clockwise and floats on its side. The camera
+// puts its middle at (640, 417) and zooms by 1.397, so it spans 221 to 1059 across and 277 to 557
+// down, with the surface at 305.
+fn open_fallen_column() -> BrowserTab {
+  stage = Stage {
+    rings: [block(-100.0, -300.0, 100.0, 300.0)],
+    waterline: Waterline { tilt: pi / 2.0, level: -80.0 },
+    grooves: [],
+    marks: [
+      Mark { number: 0, waterline: Waterline { tilt: 0.0, level: -200.0 } },
+      Mark { number: 2, waterline: Waterline { tilt: pi / 4.0, level: 0.0 } },
+    ],
+    first_area: 160_000.0,
+    was_accepted: true,
+  }
+
+  tab = open_page()
+  tab.store_file("stages/column", json.encode(Saved { number: 1, stage }).bytes)
+  wait(400ms)
+  tab.click("Open stage 1")
+  wait(3s)
+  tab
+}
+
+fn is_pink(color: TestColor) -> Bool { color.r > 200 and color.g < 170 }
+fn is_green(color: TestColor) -> Bool { color.g > 200 and color.b < 180 }
+
+test "the ice, its stripes and its gauges all show how it lies" {
+  tab = open_fallen_column()
+  expect is_white_ice(tab, 300.0, 290.0) and not is_white_ice(tab, 300.0, 270.0)
+  expect is_blue_ice(tab, 230.0, 545.0) and not is_blue_ice(tab, 212.0, 545.0)
+  expect is_blue_ice(tab, 1050.0, 545.0) and not is_blue_ice(tab, 1050.0, 565.0)
+
+  // The top of the column is now on the right, and the second stripe runs down to the right.
+  expect is_pink(tab.color_at(canvas(), 919.0, 450.0))
+  expect not is_pink(tab.color_at(canvas(), 361.0, 450.0))
+  expect is_green(tab.color_at(canvas(), 710.0, 487.0))
+  expect not is_green(tab.color_at(canvas(), 570.0, 487.0))
+  readings = ["Above water", "Tilt", "Ice left", "Old waterlines"].map(name => gauge(tab, name))
+  expect readings == ["10%", "90°", "75%", "2"]
+}
+
+test "the weight acts from the middle of the ice, and the lift from the middle of its wet part" {
+  (gold, white) =
+    (TestColor { r: 255, g: 194, b: 77, a: 255 }, TestColor { r: 255, g: 255, b: 255, a: 255 })
+  tab = open_fallen_column()
+  expect tab.color_at(canvas(), 640.0, 490.0) != gold
+  tab.click("Show the forces")
+  wait(400ms)
+
+  // Each arrow is 84 long. The weight's starts at 417, and the lift's 14 pixels lower.
+  expect tab.color_at(canvas(), 640.0, 417.0) == gold
+    and tab.color_at(canvas(), 640.0, 498.0) == gold
+  expect tab.color_at(canvas(), 640.0, 350.0) == white
+    and tab.color_at(canvas(), 640.0, 341.0) != white
+}
+
+test "a piece that's cut off floats for a while, and then is gone" {
+  tab = open_fallen_column()
+  tab.click("Melt")
+  drag_along(tab, [(340.0, 230.0), (340.0, 620.0)])
+
+  // The brush clears the ice up to 374, which leaves 490 of the 800 units that there once were.
+  expect gauge(tab, "Ice left") == "61%"
+  expect List.filled_by(8, i => 140.0 + F64(i) * 20.0).any(x => is_blue_ice(tab, x, 420.0))
+  wait(5s)
+  expect not List.filled_by(8, i => 120.0 + F64(i) * 20.0).any(x => is_blue_ice(tab, x, 420.0))
+}
+
+test "the underside fades in" {
+  set_time_limit(3m)
+  tab = open_page()
+  tab.click("Whale")
+  tab.click("Find the rest")
+  wait(1s)
+  var blues = List<Int>()
+  for _ in 0..25 {
+    wait(200ms)
+    blues.push(tab.color_at(canvas(), 640.0, 520.0).b)
+  }
+
+  expect blues.count(blue => 130 < blue < 200) >= 2 and blues[24] > 200
+}
