@@ -15,8 +15,8 @@ const least_breadth_for_ledges = 1.6
 // A berg that has turned this many degrees has plainly fallen, and isn't just leaning.
 const right_over = 75
 
-// A tip with one underside joined to it, and how that turned out. There's no other way to get a
-// berg, so these claims hold for every one that's put in the water.
+// A tip with one underside joined to it, and how that turned out. A new berg can only be launched
+// from one of these, so the claims hold for every one.
 pub type Attempt {
   pub readonly tip: Tip,
   pub readonly outline: Ring,
