@@ -20,7 +20,7 @@ It's written in Stet, whose pages are experimental, and it has only been tried i
 ## The rules that it keeps
 
 **Fitting an underside never moves a point of the drawn tip.**
-- Proved: every outline that's tried begins with exactly the tip's points, and has no other point above the water. The one that was kept is launched unchanged, with no tilt.
+- Proved: every outline that's tried begins with exactly the tip's points, and has no other point above the water. Launching an outline doesn't change it or tilt it.
 - Only tested: that the tip follows the strokes, and that an accepted berg stays at the height where it was drawn. The camera does pull back to show the underside.
 
 **An underside is accepted only if it supports the weight and rights itself after a small tilt.**
@@ -28,7 +28,7 @@ It's written in Stet, whose pages are experimental, and it has only been tried i
 - Only tested: the arithmetic inside those checks, against textbook formulas and a count of wet squares. Tilts between the ones listed are tested too, by letting generated bergs go and watching them come back.
 
 **When none is found, the berg is shown honestly tipping over.**
-- Proved: the search gives up only after all 13 of its shapes have been rejected, and a rejected berg is never launched as a success. Passing time never changes a piece's shape.
+- Proved: the search gives up only after all 13 of its shapes have been rejected, and a rejected berg is never launched as a success. Passing time never changes a berg's shape.
 - Only tested: that the search succeeds for ordinary drawings, and that a rejected berg falls. It's nudged once, and then moves by the same physics as any other. So the rare near miss only leans, and the caption doesn't say that it went over.
 
 **Melting and saving.**
@@ -38,7 +38,7 @@ It's written in Stet, whose pages are experimental, and it has only been tried i
 ## What was decided
 
 - The berg is a flat slice of evenly dense ice, nine tenths as heavy as seawater. Water runs through any hole that's melted in it.
-- A deep, narrow berg can't hold up a tall tip, so most undersides are wide, with ledges that just reach the surface. The search stops at six times as wide as deep, unless the tip's feet are further apart than that. "None is found" doesn't mean that none exists.
+- A deep, narrow berg can't hold up a tall tip, so most undersides are wide, with ledges that just reach the surface. The search stops at a width of six times the average depth, unless the tip's feet are further apart than that. "None is found" doesn't mean that none exists.
 - Gaps of a fingertip are closed. A stroke that stands alone has its ends dropped to the sea, a loop in the sky gets a stalk, and what's drawn under the water is ignored. A space that's closed in by lines and the sea is ice, even between an animal's legs.
 - When the berg is cut in two, the larger piece goes on. The other floats in front of it for a few seconds and fades, and they don't collide.
 - A berg keeps its last 12 waterlines. Only saved stages outlast a reload.

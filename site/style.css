@@ -263,6 +263,14 @@ body {
   }
 }
 
+/* On a phone that's on its side, one column of gauges would reach up into the sky. */
+@media (width >= 780px) and (height < 560px) {
+  .gauges {
+    grid-template-columns: auto auto;
+    gap: 6px 14px;
+  }
+}
+
 @media (width < 780px), (orientation: portrait) {
   .seascape > header {
     inset: 8px 14px auto;

@@ -54,6 +54,8 @@ pub fn Berg.launch(attempt: Attempt, take grooves: List<Line>) -> Berg {
 }
 
 pub fn Berg.advance(edit self, seconds: F64, grip: Grip? = none) {
+  claim identical(@floe.rings, old @floe.rings)
+
   @floe.advance(seconds, grip: grip)
   @marks.watch(@floe, seconds, grip is not none)
 }
