@@ -1,3 +1,4 @@
+import ./camera { Camera }
 import ./helpers { block, has_crossing, path, scribble }
 import ./shape { bulk_of }
 
@@ -79,4 +80,37 @@ test "any scribbles make one clean outline round every drawn point" (strokes: [[
 test "a stroke stops at the edge of the sheet" {
   sketch = Sketch.of([path([(0.0, 0.0), (0.0, -90.0), (1e9, -90.0)])])
   expect sketch.lines == [path([(0.0, 0.0), (0.0, -90.0), (2000.0, -90.0)])]
+}
+
+// These take pixels of a 1280 by 800 window, where the sea is at about 548.
+fn on_screen(pixels: [(Int, Int)]) -> Line {
+  camera = Camera.for_drawing(point(1280.0, 730.0))
+  pixels.map(((x, y)) => camera.to_world(point(F64(x), F64(y))))
+}
+
+fn expect_ice(strokes: [Line], ice: [(Int, Int)] = [], sky: [(Int, Int)] = []) {
+  sketch = Sketch.of(strokes)
+  for spot in on_screen(ice) { expect is_ice(sketch, spot.x, spot.y) }
+  for spot in on_screen(sky) { expect not is_ice(sketch, spot.x, spot.y) }
+}
+
+fn walls() -> Line { on_screen([(540, 560), (540, 400), (740, 400), (740, 560)]) }
+fn arms() -> Line { on_screen([(540, 330), (740, 330)]) }
+
+test "a roof that lies on walls has sky under both eaves, whichever corner it's begun at" {
+  roof = on_screen([(480, 400), (640, 280), (800, 400), (480, 400)])
+  from_right = on_screen([(800, 400), (480, 400), (640, 280), (800, 400)])
+  for strokes in [[walls(), roof], [walls(), from_right]] {
+    expect_ice(strokes, ice: [(640, 480), (640, 350)], sky: [(510, 480), (770, 480)])
+  }
+}
+
+test "a beam that lies on walls has sky under both ends" {
+  expect_ice([walls(), on_screen([(480, 400), (800, 400)])], sky: [(510, 480), (770, 480)])
+}
+
+test "a stick person has sky under the arms, and ice between the legs" {
+  body = on_screen([(640, 260), (640, 440)])
+  (left, right) = (on_screen([(640, 440), (580, 560)]), on_screen([(640, 440), (700, 560)]))
+  expect_ice([body, left, right, arms()], ice: [(640, 520)], sky: [(570, 420), (710, 420)])
 }
