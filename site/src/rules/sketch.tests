@@ -114,3 +114,54 @@ test "a stick person has sky under the arms, and ice between the legs" {
   (left, right) = (on_screen([(640, 440), (580, 560)]), on_screen([(640, 440), (700, 560)]))
   expect_ice([body, left, right, arms()], ice: [(640, 520)], sky: [(570, 420), (710, 420)])
 }
+
+type Slant = level | upright | rising | falling
+type Reach = u8 where it <= 2
+
+// A straight stroke through some spot that's already drawn, which reaches this many squares each
+// way.
+data Branch { through: u8, slant: Slant, back: Reach, ahead: Reach }
+
+// On squares this large, two strokes either meet or are well over a fingertip apart.
+const square = 80.0
+
+// A post on the sea, and strokes that are each held up by an earlier one.
+fn scaffold(branches: [Branch]) -> List<Line> {
+  var spots = path([(0.0, -square), (0.0, -2.0 * square), (0.0, -3.0 * square)])
+  var strokes: List<Line> = [[point(0.0, 0.0), spots[2]]]
+  for branch in branches {
+    step = match branch.slant {
+      :level => point(square, 0.0)
+      :upright => point(0.0, square)
+      :rising => point(square, -square)
+      :falling => point(square, square)
+    }
+
+    start = spots[Int(branch.through) % spots.size] - step * F64(branch.back)
+    stroke = List.filled_by(max(branch.back + branch.ahead, 1) + 1, i => start + step * F64(i))
+    spots.append(stroke.filter(spot => spot.y < 0.0))
+    strokes.push(stroke)
+  }
+
+  strokes
+}
+
+// Looks in each of the four triangles that strokes can cut a square into.
+fn expect_only_what_is_drawn(strokes: [Line]) {
+  sketch = Sketch.of(strokes)
+  bare: List<Line> = [skyline(sketch.lines)]
+  for column in -8..8 {
+    for row in 1..=8 {
+      for within in path([(0.5, 0.2), (0.8, 0.5), (0.5, 0.8), (0.2, 0.5)]) {
+        spot = (point(F64(column), F64(-row)) + within) * square
+        expect is_ice(sketch, spot.x, spot.y) == covers(bare, spot)
+      }
+    }
+  }
+}
+
+test "strokes that are held up make just the ice that they draw or enclose" (
+  branches: [Branch; 5],
+) {
+  expect_only_what_is_drawn(scaffold(branches))
+}
