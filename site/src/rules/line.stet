@@ -1,5 +1,5 @@
 // Open lines, such as the strokes of a pen.
-import ./plane { Point, at_surface, distance, distance_to_segment, nearest_on_segment }
+import ./plane { Bounds, Gap, Point, at_surface, distance, distance_to_segment, nearest_on_segment }
 
 pub type Line = List<Point>
 
@@ -25,6 +25,35 @@ pub fn nearest_on(lines: [Line], target: Point) -> Point? {
   }
 
   nearest
+}
+
+// The gap from each segment of `lines` to each segment of `others` that's within `reach` of it.
+pub fn gaps_between(lines: [Line], others: [Line], reach: F64) -> List<Gap> {
+  var gaps = List<Gap>()
+  nearby = segments_in(others, Bounds.around_all(lines).grown(reach))
+  for (a, b) in segments_in(lines, Bounds.around_all(others).grown(reach)) {
+    room = Bounds.around([a, b]).grown(reach)
+    for (c, d) in nearby {
+      if not room.meets(Bounds.around([c, d])) { continue }
+      gap = Gap.between(a, b, c, d)
+      if gap.width() <= reach { gaps.push(gap) }
+    }
+  }
+
+  gaps
+}
+
+fn segments_in(lines: [Line], room: Bounds) -> List<(Point, Point)> {
+  var segments = List<(Point, Point)>()
+  for line in lines {
+    var from = line.first() else continue
+    for to in line {
+      if room.meets(Bounds.around([from, to])) { segments.push((from, to)) }
+      from = to
+    }
+  }
+
+  segments
 }
 
 // The stretches of a line that are out of the water, each cut where it meets the surface.

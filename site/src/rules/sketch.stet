@@ -1,5 +1,5 @@
 // Turns a child's strokes, which seldom meet up or reach the water, into one tip.
-import ./line { Line, dry_parts, length_of, nearest_on, simplified }
+import ./line { Line, dry_parts, gaps_between, length_of, nearest_on, simplified }
 import ./plane { Point, distance, point }
 import ./shape { covers }
 import ./skyline { skyline }
@@ -57,7 +57,12 @@ fn Sketch.is_on_ice(self, line: [Point]) -> Bool {
 fn Sketch.props_for(self, line: [Point]) -> List<Line> {
   start = line.first() else return []
   end = line.last() else return []
-  bridges = [start, end].filter_map(loose_end => @bridge_from(loose_end))
+  var bridges = [start, end].filter_map(loose_end => @bridge_from(loose_end))
+  if bridges.is_empty()
+      and gaps_between([line.list()], @lines, near_miss).min_by(gap => gap.width()) is some(gap) {
+    bridges.push([gap.from, gap.to])
+  }
+
   is_attached = not bridges.is_empty() or @is_on_ice(line)
   is_loop = distance(start, end) <= max(near_miss, length_of(line) / 10.0)
 

@@ -109,6 +109,11 @@ test "a beam that lies on walls has sky under both ends" {
   expect_ice([walls(), on_screen([(480, 400), (800, 400)])], sky: [(510, 480), (770, 480)])
 }
 
+test "a beam is held across a fingertip's gap, and any higher it stands alone" {
+  expect_ice([walls(), on_screen([(480, 378), (800, 378)])], ice: [(790, 378)], sky: [(510, 480)])
+  expect_ice([walls(), on_screen([(480, 374), (800, 374)])], ice: [(510, 480), (770, 480)])
+}
+
 test "a stick person has sky under the arms, and ice between the legs" {
   body = on_screen([(640, 260), (640, 440)])
   (left, right) = (on_screen([(640, 440), (580, 560)]), on_screen([(640, 440), (700, 560)]))

@@ -1,0 +1,36 @@
+import ./helpers { path, scribble }
+import ./plane { point }
+
+fn narrowest(line: Line, other: Line, reach: F64) -> Gap? {
+  gaps_between([line], [other], reach).min_by(gap => gap.width())
+}
+
+test "lines meet where they cross, where one lies along the other, and where one ends on the other" {
+  beam = path([(0.0, 0.0), (100.0, 0.0)])
+  middle = Gap { from: point(50.0, 0.0), to: point(50.0, 0.0) }
+  expect narrowest(beam, path([(50.0, -40.0), (50.0, 40.0)]), 0.0) == middle
+  expect narrowest(beam, path([(50.0, 0.0), (300.0, 0.0)]), 0.0)?.width() == 0.0
+  expect narrowest(beam, path([(50.0, 40.0), (50.0, 0.0)]), 0.0) == middle
+}
+
+test "a gap counts up to the reach, and no further" {
+  (beam, peak) = (path([(0.0, 0.0), (100.0, 0.0)]), path([(0.0, 90.0), (50.0, 10.0), (99.0, 90.0)]))
+  expect narrowest(beam, peak, 10.0) == Gap { from: point(50.0, 0.0), to: point(50.0, 10.0) }
+  expect narrowest(beam, peak, 9.9) is none
+}
+
+test "a gap runs from one line to the other, and walking along finds none narrower" (
+  steps: [(u8, u8); 2],
+  other_steps: [(u8, u8); 3],
+) {
+  (line, other) = (scribble(steps), scribble(other_steps))
+  gap = narrowest(line, other, 400.0) else panic("a scribble isn't that large")
+  expect distance_from(line, gap.from) < 1e-9 and distance_from(other, gap.to) < 1e-9
+  for step in 0..=200 {
+    expect gap.width() <= distance_from(other, line[0].mix(line[1], F64(step) / 200.0)) + 1e-9
+  }
+}
+
+fn distance_from(line: Line, spot: Point) -> F64 {
+  distance(spot, nearest_on([line], spot) else panic("a line has points"))
+}
