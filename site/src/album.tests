@@ -1,5 +1,5 @@
 import test_tabs { BrowserTab, becomes_true, css, wait }
-import ./visitor { caption, drag_along, gauge, is_white_ice, open_afloat }
+import ./visitor { caption, drag_along, find_the_rest, gauge, is_white_ice, open_afloat, open_page }
 
 with test_tabs
 
@@ -37,6 +37,21 @@ test "stages outlast a reload, and each opens as it was saved" {
   tab.click("Change the drawing")
   wait(3s)
   expect is_white_ice(tab, 700.0, 470.0) and tab.is_enabled("Find the rest")
+}
+
+test "a drawing that was begun at its head comes back from a stage with sky under its chin" {
+  set_time_limit(3m)
+  tab = open_page()
+  drag_along(tab, [(720.0, 420.0), (700.0, 300.0), (860.0, 300.0), (860.0, 430.0), (720.0, 420.0)])
+  drag_along(tab, [(540.0, 560.0), (540.0, 400.0), (740.0, 400.0), (740.0, 560.0)])
+  find_the_rest(tab)
+  save_stage(tab)
+  tab.reload()
+  wait(400ms)
+  tab.click("Open stage 1")
+  tab.click("Change the drawing")
+  wait(3s)
+  expect is_white_ice(tab, 800.0, 350.0) and not is_white_ice(tab, 800.0, 490.0)
 }
 
 test "saving twice keeps one, and melting afterward leaves it alone" {

@@ -51,6 +51,20 @@ test "strokes and a new drawing can be undone and redone" {
   expect is_white_ice(tab, 640.0, 350.0)
 }
 
+test "a prop goes when a later stroke holds its stroke up, and undo brings it back" {
+  tab = open_page()
+  drag_along(tab, [(540.0, 330.0), (740.0, 330.0)])
+  expect is_white_ice(tab, 570.0, 420.0)
+  drag_along(tab, [(640.0, 560.0), (640.0, 250.0)])
+  expect not is_white_ice(tab, 570.0, 420.0)
+  tab.click("Undo")
+  wait(400ms)
+  expect is_white_ice(tab, 570.0, 420.0)
+  tab.click("Redo")
+  wait(400ms)
+  expect not is_white_ice(tab, 570.0, 420.0)
+}
+
 test "a second finger doesn't join the stroke, and an interrupted one is dropped" {
   tab = open_page()
   tab.finger_down(canvas(), 300.0, horizon)

@@ -88,13 +88,23 @@ fn on_screen(pixels: [(Int, Int)]) -> Line {
   pixels.map(((x, y)) => camera.to_world(point(F64(x), F64(y))))
 }
 
+fn every_order(strokes: [Line]) -> List<List<Line>> {
+  first = strokes.first() else return [[]]
+  every_order(strokes[1..])
+    .flat_map(rest => List.filled_by(strokes.size, at => rest[..at] + [first] + rest[at..]))
+}
+
+// Draws the strokes in every order.
 fn expect_ice(strokes: [Line], ice: [(Int, Int)] = [], sky: [(Int, Int)] = []) {
-  sketch = Sketch.of(strokes)
-  for spot in on_screen(ice) { expect is_ice(sketch, spot.x, spot.y) }
-  for spot in on_screen(sky) { expect not is_ice(sketch, spot.x, spot.y) }
+  for order in every_order(strokes) {
+    sketch = Sketch.of(order)
+    for spot in on_screen(ice) { expect is_ice(sketch, spot.x, spot.y) }
+    for spot in on_screen(sky) { expect not is_ice(sketch, spot.x, spot.y) }
+  }
 }
 
 fn walls() -> Line { on_screen([(540, 560), (540, 400), (740, 400), (740, 560)]) }
+fn lone_hill() -> Line { on_screen([(500, 450), (640, 330), (780, 450)]) }
 fn arms() -> Line { on_screen([(540, 330), (740, 330)]) }
 
 test "a roof that lies on walls has sky under both eaves, whichever corner it's begun at" {
@@ -118,6 +128,21 @@ test "a stick person has sky under the arms, and ice between the legs" {
   body = on_screen([(640, 260), (640, 440)])
   (left, right) = (on_screen([(640, 440), (580, 560)]), on_screen([(640, 440), (700, 560)]))
   expect_ice([body, left, right, arms()], ice: [(640, 520)], sky: [(570, 420), (710, 420)])
+}
+
+test "a head has sky under its chin, even if it's drawn before the body" {
+  head = on_screen([(720, 420), (700, 300), (860, 300), (860, 430), (720, 420)])
+  expect_ice([head, walls()], ice: [(800, 350)], sky: [(800, 490)])
+}
+
+test "arms that stand alone are propped up, until a post holds them" {
+  expect_ice([arms()], ice: [(570, 420)])
+  expect_ice([arms(), on_screen([(640, 560), (640, 250)])], sky: [(570, 420)])
+}
+
+test "a hill in the air is filled, and the streamer that it carries isn't" {
+  streamer = on_screen([(640, 330), (640, 230), (860, 230)])
+  expect_ice([lone_hill(), streamer], ice: [(640, 500), (520, 500)], sky: [(820, 400), (720, 290)])
 }
 
 type Slant = level | upright | rising | falling
