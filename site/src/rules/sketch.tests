@@ -1,3 +1,4 @@
+import random
 import ./camera { Camera }
 import ./helpers { block, has_crossing, path, scribble }
 import ./shape { bulk_of }
@@ -192,6 +193,31 @@ fn expect_only_what_is_drawn(strokes: [Line]) {
 
 test "strokes that are held up make just the ice that they draw or enclose" (
   branches: [Branch; 5],
+  seed: u8,
 ) {
-  expect_only_what_is_drawn(scaffold(branches))
+  var strokes = scaffold(branches), rng = random.new(seed)
+  rng.shuffle(edit strokes)
+  expect_only_what_is_drawn(strokes)
+}
+
+// A stroke of two to four corners, which may be closed. They're spread widely enough that some
+// strokes meet, some nearly do, and some are alone, and coarsely enough that there are ties.
+data Doodle { place: (u8, u8), corners: [(u8, u8); 4], kind: u8 }
+
+fn Doodle.line(self) -> Line {
+  origin = point(F64(@place.0 % 32), F64(-Int(@place.1 % 32))) * 10.0
+  line = @corners[..2 + Int(@kind % 3)].map(
+    ((x, y)) => origin + point(F64(x % 16), F64(y % 16) - 10.0) * 10.0
+  )
+  if @kind % 2 == 0 { line } else { line + [line[0]] }
+}
+
+test "dots aside, the same strokes make the same ice in every order" (doodles: [Doodle; 4]) {
+  strokes = doodles
+    .map(doodle => doodle.line())
+    .filter(
+      stroke => dry_parts(simplified(stroke, 0.4)).all(part => length_of(part) >= shortest_stroke)
+    )
+  tip = Sketch.of(strokes).tip
+  for order in every_order(strokes) { expect Sketch.of(order).tip == tip }
 }
