@@ -146,6 +146,12 @@ test "a hill in the air is filled, and the streamer that it carries isn't" {
   expect_ice([lone_hill(), streamer], ice: [(640, 500), (520, 500)], sky: [(820, 400), (720, 290)])
 }
 
+test "a sun's stalk stands on the roof, and leaves the sky under the eave" {
+  roof = on_screen([(480, 400), (640, 280), (800, 400), (480, 400)])
+  sun = on_screen([(790, 140), (830, 180), (790, 220), (750, 180), (790, 140)])
+  expect_ice([walls(), roof, sun], ice: [(790, 180), (790, 300)], sky: [(770, 480), (790, 480)])
+}
+
 type Slant = level | upright | rising | falling
 type Reach = u8 where it <= 2
 
