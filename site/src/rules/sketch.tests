@@ -1,6 +1,7 @@
 import random
 import ./camera { Camera }
 import ./helpers { block, has_crossing, path, scribble }
+import ./plane { Bounds }
 import ./shape { bulk_of }
 
 fn is_ice(sketch: Sketch, x: F64, y: F64) -> Bool { sketch.is_on_ice([point(x, y)]) }
@@ -204,6 +205,19 @@ test "strokes that are held up make just the ice that they draw or enclose" (
   var strokes = scaffold(branches), rng = random.new(seed)
   rng.shuffle(edit strokes)
   expect_only_what_is_drawn(strokes)
+}
+
+test "a stalk closes nothing in, whether it meets held-up strokes, grazes them or misses" (
+  branches: [Branch; 5],
+  column: Reach,
+  offset: u8,
+) {
+  strokes = scaffold(branches)
+  x = F64(column) * square + [0.0, 6.0, 9.0, 28.0, -6.0, -28.0][offset % 6]
+  y = Bounds.around_all(strokes).low.y - square
+  expect_only_what_is_drawn(
+    strokes + [path([(x, y + 8.0), (x - 8.0, y), (x + 8.0, y), (x, y + 8.0)])]
+  )
 }
 
 // A stroke of two to four corners, which may be closed. They're spread widely enough that some
