@@ -39,7 +39,14 @@ It's written in Stet, whose pages are experimental, and it has only been tried i
 
 - The berg is a flat slice of evenly dense ice, nine tenths as heavy as seawater. Water runs through any hole that's melted in it.
 - A deep, narrow berg can't hold up a tall tip, so most undersides are wide, with ledges that just reach the surface. The search stops at a width of six times the average depth, unless the tip's feet are further apart than that. "None is found" doesn't mean that none exists.
-- Gaps of a fingertip are closed. A stroke that stands alone has its ends dropped to the sea, a loop in the sky gets a stalk, and what's drawn under the water is ignored. A space that's closed in by lines and the sea is ice, even between an animal's legs.
+- What's drawn under the water is ignored. A space that's closed in by lines and the sea is ice, even between an animal's legs.
+- Strokes hold each other up wherever they touch, cross or come within a fingertip. A gap at the end of a stroke is always closed, and one along its side is closed if something needs holding up.
+- A stroke that stands alone has its ends dropped to the sea, and a loop in the sky gets a stalk. These props stop at the first standing line beneath them, and go away once another stroke does their job.
+- **Where joined strokes reach the sea nowhere, the one that comes lowest is propped as if it stood alone,** and holds up the rest. The limit is that the lowest may not be the one that was meant: a hill drawn as two slopes is filled under only one, and a stick person in the air gets ice under one leg.
+- Where just one of them reaches the sea, and its other end hangs back down, it's a hill and stays filled. If that end is its top, it's a leg or a post, and gets nothing.
+- Props hold up a smaller drawing that has an end or a loop stuck into their ice, such as a leaf on a stalk. They don't hold a larger one, or a stroke that they only pass through, so a hill under a sun is still filled.
+- A dot is taken only on ice, and holds no line up. If the ice goes from under it, it gets a stalk.
+- A saved stage opens with the ice that it was saved with. Changing its drawing, or trying another underside, works the ice out again from its strokes.
 - When the berg is cut in two, the larger piece goes on. The other floats in front of it for a few seconds and fades, and they don't collide.
 - A berg keeps its last 12 waterlines. Only saved stages outlast a reload.
 

@@ -27,6 +27,12 @@ pub fn nearest_on(lines: [Line], target: Point) -> Point? {
   nearest
 }
 
+// The shortest line from `lines` to `others`, if they come within `reach` of each other.
+pub fn bridge_between(lines: [Line], others: [Line], reach: F64) -> Line? {
+  gap = try gaps_between(lines, others, reach).min_by(each => each.width())
+  [gap.from, gap.to]
+}
+
 // The gap from each segment of `lines` to each segment of `others` that's within `reach` of it.
 pub fn gaps_between(lines: [Line], others: [Line], reach: F64) -> List<Gap> {
   var gaps = List<Gap>()

@@ -1,7 +1,7 @@
 import random
 import ./camera { Camera }
 import ./helpers { block, has_crossing, path, scribble }
-import ./plane { Bounds }
+import ./plane { Bounds, point }
 import ./shape { bulk_of }
 
 fn is_ice(sketch: Sketch, x: F64, y: F64) -> Bool { sketch.is_on_ice([point(x, y)]) }
@@ -153,6 +153,63 @@ test "a sun's stalk stands on the roof, and leaves the sky under the eave" {
   expect_ice([walls(), roof, sun], ice: [(790, 180), (790, 300)], sky: [(770, 480), (790, 480)])
 }
 
+test "two ears that meet each other are both held across a gap" {
+  ears = [on_screen([(640, 385), (560, 300)]), on_screen([(640, 385), (800, 300)])]
+  expect_ice(ears + [walls()], ice: [(640, 392)], sky: [(600, 375), (770, 480)])
+}
+
+test "a gap between two towers is left open, since neither needs the other" {
+  tower = on_screen([(900, 560), (900, 450), (755, 420), (900, 390), (980, 390), (980, 560)])
+  expect_ice([walls(), tower], ice: [(940, 480)], sky: [(747, 420), (820, 500)])
+}
+
+test "a hill with one foot in the sea keeps its fill under a flag, until a post holds it" {
+  hill = on_screen([(500, 560), (640, 330), (780, 450)])
+  expect_ice([hill, on_screen([(640, 330), (640, 230), (860, 230)])], ice: [(700, 500)], sky: [
+    (820, 400),
+  ])
+  expect_ice([hill, on_screen([(640, 560), (640, 330)])], ice: [(600, 500)], sky: [(700, 500)])
+}
+
+test "a leaning post and a bent neck have sky under what they carry" {
+  expect_ice([on_screen([(540, 560), (700, 250)]), arms()], sky: [(680, 315), (680, 420)])
+  neck = on_screen([(500, 560), (500, 200), (700, 200), (700, 330)])
+  head = on_screen([(640, 280), (760, 280), (760, 380), (640, 380), (640, 280)])
+  expect_ice([neck, head], ice: [(700, 360)], sky: [(570, 300), (670, 450), (700, 450)])
+}
+
+test "a face in the sky gets one stalk, and none for its mouth or its leaf" {
+  head = on_screen([(640, 340), (500, 240), (640, 140), (780, 240), (640, 340)])
+  mouth = on_screen([(590, 250), (640, 280), (690, 250)])
+  leaf = on_screen([(650, 450), (760, 420)])
+  expect_ice([head, mouth, leaf], ice: [(640, 500), (705, 435)], sky: [
+    (610, 400), (670, 400), (700, 500),
+  ])
+}
+
+test "a hill's fill holds a whisker up, but a stalk that passes through a hill doesn't" {
+  whisker = on_screen([(700, 490), (900, 490)])
+  expect_ice([lone_hill(), whisker], ice: [(640, 520), (880, 490)], sky: [(850, 520)])
+  sun = on_screen([(640, 260), (540, 190), (640, 120), (740, 190), (640, 260)])
+  expect_ice([lone_hill(), sun], ice: [(520, 500), (760, 500), (640, 295)])
+}
+
+test "a gap between a stroke and its own hill's fill is closed" {
+  handle = on_screen([(710, 390), (880, 390), (880, 490), (795, 490)])
+  expect_ice([lone_hill(), handle], ice: [(830, 440)], sky: [(830, 520)])
+}
+
+test "a dot changes no prop, and gets a stalk if its ice goes from under it" {
+  var sketch = Sketch.of([lone_hill()])
+  before = sketch.tip
+  sketch.add_stroke(on_screen([(510, 460)]))
+  expect sketch.tip == before
+
+  sketch = Sketch.of([arms(), on_screen([(570, 420)]), on_screen([(640, 560), (640, 250)])])
+  expect sketch.lines.size == 3 and sketch.lines.all(line => sketch.is_on_ice(line))
+  expect not sketch.is_on_ice(on_screen([(570, 380), (600, 480), (710, 420)]))
+}
+
 type Slant = level | upright | rising | falling
 type Reach = u8 where it <= 2
 
@@ -240,4 +297,17 @@ test "dots aside, the same strokes make the same ice in every order" (doodles: [
     )
   tip = Sketch.of(strokes).tip
   for order in every_order(strokes) { expect Sketch.of(order).tip == tip }
+}
+
+test "every line and dot stays in the tip, whatever is drawn after it" (
+  doodles: [Doodle; 8],
+  dots: [(u8, u8); 8],
+) {
+  var sketch = Sketch()
+  for i, doodle in doodles {
+    for stroke in [doodle.line(), [point(F64(dots[i].0), -F64(dots[i].1))]] {
+      sketch.add_stroke(stroke) catch _ { continue }
+      expect sketch.lines.all(line => line.all(spot => is_ice(sketch, spot.x, min(spot.y, -0.01))))
+    }
+  }
 }

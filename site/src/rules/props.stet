@@ -1,0 +1,89 @@
+// Holds a drawing up, with unseen lines under whatever doesn't stand by itself.
+import ./figure { Figure, figures_of }
+import ./line { Line, bridge_between, gaps_between }
+import ./plane { Bounds, Point, point }
+import ./skyline { pen_radius }
+import ./stroke { Stroke, near_miss }
+
+// A prop that passes this close to a line could run into it on skyline's grid.
+const graze = 3.0 * pen_radius
+
+// The lines and dots, with all that joins them to each other and to the sea.
+pub fn propped_up(lines: [Line], dots: [Line]) -> List<Line> {
+  // Figures on the sea come first, and then the largest, so that a head is standing before its
+  // mouth needs anything, and a hill before its whisker.
+  figures = figures_of(lines.map(line => Stroke(line)))
+    .sorted_by(figure => (not figure.stands_on_sea(), -room_taken_by(figure)))
+  var standing = figures.filter(figure => figure.stands_on_sea()).flat_map(figure => figure.ink)
+  var props_so_far = List<List<Line>>()
+  for figure in figures {
+    var added = props_so_far.flat_map(props => bridges_to_props(figure, props))
+    if added.is_empty() {
+      added = props_for(figure, standing)
+      props_so_far.push(added)
+    }
+
+    standing.append(added)
+    if not figure.stands_on_sea() { standing.extend(figure.ink) }
+  }
+
+  // A dot holds no line up. It was put on ice, but that may since have gone from under it.
+  for dot in dots.map(line => Stroke(line)) {
+    bridges = dot.bridges_to(standing)
+    standing.append(if bridges.is_empty() { [prop_under(dot.lowest, standing)] } else { bridges })
+    standing.extend(dot.ink)
+  }
+
+  standing
+}
+
+// The area of the box round a figure, taken down to the sea.
+fn room_taken_by(figure: Figure) -> F64 {
+  bounds = Bounds.around_all(figure.ink)
+  bounds.size().x * -bounds.low.y
+}
+
+// A figure's props hold up a whisker that's stuck into their ice, but not a hill that they only
+// pass through.
+fn bridges_to_props(figure: Figure, props: [Line]) -> List<Line> {
+  span = Bounds.around_all(props).grown(near_miss)
+  figure.strokes
+    .filter(stroke => stroke.is_loop or stroke.ends.any(end => span.low.x <= end.x <= span.high.x))
+    .flat_map(stroke => {
+      from_ends = stroke.bridges_to(props)
+      if from_ends.is_empty() and bridge_between(stroke.ink, props, near_miss) is some(bridge) {
+        [bridge]
+      } else {
+        from_ends
+      }
+    })
+}
+
+// Only a figure's base is propped, which is the one stroke that no other holds up.
+fn props_for(figure: Figure, standing: [Line]) -> List<Line> {
+  if figure.strokes.count(stroke => stroke.stands_on_sea()) > 1 { return [] }
+  base = figure.strokes.max_by(stroke => stroke.bounds.high.y) else return []
+  tops: List<Point> = if base.stands_on_sea() and figure.strokes.size > 1 {
+    // A hill with one foot in the sea stays filled, but a leg or a leaning post is only a line.
+    base.ends.filter(end => not base.is_loop and end.y > base.bounds.low.y + near_miss)
+  } else if base.is_loop {
+    [base.lowest]
+  } else {
+    base.ends.list()
+  }
+
+  others = standing.filter(line => not base.ink.has(line))
+  props = tops.map(top => prop_under(top, others))
+  props
+    + figure.strokes.filter(stroke => stroke != base).flat_map(stroke => stroke.bridges_to(props))
+}
+
+// A prop stops at the first standing line beneath it. If it went on to the sea, it would shut in
+// the sky under that line. It starts looking a little way down, past whatever is beside its top.
+fn prop_under(top: Point, standing: [Line]) -> Line {
+  sea = point(top.x, 0.0)
+  way_down: Line = [point(top.x, min(top.y + near_miss, 0.0)), sea]
+  landing =
+    gaps_between([way_down], standing, graze).min_by(gap => gap.from.y) else return [top, sea]
+  [top, landing.from, landing.to]
+}

@@ -1,0 +1,41 @@
+// One drawn line, and what its shape says about how it was meant.
+import ./line { Line, length_of, nearest_on }
+import ./plane { Bounds, Point, distance, point }
+import ./skyline { pen_radius }
+
+// A line that stops this close to something was meant to reach it.
+pub const near_miss = 22.0
+
+// `ink` is the line as it was meant. It's closed if it's a loop, and an end that's nearly at the
+// sea goes down to it.
+pub type Stroke {
+  pub readonly ends: [Point; 2],
+  pub readonly lowest: Point,
+  pub readonly is_loop: Bool,
+  pub readonly ink: List<Line>,
+  pub readonly bounds: Bounds,
+}
+
+pub fn Stroke.new(line: Line) -> Stroke {
+  lowest = line.max_by(spot => spot.y) else panic("a drawn line has a point")
+  (start, end) = (line[0], line[line.size - 1])
+  is_loop = distance(start, end) <= max(near_miss, length_of(line) / 10.0)
+  var ink: List<Line> = [line]
+  if is_loop { ink.push([start, end]) }
+  for loose_end in [start, end] {
+    if loose_end.y >= -near_miss { ink.push([loose_end, point(loose_end.x, 0.0)]) }
+  }
+
+  Stroke { ends: [start, end], lowest, is_loop, bounds: Bounds.around_all(ink), ink }
+}
+
+pub fn Stroke.stands_on_sea(self) -> Bool { @bounds.high.y >= -pen_radius }
+
+// Closes the gap from each end to the nearest of these lines, if it's a near miss.
+pub fn Stroke.bridges_to(self, lines: [Line]) -> List<Line> {
+  @ends.filter_map(loose_end => {
+    nearest = try nearest_on(lines, loose_end)
+    bridge: Line = [loose_end, nearest]
+    if distance(loose_end, nearest) <= near_miss { bridge } else { none }
+  })
+}
