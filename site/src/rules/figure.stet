@@ -1,10 +1,15 @@
 // Sorts strokes into figures, which are the sets of them that hold each other up.
 import ./line { Line, bridge_between }
+import ./plane { Bounds }
 import ./skyline { pen_radius }
 import ./stroke { Stroke, near_miss }
 
 // `ink` has the strokes and the bridges between them, and is all in one piece.
-pub type Figure { pub readonly strokes: List<Stroke>, pub readonly ink: List<Line> }
+pub type Figure {
+  pub readonly strokes: List<Stroke>,
+  pub readonly ink: List<Line>,
+  pub readonly bounds: Bounds,
+}
 
 pub fn Figure.stands_on_sea(self) -> Bool { @strokes.any(stroke => stroke.stands_on_sea()) }
 
@@ -18,7 +23,7 @@ pub fn figures_of(strokes: [Stroke]) -> List<Figure> {
       }
     }
 
-    singles.push(Figure { strokes: [stroke], ink })
+    singles.push(Figure { strokes: [stroke], bounds: Bounds.around_all(ink), ink })
   }
 
   // Away from the ends, a gap is only closed to hold something up. Between two figures that are
@@ -33,8 +38,11 @@ fn joined(figures: [Figure], reach: F64, may_join: fn(Figure, Figure) -> Bool) -
   for figure in figures {
     var grown = figure
     for other in take replace(edit apart, []) {
-      if may_join(grown, other) and bridge_between(figure.ink, other.ink, reach) is some(bridge) {
-        Figure { strokes, ink } = take other
+      if figure.bounds.grown(reach).meets(other.bounds)
+          and may_join(grown, other)
+          and bridge_between(figure.ink, other.ink, reach) is some(bridge) {
+        Figure { strokes, ink, bounds } = take other
+        grown.bounds = grown.bounds.joined(bounds)
         grown.strokes.append(strokes)
         grown.ink.append(ink)
         grown.ink.push(bridge)

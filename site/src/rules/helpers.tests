@@ -1,5 +1,6 @@
 // Shapes and slow, plain measurements that several files' tests share.
-import ./plane { Point, point }
+import random
+import ./plane { Point, heading, point }
 import ./samples { Sample }
 import ./shape { Ring }
 import ./tip { Tip }
@@ -24,6 +25,20 @@ fn straddles(a: Point, b: Point, c: Point, d: Point) -> Bool {
 // Generated numbers as a wandering stroke, which may dip under the water.
 pub fn scribble(steps: [(u8, u8)]) -> List<Point> {
   steps.map(((x, y)) => point(F64(x) - 128.0, 20.0 - F64(y)))
+}
+
+// A curve as a hand draws it, with a point at every few pixels.
+pub fn freehand(edit rng: random.Rng) -> List<Point> {
+  var spot = point(rng.float() * 900.0 - 450.0, rng.float() * -400.0), angle = rng.float() * 6.3
+  var line = List<Point>()
+  turn = (rng.float() - 0.5) * 0.12
+  for _ in 0..30 + rng.below(100) {
+    line.push(spot.map(along => along.round()))
+    angle += turn + (rng.float() - 0.5) * 0.2
+    spot += heading(angle) * 3.0
+  }
+
+  line
 }
 
 pub fn tip_of(sample: Sample) -> Tip { sample.sketch().tip else panic("a sample has a tip") }

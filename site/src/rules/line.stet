@@ -36,25 +36,35 @@ pub fn bridge_between(lines: [Line], others: [Line], reach: F64) -> Line? {
 // The gap from each segment of `lines` to each segment of `others` that's within `reach` of it.
 pub fn gaps_between(lines: [Line], others: [Line], reach: F64) -> List<Gap> {
   var gaps = List<Gap>()
-  nearby = segments_in(others, Bounds.around_all(lines).grown(reach))
-  for (a, b) in segments_in(lines, Bounds.around_all(others).grown(reach)) {
-    room = Bounds.around([a, b]).grown(reach)
-    for (c, d) in nearby {
-      if not room.meets(Bounds.around([c, d])) { continue }
-      gap = Gap.between(a, b, c, d)
-      if gap.width() <= reach { gaps.push(gap) }
+  candidates = segments_in(others, Bounds.around_all(lines).grown(reach))
+  if candidates.is_empty() { return gaps }
+
+  // A short run of a line is near little else, so few pairs of segments have to be looked at.
+  for run in segments_in(lines, Bounds.around_all(others).grown(reach)).chunks(12) {
+    room = Bounds.around(run.flat_map(segment => [segment.from, segment.to])).grown(reach)
+    for other in candidates {
+      if not room.meets(other.bounds) { continue }
+      other_room = other.bounds.grown(reach)
+      for segment in run {
+        if not other_room.meets(segment.bounds) { continue }
+        gap = Gap.between(segment.from, segment.to, other.from, other.to)
+        if gap.width() <= reach { gaps.push(gap) }
+      }
     }
   }
 
   gaps
 }
 
-fn segments_in(lines: [Line], room: Bounds) -> List<(Point, Point)> {
-  var segments = List<(Point, Point)>()
+data Segment { from: Point, to: Point, bounds: Bounds }
+
+fn segments_in(lines: [Line], room: Bounds) -> List<Segment> {
+  var segments = List<Segment>()
   for line in lines {
     var from = line.first() else continue
     for to in line {
-      if room.meets(Bounds.around([from, to])) { segments.push((from, to)) }
+      bounds = Bounds { low: from.min(to), high: from.max(to) }
+      if room.meets(bounds) { segments.push(Segment { from, to, bounds }) }
       from = to
     }
   }

@@ -31,6 +31,17 @@ test "a gap runs from one line to the other, and walking along finds none narrow
   }
 }
 
+test "no gap is missed between long lines" (steps: [(u8, u8); 30], other_steps: [(u8, u8); 6]) {
+  (line, other) = (scribble(steps), scribble(other_steps))
+  gaps = gaps_between([line], [other], 20.0)
+  for i in 1..line.size {
+    for j in 1..other.size {
+      gap = Gap.between(line[i - 1], line[i], other[j - 1], other[j])
+      expect gaps.has(gap) == (gap.width() <= 20.0)
+    }
+  }
+}
+
 fn distance_from(line: Line, spot: Point) -> F64 {
   distance(spot, nearest_on([line], spot) else panic("a line has points"))
 }

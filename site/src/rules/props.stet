@@ -38,16 +38,14 @@ pub fn propped_up(lines: [Line], dots: [Line]) -> List<Line> {
 }
 
 // The area of the box round a figure, taken down to the sea.
-fn room_taken_by(figure: Figure) -> F64 {
-  bounds = Bounds.around_all(figure.ink)
-  bounds.size().x * -bounds.low.y
-}
+fn room_taken_by(figure: Figure) -> F64 { figure.bounds.size().x * -figure.bounds.low.y }
 
 // A figure's props hold up a whisker that's stuck into their ice, but not a hill that they only
 // pass through.
 fn bridges_to_props(figure: Figure, props: [Line]) -> List<Line> {
   span = Bounds.around_all(props).grown(near_miss)
   figure.strokes
+    .filter(stroke => stroke.bounds.meets(span))
     .filter(stroke => stroke.is_loop or stroke.ends.any(end => span.low.x <= end.x <= span.high.x))
     .flat_map(stroke => {
       from_ends = stroke.bridges_to(props)

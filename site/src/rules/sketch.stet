@@ -19,31 +19,37 @@ pub type Refusal = under_water | too_small
 
 pub fn Sketch.new() -> Sketch { Sketch { lines: [], tip: none } }
 
-// Leaves out any stroke that's refused.
+// Leaves out any stroke that would be refused. Only a dot needs the ice worked out along the way.
 pub fn Sketch.of(strokes: [Line]) -> Sketch {
-  var sketch = Sketch()
+  var lines = List<Line>()
   for stroke in strokes {
-    sketch.add_stroke(stroke) catch _ { continue }
+    lines.append(
+      parts_of(stroke).filter(part => not is_dot(part) or is_on(tip_around(lines), part))
+    )
   }
 
-  sketch
+  Sketch { tip: tip_around(lines), lines }
 }
 
 pub fn Sketch.add_stroke(edit self, stroke: [Point]) {
   claim if fails { identical(self, old self) }
 
-  on_sheet = stroke.map(spot => spot.map(along => along.clamp(-edge_of_sheet, edge_of_sheet)))
-  parts = dry_parts(simplified(on_sheet, 0.4))
+  parts = parts_of(stroke)
   if parts.is_empty() { fail Refusal.under_water }
-  lines = parts.filter(part => not is_dot(part) or @is_on_ice(part))
+  lines = parts.filter(part => not is_dot(part) or is_on(@tip, part))
   if lines.is_empty() { fail Refusal.too_small }
 
   @lines.append(lines)
   @tip = tip_around(@lines)
 }
 
-fn Sketch.is_on_ice(self, line: [Point]) -> Bool {
-  tip = @tip else return false
+fn parts_of(stroke: [Point]) -> List<Line> {
+  on_sheet = stroke.map(spot => spot.map(along => along.clamp(-edge_of_sheet, edge_of_sheet)))
+  dry_parts(simplified(on_sheet, 0.4))
+}
+
+fn is_on(ice: Tip?, line: [Point]) -> Bool {
+  tip = ice else return false
   rings: List<Line> = [tip.points]
   line.any(spot => covers(rings, spot))
 }

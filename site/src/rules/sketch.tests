@@ -1,10 +1,10 @@
 import random
 import ./camera { Camera }
-import ./helpers { block, has_crossing, path, scribble }
+import ./helpers { block, freehand, has_crossing, path, scribble }
 import ./plane { Bounds, point }
 import ./shape { bulk_of }
 
-fn is_ice(sketch: Sketch, x: F64, y: F64) -> Bool { sketch.is_on_ice([point(x, y)]) }
+fn is_ice(sketch: Sketch, x: F64, y: F64) -> Bool { is_on(sketch.tip, [point(x, y)]) }
 
 fn hut() -> Line {
   path([(0.0, 0.0), (0.0, -100.0), (200.0, -100.0), (200.0, 0.0)])
@@ -206,8 +206,8 @@ test "a dot changes no prop, and gets a stalk if its ice goes from under it" {
   expect sketch.tip == before
 
   sketch = Sketch.of([arms(), on_screen([(570, 420)]), on_screen([(640, 560), (640, 250)])])
-  expect sketch.lines.size == 3 and sketch.lines.all(line => sketch.is_on_ice(line))
-  expect not sketch.is_on_ice(on_screen([(570, 380), (600, 480), (710, 420)]))
+  expect sketch.lines.size == 3 and sketch.lines.all(line => is_on(sketch.tip, line))
+  expect not is_on(sketch.tip, on_screen([(570, 380), (600, 480), (710, 420)]))
 }
 
 type Slant = level | upright | rising | falling
@@ -292,22 +292,41 @@ fn Doodle.line(self) -> Line {
 test "dots aside, the same strokes make the same ice in every order" (doodles: [Doodle; 4]) {
   strokes = doodles
     .map(doodle => doodle.line())
-    .filter(
-      stroke => dry_parts(simplified(stroke, 0.4)).all(part => length_of(part) >= shortest_stroke)
-    )
+    .filter(stroke => parts_of(stroke).all(part => length_of(part) >= shortest_stroke))
   tip = Sketch.of(strokes).tip
   for order in every_order(strokes) { expect Sketch.of(order).tip == tip }
+}
+
+fn covers_its_lines(sketch: Sketch) -> Bool {
+  tip = sketch.tip else return sketch.lines.is_empty()
+  rings: List<Line> = [tip.points]
+  sketch.lines.all(line => line.all(spot => covers(rings, point(spot.x, min(spot.y, -0.01)))))
 }
 
 test "every line and dot stays in the tip, whatever is drawn after it" (
   doodles: [Doodle; 8],
   dots: [(u8, u8); 8],
 ) {
-  var sketch = Sketch()
+  var sketch = Sketch(), strokes = List<Line>()
   for i, doodle in doodles {
     for stroke in [doodle.line(), [point(F64(dots[i].0), -F64(dots[i].1))]] {
+      strokes.push(stroke)
       sketch.add_stroke(stroke) catch _ { continue }
-      expect sketch.lines.all(line => line.all(spot => is_ice(sketch, spot.x, min(spot.y, -0.01))))
+      expect covers_its_lines(sketch)
     }
+  }
+
+  expect Sketch.of(strokes) == sketch
+}
+
+test "fifty freehand strokes are all in one tip, which is the same when they're shuffled" {
+  for seed in 0..5 {
+    var rng = random.new(seed)
+    var strokes = List.filled_by(50, _ => freehand(edit rng))
+    strokes.retain(stroke => not parts_of(stroke).any(part => is_dot(part)))
+    sketch = Sketch.of(strokes)
+    expect covers_its_lines(sketch)
+    rng.shuffle(edit strokes)
+    expect Sketch.of(strokes).tip == sketch.tip
   }
 }
