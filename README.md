@@ -19,6 +19,10 @@ It's written in Stet, whose pages are experimental, and it has only been tried i
 
 ## The rules that it keeps
 
+**Dots aside, the same strokes make the same ice, and none is added under a stroke that's held up.**
+- Proved: a drawing's ice depends only on the lines that are in it now, and is exactly the same for any order of them that leaves the dots in theirs. Drawing a stroke adds all of it that's above the water and longer than a dot, whatever came before.
+- Only tested: which strokes hold each other up, that nothing is added under those, where the props go, and that the ice covers every line.
+
 **Fitting an underside never moves a point of the drawn tip.**
 - Proved: every outline that's tried begins with exactly the tip's points, and has no other point above the water. Launching an outline doesn't change it or tilt it.
 - Only tested: that the tip follows the strokes, and that an accepted berg stays at the height where it was drawn. The camera does pull back to show the underside.
@@ -54,7 +58,7 @@ It's written in Stet, whose pages are experimental, and it has only been tried i
 
 | In site/src | What's there |
 |-|-|
-| rules/ | Geometry, physics and the claims, with no vars or views. Start at fitting.stet and verdict.stet |
+| rules/ | Geometry, physics and the claims, with no vars or views. Start at sketch.stet, fitting.stet and verdict.stet |
 | paint/ | What goes on the canvas |
 | session, hand, viewpoint, album, commands, caption | The state, and what changes it |
 | app, picture, toolbar, gauges, shelf, help | The views |

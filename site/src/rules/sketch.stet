@@ -1,5 +1,6 @@
 // Turns a child's strokes, which seldom meet up or reach the water, into one tip.
 import ./line { Line, dry_parts, length_of, simplified }
+import ./order { has_one_fixed_order, in_fixed_order }
 import ./plane { Point }
 import ./props { propped_up }
 import ./shape { covers }
@@ -14,10 +15,12 @@ const edge_of_sheet = 2000.0
 
 // `lines` are as they were drawn.
 pub type Sketch { pub readonly lines: List<Line>, pub readonly tip: Tip? }
+  // The ice goes by the lines that are there now, with nothing left over from an earlier stroke.
+  claim identical(@tip, tip_around(@lines))
 
 pub type Refusal = under_water | too_small
 
-pub fn Sketch.new() -> Sketch { Sketch { lines: [], tip: none } }
+pub fn Sketch.new() -> Sketch { Sketch.of([]) }
 
 // Leaves out any stroke that would be refused. Only a dot needs the ice worked out along the way.
 pub fn Sketch.of(strokes: [Line]) -> Sketch {
@@ -34,9 +37,18 @@ pub fn Sketch.of(strokes: [Line]) -> Sketch {
 pub fn Sketch.add_stroke(edit self, stroke: [Point]) {
   claim if fails { identical(self, old self) }
 
+  // Only a dot can be turned away for what was drawn before it.
+  claim identical(without_dots(@lines), without_dots(old @lines) + without_dots(parts_of(stroke)))
+
   parts = parts_of(stroke)
   if parts.is_empty() { fail Refusal.under_water }
-  lines = parts.filter(part => not is_dot(part) or is_on(@tip, part))
+  var lines = List<Line>()
+  for i, part in parts {
+    invariant identical(without_dots(lines), without_dots(parts[..i]))
+
+    if not is_dot(part) or is_on(@tip, part) { lines.push(part) }
+  }
+
   if lines.is_empty() { fail Refusal.too_small }
 
   @lines.append(lines)
@@ -54,13 +66,23 @@ fn is_on(ice: Tip?, line: [Point]) -> Bool {
   line.any(spot => covers(rings, spot))
 }
 
-// The ice is worked out afresh from all the lines, so nothing is left over from an earlier stroke.
-// They're sorted first, so that not even a tie can go by which was drawn first. Dots aren't, since
+// The lines are sorted, so that not even a tie can go by which was drawn first. Dots aren't, since
 // one may have been put on the edge of another.
 fn tip_around(drawn: [Line]) -> Tip? {
-  lines =
-    drawn.filter(line => not is_dot(line)).sorted_by(line => line.map(spot => (spot.x, spot.y)))
+  lines = in_fixed_order(without_dots(drawn))
   Tip.of(skyline(propped_up(lines, drawn.filter(line => is_dot(line)))))
 }
 
+// Dots aside, the same lines make the same ice, in whatever order they were drawn.
+pub proof fn order_makes_no_difference(drawn: [Line], redrawn: [Line]) {
+  require is_permutation(drawn, redrawn)
+  require identical(drawn.filter(line => is_dot(line)), redrawn.filter(line => is_dot(line)))
+  claim identical(tip_around(drawn), tip_around(redrawn))
+
+  proof permutation_filter(drawn, redrawn, line => not is_dot(line))
+  proof has_one_fixed_order(without_dots(drawn), without_dots(redrawn))
+}
+
 fn is_dot(line: [Point]) -> Bool { length_of(line) < shortest_stroke }
+
+fn without_dots(lines: [Line]) -> List<Line> { lines.filter(line => not is_dot(line)) }
