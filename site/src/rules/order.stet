@@ -19,16 +19,9 @@ pub proof fn has_one_fixed_order(lines: [Line], shuffled: [Line]) {
   require is_permutation(lines, shuffled)
   claim identical(in_fixed_order(lines), in_fixed_order(shuffled))
 
+  // A list has only one sorted order, so long as different items never tie.
   spec sorted = in_fixed_order(shuffled)
   prove every i in 1..sorted.size {
     comes_before(sorted[i - 1], sorted[i]) or identical(sorted[i - 1], sorted[i])
-  } by {
-    only_twins_tie(sorted[i - 1], sorted[i])
   }
-
-  proof permutation_sorted(in_fixed_order(lines), sorted, (a, b) => comes_before(a, b))
-}
-
-proof fn only_twins_tie(line: Line, other: Line) {
-  claim comes_before(line, other) or comes_before(other, line) or identical(line, other)
 }

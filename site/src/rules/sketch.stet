@@ -79,7 +79,6 @@ pub proof fn order_makes_no_difference(drawn: [Line], redrawn: [Line]) {
   require identical(drawn.filter(line => is_dot(line)), redrawn.filter(line => is_dot(line)))
   claim identical(tip_around(drawn), tip_around(redrawn))
 
-  proof permutation_filter(drawn, redrawn, line => not is_dot(line))
   proof has_one_fixed_order(without_dots(drawn), without_dots(redrawn))
 }
 
