@@ -27,33 +27,39 @@ pub fn nearest_on(lines: [Line], target: Point) -> Point? {
   nearest
 }
 
+// A gap this narrow is a crossing, but for rounding.
+const hairline = 1e-9
+
 // The shortest line from `lines` to `others`, if they come within `reach` of each other.
 pub fn bridge_between(lines: [Line], others: [Line], reach: F64) -> Line? {
-  gap = try gaps_between(lines, others, reach).min_by(each => each.width())
-  [gap.from, gap.to]
-}
-
-// The gap from each segment of `lines` to each segment of `others` that's within `reach` of it.
-pub fn gaps_between(lines: [Line], others: [Line], reach: F64) -> List<Gap> {
-  var gaps = List<Gap>()
   candidates = segments_in(others, Bounds.around_all(lines).grown(reach))
-  if candidates.is_empty() { return gaps }
+  if candidates.is_empty() { return none }
 
   // A short run of a line is near little else, so few pairs of segments have to be looked at.
+  var bridge: Line? = none, least = reach
   for run in segments_in(lines, Bounds.around_all(others).grown(reach)).chunks(12) {
-    room = Bounds.around(run.flat_map(segment => [segment.from, segment.to])).grown(reach)
+    room = Bounds.around(run.flat_map(segment => [segment.from, segment.to])).grown(least)
     for other in candidates {
       if not room.meets(other.bounds) { continue }
-      other_room = other.bounds.grown(reach)
       for segment in run {
-        if not other_room.meets(segment.bounds) { continue }
+        if not other.bounds.grown(least).meets(segment.bounds) { continue }
         gap = Gap.between(segment.from, segment.to, other.from, other.to)
-        if gap.width() <= reach { gaps.push(gap) }
+        if gap.width() > least { continue }
+        bridge = [gap.from, gap.to]
+        least = gap.width()
+        if least < hairline { return bridge }
       }
     }
   }
 
-  gaps
+  bridge
+}
+
+// The gap from one segment to each segment of `lines` that's within `reach` of it.
+pub fn gaps_along(from: Point, to: Point, lines: [Line], reach: F64) -> List<Gap> {
+  segments_in(lines, Bounds.around([from, to]).grown(reach))
+    .map(other => Gap.between(from, to, other.from, other.to))
+    .filter(gap => gap.width() <= reach)
 }
 
 data Segment { from: Point, to: Point, bounds: Bounds }

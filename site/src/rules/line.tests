@@ -2,7 +2,7 @@ import ./helpers { path, scribble }
 import ./plane { point }
 
 fn narrowest(line: Line, other: Line, reach: F64) -> Gap? {
-  gaps_between([line], [other], reach).min_by(gap => gap.width())
+  bridge_between([line], [other], reach).map(bridge => Gap { from: bridge[0], to: bridge[1] })
 }
 
 test "lines meet where they cross, where one lies along the other, and where one ends on the other" {
@@ -31,15 +31,26 @@ test "a gap runs from one line to the other, and walking along finds none narrow
   }
 }
 
-test "no gap is missed between long lines" (steps: [(u8, u8); 30], other_steps: [(u8, u8); 6]) {
-  (line, other) = (scribble(steps), scribble(other_steps))
-  gaps = gaps_between([line], [other], 20.0)
+test "no gap is missed between long lines" (
+  steps: [(u8, u8); 30],
+  other_steps: [(u8, u8); 6],
+  shift: u8,
+) {
+  (line, other) =
+    (scribble(steps), scribble(other_steps).map(spot => spot + point(F64(shift), 0.0)))
+  var least = F64.infinity()
   for i in 1..line.size {
+    gaps = gaps_along(line[i - 1], line[i], [other], 20.0)
     for j in 1..other.size {
       gap = Gap.between(line[i - 1], line[i], other[j - 1], other[j])
       expect gaps.has(gap) == (gap.width() <= 20.0)
+      least = min(least, gap.width())
     }
   }
+
+  found = narrowest(line, other, 20.0)
+  expect (found is none) == (least > 20.0)
+  if found is some(gap) { expect gap.width().is_near(least, 1e-9) }
 }
 
 fn distance_from(line: Line, spot: Point) -> F64 {

@@ -1,6 +1,6 @@
 // Holds a drawing up, with unseen lines under whatever doesn't stand by itself.
 import ./figure { Figure, figures_of }
-import ./line { Line, bridge_between, gaps_between }
+import ./line { Line, bridge_between, gaps_along }
 import ./plane { Bounds, Point, point }
 import ./skyline { pen_radius }
 import ./stroke { Stroke, near_miss }
@@ -80,8 +80,7 @@ fn props_for(figure: Figure, standing: [Line]) -> List<Line> {
 // the sky under that line. It starts looking a little way down, past whatever is beside its top.
 fn prop_under(top: Point, standing: [Line]) -> Line {
   sea = point(top.x, 0.0)
-  way_down: Line = [point(top.x, min(top.y + near_miss, 0.0)), sea]
-  landing =
-    gaps_between([way_down], standing, graze).min_by(gap => gap.from.y) else return [top, sea]
+  start = point(top.x, min(top.y + near_miss, 0.0))
+  landing = gaps_along(start, sea, standing, graze).min_by(gap => gap.from.y) else return [top, sea]
   [top, landing.from, landing.to]
 }
