@@ -20,8 +20,8 @@ It's written in Stet, whose pages are experimental, and it has only been tried i
 ## The rules that it keeps
 
 **Dots aside, the same strokes make the same ice, and none is added under a stroke that's held up.**
-- Proved: a drawing's ice depends only on the lines that are in it now, and is exactly the same for any order of them that leaves the dots in theirs. Drawing a stroke adds all of it that's above the water and longer than a dot, whatever came before.
-- Only tested: which strokes hold each other up, that nothing is added under those, where the props go, and that the ice covers every line.
+- Proved: a drawing's ice depends only on the lines that are in it now, and is exactly the same for any order of them that leaves the dots in theirs. Which of a stroke's lines are kept doesn't depend on what was drawn before, unless they're dots.
+- Only tested: cutting a stroke into lines at the water, which strokes hold each other up, that nothing is added under those, where the props go, that the ice covers every line, and that a stage's drawing comes back the same.
 
 **Fitting an underside never moves a point of the drawn tip.**
 - Proved: every outline that's tried begins with exactly the tip's points, and has no other point above the water. Launching an outline doesn't change it or tilt it.
@@ -45,7 +45,7 @@ It's written in Stet, whose pages are experimental, and it has only been tried i
 - A deep, narrow berg can't hold up a tall tip, so most undersides are wide, with ledges that just reach the surface. The search stops at a width of six times the average depth, unless the tip's feet are further apart than that. "None is found" doesn't mean that none exists.
 - What's drawn under the water is ignored. A space that's closed in by lines and the sea is ice, even between an animal's legs.
 - Strokes hold each other up wherever they touch, cross or come within a fingertip. A gap at the end of a stroke is always closed, and one along its side is closed if something needs holding up.
-- A stroke that stands alone has its ends dropped to the sea, and a loop in the sky gets a stalk. These props stop at the first standing line beneath them, and go away once another stroke does their job.
+- A stroke that stands alone has its ends dropped to the sea, and a loop in the sky gets a stalk. These props stop at the first standing line beneath them, and go away once another stroke does their job. A lone hill is still filled over whatever is under it, so one that's drawn half over an eave fills the sky beneath that eave too.
 - **Where joined strokes reach the sea nowhere, the one that comes lowest is propped as if it stood alone,** and holds up the rest. The limit is that the lowest may not be the one that was meant: a hill drawn as two slopes is filled under only one, and a stick person in the air gets ice under one leg.
 - Where just one of them reaches the sea, and its other end hangs back down, it's a hill and stays filled. If that end is its top, it's a leg or a post, and gets nothing.
 - Props hold up a smaller drawing that has an end or a loop stuck into their ice, such as a leaf on a stalk. They don't hold a larger one, or a stroke that they only pass through, so a hill under a sun is still filled.
