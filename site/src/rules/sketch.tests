@@ -1,10 +1,31 @@
 import random
 import ./camera { Camera }
-import ./helpers { block, freehand, has_crossing, path, scribble }
+import ./helpers { block, freehand, has_crossing, path, scribble, tip_of }
+import ./line { bridge_between }
 import ./plane { Bounds, point }
+import ./samples { Sample }
 import ./shape { bulk_of }
 
 fn is_ice(sketch: Sketch, x: F64, y: F64) -> Bool { is_on(sketch.tip, [point(x, y)]) }
+
+// A line is covered from end to end if its corners are inside the outline, and the outline comes
+// near it nowhere. The pen reaches 4 to each side, and the grid may shave a little off that.
+fn covers_all_along(outline: Line, lines: [Line]) -> Bool {
+  lines.all(line => line.all(spot => covers([outline], point(spot.x, min(spot.y, -0.01)))))
+    and bridge_between(lines, [outline], 3.0) is none
+}
+
+test "a line isn't covered if it crosses the sky between its corners, or grazes it" {
+  notched = path([(0.0, 0.0), (0.0, -90.0), (50.0, -40.0), (100.0, -90.0), (100.0, 0.0)])
+  for (y, is_covered) in [(-30.0, true), (-38.0, false), (-50.0, false)] {
+    expect covers_all_along(notched, [path([(10.0, y), (90.0, y)])]) == is_covered
+  }
+}
+
+fn covers_its_lines(sketch: Sketch) -> Bool {
+  tip = sketch.tip else return sketch.lines.is_empty()
+  covers_all_along(tip.points, sketch.lines)
+}
 
 fn hut() -> Line {
   path([(0.0, 0.0), (0.0, -100.0), (200.0, -100.0), (200.0, 0.0)])
@@ -69,13 +90,35 @@ test "only what's above the water is kept" {
   expect sketch.lines == [path([(0.0, 0.0), (50.0, -50.0), (100.0, 0.0)])]
 }
 
-test "any scribbles make one clean outline round every drawn point" (strokes: [[(u8, u8); 6]; 3]) {
+test "any scribbles make one clean outline round the whole of every line" (
+  strokes: [[(u8, u8); 6]; 3],
+) {
   sketch = Sketch.of(strokes.map(steps => scribble(steps)))
   expect (sketch.tip is none) == sketch.lines.is_empty()
   tip = sketch.tip else return
   expect not has_crossing([tip.points])
-  for line in sketch.lines {
-    expect line.all(spot => is_ice(sketch, spot.x, min(spot.y, -0.01)))
+  expect covers_its_lines(sketch)
+}
+
+test "each sample's tip covers the whole of every line" {
+  for sample in Sample.all {
+    expect covers_all_along(tip_of(sample).points, sample.strokes())
+  }
+}
+
+// The other tests go by the lines that a sketch kept. This one goes by where the pen went.
+test "wherever the pen went above the water is ice" (seed: u16) {
+  var rng = random.new(seed)
+  strokes = List
+    .filled_by(3, _ => freehand(edit rng))
+    .filter(stroke => not parts_of(stroke).any(part => is_dot(part)))
+  sketch = Sketch.of(strokes)
+  for stroke in strokes {
+    for i in 1..stroke.size {
+      for spot in [stroke[i - 1], stroke[i - 1].mix(stroke[i], 0.5), stroke[i]] {
+        if spot.y < -1.0 { expect is_ice(sketch, spot.x, spot.y) }
+      }
+    }
   }
 }
 
@@ -295,12 +338,6 @@ test "dots aside, the same strokes make the same ice in every order" (doodles: [
     .filter(stroke => parts_of(stroke).all(part => length_of(part) >= shortest_stroke))
   tip = Sketch.of(strokes).tip
   for order in every_order(strokes) { expect Sketch.of(order).tip == tip }
-}
-
-fn covers_its_lines(sketch: Sketch) -> Bool {
-  tip = sketch.tip else return sketch.lines.is_empty()
-  rings: List<Line> = [tip.points]
-  sketch.lines.all(line => line.all(spot => covers(rings, point(spot.x, min(spot.y, -0.01)))))
 }
 
 test "every line and dot stays in the tip, whatever is drawn after it" (
