@@ -102,3 +102,19 @@ test "a damaged stage is left out, and the rest still show" {
   wait(400ms)
   expect stages(tab) == ["Stage 1 100% left"]
 }
+
+test "a drawing comes back from a stage with a dot whose ice had gone from under it" {
+  set_time_limit(3m)
+  tab = open_page()
+  drag_along(tab, [(540.0, 330.0), (740.0, 330.0)])
+
+  // The post takes the arms' props away. The pen then dives, and comes up as a dot where they were.
+  drag_along(tab, [(640.0, 250.0), (640.0, 580.0), (710.0, 580.0), (710.0, 535.0)])
+  expect is_white_ice(tab, 713.0, 538.0) and not is_white_ice(tab, 680.0, 538.0)
+  find_the_rest(tab)
+  save_stage(tab)
+  tab.click("Open stage 1")
+  tab.click("Change the drawing")
+  wait(3s)
+  expect is_white_ice(tab, 713.0, 538.0) and not is_white_ice(tab, 680.0, 538.0)
+}

@@ -1,7 +1,9 @@
 import json
+import random
 import ./fitting { search }
-import ./helpers { has_crossing, tip_of }
+import ./helpers { freehand, has_crossing, path, tip_of }
 import ./samples { Sample }
+import ./sketch { Sketch }
 
 fn launched(sample: Sample) -> Berg {
   Berg.launch(search(tip_of(sample), 1).kept, sample.sketch().lines)
@@ -92,7 +94,7 @@ test "a saved stage comes back with the same ice, pose, grooves and stripes" {
   var berg = launched(:castle)
   _ = slice(edit berg, 300.0)
   for _ in 0..200 { berg.advance(0.1) }
-  back = Berg.from_stage(json.decode<Stage>(json.encode(berg.stage()))) else panic("it's sound")
+  back = reopened(berg)
   expect back.floe.rings == berg.floe.rings and back.grooves == berg.grooves
   expect back.floe.tilt == berg.floe.tilt
     and back.floe.position.y.is_near(berg.floe.position.y, 1e-9)
@@ -100,6 +102,24 @@ test "a saved stage comes back with the same ice, pose, grooves and stripes" {
   expect back.share_left() == berg.share_left() and back.was_accepted
   expect back.stage().looks_like(berg.stage())
     and not back.stage().looks_like(launched(:castle).stage())
+}
+
+fn reopened(berg: Berg) -> Berg {
+  Berg.from_stage(json.decode<Stage>(json.encode(berg.stage()))) else panic("it's sound")
+}
+
+fn expect_drawing_comes_back(sketch: Sketch) {
+  berg = Berg.launch(search(sketch.tip else return, 1).kept, sketch.lines)
+  expect Sketch.from_lines(reopened(berg).grooves.value) == sketch
+}
+
+test "any freehand drawing can be saved, and comes back with the same lines and ice" (seed: u16) {
+  var rng = random.new(seed)
+  expect_drawing_comes_back(Sketch.of(List.filled_by(5, _ => freehand(edit rng))))
+}
+
+test "so does one that runs off the sheet, and into the sea at its edge" {
+  expect_drawing_comes_back(Sketch.of([path([(-9e3, 70.0), (-9e3, -9e3), (-1900.0, -9e3)])]))
 }
 
 test "a damaged stage is refused" {
@@ -110,6 +130,10 @@ test "a damaged stage is refused" {
     Stage { ..stage, rings: stage.rings + [[]] },
     Stage { ..stage, rings: [stage.rings[0].reversed()] },
     Stage { ..stage, grooves: [[point(F64.nan(), 0.0)]] },
+    Stage { ..stage, grooves: [[point(0.0, F64.nan())]] },
+    Stage { ..stage, grooves: [[]] },
+    Stage { ..stage, grooves: [[point(0.0, -50.0), point(0.0, 50.0)]] },
+    Stage { ..stage, grooves: [[point(0.0, -50.0), point(90_000.0, -90_000.0)]] },
     Stage { ..stage, first_area: 0.0 },
   ] {
     expect Berg.from_stage(damaged) is none

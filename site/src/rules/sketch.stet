@@ -34,6 +34,24 @@ pub fn Sketch.of(strokes: [Line]) -> Sketch {
   Sketch { tip: tip_around(lines), lines }
 }
 
+// Takes back the lines of an earlier sketch. They aren't strokes, so smoothing them again would
+// move them, and asking again whether a dot is on ice could lose it.
+pub fn Sketch.from_lines(take lines: List<Line>) -> Sketch {
+  claim identical(result.lines, lines)
+
+  Sketch { tip: tip_around(lines), lines }
+}
+
+pub proof fn comes_back_the_same(sketch: Sketch) {
+  claim if Sketch.from_lines(sketch.lines) returns back { identical(back, sketch) }
+}
+
+// A cut at the water may be rounded to just past the edge of the sheet.
+pub fn could_be_drawn(line: [Point]) -> Bool {
+  not line.is_empty()
+    and line.all(spot => spot.y <= 0.0 and spot.max_abs_component() <= edge_of_sheet + 1.0)
+}
+
 pub fn Sketch.add_stroke(edit self, stroke: [Point]) {
   claim if fails { identical(self, old self) }
 

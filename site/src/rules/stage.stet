@@ -3,6 +3,7 @@ import json { Json }
 import ./buoyancy { Waterline }
 import ./line { Line }
 import ./shape { Ring, bulk_of }
+import ./sketch { could_be_drawn }
 import ./stripes { Mark }
 
 pub data Stage {
@@ -23,7 +24,8 @@ const farthest = 100_000.0
 pub fn Stage.is_sound(self) -> Bool {
   waterlines = @marks.map(mark => mark.waterline) + [@waterline]
   @rings.all(ring => ring.size >= 3)
-    and (@rings + @grooves).all(line => line.all(spot => spot.length() < farthest))
+    and @rings.all(ring => ring.all(spot => spot.length() < farthest))
+    and @grooves.all(line => could_be_drawn(line))
     and waterlines.all(each => each.tilt.is_finite() and each.level.abs() < farthest)
     and @marks.all(mark => 0 <= mark.number < 1_000_000_000)
     and 1.0 <= bulk_of(@rings).area <= @first_area
