@@ -39,7 +39,10 @@ pub fn add_stroke(stroke: Line) {
 pub fn start_afresh() { change_to(Sketch(), :drawing) }
 pub fn draw_sample(sample: Sample) { change_to(sample.sketch(), :drawing) }
 pub fn return_to_drawing() { change_to(@sketch, :drawing) }
-pub fn resume(berg: Berg) { change_to(Sketch.from_lines(berg.grooves.value), :afloat(berg)) }
+
+pub fn resume(berg: Berg) {
+  change_to(Sketch.from_lines(berg.grooves.value), :afloat(berg))
+}
 
 pub fn find_underside() {
   tip = @sketch.tip else return

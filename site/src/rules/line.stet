@@ -80,9 +80,23 @@ fn segments_in(lines: [Line], room: Bounds) -> List<Segment> {
 
 // The stretches of a line that are out of the water, each cut where it meets the surface.
 pub fn dry_parts(line: [Point]) -> List<Line> {
+  // Each point that's out of the water is kept, in order, and any other is on the surface.
+  claim identical(
+    result.flat_map(part => part).filter(spot => spot.y < 0.0),
+    line.filter(spot => spot.y < 0.0),
+  )
+  claim every part in result {
+    part.size > 0 and every spot in part { spot.y <= 0.0 }
+  }
+
   var parts = List<Line>(), part = Line()
   var from = line.first() else return parts
-  for to in line {
+  for i, to in line {
+    invariant identical(
+      (parts.flat_map(each => each) + part).filter(spot => spot.y < 0.0),
+      line[..i].filter(spot => spot.y < 0.0),
+    )
+
     if (from.y < 0.0) != (to.y < 0.0) { part.push(at_surface(from, to)) }
     if to.y < 0.0 {
       part.push(to)
@@ -100,10 +114,26 @@ pub fn dry_parts(line: [Point]) -> List<Line> {
 // Leaves out the points that the line doesn't need in order to stay within `tolerance` of itself.
 // This is Douglas and Peucker's method, and it always keeps both ends.
 pub fn simplified(line: [Point], tolerance: F64) -> Line {
+  // It invents no point, and strays from none.
+  claim every spot in result {
+    any drawn in line { identical(drawn, spot) }
+  }
+
+  claim every drawn in line { passes_near(result, drawn, tolerance) }
+
   if line.size <= 2 { return line.list() }
   var kept: Line = [line[0]], from = 0
   var targets: List<Int> = [line.size - 1]
   while targets.last() is some(to) {
+    invariant 0 <= from < line.size and kept.size > 0 and identical(kept[kept.size - 1], line[from])
+    invariant if targets.is_empty() { from == line.size - 1 } else { targets[0] == line.size - 1 }
+    invariant every target in targets { 0 <= target < line.size }
+    invariant every spot in kept {
+      any drawn in line { identical(drawn, spot) }
+    }
+
+    invariant every i in 0..from + 1 { passes_near(kept, line[i], tolerance) }
+
     if farthest_between(line, from, to, tolerance) is some(corner) {
       targets.push(corner)
     } else {
@@ -116,9 +146,32 @@ pub fn simplified(line: [Point], tolerance: F64) -> Line {
   kept
 }
 
+spec fn passes_near(line: [Point], spot: Point, tolerance: F64) -> Bool {
+  any i in 0..line.size {
+    identical(line[i], spot)
+      or (i > 0 and not (distance_to_segment(spot, line[i - 1], line[i]) > tolerance))
+  }
+}
+
 fn farthest_between(line: [Point], from: Int, to: Int, tolerance: F64) -> Int? {
+  claim if result is some(corner) {
+    from < corner < to
+  } else {
+    every i in from + 1..to {
+      not (distance_to_segment(line[i], line[from], line[to]) > tolerance)
+    }
+  }
+
   var farthest: Int? = none, most = tolerance
   for i in from + 1..to {
+    invariant if farthest is some(corner) {
+      from < corner < to
+    } else {
+      identical(most, tolerance) and every j in from + 1..i {
+        not (distance_to_segment(line[j], line[from], line[to]) > tolerance)
+      }
+    }
+
     away = distance_to_segment(line[i], line[from], line[to])
     if away > most {
       farthest = i

@@ -13,6 +13,20 @@ test "lines meet where they cross, where one lies along the other, and where one
   expect narrowest(beam, path([(50.0, 40.0), (50.0, 0.0)]), 0.0) == middle
 }
 
+test "a segment's distance is taken square on, or from its nearer end" {
+  (from, to) = (point(0.0, 0.0), point(80.0, 60.0))
+  expect distance_to_segment(point(34.0, 38.0), from, to).is_near(10.0, 1e-9)
+  expect distance_to_segment(point(-3.0, -4.0), from, to) == 5.0
+  expect distance_to_segment(point(92.0, 65.0), from, to) == 13.0
+  expect distance_to_segment(point(3.0, 4.0), from, from) == 5.0
+}
+
+test "a line that dives is cut in two, just where it meets the surface" {
+  dive = path([(0.0, -30.0), (40.0, 10.0), (80.0, 30.0), (120.0, -10.0)])
+  expect dry_parts(dive)
+    == [path([(0.0, -30.0), (30.0, 0.0)]), path([(110.0, 0.0), (120.0, -10.0)])]
+}
+
 test "a gap counts up to the reach, and no further" {
   (beam, peak) = (path([(0.0, 0.0), (100.0, 0.0)]), path([(0.0, 90.0), (50.0, 10.0), (99.0, 90.0)]))
   expect narrowest(beam, peak, 10.0) == Gap { from: point(50.0, 0.0), to: point(50.0, 10.0) }

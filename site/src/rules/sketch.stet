@@ -24,14 +24,36 @@ pub fn Sketch.new() -> Sketch { Sketch.of([]) }
 
 // Leaves out any stroke that would be refused. Only a dot needs the ice worked out along the way.
 pub fn Sketch.of(strokes: [Line]) -> Sketch {
-  var lines = List<Line>()
-  for stroke in strokes {
-    lines.append(
-      parts_of(stroke).filter(part => not is_dot(part) or is_on(tip_around(lines), part))
-    )
+  // Every line that isn't a dot is kept, in order, and nothing is kept that wasn't drawn.
+  claim identical(
+    without_dots(result.lines),
+    strokes.flat_map(stroke => without_dots(parts_of(stroke))),
+  )
+  claim every line in result.lines {
+    any stroke in strokes {
+      any part in parts_of(stroke) { identical(part, line) }
+    }
   }
 
-  Sketch { tip: tip_around(lines), lines }
+  var lines = List<Line>()
+  for i, stroke in strokes {
+    invariant identical(
+      without_dots(lines),
+      strokes[..i].flat_map(each => without_dots(parts_of(each))),
+    )
+
+    parts = parts_of(stroke)
+    var kept = List<Line>()
+    for j, part in parts {
+      invariant identical(without_dots(kept), without_dots(parts[..j]))
+
+      if not is_dot(part) or is_on(tip_around(lines), part) { kept.push(part) }
+    }
+
+    lines.append(kept)
+  }
+
+  Sketch.from_lines(lines)
 }
 
 // Takes back the lines of an earlier sketch. They aren't strokes, so smoothing them again would
@@ -53,7 +75,9 @@ pub fn could_be_drawn(line: [Point]) -> Bool {
 }
 
 pub fn Sketch.add_stroke(edit self, stroke: [Point]) {
-  claim if fails { identical(self, old self) }
+  spec kept = parts_of(stroke).filter(part => not is_dot(part) or is_on(old @tip, part))
+  claim fails == kept.is_empty()
+  claim if fails { identical(self, old self) } else { identical(@lines, old @lines + kept) }
 
   // Only a dot can be turned away for what was drawn before it.
   claim identical(without_dots(@lines), without_dots(old @lines) + without_dots(parts_of(stroke)))

@@ -16,6 +16,7 @@ fn stands_on_sea(points: [Point]) -> Bool {
 }
 
 pub fn Tip.of(take points: Line) -> Tip? {
+  claim (result is not none) == stands_on_sea(points)
   claim if result is some(tip) { identical(tip.points, points) }
 
   if stands_on_sea(points) { Tip { points } } else { none }
