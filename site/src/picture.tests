@@ -4,7 +4,7 @@ import math { pi }
 import test_tabs { BrowserTab, TestColor, wait }
 import ./album { Saved }
 import ./rules/buoyancy { Waterline }
-import ./rules/helpers { block }
+import ./rules/helpers { block, path }
 import ./rules/stage { Stage }
 import ./rules/stripes { Mark }
 import ./visitor { canvas, drag_along, gauge, is_blue_ice, is_white_ice, open_page }
@@ -18,7 +18,7 @@ fn open_fallen_column() -> BrowserTab {
   stage = Stage {
     rings: [block(-100.0, -300.0, 100.0, 300.0)],
     waterline: Waterline { tilt: pi / 2.0, level: -80.0 },
-    grooves: [],
+    grooves: [path([(-50.0, -150.0), (50.0, -150.0)])],
     marks: [
       Mark { number: 0, waterline: Waterline { tilt: 0.0, level: -200.0 } },
       Mark { number: 2, waterline: Waterline { tilt: pi / 4.0, level: 0.0 } },
@@ -51,6 +51,24 @@ test "the ice, its stripes and its gauges all show how it lies" {
   expect not is_green(tab.color_at(canvas(), 570.0, 487.0))
   readings = ["Above water", "Tilt", "Ice left", "Old waterlines"].map(name => gauge(tab, name))
   expect readings == ["10%", "90°", "75%", "2"]
+}
+
+test "a groove is painted on the ice, and has turned with it" {
+  tab = open_fallen_column()
+
+  // It ran across the column 150 above its middle, so it now runs from 347 to 487 down, at 849.
+  for y in [360.0, 470.0] {
+    expect is_darker(tab, 849.0, y) and not is_darker(tab, 431.0, y)
+  }
+
+  expect not is_darker(tab, 849.0, 505.0)
+}
+
+// Whether the ice here is plainly darker than it is on both sides.
+fn is_darker(tab: BrowserTab, x: F64, y: F64) -> Bool {
+  [x - 8.0, x + 8.0].all(
+    beside => tab.color_at(canvas(), x, y).g + 20 < tab.color_at(canvas(), beside, y).g
+  )
 }
 
 test "the weight acts from the middle of the ice, and the lift from the middle of its wet part" {

@@ -23,8 +23,8 @@ pub type Berg {
   pub readonly grooves: Frozen<List<Line>>,
   pub readonly was_accepted: Bool,
   pub readonly berth: Bounds,
-  first_area: F64,
-  marks: Marks,
+  pub readonly first_area: F64,
+  pub readonly marks: Marks,
 }
 
 // Both of the last two have the pieces that came loose.
@@ -36,6 +36,7 @@ pub fn Berg.launch(attempt: Attempt, take grooves: List<Line>) -> Berg {
   claim result.floe.rings.value.size == 1 and identical(result.floe.rings.value[0], attempt.outline)
   claim result.floe.tilt == 0.0
   claim result.was_accepted == (attempt.verdict == :floats)
+  claim identical(result.grooves.value, grooves)
 
   var floe = Floe([attempt.outline], as_drawn)
   was_accepted = attempt.verdict == :floats
@@ -55,6 +56,7 @@ pub fn Berg.launch(attempt: Attempt, take grooves: List<Line>) -> Berg {
 
 pub fn Berg.advance(edit self, seconds: F64, grip: Grip? = none) {
   claim identical(@floe.rings, old @floe.rings)
+  claim identical(self, Berg { ..old self, floe: @floe, marks: @marks })
 
   @floe.advance(seconds, grip: grip)
   @marks.watch(@floe, seconds, grip is not none)
@@ -67,6 +69,9 @@ pub fn Berg.has_resettled(self) -> Bool { @marks.all.size > 1 }
 
 // Pushes the ice at or near a place in the world, and returns the spot of the ice that's now held.
 pub fn Berg.push(edit self, place: Point, reach: F64) -> Point? {
+  claim identical(@floe.rings, old @floe.rings)
+  claim identical(self, Berg { ..old self, floe: @floe })
+
   spot = @floe.to_ice(place)
   rings = @floe.rings.value[..]
   is_near = nearest_on(rings, spot) is some(edge) and distance(edge, spot) <= reach
@@ -86,7 +91,9 @@ pub fn Berg.melt(edit self, brush: Disc) -> Melt {
     identical(self, old self)
   }
 
+  // The berg isn't turned, and keeps its grooves and its old waterlines.
   claim identical(@floe.tilt, old @floe.tilt)
+  claim identical(self, Berg { ..old self, floe: @floe })
 
   left = bite(@floe.rings.value, Disc { ..brush, center: @floe.to_ice(brush.center) })
     else return :missed
@@ -101,7 +108,7 @@ pub fn Berg.melt(edit self, brush: Disc) -> Melt {
 }
 
 pub fn Berg.stage(self) -> Stage {
-  claim identical(result.rings, @floe.rings.value) and identical(result.waterline.tilt, @floe.tilt)
+  claim is_saved_as(self, result) and identical(result.waterline, @floe.waterline())
 
   Stage {
     rings: @floe.rings.value,
@@ -117,8 +124,8 @@ pub fn Berg.stage(self) -> Stage {
 pub fn Berg.from_stage(stage: Stage) -> Berg? {
   claim (result is none) == not stage.is_sound()
   claim if result is some(berg) {
-    identical(berg.floe.rings.value, stage.rings)
-      and identical(berg.floe.tilt, stage.waterline.tilt)
+    is_saved_as(berg, stage)
+      and identical(berg.floe.position, stage.waterline.place(berg.floe.bulk.center))
   }
 
   if not stage.is_sound() { return none }
@@ -130,5 +137,27 @@ pub fn Berg.from_stage(stage: Stage) -> Berg? {
     grooves: Frozen.of(stage.grooves),
     was_accepted: stage.was_accepted,
     marks: Marks.of(stage.marks),
+  }
+}
+
+// A stage that was written by hand may have more waterlines than the 12 that a berg keeps.
+spec fn is_saved_as(berg: Berg, stage: Stage) -> Bool {
+  identical(berg.floe.rings.value, stage.rings)
+    and identical(berg.floe.tilt, stage.waterline.tilt)
+    and identical(berg.grooves.value, stage.grooves)
+    and identical(berg.marks.all, stage.marks[max(stage.marks.size - 12, 0)..])
+    and identical(berg.first_area, stage.first_area)
+    and berg.was_accepted == stage.was_accepted
+}
+
+// Saving a berg and opening it again loses none of its ice, its grooves or its old waterlines.
+pub proof fn reopens_as_it_was(berg: Berg) {
+  claim if Berg.from_stage(berg.stage()) is some(back) {
+    identical(back.floe.rings.value, berg.floe.rings.value)
+      and identical(back.floe.tilt, berg.floe.tilt)
+      and identical(back.grooves.value, berg.grooves.value)
+      and identical(back.marks.all, berg.marks.all)
+      and identical(back.share_left(), berg.share_left())
+      and back.was_accepted == berg.was_accepted
   }
 }

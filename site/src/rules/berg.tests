@@ -108,6 +108,40 @@ fn reopened(berg: Berg) -> Berg {
   Berg.from_stage(json.decode<Stage>(json.encode(berg.stage()))) else panic("it's sound")
 }
 
+// Something that a visitor does, at a place near the middle of the berg.
+type Play = dab(i8, i8) | cut(i8) | tap(i8) | rest
+
+fn play(edit berg: Berg, action: Play) {
+  middle = berg.floe.position
+  match action {
+    :dab(x, y) => _ = berg.melt(Disc { center: middle + point(F64(x), F64(y)) * 3.0, radius: 70.0 })
+    :cut(x) => _ = slice(edit berg, middle.x + F64(x) * 3.0)
+    :tap(x) => _ = berg.push(middle + point(F64(x) * 3.0, 0.0), 20.0)
+    :rest => for _ in 0..80 { berg.advance(0.1) }
+  }
+
+  berg.advance(0.1)
+}
+
+test "whatever was done to a berg, it can be saved, and opens looking the same" (
+  sample: Sample,
+  actions: [Play; 8],
+) {
+  var berg = launched(sample)
+  for action in actions {
+    play(edit berg, action)
+    back = reopened(berg)
+    expect back.floe.rings == berg.floe.rings and back.grooves == berg.grooves
+    expect back.floe.tilt == berg.floe.tilt
+      and back.floe.position.y.is_near(berg.floe.position.y, 1e-9)
+    expect back.share_left() == berg.share_left() and back.was_accepted == berg.was_accepted
+    expect back.stripes().map(stripe => stripe.mark) == berg.stripes().map(stripe => stripe.mark)
+    for i, stripe in back.stripes() {
+      expect stripe.strength.is_near(berg.stripes()[i].strength, 1e-9)
+    }
+  }
+}
+
 fn expect_drawing_comes_back(sketch: Sketch) {
   berg = Berg.launch(search(sketch.tip else return, 1).kept, sketch.lines)
   expect Sketch.from_lines(reopened(berg).grooves.value) == sketch

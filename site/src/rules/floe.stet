@@ -27,12 +27,16 @@ pub type Floe {
   pub readonly velocity: Point = point(0.0, 0.0),
   pub readonly spin: F64 = 0.0,
 }
+  // Its weight is that of the ice that it has now.
+  claim identical(@bulk, bulk_of(@rings.value))
 
 // A hand that holds `spot` of the ice, and draws it toward `target` in the world.
 pub data Grip { spot: Point, target: Point }
 
 pub fn Floe.new(take rings: List<Ring>, waterline: Waterline) -> Floe {
-  claim identical(result.rings.value, rings)
+  claim identical(result.rings.value, rings) and identical(result.tilt, waterline.tilt)
+  claim identical(result.position, waterline.place(result.bulk.center))
+  claim result.velocity == point(0.0, 0.0) and result.spin == 0.0
 
   bulk = bulk_of(rings)
   inertia = inertia_of(rings, bulk.center)

@@ -23,11 +23,22 @@ pub type Marks { pub readonly all: List<Mark>, seconds_at_rest: F64 = 0.0 }
   claim @all.size <= most_marks
 
 pub fn Marks.of(marks: [Mark]) -> Marks {
+  claim identical(result.all, marks[max(marks.size - 12, 0)..])
+
   Marks { all: marks[max(marks.size - most_marks, 0)..].list() }
 }
 
 // Call this as time passes. A berg that's being held isn't at rest, however still it is.
 pub fn Marks.watch(edit self, floe: Floe, seconds: F64, is_held: Bool) {
+  // A new mark is where the berg floats now, and only the oldest of 12 ever makes way for it.
+  spec kept = (old @all)[max(old @all.size - 11, 0)..]
+  claim identical(@all, old @all)
+    or (floe.is_still()
+      and not is_held
+      and @all.size == kept.size + 1
+      and identical(@all[..kept.size], kept)
+      and identical(@all[kept.size].waterline, floating_at(floe.rings.value, floe.tilt)))
+
   @seconds_at_rest = if floe.is_still() and not is_held { @seconds_at_rest + seconds } else { 0.0 }
   if @seconds_at_rest < seconds_to_mark { return }
 
