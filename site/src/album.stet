@@ -27,15 +27,14 @@ pub live entries = @records.all
 pub live is_ready = not @records.is_loading
 
 pub fn save(berg: Berg) {
-  stage = berg.stage()
-  if @entries.first_where(entry => entry.berg.stage().looks_like(stage)) is some(twin) {
+  if @entries.first_where(entry => entry.berg.looks_like(berg)) is some(twin) {
     toasts.show("That's already saved, as stage {twin.number}.", duration: 3s)
     return
   }
 
   highest = @records.all.values().map(saved => saved.number).max() else 0
   number = max(highest, @highest_removed) + 1
-  @records.set(page.uuid(), Saved { number, stage })
+  @records.set(page.uuid(), Saved { number, stage: berg.stage() })
   toasts.show("Saved as stage {number}.", kind: :success, duration: 2s)
 }
 

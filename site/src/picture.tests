@@ -14,8 +14,8 @@ with test_tabs
 // A column 200 wide and 600 high, which has fallen clockwise and floats on its side. The camera
 // puts its middle at (640, 417) and zooms by 1.397, so it spans 221 to 1059 across and 277 to 557
 // down, with the surface at 305.
-fn open_fallen_column() -> BrowserTab {
-  stage = Stage {
+fn fallen_column() -> Stage {
+  Stage {
     rings: [block(-100.0, -300.0, 100.0, 300.0)],
     waterline: Waterline { tilt: pi / 2.0, level: -80.0 },
     grooves: [path([(-50.0, -150.0), (50.0, -150.0)])],
@@ -26,9 +26,11 @@ fn open_fallen_column() -> BrowserTab {
     first_area: 160_000.0,
     was_accepted: true,
   }
+}
 
+fn open_fallen_column() -> BrowserTab {
   tab = open_page()
-  tab.store_file("stages/column", json.encode(Saved { number: 1, stage }).bytes)
+  tab.store_file("stages/column", json.encode(Saved { number: 1, stage: fallen_column() }).bytes)
   wait(400ms)
   tab.click("Open stage 1")
   wait(3s)
@@ -96,6 +98,19 @@ test "a piece that's cut off floats for a while, and then is gone" {
   expect List.filled_by(8, i => 140.0 + F64(i) * 20.0).any(x => is_blue_ice(tab, x, 420.0))
   wait(5s)
   expect not List.filled_by(8, i => 120.0 + F64(i) * 20.0).any(x => is_blue_ice(tab, x, 420.0))
+}
+
+test "a berg with a new stripe isn't taken for a stage that has the same ice without it" {
+  tab = open_fallen_column()
+  tab.click("Remove stage 1")
+  earlier = Stage { ..fallen_column(), marks: fallen_column().marks[..1].list() }
+  tab.store_file("stages/earlier", json.encode(Saved { number: 2, stage: earlier }).bytes)
+  wait(400ms)
+  tab.click("Save stage")
+  expect tab.is_visible("Saved as stage 3.")
+  wait(200ms)
+  tab.click("Save stage")
+  expect tab.is_visible("That's already saved, as stage 3.")
 }
 
 test "the underside fades in" {

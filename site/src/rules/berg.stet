@@ -120,6 +120,12 @@ pub fn Berg.stage(self) -> Stage {
   }
 }
 
+// A mark that's still at the surface doesn't show, so only the stripes are compared.
+pub fn Berg.looks_like(self, other: Berg) -> Bool {
+  @stage().looks_like(other.stage())
+    and @stripes().map(stripe => stripe.mark) == other.stripes().map(stripe => stripe.mark)
+}
+
 // The berg is put back as it lay, at rest. If it was in the middle of a roll, it goes on falling.
 pub fn Berg.from_stage(stage: Stage) -> Berg? {
   claim (result is none) == not stage.is_sound()
