@@ -2,6 +2,7 @@
 import json { Json }
 import ./plane { Point, at_surface, heading, point }
 import ./shape { Bulk, Ring, Tally, bulk_of }
+import ./textbook { area, arm, centroid, edges_of, placed, wet_edges }
 
 // Ice weighs this much of what the same bulk of seawater does, so this much of a berg is submerged.
 pub const ice_density = 0.9
@@ -21,15 +22,31 @@ pub fn Waterline.place(self, spot: Point) -> Point {
 
 // The water that the shape pushes aside. Its center is placed as `Waterline.place` would place it.
 pub fn displaced(rings: [Ring], waterline: Waterline) -> Bulk {
+  spec tilt = waterline.tilt
+  spec level = waterline.level
+  spec wet = rings.flat_map(ring => wet_edges(edges_of(ring), tilt, level))
+  claim identical(result.area, area(wet)) and identical(result.center, centroid(wet))
+
   turn = heading(waterline.tilt)
   lift = point(0.0, waterline.level)
 
   // The edges that would close the wet part lie along the surface, in line with the origin. They
   // add nothing to the tally, so they needn't be found.
   var tally = Tally()
-  for ring in rings {
+  for i, ring in rings {
+    invariant tally.has_added(rings[..i].flat_map(each => wet_edges(edges_of(each), tilt, level)))
+
     var from = (ring.last() else continue).rotate(turn) - lift
-    for corner in ring {
+    for j, corner in ring {
+      invariant tally.has_added(
+        rings[..i].flat_map(each => wet_edges(edges_of(each), tilt, level))
+          + wet_edges(edges_of(ring)[..j], tilt, level)
+      )
+      invariant identical(
+        from,
+        placed(ring[if j == 0 { ring.size - 1 } else { j - 1 }], tilt, level),
+      )
+
       to = corner.rotate(turn) - lift
       match (from.y > 0.0, to.y > 0.0) {
         (true, true) => tally.add_edge(from, to)
@@ -65,5 +82,9 @@ pub fn floating_at(rings: [Ring], tilt: F64) -> Waterline {
 // How far the weight acts to the right of the water's lift. If that's positive, the shape is being
 // turned clockwise.
 pub fn turning_arm(rings: [Ring], waterline: Waterline) -> F64 {
+  claim if rings.size == 1 {
+    identical(result, arm(rings[0], waterline.tilt, waterline.level))
+  }
+
   waterline.place(bulk_of(rings).center).x - displaced(rings, waterline).center.x
 }

@@ -3,6 +3,7 @@ import random
 import ./buoyancy { floating_at, turning_arm }
 import ./plane { Point }
 import ./shape { Ring }
+import ./textbook { floats_as_drawn }
 import ./tip { Tip }
 import ./underside { Design, invent }
 import ./verdict { Verdict, is_balanced, judge, rights_itself, supports_weight, trial_tilts }
@@ -31,6 +32,7 @@ pub type Attempt {
     == (supports_weight(@outline)
       and is_balanced(@outline)
       and every degrees in trial_tilts { rights_itself(@outline, degrees) })
+  claim if @verdict == :floats { floats_as_drawn(@outline) }
 
 // Any point of the underside that isn't under the water is left out.
 pub fn Attempt.new(tip: Tip, underside: [Point]) -> Attempt {

@@ -1,5 +1,6 @@
 // Flat shapes, and how much there is of them.
 import ./plane { Point, point }
+import ./textbook { Edge, area, centroid, edges_of, moment, twice_area }
 
 // A closed outline, whose last point joins its first. It runs clockwise round ice, and the other
 // way round a hole, so that a hole's area is negative.
@@ -14,6 +15,12 @@ pub type Tally { doubled_area: F64 = 0.0, moment_x: F64 = 0.0, moment_y: F64 = 0
 
 pub fn Tally.new() -> Tally { Tally {} }
 
+pub spec fn Tally.has_added(self, edges: [Edge]) -> Bool {
+  identical(@doubled_area, twice_area(edges))
+    and identical(@moment_x, moment(edges).x)
+    and identical(@moment_y, moment(edges).y)
+}
+
 pub fn Tally.add_edge(edit self, from: Point, to: Point) {
   doubled = from.cross(to)
   @doubled_area += doubled
@@ -27,10 +34,18 @@ pub fn Tally.bulk(self) -> Bulk {
 }
 
 pub fn bulk_of(rings: [Ring]) -> Bulk {
+  spec edges = rings.flat_map(ring => edges_of(ring))
+  claim identical(result.area, area(edges)) and identical(result.center, centroid(edges))
+
   var tally = Tally()
-  for ring in rings {
+  for i, ring in rings {
+    invariant tally.has_added(rings[..i].flat_map(each => edges_of(each)))
+
     var from = ring.last() else continue
-    for to in ring {
+    for j, to in ring {
+      invariant tally.has_added(rings[..i].flat_map(each => edges_of(each)) + edges_of(ring)[..j])
+      invariant identical(from, ring[if j == 0 { ring.size - 1 } else { j - 1 }])
+
       tally.add_edge(from, to)
       from = to
     }
