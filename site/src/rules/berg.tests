@@ -21,6 +21,40 @@ test "left alone, a rejected berg falls over within a few seconds" {
   expect berg.floe.degrees_from_upright() > 75.0 and not berg.was_accepted
 }
 
+// Draws a few freehand strokes, and leaves their berg alone for 40 seconds. Returns its last tilt.
+fn expect_as_judged(seed: Int, strokes: Int) -> F64 {
+  var rng = random.new(seed)
+  sketch = Sketch.of(List.filled_by(strokes, _ => freehand(edit rng)))
+  tip = sketch.tip else return 0.0
+  kept = search(tip, seed).kept
+  var berg = Berg.launch(kept, sketch.lines)
+  berg.advance(40.0)
+  if kept.verdict == :floats {
+    expect tip.points.all(spot => distance(berg.floe.to_world(spot), spot) < 0.01)
+  } else {
+    // A near miss may only lean, so this can't ask for more.
+    expect berg.floe.degrees_from_upright() > 1.0 and (berg.floe.tilt < 0.0) == (kept.fall() < 0)
+  }
+
+  berg.floe.tilt.to_degrees()
+}
+
+test "any berg stays as drawn if it was accepted, or else falls to its weaker side" (
+  seed: u32,
+  strokes: u8,
+) {
+  _ = expect_as_judged(seed, strokes % 4 + 1)
+}
+
+test "a berg falls to the left if that's its weaker side" {
+  expect expect_as_judged(2334, 2) < -30.0
+}
+
+// One of this drawing's undersides would go right over from 3°, but comes back from 1° and 2°.
+test "the underside that's shown tipping over isn't one that would sit upright" {
+  expect expect_as_judged(8470, 2).abs() > 45.0
+}
+
 test "a push has to land on the ice or near it, and an accepted berg comes back from one" {
   for sample in [Sample.castle, Sample.rabbit, Sample.whale] {
     var berg = launched(sample)

@@ -16,6 +16,9 @@ const least_breadth_for_ledges = 1.6
 // A berg that has turned this many degrees has plainly fallen, and isn't just leaning.
 const right_over = 75
 
+// Near upright, a ledge can catch a berg within a degree or two, and a longer step would miss that.
+const steps_of_a_fall: List<Int> = [1, 2, 3, 4, 5, 6, 8, 10, 12, 15, 21, 27, 33, 39, 45, 55, 65, 75]
+
 // A tip with one underside joined to it, and how that turned out. A new berg can only be launched
 // from one of these, so the claims hold for every one.
 pub type Attempt {
@@ -52,7 +55,12 @@ pub fn search(tip: Tip, seed: Int) -> Search {
     identical(attempt.tip, tip) and attempt.verdict != :floats
   }
 
-  claim result.kept.verdict == :floats or result.rejected.size == breadths.size
+  claim result.kept.verdict == :floats or result.rejected.size == 13
+
+  // If none floats, none of them would have fallen further than the one that's shown.
+  claim if result.kept.verdict != :floats {
+    every attempt in result.rejected { attempt.fall().abs() <= result.kept.fall().abs() }
+  }
 
   var rng = random.new(seed), rejected = List<Attempt>()
   for breadth in breadths {
@@ -64,12 +72,15 @@ pub fn search(tip: Tip, seed: Int) -> Search {
 
   // A near miss may only lean, so this shows the widest one that goes right over. If none does, it
   // shows the one that goes furthest.
-  var kept = 0, furthest = 0
-  for i, attempt in rejected {
+  var kept = 0, furthest = -1
+  for i, attempt in reverse rejected {
     invariant 0 <= kept < rejected.size
+    invariant furthest == -1 or furthest == rejected[kept].fall().abs()
+    invariant every j in i..rejected.size { rejected[j].fall().abs() <= furthest }
 
     fall = attempt.fall().abs()
-    if fall >= furthest { (kept, furthest) = (i, fall) }
+    if fall > furthest { (kept, furthest) = (i, fall) }
+    if furthest == right_over { break }
   }
 
   Search { kept: rejected[kept], rejected }
@@ -78,13 +89,16 @@ pub fn search(tip: Tip, seed: Int) -> Search {
 // How many degrees the berg keeps on turning, up to `right_over`, once it's nudged toward its
 // weaker side. That's positive if it goes clockwise.
 pub fn Attempt.fall(self) -> Int {
-  (clockwise, other_way) = (fall_toward([@outline], 1.0), fall_toward([@outline], -1.0))
+  claim result.abs() <= right_over
+
+  clockwise = fall_toward([@outline], 1.0)
+  other_way = if clockwise == right_over { 0 } else { fall_toward([@outline], -1.0) }
   if clockwise >= other_way { clockwise } else { -other_way }
 }
 
 fn fall_toward(rings: [Ring], side: F64) -> Int {
   var fallen = 0
-  for degrees in 3..=right_over by 6 {
+  for degrees in steps_of_a_fall {
     arm = turning_arm(rings, floating_at(rings, side * F64(degrees).to_radians()))
     if arm * side <= 0.0 { break }
     fallen = degrees
