@@ -1,11 +1,11 @@
 // A berg in the water, and what it remembers.
-import ./bite { Disc, bite, pieces_of }
+import ./bite { Disc, bite, edges_of, has_edge, is_placed, pieces_of }
 import ./buoyancy { as_drawn }
 import ./fitting { Attempt }
 import ./floe { Floe, Grip }
 import ./line { Line, nearest_on }
 import ./plane { Bounds, Point, distance, point }
-import ./shape { covers }
+import ./shape { Ring, bulk_of, covers }
 import ./stage { Stage }
 import ./stripes { Mark, Marks, Stripe }
 
@@ -91,6 +91,21 @@ pub fn Berg.melt(edit self, brush: Disc) -> Melt {
     identical(self, old self)
   }
 
+  // Each edge that the brush doesn't reach is still on the berg or on a loose piece, unless it was
+  // left on a mere crumb.
+  spec before = (old @floe).rings.value
+  spec on_ice = Disc { ..brush, center: (old @floe).to_ice(brush.center) }
+  claim if result is not :missed {
+    bite(before, on_ice) is some(left) and every ring in before {
+      every (from, to) in edges_of(ring) {
+        if on_ice.spares(from, to) {
+          is_on_any(floes_after(result, @floe), from, to)
+            or is_on_crumb(left, @first_area * 0.0003, from, to)
+        }
+      }
+    }
+  }
+
   // The berg isn't turned, and keeps its grooves and its old waterlines.
   claim identical(@floe.tilt, old @floe.tilt)
   claim identical(self, Berg { ..old self, floe: @floe })
@@ -99,12 +114,47 @@ pub fn Berg.melt(edit self, brush: Disc) -> Melt {
     else return :missed
   var pieces = pieces_of(left).map(rings => @floe.part(rings))
   pieces.retain(piece => piece.bulk.area >= @first_area * least_chip)
+  prove every piece in pieces_of(left) {
+    if bulk_of(piece).area >= @first_area * 0.0003 {
+      any floe in pieces { identical(floe.rings.value, piece) }
+    }
+  }
+
+  prove every ring in before {
+    every (from, to) in edges_of(ring) {
+      if on_ice.spares(from, to) {
+        is_on_any(pieces, from, to) or is_on_crumb(left, @first_area * 0.0003, from, to)
+      }
+    }
+  }
+
   if pieces.all(piece => piece.bulk.area < @first_area * least_berg) { return :vanished(pieces) }
 
+  spec all = pieces
   largest = pieces.remove(0)
+  prove identical([largest] + pieces, all)
   if not (largest.bulk.area < @floe.bulk.area) { return :missed }
   @floe = largest
   :shrank(pieces)
+}
+
+spec fn floes_after(melt: Melt, berg: Floe) -> [Floe] {
+  match melt {
+    :missed => [berg]
+    :shrank(loose) => [berg] + loose
+    :vanished(loose) => loose
+  }
+}
+
+spec fn is_on_any(floes: [Floe], from: Point, to: Point) -> Bool {
+  any floe in floes { has_edge(floe.rings.value, from, to) }
+}
+
+// A crumb is a piece with less than the `least` area, or a ring that belongs to no piece.
+spec fn is_on_crumb(left: [Ring], least: F64, from: Point, to: Point) -> Bool {
+  (any piece in pieces_of(left) {
+    not (bulk_of(piece).area >= least) and has_edge(piece, from, to)
+  }) or any ring in left { not is_placed(left, ring) and has_edge([ring], from, to) }
 }
 
 pub fn Berg.stage(self) -> Stage {

@@ -176,6 +176,46 @@ test "whatever was done to a berg, it can be saved, and opens looking the same" 
   }
 }
 
+fn floes_at(floes: [Floe], place: Point) -> Int {
+  floes.count(floe => covers(floe.rings.value, floe.to_ice(place)))
+}
+
+test "however a berg lies, the brush takes what's under it and leaves the rest where it is" (
+  sample: Sample,
+  actions: [Play; 4],
+  aim: (i8, i8),
+  size: u8,
+) {
+  var berg = launched(sample)
+  for action in actions { play(edit berg, action) }
+  before = copy berg.floe
+  brush = Disc {
+    center: before.position + point(F64(aim.0), F64(aim.1)) * 2.0,
+    radius: 20.0 + F64(size),
+  }
+
+  floes = match berg.melt(brush) {
+    :missed => [berg.floe].list()
+    :shrank(loose) => loose + [berg.floe]
+    :vanished(loose) => loose
+  }
+
+  // A crumb, of less than three parts in ten thousand of the first berg, goes with the bite.
+  left = bite(before.rings.value, Disc { ..brush, center: before.to_ice(brush.center) }) else []
+  crumbs = pieces_of(left)
+    .filter(piece => bulk_of(piece).area < berg.first_area * 0.0003)
+    .map(piece => before.part(piece))
+  room = before.bounds().grown(20.0)
+  for i in 0..1600 {
+    place = room.low + room.size().times(point(F64(i % 40) + 0.37, F64(i / 40) + 0.41) / 40.0)
+    if distance(place, brush.center) < brush.radius * 0.95 {
+      expect floes_at(floes, place) == 0
+    } else if distance(place, brush.center) > brush.radius {
+      expect floes_at(floes, place) + floes_at(crumbs, place) == floes_at([before], place)
+    }
+  }
+}
+
 fn expect_drawing_comes_back(sketch: Sketch) {
   berg = Berg.launch(search(sketch.tip else return, 1).kept, sketch.lines)
   expect Sketch.from_lines(reopened(berg).grooves.value) == sketch

@@ -51,6 +51,9 @@ pub fn Floe.new(take rings: List<Ring>, waterline: Waterline) -> Floe {
 
 // A part of this floe, exactly where it is and moving as it was.
 pub fn Floe.part(self, take rings: List<Ring>) -> Floe {
+  claim identical(result.rings.value, rings) and identical(result.tilt, @tilt)
+  claim identical(result.position, @to_world(result.bulk.center))
+
   fresh = Floe(rings, @waterline())
   Floe { ..fresh, position: @to_world(fresh.bulk.center), velocity: @velocity, spin: @spin }
 }
