@@ -10,7 +10,7 @@ import ./rules/stage { Stage }
 pub data Saved { number: u32, stage: Stage }
 Saved is Json
 
-pub data Entry { key id: Text, number: Int, berg: Berg }
+pub data Entry { key id: Text, number: Int, stage: Stage, berg: Berg }
 
 live records = storage.records<Saved>("stages")
 
@@ -20,7 +20,7 @@ var highest_removed: u32 = 0
 // The newest comes first. One that's damaged is left out, but stays in storage.
 pub live entries = @records.all
   .map((id, saved) => Berg.from_stage(saved.stage)
-    .map(berg => Entry { id, number: saved.number, berg }))
+    .map(berg => Entry { id, number: saved.number, stage: saved.stage, berg }))
   .filter_map(entry => entry)
   .sorted_by(entry => -entry.number)
 

@@ -26,7 +26,7 @@ view Page() {
         <IconButton command={:help}/>
         <p class="caption" role="status">{caption.text}</p>
       </header>
-      if session.phase is :afloat(berg) { <Gauges berg={berg}/> }
+      if session.scene.phase is :afloat(berg) { <Gauges berg={berg}/> }
     </div>
     <Toolbar/>
     <Shelf/>

@@ -9,7 +9,7 @@ const rolled = 45.0
 
 const how_to_melt = "Rub the ice to melt it. Take enough off its sides, and it will roll."
 
-pub live text = match session.phase {
+pub live text = match session.scene.phase {
   :drawing => while_drawing()
   :searching(_) => "Trying shapes under the water, to find one that holds it up…"
   :afloat(berg) => while_afloat(berg)
@@ -20,7 +20,7 @@ fn while_drawing() -> Text {
   match session.refusal {
     some(:under_water) => "The sea keeps that part secret. Draw above the water."
     some(:too_small) => "That's too small to be ice. Try a longer line."
-    none if session.sketch.tip is none =>
+    none if session.scene.sketch.tip is none =>
       "Draw anything above the water. The sea will work out the rest."
     none => "Add more lines if you like, and then find the rest."
   }

@@ -3,8 +3,8 @@ import icons
 import widgets/shortcuts
 import ./album
 import ./hand
-import ./rules/berg { Berg }
 import ./rules/samples { Sample }
+import ./rules/stage { Stage }
 import ./session
 
 pub table Command | label: Str              | keys: Str     | icon: icons.Drawing {
@@ -28,13 +28,13 @@ pub fn is_available(command: Command) -> Bool {
   match command {
     :undo => session.can_undo
     :redo => session.can_redo
-    :start_afresh => not session.sketch.lines.is_empty()
-    :find => session.phase is :drawing and session.sketch.tip is not none
-    :find_another => session.phase is :afloat(_) | :melted
-    :push | :melt | :forces => session.phase is :afloat(_)
+    :start_afresh => not session.scene.sketch.lines.is_empty()
+    :find => session.scene.phase is :drawing and session.scene.sketch.tip is not none
+    :find_another => session.scene.phase is :afloat(_) | :melted
+    :push | :melt | :forces => session.scene.phase is :afloat(_)
     :help => true
-    :save => session.phase is :afloat(_) and album.is_ready
-    :redraw => session.phase is not :drawing
+    :save => session.scene.phase is :afloat(_) and album.is_ready
+    :redraw => session.scene.phase is not :drawing
   }
 }
 
@@ -50,7 +50,7 @@ pub fn run(command: Command) {
       session.find_underside()
       hand.choose(:push)
     }
-    :save => if session.phase is :afloat(berg) { album.save(berg) }
+    :save => if session.scene.phase is :afloat(berg) { album.save(berg) }
     :forces => @shows_forces = not @shows_forces
     :help => @shows_help = true
     :push => hand.choose(:push)
@@ -66,9 +66,9 @@ pub fn try_sample(sample: Sample) {
   session.draw_sample(sample)
 }
 
-pub fn open_stage(berg: Berg) {
+pub fn open_stage(stage: Stage) {
   hand.let_go()
-  session.resume(berg)
+  session.resume(stage)
 }
 
 pub fn all_shortcuts() -> List<shortcuts.Command<Command>> {

@@ -92,7 +92,7 @@ fn begin(pointer: Int, target: Point) {
   let_go()
   @owner = pointer
   point_at(pointer, target)
-  if session.phase is :drawing {
+  if session.scene.phase is :drawing {
     @gesture = :drawing([@spot])
   } else if @tool == :melt {
     @gesture = :melting(false)

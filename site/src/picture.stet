@@ -24,7 +24,7 @@ pub view Picture() {
     role="application"
     aria-label="The sea. Move with the arrow keys, and hold Space to draw, push or melt."
     tabindex="0"
-    class.pushing={session.phase is :afloat(_) and hand.tool == :push}
+    class.pushing={session.scene.phase is :afloat(_) and hand.tool == :push}
     on.pointerdown={hand.press(event)}
     on.pointermove={hand.move(event)}
     on.pointerup={hand.lift(event)}
@@ -73,11 +73,11 @@ fn fit_to_element(canvas: HTMLCanvasElement, pen: CanvasRenderingContext2D) -> P
 
 fn paint(easel: Easel) {
   paint_scenery(easel)
-  match session.phase {
+  match session.scene.phase {
     :drawing => paint_drawing(easel)
-    :searching(replay) => paint_search(easel, replay, session.sketch.lines)
+    :searching(replay) => paint_search(easel, replay, session.scene.sketch.lines)
     :afloat(berg) => paint_afloat(easel, berg)
-    :melted => paint_debris(easel, session.debris, session.sketch.lines)
+    :melted => paint_debris(easel, session.debris, session.scene.sketch.lines)
   }
 
   paint_foreground(easel)
@@ -86,10 +86,10 @@ fn paint(easel: Easel) {
 
 fn paint_drawing(easel: Easel) {
   paint_question(easel)
-  paint_sketch(easel, session.sketch)
+  paint_sketch(easel, session.scene.sketch.value)
   if hand.gesture is :drawing(stroke) {
     paint_wet_ink(easel, stroke)
-  } else if session.sketch.tip is none {
+  } else if session.scene.sketch.tip is none {
     paint_invitation(easel)
   }
 }

@@ -1,22 +1,17 @@
 // What's in the sea, and the changes that can be made to it and undone.
 import extra/undo
-import ./rules/berg { Berg }
 import ./rules/bite { Disc }
 import ./rules/debris { Chip, Debris, Puff }
-import ./rules/fitting { search }
 import ./rules/floe { Grip }
 import ./rules/line { Line }
 import ./rules/plane { Point, heading }
-import ./rules/replay { Replay }
 import ./rules/samples { Sample }
+import ./rules/scene { Scene }
 import ./rules/sketch { Refusal, Sketch }
+import ./rules/stage { Stage }
 
-pub type Phase = drawing | searching(Replay) | afloat(Berg) | melted
-
-// Undo brings back both of these.
-pub var sketch = Sketch()
-pub var phase = Phase.drawing
-var history = undo.History<(Sketch, Phase)>.new(max_steps: 100)
+pub var scene = Scene(Sketch())
+var history = undo.History<Scene>.new(max_steps: 100)
 
 pub var debris = Debris {}
 
@@ -27,46 +22,38 @@ pub live can_undo = @history.can_undo()
 pub live can_redo = @history.can_redo()
 
 pub fn add_stroke(stroke: Line) {
-  var changed = @sketch
+  var changed = @scene.sketch.value
   changed.add_stroke(stroke) catch reason {
     @refusal = reason
     return
   }
 
-  change_to(changed, :drawing)
+  change_to(Scene(changed))
 }
 
-pub fn start_afresh() { change_to(Sketch(), :drawing) }
-pub fn draw_sample(sample: Sample) { change_to(sample.sketch(), :drawing) }
-pub fn return_to_drawing() { change_to(@sketch, :drawing) }
-
-pub fn resume(berg: Berg) {
-  change_to(Sketch.from_lines(berg.grooves.value), :afloat(berg))
-}
+pub fn start_afresh() { change_to(Scene(Sketch())) }
+pub fn draw_sample(sample: Sample) { change_to(Scene(sample.sketch())) }
+pub fn return_to_drawing() { change_to(Scene(@scene.sketch.value)) }
+pub fn resume(stage: Stage) { change_to(Scene.from_stage(stage) else return) }
 
 pub fn find_underside() {
-  tip = @sketch.tip else return
-  change_to(@sketch, :searching(Replay(search(tip, Random.below(1_000_000_000)))))
+  change_to(@scene.searching(Random.below(1_000_000_000)) else return)
 }
 
 // Returns the spot of the ice that was pushed, unless the push missed.
-pub fn push(place: Point, reach: F64) -> Point? {
-  if edit @phase is :afloat(berg) { berg.push(place, reach) } else { none }
-}
+pub fn push(place: Point, reach: F64) -> Point? { @scene.push(place, reach) }
 
 // Returns whether any ice melted. A whole sweep of the brush is one step to undo, so only its first
 // bite `begins_step`.
 pub fn melt(brush: Disc, begins_step: Bool) -> Bool {
-  :afloat(before) = @phase else return false
-  var berg = before
-  (next, loose) = match berg.melt(brush) {
+  var next = @scene
+  loose = match next.melt(brush) {
     :missed => return false
-    :shrank(pieces) => (Phase.afloat(berg), pieces)
-    :vanished(pieces) => (Phase.melted, pieces)
+    :shrank(pieces) | :vanished(pieces) => pieces
   }
 
-  if begins_step { @history.record((@sketch, @phase)) }
-  @phase = next
+  if begins_step { @history.record(@scene) }
+  @scene = next
   @debris.chips.append(loose.map(floe => Chip { floe }))
   @debris.puffs.push(Puff {
     place: brush.center + heading(F64(Random.below(360)).to_radians()) * brush.radius * 0.8,
@@ -78,31 +65,26 @@ pub fn melt(brush: Disc, begins_step: Bool) -> Bool {
 
 pub fn advance(seconds: F64, grip: Grip?) {
   @debris.advance(seconds)
-  if edit @phase is :afloat(berg) { berg.advance(seconds, grip: grip) }
-  if edit @phase is :searching(replay) { replay.advance(seconds) }
-  if @phase is :searching(replay) and replay.showing() is :done {
-    @phase = :afloat(Berg.launch(replay.search.kept, @sketch.lines))
-  }
+  @scene.advance(seconds, grip)
 }
 
 pub fn step_back() {
-  var state = copy (@sketch, @phase)
-  if @history.undo(edit state) { show(state.0, state.1) }
+  var earlier = copy @scene
+  if @history.undo(edit earlier) { show(earlier) }
 }
 
 pub fn step_forward() {
-  var state = copy (@sketch, @phase)
-  if @history.redo(edit state) { show(state.0, state.1) }
+  var later = copy @scene
+  if @history.redo(edit later) { show(later) }
 }
 
-fn change_to(take next_sketch: Sketch, take next_phase: Phase) {
-  @history.record((@sketch, @phase))
-  show(next_sketch, next_phase)
+fn change_to(take next: Scene) {
+  @history.record(@scene)
+  show(next)
 }
 
-fn show(take next_sketch: Sketch, take next_phase: Phase) {
-  @sketch = next_sketch
-  @phase = next_phase
+fn show(take next: Scene) {
+  @scene = next
   @debris = Debris {}
   @refusal = none
 }

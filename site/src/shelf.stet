@@ -19,7 +19,7 @@ view Postcard(entry: Entry) {
   name = "stage {entry.number}"
 
   <li>
-    <button class="plain open" aria-label="Open {name}" on.click={commands.open_stage(entry.berg)}>
+    <button class="plain open" aria-label="Open {name}" on.click={commands.open_stage(entry.stage)}>
       <canvas width="320" height="240" on.mount={paint_postcard(element, entry.berg)}></canvas>
     </button>
     <p>"Stage {entry.number} " <small>"{percent(entry.berg.share_left())} left"</small></p>

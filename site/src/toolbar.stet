@@ -12,7 +12,7 @@ pub view Toolbar() {
       <IconButton command={:redo}/>
       <IconButton command={:start_afresh}/>
     </div>
-    if session.phase is :drawing {
+    if session.scene.phase is :drawing {
       <Samples/>
       <Button command={:find} class="primary"/>
     } else {

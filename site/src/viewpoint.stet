@@ -16,7 +16,7 @@ pub fn resize(size: Point) {
 pub fn glide(seconds: F64) { @camera.glide_toward(goal(), seconds) }
 
 fn goal() -> Camera {
-  match session.phase {
+  match session.scene.phase {
     :drawing => for_drawing()
     :searching(replay) =>
       with_margin(Bounds.around(replay.on_show().outline + replay.search.kept.outline))
@@ -28,7 +28,7 @@ fn goal() -> Camera {
 // The camera keeps still for drawing, unless the window has shrunk round what's already there.
 fn for_drawing() -> Camera {
   usual = Camera.for_drawing(@screen)
-  drawn = Bounds.around_all(session.sketch.lines)
+  drawn = Bounds.around_all(session.scene.sketch.lines)
   if usual.shows(drawn, @screen) { usual } else { with_margin(drawn) }
 }
 

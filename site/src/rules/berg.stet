@@ -18,6 +18,7 @@ const least_berg = 0.01
 const least_chip = 0.0003
 
 // `grooves` are the lines that were drawn. `berth` is the room that it took up at first.
+// `launched_from` is none for a berg that was opened from a stage.
 pub type Berg {
   pub readonly floe: Floe,
   pub readonly grooves: Frozen<List<Line>>,
@@ -25,7 +26,15 @@ pub type Berg {
   pub readonly berth: Bounds,
   pub readonly first_area: F64,
   pub readonly marks: Marks,
+  pub readonly launched_from: ProofOnly<Attempt?>,
 }
+  // It's only called a success if it was one, and until it melts it's exactly what was judged.
+  claim if @launched_from is some(attempt) { @was_accepted == (attempt.verdict == :floats) }
+  claim if @launched_from is some(attempt) and not (@floe.bulk.area < @first_area) {
+    @floe.rings.value.size == 1
+      and identical(@floe.rings.value[0], attempt.outline)
+      and identical(@floe.bulk.area, @first_area)
+  }
 
 // Both of the last two have the pieces that came loose.
 pub type Melt = missed | shrank(List<Floe>) | vanished(List<Floe>)
@@ -36,7 +45,7 @@ pub fn Berg.launch(attempt: Attempt, take grooves: List<Line>) -> Berg {
   claim result.floe.rings.value.size == 1 and identical(result.floe.rings.value[0], attempt.outline)
   claim result.floe.tilt == 0.0
   claim result.was_accepted == (attempt.verdict == :floats)
-  claim identical(result.grooves.value, grooves)
+  claim identical(result.grooves.value, grooves) and identical(result.launched_from, some(attempt))
 
   var floe = Floe([attempt.outline], as_drawn)
   was_accepted = attempt.verdict == :floats
@@ -51,6 +60,7 @@ pub fn Berg.launch(attempt: Attempt, take grooves: List<Line>) -> Berg {
     grooves: Frozen.of(grooves),
     was_accepted,
     marks: Marks.of(if was_accepted { [Mark { number: 0, waterline: as_drawn }] } else { [] }),
+    launched_from: proof_only(some(attempt)),
   }
 }
 
@@ -181,6 +191,7 @@ pub fn Berg.from_stage(stage: Stage) -> Berg? {
   claim (result is none) == not stage.is_sound()
   claim if result is some(berg) {
     is_saved_as(berg, stage)
+      and berg.launched_from is none
       and identical(berg.floe.position, stage.waterline.place(berg.floe.bulk.center))
   }
 
@@ -193,6 +204,7 @@ pub fn Berg.from_stage(stage: Stage) -> Berg? {
     grooves: Frozen.of(stage.grooves),
     was_accepted: stage.was_accepted,
     marks: Marks.of(stage.marks),
+    launched_from: proof_only(none),
   }
 }
 

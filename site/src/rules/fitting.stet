@@ -47,15 +47,14 @@ pub fn Attempt.new(tip: Tip, underside: [Point]) -> Attempt {
 
 // `rejected` has the undersides that were turned down, in order. `kept` is the one that was
 // accepted or, if none was, one to show tipping over.
-pub data Search { rejected: List<Attempt>, kept: Attempt }
+pub type Search { pub readonly rejected: List<Attempt>, pub readonly kept: Attempt }
+  claim every attempt in @rejected {
+    identical(attempt.tip, @kept.tip) and attempt.verdict != :floats
+  }
+  claim @kept.verdict == :floats or @rejected.size == 13
 
 pub fn search(tip: Tip, seed: Int) -> Search {
   claim identical(result.kept.tip, tip)
-  claim every attempt in result.rejected {
-    identical(attempt.tip, tip) and attempt.verdict != :floats
-  }
-
-  claim result.kept.verdict == :floats or result.rejected.size == 13
 
   // If none floats, none of them would have fallen further than the one that's shown.
   claim if result.kept.verdict != :floats {

@@ -1,0 +1,33 @@
+import ./helpers { tip_of }
+import ./plane { point }
+import ./samples { Sample }
+
+fn searching(sample: Sample) -> Scene {
+  Scene(sample.sketch()).searching(1) else panic("a sample has a tip")
+}
+
+test "a search ends with the drawing's berg in the water" {
+  for sample in Sample.all {
+    var scene = searching(sample)
+    scene.advance(1.0, none)
+    expect scene.phase is :searching(_)
+    scene.advance(6.0, none)
+    :afloat(berg) = scene.phase else panic("it should have been launched")
+    points = tip_of(sample).points
+    expect berg.floe.rings.value[0][..points.size] == points
+    expect berg.was_accepted == (sample != :flamingo)
+  }
+}
+
+test "the brush and the hand do nothing until there's a berg, or once it's gone" {
+  (middle, everything) = (point(0.0, -20.0), Disc { center: point(0.0, 0.0), radius: 5000.0 })
+  var scene = searching(:castle)
+  expect scene.melt(everything) is :missed and scene.push(middle, 20.0) is none
+  scene.advance(7.0, none)
+  expect scene.push(middle, 20.0) is not none
+  expect scene.melt(everything) is :vanished([]) and scene.phase is :melted
+  expect scene.melt(everything) is :missed and scene.push(middle, 20.0) is none
+  expect scene.searching(2) is not none
+}
+
+expect Scene(Sketch()).searching(1) is none
