@@ -118,3 +118,21 @@ test "a drawing comes back from a stage with a dot whose ice had gone from under
   wait(3s)
   expect is_white_ice(tab, 713.0, 538.0) and not is_white_ice(tab, 680.0, 538.0)
 }
+
+test "a rejected berg is still called one when its stage is opened" {
+  set_time_limit(3m)
+  tab = open_afloat("Flamingo")
+  save_stage(tab)
+  tab.reload()
+  wait(400ms)
+  tab.click("Open stage 1")
+  expect caption(tab).starts_with("No shape we tried")
+}
+
+test "a visitor is told if there's no room for a stage" {
+  set_time_limit(3m)
+  tab = open_afloat("Whale")
+  tab.set_storage_full(true)
+  save_stage(tab)
+  expect becomes_true(2s, () => tab.is_visible("Your changes couldn't be saved on this device."))
+}

@@ -1,16 +1,18 @@
 import widgets/shortcuts
 import widgets/toasts
 import widgets/tooltips
-import ./caption
 import ./commands
 import ./gauges { Gauges }
+import ./hand
 import ./help { Help }
 import ./picture { Picture }
+import ./rules/caption { caption_for }
 import ./session
 import ./shelf { Shelf }
 import ./toolbar { IconButton, Toolbar }
 
 var listener = shortcuts.Listener()
+live caption = caption_for(session.scene, session.refusal, hand.tool == :melt)
 
 view Page() {
   <main
@@ -24,7 +26,7 @@ view Page() {
       <header>
         <h1>"The Rest of the Iceberg"</h1>
         <IconButton command={:help}/>
-        <p class="caption" role="status">{caption.text}</p>
+        <p class="caption" role="status">{@caption}</p>
       </header>
       if session.scene.phase is :afloat(berg) { <Gauges berg={berg}/> }
     </div>

@@ -52,3 +52,21 @@ test "undoing a search stops it, and drawing during one does nothing" {
   wait(7s)
   expect caption(tab).starts_with("Add more lines") and not tab.is_visible(css(".gauges"))
 }
+
+test "the berg is fitted to the drawing that Undo and Redo have left on the screen" {
+  set_time_limit(3m)
+  tab = open_page()
+  tab.click("Castle")
+  tab.click("Flamingo")
+  tab.click("Undo")
+  find_the_rest(tab)
+  expect caption(tab).starts_with("It floats")
+
+  tab.click("Change the drawing")
+  tab.click("Flamingo")
+  tab.click("Find the rest")
+  wait(1s)
+  for command in ["Undo", "Undo", "Redo", "Redo"] { tab.click(command) }
+  wait(7s)
+  expect caption(tab).starts_with("No shape we tried")
+}

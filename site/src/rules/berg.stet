@@ -91,6 +91,7 @@ pub fn Berg.push(edit self, place: Point, reach: F64) -> Point? {
 }
 
 pub fn Berg.share_left(self) -> F64 { @floe.bulk.area / @first_area }
+pub fn Berg.has_melted(self) -> Bool { @floe.bulk.area < @first_area }
 
 // Melts what's under a brush in the world. If that cuts the berg in two, it's the larger piece that
 // goes on being the berg.

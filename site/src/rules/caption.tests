@@ -1,0 +1,46 @@
+import ./buoyancy { Waterline }
+import ./helpers { block }
+import ./stage { Stage }
+import ./stripes { Mark }
+
+// A square berg of 10,000, which has rested at each of these tilts.
+fn said_of(
+  degrees: F64,
+  was_accepted: Bool,
+  first_area: F64 = 10_000.0,
+  rests: [F64] = [0.0],
+) -> Text {
+  stage = Stage {
+    rings: [block(-50.0, -50.0, 50.0, 50.0)],
+    waterline: lying_at(degrees),
+    grooves: [],
+    marks: List.filled_by(rests.size, i => Mark { number: i, waterline: lying_at(rests[i]) }),
+    first_area,
+    was_accepted,
+  }
+
+  caption_for(Scene.from_stage(stage) else panic("it's sound"), none, false)
+}
+
+fn lying_at(degrees: F64) -> Waterline { Waterline { tilt: degrees.to_radians(), level: -40.0 } }
+
+test "an accepted berg floats as it was drawn, until it goes over or settles at a lean" {
+  for degrees in [0.0, 44.0, -44.0, 360.0] {
+    expect said_of(degrees, true).starts_with("It floats")
+  }
+
+  for degrees in [46.0, -46.0, 180.0] { expect said_of(degrees, true).starts_with("That was more") }
+  expect said_of(9.0, true, rests: [0.0, 9.0]).starts_with("That was more")
+  expect said_of(0.0, true, rests: [0.0, 9.0]).starts_with("It floats")
+}
+
+test "a rejected berg that only leans isn't said to have gone over" {
+  for degrees in [0.0, 44.0, -44.0] { expect said_of(degrees, false).ends_with("what it does…") }
+  for degrees in [46.0, -46.0] { expect said_of(degrees, false).contains("over it went") }
+}
+
+test "the least melting ends the announcement, and stripes are only spoken of if they show" {
+  expect said_of(0.0, true, first_area: 10_000.01).starts_with("Give it a push")
+  expect said_of(90.0, true, first_area: 20_000.0).contains("Each stripe")
+  expect said_of(90.0, false, first_area: 20_000.0, rests: []).ends_with("a new way to float.")
+}
