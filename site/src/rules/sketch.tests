@@ -367,3 +367,13 @@ test "fifty freehand strokes are all in one tip, which is the same when they're 
     expect Sketch.of(strokes).tip == sketch.tip
   }
 }
+
+// A stage may have been written by hand, so these needn't be lines that a sketch would have kept.
+test "any lines that pass the check for damage are all in one tip" (
+  doodles: [[(i8, u8); 3]; 4],
+  sizes: [Reach; 4],
+) {
+  lines = List.filled_by(4, i => doodles[i][..sizes[i] + 1].map(((x, y)) => point(F64(x), -F64(y))))
+  expect lines.all(line => could_be_drawn(line))
+  expect covers_its_lines(Sketch.from_lines(lines))
+}
