@@ -42,10 +42,19 @@ pub fn Sketch.of(strokes: [Line]) -> Sketch {
       strokes[..i].flat_map(each => without_dots(parts_of(each))),
     )
 
+    invariant every line in lines {
+      any each in strokes {
+        any part in parts_of(each) { identical(part, line) }
+      }
+    }
+
     parts = parts_of(stroke)
     var kept = List<Line>()
     for j, part in parts {
       invariant identical(without_dots(kept), without_dots(parts[..j]))
+      invariant every line in kept {
+        any each in parts { identical(each, line) }
+      }
 
       if not is_dot(part) or is_on(tip_around(lines), part) { kept.push(part) }
     }
