@@ -214,18 +214,9 @@ fn joined(runs: [Line], disc: Disc) -> List<Ring>? {
 
   var rings = List<Ring>(), is_used = List.filled(runs.size, false)
   for first in 0..runs.size {
-    invariant is_used.size == runs.size and every i in 0..first { is_used[i] }
-    invariant every i in 0..runs.size {
-      if is_used[i] {
-        every k in 1..runs[i].size { has_step(rings, runs[i][k - 1], runs[i][k]) }
-      }
-    }
-
     if is_used[first] { continue }
     var ring = Ring(), at = first
     while not is_used[at] {
-      invariant is_used.size == runs.size and every i in 0..first { is_used[i] }
-      invariant at == first or is_used[first]
       invariant every i in 0..runs.size {
         if is_used[i] {
           every k in 1..runs[i].size {

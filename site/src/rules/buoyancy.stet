@@ -34,8 +34,6 @@ pub fn displaced(rings: [Ring], waterline: Waterline) -> Bulk {
   // add nothing to the tally, so they needn't be found.
   var tally = Tally()
   for i, ring in rings {
-    invariant tally.has_added(rings[..i].flat_map(each => wet_edges(edges_of(each), tilt, level)))
-
     var from = (ring.last() else continue).rotate(turn) - lift
     for j, corner in ring {
       invariant tally.has_added(

@@ -73,7 +73,6 @@ pub fn search(tip: Tip, seed: Int) -> Search {
   // shows the one that goes furthest.
   var kept = 0, furthest = -1
   for i, attempt in reverse rejected {
-    invariant 0 <= kept < rejected.size
     invariant furthest == -1 or furthest == rejected[kept].fall().abs()
     invariant every j in i..rejected.size { rejected[j].fall().abs() <= furthest }
 

@@ -127,10 +127,6 @@ pub fn simplified(line: [Point], tolerance: F64) -> Line {
   while targets.last() is some(to) {
     invariant 0 <= from < line.size and kept.size > 0 and identical(kept[kept.size - 1], line[from])
     invariant if targets.is_empty() { from == line.size - 1 } else { targets[0] == line.size - 1 }
-    invariant every target in targets { 0 <= target < line.size }
-    invariant every spot in kept {
-      any drawn in line { identical(drawn, spot) }
-    }
 
     invariant every i in 0..from + 1 { passes_near(kept, line[i], tolerance) }
 

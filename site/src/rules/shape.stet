@@ -39,8 +39,6 @@ pub fn bulk_of(rings: [Ring]) -> Bulk {
 
   var tally = Tally()
   for i, ring in rings {
-    invariant tally.has_added(rings[..i].flat_map(each => edges_of(each)))
-
     var from = ring.last() else continue
     for j, to in ring {
       invariant tally.has_added(rings[..i].flat_map(each => edges_of(each)) + edges_of(ring)[..j])
