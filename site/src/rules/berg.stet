@@ -117,7 +117,11 @@ pub fn Berg.melt(edit self, brush: Disc) -> Melt {
     }
   }
 
-  // The berg isn't turned, and keeps its grooves and its old waterlines.
+  // The berg isn't moved or turned, and keeps its grooves and its old waterlines.
+  claim if result is :shrank(_) {
+    identical(@floe.position, (old @floe).to_world(@floe.bulk.center))
+  }
+
   claim identical(@floe.tilt, old @floe.tilt)
   claim identical(self, Berg { ..old self, floe: @floe })
 

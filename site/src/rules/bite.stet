@@ -52,6 +52,7 @@ pub fn bite(rings: [Ring], brush: Disc) -> List<Ring>? {
   whole + try joined(runs, disc)
 }
 
+// The proof that a shrunken disc reaches no further needs a radius of an ordinary size.
 pub spec fn Disc.spares(self, from: Point, to: Point) -> Bool {
   0.0 <= @radius <= 1e9 and @is_clear_of(from, to)
 }
@@ -120,6 +121,11 @@ pub spec fn is_in_piece(pieces: [List<Ring>], ring: Ring) -> Bool {
 fn area_of(ring: Ring) -> F64 { bulk_of([ring]).area }
 
 pub fn edges_of(ring: Ring) -> List<(Point, Point)> {
+  claim result.size == ring.size
+  claim every i in 0..ring.size {
+    identical(result[i], (ring[i], if i + 1 < ring.size { ring[i + 1] } else { ring[0] }))
+  }
+
   List.filled_by(ring.size, i => (ring[i], ring[(i + 1) % ring.size]))
 }
 
@@ -171,6 +177,8 @@ fn runs_outside(ring: Ring, disc: Disc) -> List<Line> {
 
   var runs = List<Line>(), run = Line()
   for i, (from, to) in edges_of(ring) {
+    // An edge is only in a run once its second end is, so the latest edge waits for the next turn,
+    // and the closing edge waits for the two ends to be joined.
     invariant every j in 0..i - 1 {
       if disc.is_clear_of(ring[j], ring[j + 1]) {
         has_step(runs, ring[j], ring[j + 1]) or steps(run, ring[j], ring[j + 1])
