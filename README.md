@@ -19,25 +19,35 @@ It's written in Stet, whose pages are experimental, and it has only been tried i
 
 ## The rules that it keeps
 
+The proofs are about calls that return, and go by the computer's own rounded arithmetic. None says what's painted, or which drawing, point or stage a gesture or a button passes to the rules. Those are only tested, by reading the page and its canvas back.
+
 **Dots aside, the same strokes make the same ice, and none is added under a stroke that's held up.**
-- Proved: a drawing's ice depends only on the lines that are in it now, and is exactly the same for any order of them that leaves the dots in theirs. Which of a stroke's lines are kept doesn't depend on what was drawn before, unless they're dots.
-- Only tested: cutting a stroke into lines at the water, which strokes hold each other up, that nothing is added under those, where the props go, that the ice covers every line, and that a stage's drawing comes back the same.
+- Proved: a drawing's ice depends only on the lines that are in it now, and is exactly the same for any order of them that leaves the dots in theirs. Every line of a stroke is kept, whatever was drawn before, except that a new dot is kept just when it's on the ice. A stroke is refused only if none is kept.
+- Proved of two steps on the way: smoothing a stroke adds no point and strays from none by more than its tolerance, and cutting it at the water loses no point above it.
+- Only tested: how distances are measured, what counts as a dot or as on the ice, which strokes hold each other up, that nothing is added under those, and where the props go. So is that the ice covers the path of the pen, and every line from end to end.
 
 **Fitting an underside never moves a point of the drawn tip.**
-- Proved: every outline that's tried begins with exactly the tip's points, and has no other point above the water. Launching an outline doesn't change it or tilt it.
+- Proved: every outline that's tried begins with exactly the tip's points, and has no other point above the water. Launching an outline doesn't change it or tilt it. Whatever is drawn, undone or redone, the search is for the current drawing's tip, and the berg that's launched is the one that the search kept.
 - Only tested: that the tip follows the strokes, and that an accepted berg stays at the height where it was drawn. The camera does pull back to show the underside.
 
 **An underside is accepted only if it supports the weight and rights itself after a small tilt.**
-- Proved: an underside is accepted exactly when it passes three checks, which are run on every one. It displaces the berg's weight at the drawn waterline, its lift is under its weight, and it's turned back from ¼°, 1°, 2°, 4° and 6° on both sides. The first two allow one part in a million.
-- Only tested: the arithmetic inside those checks, against textbook formulas and a count of wet squares. Tilts between the ones listed are tested too, by letting generated bergs go and watching them come back.
+- Proved: an underside is accepted exactly when it passes three checks, which are run on every one. It displaces the berg's weight at the drawn waterline, its lift is under its weight, and it's turned back from ¼°, 1°, 2°, 4° and 6° on both sides, each at a level where it displaces its weight. Weight and balance may be out by one part in a million.
+- Proved: those checks compute the textbook's formulas for a polygon's area, center and wet part, which are written out separately in rules/textbook.stet.
+- Proved: the caption says that a berg floats only if it was accepted, hasn't melted and is within 45° of upright. Such a berg has the drawn tip and meets those formulas, unless it came from a saved stage. A stage's word is taken for whether it was accepted.
+- Only tested: that the formulas are true to the geometry, against worked answers, a count of wet squares and a model that adds up level slices. They take it that an outline doesn't cross itself, which is only tested too. So are the tilts between the ones listed, and that generated bergs come back when they're let go.
 
 **When none is found, the berg is shown honestly tipping over.**
-- Proved: the search gives up only after all 13 of its shapes have been rejected, and a rejected berg is never launched as a success. Passing time never changes a berg's shape.
-- Only tested: that the search succeeds for ordinary drawings, and that a rejected berg falls. It's nudged once, and then moves by the same physics as any other. So the rare near miss only leans, and the caption doesn't say that it went over.
+- Proved: the search gives up only after 13 shapes have been rejected, and shows one that it expects to fall as far as any. A rejected berg is never launched as a success, and until it melts its caption says that no shape would do. The caption says that a berg went over only while it's more than 45° from upright. Passing time never changes a berg's shape, and nor does a push.
+- Only tested: that the search succeeds for ordinary drawings, how far a shape is expected to fall, and that a rejected berg doesn't stay upright. It's nudged once, and then moves by the same physics as any other. So a near miss only leans, which about one rejected drawing in thirty does.
 
-**Melting and saving.**
-- Proved: a bite of the brush leaves the berg with less ice or else leaves it alone, which is checked on every call, and it doesn't turn the berg. A stage holds the berg's exact outline and tilt, and opens with them unless it fails a check for damage.
-- Only tested: that the brush takes just what's under it, the stripes, storage, the gestures, and all that's painted.
+**Melting takes only what's under the brush.**
+- Proved: each edge of the ice that the brush doesn't reach is still there, with exactly the same ends, on the berg or on a loose piece. The exception is a crumb, which goes with the bite. That's a piece with under 0.03% of the first berg's ice, or a ring with no ice in it or round it. A bite doesn't shift or turn the berg, or change its grooves or its old waterlines.
+- Checked on every call: a bite leaves the berg with less ice, or else leaves it alone.
+- Only tested: which edges the brush reaches, that the ice under it goes, and how the cut edges are joined up. So that every spot outside the brush stays as it was is tested, on tilted and half melted bergs, and not proved.
+
+**Each stage can be saved, with its old waterlines.**
+- Proved: a stage holds the berg's exact outline, tilt, grooves, old waterlines and share of ice, and opens with them unless it fails a check for damage. Its drawing comes back with exactly the same lines and tip. A waterline is only added where the berg is at rest, and only the oldest of 12 is ever dropped.
+- Only tested: that a real berg passes the check for damage, that it opens at the same depth, that a rest does leave a waterline, and which waterlines show as stripes. So are JSON and the browser's storage.
 
 ## What was decided
 
@@ -51,6 +61,7 @@ It's written in Stet, whose pages are experimental, and it has only been tried i
 - Props hold up a smaller drawing that has an end or a loop stuck into their ice, such as a leaf on a stalk. They don't hold a larger one, or a stroke that they only pass through, so a hill under a sun is still filled.
 - A dot is taken only on ice, and holds no line up. If the ice goes from under it, it gets a stalk.
 - A saved stage opens with the ice that it was saved with. Changing its drawing, or trying another underside, works the ice out again from its strokes.
+- A berg isn't saved again if a stage already has its ice and its stripes, and lies within 2° of it.
 - When the berg is cut in two, the larger piece goes on. The other floats in front of it for a few seconds and fades, and they don't collide.
 - A berg keeps its last 12 waterlines. Only saved stages outlast a reload.
 
@@ -58,9 +69,9 @@ It's written in Stet, whose pages are experimental, and it has only been tried i
 
 | In site/src | What's there |
 |-|-|
-| rules/ | Geometry, physics and the claims, with no vars or views. Start at sketch.stet, fitting.stet and verdict.stet |
+| rules/ | Geometry, physics and the claims, with no vars or views. Start at scene.stet, sketch.stet, fitting.stet and verdict.stet |
 | paint/ | What goes on the canvas |
-| session, hand, viewpoint, album, commands, caption | The state, and what changes it |
+| session, hand, viewpoint, album, commands | The state, and what changes it |
 | app, picture, toolbar, gauges, shelf, help | The views |
 
 It uses Stet's look, icons, undo, storage, dialog, toasts, tooltips and shortcuts. It leaves out extra/gestures and extra/zoomable, since a drag here draws, pulls or melts from its first pixel and the camera frames the berg by itself. The album is a strip of pictures in the order they were saved, so it needs neither extra/data_table nor extra/sortable.
