@@ -38,7 +38,7 @@ The proofs are about calls that return, and go by the computer's own rounded ari
 
 **When none is found, the berg is shown honestly tipping over.**
 - Proved: the search gives up only after 13 shapes have been rejected, and shows one that it expects to fall as far as any. A rejected berg is never launched as a success, and until it melts its caption says that no shape would do. The caption says that a berg went over only while it's more than 45° from upright. Passing time never changes a berg's shape, and nor does a push.
-- Only tested: that the search succeeds for ordinary drawings, how far a shape is expected to fall, and that a rejected berg doesn't stay upright. It's nudged once, and then moves by the same physics as any other. So a near miss only leans, which about one rejected drawing in thirty does.
+- Only tested: that the search succeeds for ordinary drawings, how far a shape is expected to fall, and that a rejected berg doesn't stay upright. It's nudged once, and then moves by the same physics as any other. So a near miss only leans, as about one in twenty-five did among generated drawings.
 
 **Melting takes only what's under the brush.**
 - Proved: each edge of the ice that the brush doesn't reach is still there, with exactly the same ends, on the berg or on a loose piece. The exception is a crumb, which goes with the bite. That's a piece with under 0.03% of the first berg's ice, or a ring with no ice in it or round it. A bite doesn't shift or turn the berg, or change its grooves or its old waterlines.

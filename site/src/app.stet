@@ -12,7 +12,7 @@ import ./shelf { Shelf }
 import ./toolbar { IconButton, Toolbar }
 
 var listener = shortcuts.Listener()
-live caption = caption_for(session.scene, session.refusal, hand.tool == :melt)
+live status = caption_for(session.scene, session.refusal, hand.tool == :melt)
 
 view Page() {
   <main
@@ -26,7 +26,7 @@ view Page() {
       <header>
         <h1>"The Rest of the Iceberg"</h1>
         <IconButton command={:help}/>
-        <p class="caption" role="status">{@caption}</p>
+        <p class="caption" role="status">{@status}</p>
       </header>
       if session.scene.phase is :afloat(berg) { <Gauges berg={berg}/> }
     </div>
