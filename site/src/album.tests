@@ -136,3 +136,22 @@ test "a visitor is told if there's no room for a stage" {
   save_stage(tab)
   expect becomes_true(2s, () => tab.is_visible("Your changes couldn't be saved on this device."))
 }
+
+test "a stage that found no room isn't called saved, and is saved by a second try" {
+  set_time_limit(3m)
+  tab = open_afloat("Whale")
+  tab.set_storage_full(true)
+  save_stage(tab)
+  expect not says_saved(tab)
+
+  tab.set_storage_full(false)
+  save_stage(tab)
+  expect tab.is_visible("Saved as stage 1.")
+  tab.reload()
+  wait(400ms)
+  expect stages(tab) == ["Stage 1 100% left"]
+}
+
+fn says_saved(tab: BrowserTab) -> Bool {
+  tab.screen().contains("Saved as stage") or tab.screen().contains("already saved")
+}
