@@ -155,3 +155,18 @@ test "a stage that found no room isn't called saved, and is saved by a second tr
 fn says_saved(tab: BrowserTab) -> Bool {
   tab.screen().contains("Saved as stage") or tab.screen().contains("already saved")
 }
+
+// A second tab shows only what's really on the device.
+test "a stage is called saved just when it's on the device, however the room comes and goes" {
+  set_time_limit(3m)
+  (first_is_full, second_is_full) = (each(false, true), each(false, true))
+  tab = open_afloat("Whale")
+  witness = open_page()
+  for is_full in [first_is_full, second_is_full, false] {
+    tab.set_storage_full(is_full)
+    save_stage(tab)
+    expect says_saved(tab) == (stages(witness) == ["Stage 1 100% left"])
+    expect is_full or says_saved(tab)
+    expect becomes_true(5s, () => not says_saved(tab))
+  }
+}
