@@ -26,16 +26,38 @@ pub live entries = @records.all
 
 pub live is_ready = not @records.is_loading
 
-pub fn save(berg: Berg) {
-  if @entries.first_where(entry => entry.berg.looks_like(berg)) is some(twin) {
-    toasts.show("That's already saved, as stage {twin.number}.", duration: 3s)
+// A stage that finds no room stays on the shelf, where it can be downloaded. Saving it again is
+// another try.
+pub action save(berg: Berg) {
+  restart if running
+
+  twin: read Entry? = @entries.first_where(entry => entry.berg.looks_like(berg))
+  if twin is some(entry) and @records.is_saved {
+    toasts.show("That's already saved, as stage {entry.number}.", duration: 3s)
     return
   }
 
+  id = twin?.id else page.uuid()
+  saved = @records.all.get(id) else Saved { number: next_number(), stage: berg.stage() }
+  @records.set(id, saved)
+  await race(() => await until @records.is_saved, () => await until_refused())
+  if not @records.all.has(id) { return }
+  if @records.is_saved {
+    toasts.show("Saved as stage {saved.number}.", kind: :success, duration: 2s)
+  } else {
+    toasts.show("Stage {saved.number} isn't saved. Make room, and try again.", kind: :error)
+  }
+}
+
+// `has_failed` may be left from an earlier try, so this one is given a moment to work.
+fn until_refused() {
+  await sleep(1s)
+  await until @records.has_failed
+}
+
+fn next_number() -> u32 {
   highest = @records.all.values().map(saved => saved.number).max() else 0
-  number = max(highest, @highest_removed) + 1
-  @records.set(page.uuid(), Saved { number, stage: berg.stage() })
-  toasts.show("Saved as stage {number}.", kind: :success, duration: 2s)
+  max(highest, @highest_removed) + 1
 }
 
 pub action remove(id: Text) {

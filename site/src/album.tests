@@ -135,6 +135,13 @@ test "a visitor is told if there's no room for a stage" {
   tab.set_storage_full(true)
   save_stage(tab)
   expect becomes_true(2s, () => tab.is_visible("Your changes couldn't be saved on this device."))
+
+  // That notice comes only once, but every try is answered.
+  answer = "Stage 1 isn't saved. Make room, and try again."
+  expect becomes_true(2s, () => tab.is_visible(answer))
+  expect becomes_true(8s, () => not tab.is_visible(answer))
+  save_stage(tab)
+  expect becomes_true(2s, () => tab.is_visible(answer))
 }
 
 test "a stage that found no room isn't called saved, and is saved by a second try" {
