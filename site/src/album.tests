@@ -177,3 +177,13 @@ test "a stage is called saved just when it's on the device, however the room com
     expect becomes_true(5s, () => not says_saved(tab))
   }
 }
+
+test "a stage with the highest number doesn't stop another from being saved" {
+  set_time_limit(3m)
+  tab = open_afloat("Whale")
+  stage = `"rings":[],"waterline":{"tilt":0,"level":0},"grooves":[],"marks":[],"first_area":1,"was_accepted":true`
+  tab.store_file("stages/last", (`{"number":4294967295,"stage":{` + stage + "}}").bytes)
+  wait(400ms)
+  save_stage(tab)
+  expect stages(tab).size == 1
+}
