@@ -57,7 +57,7 @@ fn until_refused() {
 
 fn next_number() -> u32 {
   highest = @records.all.values().map(saved => saved.number).max() else 0
-  max(highest, @highest_removed) + 1
+  max(highest, @highest_removed).saturating_add(1)
 }
 
 pub action remove(id: Text) {
