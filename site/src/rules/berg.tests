@@ -68,6 +68,18 @@ test "a push has to land on the ice or near it, and an accepted berg comes back 
   }
 }
 
+test "a berg that swings back from a push has no stripe where it turned" {
+  var berg = Berg.launch(search(tip_of(:whale), 26).kept, [])
+  _ = berg.push(left_edge_of(berg), 20.0)
+  for _ in 0..600 { berg.advance(0.05) }
+  expect berg.floe.degrees_from_upright() < 0.1
+  expect berg.stripes().is_empty() and not berg.has_resettled()
+}
+
+fn left_edge_of(berg: Berg) -> Point {
+  berg.floe.to_world(berg.floe.rings.value[0].min_by(spot => spot.x) else panic("it has corners"))
+}
+
 // Draws a brush of radius 50 straight down through the berg, and returns what came loose.
 fn slice(edit berg: Berg, x: F64) -> List<Floe> {
   var loose = List<Floe>()
