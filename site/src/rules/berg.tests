@@ -80,6 +80,37 @@ fn left_edge_of(berg: Berg) -> Point {
   berg.floe.to_world(berg.floe.rings.value[0].min_by(spot => spot.x) else panic("it has corners"))
 }
 
+// Draws a few freehand strokes, and then pushes or bites the left edge of their berg.
+fn expect_true_waterlines(seed: Int, is_bitten: Bool) {
+  var rng = random.new(seed)
+  tip = Sketch.of(List.filled_by(seed % 4 + 1, _ => freehand(edit rng))).tip else return
+  var berg = Berg.launch(search(tip, seed).kept, [])
+  if is_bitten {
+    _ = berg.melt(Disc { center: left_edge_of(berg), radius: berg.floe.size() * 0.3 })
+  } else {
+    _ = berg.push(left_edge_of(berg), 20.0)
+  }
+
+  earlier = berg.marks.all.size
+  for _ in 0..300 { berg.advance(0.2) }
+  for mark in berg.marks.all[earlier..] {
+    var floe = Floe(berg.floe.rings.value, mark.waterline)
+    floe.advance(20.0)
+    expect (floe.tilt - mark.waterline.tilt).abs().to_degrees() < 2.0
+  }
+
+  // Where it has come to rest is marked too, to within the 4° at which two lines count as one.
+  expect berg.marks.all.any(mark => (mark.waterline.tilt - berg.floe.tilt).abs().to_degrees() < 4.5)
+}
+
+test "a berg that's let go at any waterline it has been marked with stays there" (
+  seed: u32,
+  is_bitten: Bool,
+) {
+  set_time_limit(2m)
+  expect_true_waterlines(seed, is_bitten)
+}
+
 // Draws a brush of radius 50 straight down through the berg, and returns what came loose.
 fn slice(edit berg: Berg, x: F64) -> List<Floe> {
   var loose = List<Floe>()
