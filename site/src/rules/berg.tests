@@ -99,8 +99,11 @@ fn expect_true_waterlines(seed: Int, is_bitten: Bool) {
     expect (floe.tilt - mark.waterline.tilt).abs().to_degrees() < 2.0
   }
 
-  // Where it has come to rest is marked too, to within the 4° at which two lines count as one.
-  expect berg.marks.all.any(mark => (mark.waterline.tilt - berg.floe.tilt).abs().to_degrees() < 4.5)
+  // Unless it's still creeping, its place is marked, to the 4° at which two lines count as one.
+  var later = copy berg.floe
+  later.advance(20.0)
+  expect (later.tilt - berg.floe.tilt).abs().to_degrees() > 0.1
+    or berg.marks.all.any(mark => (mark.waterline.tilt - berg.floe.tilt).abs().to_degrees() < 4.5)
 }
 
 test "a berg that's let go at any waterline it has been marked with stays there" (

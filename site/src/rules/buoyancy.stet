@@ -86,3 +86,10 @@ pub fn turning_arm(rings: [Ring], waterline: Waterline) -> F64 {
 
   waterline.place(bulk_of(rings).center).x - displaced(rings, waterline).center.x
 }
+
+// Whether the water turns the shape back toward this tilt from a degree to each side. Then there's
+// a place within that degree where it would stay.
+pub fn is_steady_at(rings: [Ring], tilt: F64) -> Bool {
+  turning_arm(rings, floating_at(rings, tilt - 1.0.to_radians())) > 0.0
+    and turning_arm(rings, floating_at(rings, tilt + 1.0.to_radians())) < 0.0
+}

@@ -1,7 +1,7 @@
 // The sea marks the ice wherever a berg rests, and the marks show as stripes once it has moved on.
 import json { Json }
 import math { pi, tau }
-import ./buoyancy { Waterline, displaced, floating_at }
+import ./buoyancy { Waterline, displaced, floating_at, is_steady_at }
 import ./floe { Floe }
 
 const most_marks = 12
@@ -34,6 +34,7 @@ pub fn Marks.watch(edit self, floe: Floe, seconds: F64, is_held: Bool) {
   spec kept = (old @all)[max(old @all.size - 11, 0)..]
   claim identical(@all, old @all)
     or (floe.is_still()
+      and is_steady_at(floe.rings.value, floe.tilt)
       and not is_held
       and @all.size == kept.size + 1
       and identical(@all[..kept.size], kept)
@@ -44,7 +45,10 @@ pub fn Marks.watch(edit self, floe: Floe, seconds: F64, is_held: Bool) {
 
   @seconds_at_rest = 0.0
   waterline = floating_at(floe.rings.value, floe.tilt)
-  if @all.all(mark => separation(floe, mark.waterline, waterline) > 1.0) {
+  is_new = @all.all(mark => separation(floe, mark.waterline, waterline) > 1.0)
+
+  // A berg is all but still at the far end of a slow swing too, and at the start of a slow roll.
+  if is_new and is_steady_at(floe.rings.value, floe.tilt) {
     number = (@all.last()?.number else -1) + 1
     self = Marks.of(@all + [Mark { number, waterline }])
   }
