@@ -55,6 +55,16 @@ test "the underside that's shown tipping over isn't one that would sit upright" 
   expect expect_as_judged(8470, 2).abs() > 45.0
 }
 
+// The feet of these two are so far apart that all 13 undersides are wide, and only lean.
+test "a rejected berg goes over even if it stands on a wide base" {
+  expect expect_as_judged(213, 2).abs() > 45.0 and expect_as_judged(1079, 4).abs() > 45.0
+}
+
+// The water turns one of this drawing's undersides on at every tilt, but hardly at all near 20°.
+test "the underside that's shown tipping over isn't one that would stall on the way" {
+  expect expect_as_judged(225, 2).abs() > 45.0
+}
+
 test "a push has to land on the ice or near it, and an accepted berg comes back from one" {
   for sample in [Sample.castle, Sample.rabbit, Sample.whale] {
     var berg = launched(sample)
