@@ -21,10 +21,8 @@ test "left alone, a rejected berg falls over within a few seconds" {
   expect berg.floe.degrees_from_upright() > 75.0 and not berg.was_accepted
 }
 
-// Draws a few freehand strokes, and leaves their berg alone for 40 seconds. Returns its last tilt.
-fn expect_as_judged(seed: Int, strokes: Int) -> F64 {
-  var rng = random.new(seed)
-  sketch = Sketch.of(List.filled_by(strokes, _ => freehand(edit rng)))
+// Leaves a drawing's berg alone for 40 seconds, and returns its last tilt.
+fn expect_as_judged(sketch: Sketch, seed: Int) -> F64 {
   tip = sketch.tip else return 0.0
   kept = search(tip, seed).kept
   var berg = Berg.launch(kept, sketch.lines)
@@ -32,37 +30,53 @@ fn expect_as_judged(seed: Int, strokes: Int) -> F64 {
   if kept.verdict == :floats {
     expect tip.points.all(spot => distance(berg.floe.to_world(spot), spot) < 0.01)
   } else {
-    // A near miss may only lean, so this can't ask for more.
-    expect berg.floe.degrees_from_upright() > 1.0 and (berg.floe.tilt < 0.0) == (kept.fall() < 0)
+    expect berg.floe.degrees_from_upright() > 45.0 and (berg.floe.tilt < 0.0) == (kept.fall() < 0)
   }
 
   berg.floe.tilt.to_degrees()
 }
 
-test "any berg stays as drawn if it was accepted, or else falls to its weaker side" (
+fn doodled(seed: Int, strokes: Int) -> Sketch {
+  var rng = random.new(seed)
+  Sketch.of(List.filled_by(strokes, _ => freehand(edit rng)))
+}
+
+fn last_tilt(seed: Int, strokes: Int) -> F64 { expect_as_judged(doodled(seed, strokes), seed) }
+
+test "any berg stays as drawn if it was accepted, or else goes over to its weaker side" (
   seed: u32,
   strokes: u8,
 ) {
-  _ = expect_as_judged(seed, strokes % 4 + 1)
+  _ = last_tilt(seed, strokes % 4 + 1)
 }
 
-test "a berg falls to the left if that's its weaker side" {
-  expect expect_as_judged(2334, 2) < -30.0
+// A balloon on a stalk, with a post some way off. Few freehand drawings are rejected, and fewer by
+// as little as many of these are.
+fn near_miss(height: u8, size: u8, gap: u8) -> Sketch {
+  (bottom, side) = (-60.0 - F64(height), 20.0 + F64(size) / 2.0)
+  balloon = path([(0.0, bottom), (-side, bottom - side), (side, bottom - side), (0.0, bottom)])
+  Sketch.of([balloon, path([(F64(gap) * 2.0, 0.0), (F64(gap) * 2.0, -20.0)])])
 }
+
+test "so does one that's top-heavy on a wide base" (height: u8, size: u8, gap: u8, seed: u8) {
+  _ = expect_as_judged(near_miss(height, size, gap), seed)
+}
+
+test "a berg falls to the left if that's its weaker side" { expect last_tilt(2334, 2) < -30.0 }
 
 // One of this drawing's undersides would go right over from 3°, but comes back from 1° and 2°.
 test "the underside that's shown tipping over isn't one that would sit upright" {
-  expect expect_as_judged(8470, 2).abs() > 45.0
+  expect last_tilt(8470, 2).abs() > 45.0
 }
 
 // The feet of these two are so far apart that all 13 undersides are wide, and only lean.
 test "a rejected berg goes over even if it stands on a wide base" {
-  expect expect_as_judged(213, 2).abs() > 45.0 and expect_as_judged(1079, 4).abs() > 45.0
+  expect last_tilt(213, 2).abs() > 45.0 and last_tilt(1079, 4).abs() > 45.0
 }
 
 // The water turns one of this drawing's undersides on at every tilt, but hardly at all near 20°.
 test "the underside that's shown tipping over isn't one that would stall on the way" {
-  expect expect_as_judged(225, 2).abs() > 45.0
+  expect last_tilt(225, 2).abs() > 45.0
 }
 
 test "a push has to land on the ice or near it, and an accepted berg comes back from one" {
@@ -92,8 +106,7 @@ fn left_edge_of(berg: Berg) -> Point {
 
 // Draws a few freehand strokes, and then pushes or bites the left edge of their berg.
 fn expect_true_waterlines(seed: Int, is_bitten: Bool) {
-  var rng = random.new(seed)
-  tip = Sketch.of(List.filled_by(seed % 4 + 1, _ => freehand(edit rng))).tip else return
+  tip = doodled(seed, seed % 4 + 1).tip else return
   var berg = Berg.launch(search(tip, seed).kept, [])
   if is_bitten {
     _ = berg.melt(Disc { center: left_edge_of(berg), radius: berg.floe.size() * 0.3 })
