@@ -30,6 +30,7 @@ fn expect_as_judged(sketch: Sketch, seed: Int) -> F64 {
   if kept.verdict == :floats {
     expect tip.points.all(spot => distance(berg.floe.to_world(spot), spot) < 0.01)
   } else {
+    expect kept.verdict == :tips_over and not has_crossing([kept.outline])
     expect berg.floe.degrees_from_upright() > 45.0 and (berg.floe.tilt < 0.0) == (kept.fall() < 0)
   }
 

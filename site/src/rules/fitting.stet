@@ -2,7 +2,7 @@
 import random
 import ./buoyancy { floating_at, turning_arm }
 import ./plane { Point }
-import ./shape { Ring }
+import ./shape { Ring, bulk_of }
 import ./textbook { floats_as_drawn }
 import ./tip { Tip }
 import ./underside { Design, invent }
@@ -13,11 +13,21 @@ import ./verdict { Verdict, is_balanced, judge, rights_itself, supports_weight, 
 const breadths: List<F64> = [0.6, 1.0, 1.4, 1.8, 2.1, 2.4, 2.8, 3.2, 3.7, 4.2, 4.8, 5.4, 6.0]
 const least_breadth_for_ledges = 1.6
 
-// A berg that has turned this many degrees has plainly fallen, and isn't just leaning.
+// Under feet that are far apart, all of those are wide, and may only lean. Then the search goes on
+// to keels this narrow, for one to show tipping over.
+const last_breadths: List<F64> = [0.4, 0.15, 0.05, 0.015]
+
+// These are degrees. A berg that stops short of the first is only leaning, and one that reaches the
+// second has plainly fallen.
+const past_leaning = 55
 const right_over = 75
 
 // Near upright, a ledge can catch a berg within a degree or two, and a longer step would miss that.
 const steps_of_a_fall: List<Int> = [1, 2, 3, 4, 5, 6, 8, 10, 12, 15, 21, 27, 33, 39, 45, 55, 65, 75]
+
+// A berg would all but stall if the arm that turns it were less than this share of its size, for
+// each radian of tilt.
+const least_turning = 0.01
 
 // A tip with one underside joined to it, and how that turned out. A new berg can only be launched
 // from one of these, so the claims hold for every one.
@@ -51,7 +61,7 @@ pub type Search { pub readonly rejected: List<Attempt>, pub readonly kept: Attem
   claim every attempt in @rejected {
     identical(attempt.tip, @kept.tip) and attempt.verdict != :floats
   }
-  claim @kept.verdict == :floats or @rejected.size == 13
+  claim @kept.verdict == :floats or @rejected.size >= 13
 
 pub fn search(tip: Tip, seed: Int) -> Search {
   claim identical(result.kept.tip, tip)
@@ -61,6 +71,11 @@ pub fn search(tip: Tip, seed: Int) -> Search {
     every attempt in result.rejected { attempt.fall().abs() <= result.kept.fall().abs() }
   }
 
+  // The search doesn't settle for one that it expects only to lean, while it has shapes left.
+  claim result.kept.verdict == :floats
+    or result.kept.fall().abs() >= 55
+    or result.rejected.size == 17
+
   var rng = random.new(seed), rejected = List<Attempt>()
   for breadth in breadths {
     design = Design { breadth, has_ledges: breadth >= least_breadth_for_ledges }
@@ -69,8 +84,7 @@ pub fn search(tip: Tip, seed: Int) -> Search {
     rejected.push(attempt)
   }
 
-  // A near miss may only lean, so this shows the widest one that goes right over. If none does, it
-  // shows the one that goes furthest.
+  // A near miss may only lean, so this shows the widest one that goes right over.
   var kept = 0, furthest = -1
   for i, attempt in reverse rejected {
     invariant furthest == -1 or furthest == rejected[kept].fall().abs()
@@ -79,6 +93,20 @@ pub fn search(tip: Tip, seed: Int) -> Search {
     fall = attempt.fall().abs()
     if fall > furthest { (kept, furthest) = (i, fall) }
     if furthest == right_over { break }
+  }
+
+  for i, breadth in last_breadths {
+    invariant rejected.size == 13 + i
+    invariant 0 <= kept < rejected.size and furthest == rejected[kept].fall().abs()
+    invariant every j in 0..rejected.size { rejected[j].fall().abs() <= furthest }
+
+    if furthest >= past_leaning { break }
+    design = Design { breadth, has_ledges: false, has_narrow_keel: true }
+    attempt = Attempt(tip, invent(tip, design, edit rng))
+    if attempt.verdict == :floats { return Search { rejected, kept: attempt } }
+    fall = attempt.fall().abs()
+    if fall > furthest { (kept, furthest) = (rejected.size, fall) }
+    rejected.push(attempt)
   }
 
   Search { kept: rejected[kept], rejected }
@@ -95,10 +123,11 @@ pub fn Attempt.fall(self) -> Int {
 }
 
 fn fall_toward(rings: [Ring], side: F64) -> Int {
+  size = bulk_of(rings).area.sqrt()
   var fallen = 0
   for degrees in steps_of_a_fall {
-    arm = turning_arm(rings, floating_at(rings, side * F64(degrees).to_radians()))
-    if arm * side <= 0.0 { break }
+    tilt = side * F64(degrees).to_radians()
+    if turning_arm(rings, floating_at(rings, tilt)) / tilt <= size * least_turning { break }
     fallen = degrees
   }
 

@@ -11,8 +11,9 @@ import ./plane { Point, point }
 import ./shape { bulk_of }
 import ./tip { Tip }
 
-// `breadth` is how many times wider the underside is than its average depth.
-pub data Design { breadth: F64, has_ledges: Bool }
+// `breadth` is how many times wider the underside is than its average depth. A narrow keel keeps to
+// that even where the rim has to reach further.
+pub data Design { breadth: F64, has_ledges: Bool, has_narrow_keel: Bool = false }
 
 const keel_corners = 17
 
@@ -27,18 +28,29 @@ pub fn invent(tip: Tip, design: Design, edit rng: Rng) -> Line {
 
   // However narrow the design, it has to reach out past both of the tip's feet.
   stance = max(tip.right_foot() - above.center.x, above.center.x - tip.left_foot())
-  reach = max((area * design.breadth).sqrt() / 2.0, stance * (1.0 + design.breadth / 8.0))
+  half_breadth = (area * design.breadth).sqrt() / 2.0
+  reach = max(half_breadth, stance * (1.0 + design.breadth / 8.0))
   rim_depth = area / (2.0 * reach) * between(edit rng, 0.26, 0.36)
 
   left_rim = point(above.center.x - reach, rim_depth)
   right_rim = point(above.center.x + reach, rim_depth)
   right_roof = roof(tip.right_foot(), right_rim, design.has_ledges, edit rng)
   left_roof = roof(tip.left_foot(), left_rim, design.has_ledges, edit rng).reversed()
-  ribs = random_ribs(right_rim.x, left_rim.x, edit rng)
+  whole_roof = left_roof + [point(tip.left_foot(), 0.0), point(tip.right_foot(), 0.0)] + right_roof
+  ribs = if design.has_narrow_keel {
+    // It has too little leverage to make up for a lopsided roof, unless it hangs off center.
+    slab = bulk_of([whole_roof])
+    middle = (area * above.center.x - slab.area * slab.center.x) / (area - slab.area)
+    (right, left) = (middle + half_breadth, middle - half_breadth)
+    [Rib { x: right, sag: 0.0, share: 1.0 }]
+      + random_ribs(right, left, edit rng)
+      + [Rib { x: left, sag: 0.0, share: 0.0 }]
+  } else {
+    random_ribs(right_rim.x, left_rim.x, edit rng)
+  }
 
   // Both the area and its moment about the tip's center grow in step with how far each end of the
   // keel hangs. So three trial keels give two linear equations, for the right bulk and no lean.
-  whole_roof = left_roof + [point(tip.left_foot(), 0.0), point(tip.right_foot(), 0.0)] + right_roof
   trials = [(0.0, 0.0), (1.0, 0.0), (0.0, 1.0)].map(hang => {
     bulk = bulk_of([keel(ribs, rim_depth, hang) + copy whole_roof])
     point(bulk.area, bulk.area * (bulk.center.x - above.center.x))
