@@ -212,6 +212,12 @@ fn reopened(berg: Berg) -> Berg {
   Berg.from_stage(json.decode<Stage>(json.encode(berg.stage()))) else panic("it's sound")
 }
 
+test "a rejected berg that was saved as it was launched still falls when it's opened" {
+  var back = reopened(launched(:flamingo))
+  back.advance(4.0)
+  expect back.floe.degrees_from_upright() > 75.0
+}
+
 // Something that a visitor does, at a place near the middle of the berg.
 type Play = dab(i8, i8) | cut(i8) | tap(i8) | rest
 
