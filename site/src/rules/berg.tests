@@ -218,6 +218,21 @@ test "a rejected berg that was saved as it was launched still falls when it's op
   expect back.floe.degrees_from_upright() > 75.0
 }
 
+test "a rejected berg goes over in good time, at whatever moment it was saved" (
+  shape: (u8, u8, u8),
+  seed: u8,
+) {
+  kept = search(near_miss(shape.0, shape.1, shape.2).tip else return, seed).kept
+  if kept.verdict == :floats { return }
+  var berg = Berg.launch(kept, [])
+  for seconds in [0.0, 0.02, 0.3, 1.0, 2.0] {
+    berg.advance(seconds)
+    var back = reopened(berg)
+    back.advance(15.0)
+    expect back.floe.degrees_from_upright() > 45.0
+  }
+}
+
 // Something that a visitor does, at a place near the middle of the berg.
 type Play = dab(i8, i8) | cut(i8) | tap(i8) | rest
 
