@@ -1,7 +1,7 @@
 // A berg in the water, and what it remembers.
 import ./bite { Disc, bite, edges_of, has_edge, is_placed, pieces_of }
 import ./buoyancy { as_drawn }
-import ./fitting { Attempt }
+import ./fitting { Attempt, fall_of }
 import ./floe { Floe, Grip }
 import ./line { Line, nearest_on }
 import ./plane { Bounds, Point, distance, point }
@@ -12,6 +12,9 @@ import ./stripes { Mark, Marks, Stripe }
 // A berg that's balanced on a knife's edge would stay there, so one that was rejected is given this
 // much spin, in radians a second. That tilts it about as far as the trials did.
 const nudge = 0.08
+
+// Within this many degrees of upright, it has hardly begun to fall.
+const nearly_upright = 6.0
 
 // A berg is gone once it's down to this share of its ice, and a loose piece this small isn't shown.
 const least_berg = 0.01
@@ -49,10 +52,7 @@ pub fn Berg.launch(attempt: Attempt, take grooves: List<Line>) -> Berg {
 
   var floe = Floe([attempt.outline], as_drawn)
   was_accepted = attempt.verdict == :floats
-  if not was_accepted {
-    floe.shove(point(0.0, 0.0), if attempt.fall() < 0 { -nudge } else { nudge })
-  }
-
+  if not was_accepted { nudge_over(edit floe) }
   Berg {
     berth: floe.bounds(),
     first_area: floe.bulk.area,
@@ -62,6 +62,10 @@ pub fn Berg.launch(attempt: Attempt, take grooves: List<Line>) -> Berg {
     marks: Marks.of(if was_accepted { [Mark { number: 0, waterline: as_drawn }] } else { [] }),
     launched_from: proof_only(some(attempt)),
   }
+}
+
+fn nudge_over(edit floe: Floe) {
+  floe.shove(point(0.0, 0.0), if fall_of(floe.rings.value) < 0 { -nudge } else { nudge })
 }
 
 pub fn Berg.advance(edit self, seconds: F64, grip: Grip? = none) {
@@ -191,7 +195,8 @@ pub fn Berg.looks_like(self, other: Berg) -> Bool {
     and @stripes().map(stripe => stripe.mark) == other.stripes().map(stripe => stripe.mark)
 }
 
-// The berg is put back as it lay, at rest. If it was in the middle of a roll, it goes on falling.
+// The berg is put back as it lay, at rest. If it was in the middle of a roll, it goes on falling,
+// and a rejected one that had hardly begun to is nudged again.
 pub fn Berg.from_stage(stage: Stage) -> Berg? {
   claim (result is none) == not stage.is_sound()
   claim if result is some(berg) {
@@ -201,7 +206,12 @@ pub fn Berg.from_stage(stage: Stage) -> Berg? {
   }
 
   if not stage.is_sound() { return none }
-  floe = Floe(stage.rings, stage.waterline)
+  var floe = Floe(stage.rings, stage.waterline)
+  is_whole = not (floe.bulk.area < stage.first_area)
+  if is_whole and not stage.was_accepted and floe.degrees_from_upright() < nearly_upright {
+    nudge_over(edit floe)
+  }
+
   Berg {
     berth: floe.bounds(),
     first_area: stage.first_area,

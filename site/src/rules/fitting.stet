@@ -112,13 +112,15 @@ pub fn search(tip: Tip, seed: Int) -> Search {
   Search { kept: rejected[kept], rejected }
 }
 
-// How many degrees the berg keeps on turning, up to `right_over`, once it's nudged toward its
+pub fn Attempt.fall(self) -> Int { fall_of([@outline]) }
+
+// How many degrees an upright berg keeps on turning, up to `right_over`, once it's nudged toward its
 // weaker side. That's positive if it goes clockwise.
-pub fn Attempt.fall(self) -> Int {
+pub fn fall_of(rings: [Ring]) -> Int {
   claim result.abs() <= right_over
 
-  clockwise = fall_toward([@outline], 1.0)
-  other_way = if clockwise == right_over { 0 } else { fall_toward([@outline], -1.0) }
+  clockwise = fall_toward(rings, 1.0)
+  other_way = if clockwise == right_over { 0 } else { fall_toward(rings, -1.0) }
   if clockwise >= other_way { clockwise } else { -other_way }
 }
 
