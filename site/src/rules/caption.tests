@@ -44,3 +44,17 @@ test "the least melting ends the announcement, and stripes are only spoken of if
   expect said_of(90.0, true, first_area: 20_000.0).contains("Each stripe")
   expect said_of(90.0, false, first_area: 20_000.0, rests: []).ends_with("a new way to float.")
 }
+
+test "a column isn't said to float upright just because its stage says that it was accepted" {
+  stage = Stage {
+    rings: [block(-50.0, -100.0, 50.0, 900.0)],
+    waterline: Waterline { tilt: 0.0, level: 0.0 },
+    grooves: [],
+    marks: [],
+    first_area: 100_000.0,
+    was_accepted: true,
+  }
+
+  scene = Scene.from_stage(stage) else panic("it's sound")
+  expect caption_for(scene, none, false).starts_with("No shape we tried")
+}
