@@ -19,14 +19,18 @@ pub fn caption_for(scene: Scene, refusal: Refusal?, has_brush: Bool) -> Text {
       and not (berg.floe.degrees_from_upright() > 45.0)
   }
 
-  // So unless it's from a saved stage, it has the tip that was drawn, and really holds it up.
+  // It really does hold itself up, wherever it came from.
+  claim if result.contains("floats") and scene.phase is :afloat(berg) {
+    berg.floe.rings.value is [outline] and floats_as_drawn(outline)
+  }
+
+  // Unless it's from a saved stage, it has the tip that was drawn.
   claim if result.contains("floats")
       and scene.phase is :afloat(berg)
       and berg.launched_from is not none {
     scene.sketch.tip is some(tip)
       and berg.floe.rings.value is [outline]
       and identical(outline[..tip.points.size], tip.points)
-      and floats_as_drawn(outline)
   }
 
   // A berg that's whole is called a failure just when it was rejected.
