@@ -8,6 +8,7 @@ import ./plane { Bounds, Point, distance, point }
 import ./shape { Ring, bulk_of, covers }
 import ./stage { Stage }
 import ./stripes { Mark, Marks, Stripe }
+import ./verdict { judge }
 
 // A berg that's balanced on a knife's edge would stay there, so one that was rejected is given this
 // much spin, in radians a second. That tilts it about as far as the trials did.
@@ -38,6 +39,12 @@ pub type Berg {
       and identical(@floe.rings.value[0], attempt.outline)
       and identical(@floe.bulk.area, @first_area)
   }
+  // That goes for a berg from a stage too.
+  claim if @was_accepted and not (@floe.bulk.area < @first_area) {
+    passes_checks(@floe.rings.value) and identical(@floe.bulk.area, @first_area)
+  }
+
+fn passes_checks(rings: [Ring]) -> Bool { rings is [outline] and judge(outline) == :floats }
 
 // Both of the last two have the pieces that came loose.
 pub type Melt = missed | shrank(List<Floe>) | vanished(List<Floe>)
@@ -178,6 +185,7 @@ spec fn is_on_crumb(left: [Ring], least: F64, from: Point, to: Point) -> Bool {
 
 pub fn Berg.stage(self) -> Stage {
   claim is_saved_as(self, result) and identical(result.waterline, @floe.waterline())
+  claim result.was_accepted == @was_accepted
 
   Stage {
     rings: @floe.rings.value,
@@ -201,14 +209,19 @@ pub fn Berg.from_stage(stage: Stage) -> Berg? {
   claim (result is none) == not stage.is_sound()
   claim if result is some(berg) {
     is_saved_as(berg, stage)
+      and berg.was_accepted
+        == (stage.was_accepted and (berg.has_melted() or passes_checks(stage.rings)))
       and berg.launched_from is none
       and identical(berg.floe.position, stage.waterline.place(berg.floe.bulk.center))
   }
 
   if not stage.is_sound() { return none }
   var floe = Floe(stage.rings, stage.waterline)
+
+  // A stage may have been damaged, so a berg that's still whole is judged again.
   is_whole = not (floe.bulk.area < stage.first_area)
-  if is_whole and not stage.was_accepted and floe.degrees_from_upright() < nearly_upright {
+  was_accepted = stage.was_accepted and (not is_whole or passes_checks(stage.rings))
+  if is_whole and not was_accepted and floe.degrees_from_upright() < nearly_upright {
     nudge_over(edit floe)
   }
 
@@ -217,7 +230,7 @@ pub fn Berg.from_stage(stage: Stage) -> Berg? {
     first_area: stage.first_area,
     floe,
     grooves: Frozen.of(stage.grooves),
-    was_accepted: stage.was_accepted,
+    was_accepted,
     marks: Marks.of(stage.marks),
     launched_from: proof_only(none),
   }
@@ -230,7 +243,6 @@ spec fn is_saved_as(berg: Berg, stage: Stage) -> Bool {
     and identical(berg.grooves.value, stage.grooves)
     and identical(berg.marks.all, stage.marks[max(stage.marks.size - 12, 0)..])
     and identical(berg.first_area, stage.first_area)
-    and berg.was_accepted == stage.was_accepted
 }
 
 // Saving a berg and opening it again loses none of its ice, its grooves or its old waterlines.

@@ -3,7 +3,7 @@ import ./helpers { block }
 import ./stage { Stage }
 import ./stripes { Mark }
 
-// A square berg of 10,000, which has rested at each of these tilts.
+// A raft of 10,000 that floats as it was drawn, and has rested at each of these tilts.
 fn said_of(
   degrees: F64,
   was_accepted: Bool,
@@ -11,7 +11,7 @@ fn said_of(
   rests: [F64] = [0.0],
 ) -> Text {
   stage = Stage {
-    rings: [block(-50.0, -50.0, 50.0, 50.0)],
+    rings: [block(-100.0, -5.0, 100.0, 45.0)],
     waterline: lying_at(degrees),
     grooves: [],
     marks: List.filled_by(rests.size, i => Mark { number: i, waterline: lying_at(rests[i]) }),
@@ -22,7 +22,7 @@ fn said_of(
   caption_for(Scene.from_stage(stage) else panic("it's sound"), none, false)
 }
 
-fn lying_at(degrees: F64) -> Waterline { Waterline { tilt: degrees.to_radians(), level: -40.0 } }
+fn lying_at(degrees: F64) -> Waterline { Waterline { tilt: degrees.to_radians(), level: 0.0 } }
 
 test "an accepted berg floats as it was drawn, until it goes over or settles at a lean" {
   for degrees in [0.0, 44.0, -44.0, 360.0] {

@@ -114,8 +114,8 @@ pub fn search(tip: Tip, seed: Int) -> Search {
 
 pub fn Attempt.fall(self) -> Int { fall_of([@outline]) }
 
-// How many degrees an upright berg keeps on turning, up to `right_over`, once it's nudged toward its
-// weaker side. That's positive if it goes clockwise.
+// How many degrees an upright berg keeps on turning, up to `right_over`, once it's nudged toward
+// its weaker side. That's positive if it goes clockwise.
 pub fn fall_of(rings: [Ring]) -> Int {
   claim result.abs() <= right_over
 
