@@ -128,6 +128,25 @@ test "every screen fits a small phone" {
   expect toolbar.y + toolbar.height <= 640.0 and tab.bounding_box(canvas()).height > 400.0
 }
 
+test "the sea stays in sight when the window narrows round a drawing in the sky" {
+  tab = open_page()
+  drag_along(tab, [(200.0, 200.0), (260.0, 140.0), (320.0, 200.0), (260.0, 260.0), (200.0, 200.0)])
+  tab.resize(500, 800)
+  wait(1s)
+  expect List.filled_by(28, i => 400.0 + F64(i) * 10.0).any(y => {
+    color = tab.color_at(canvas(), 100.0, y)
+    color.r < 45 and color.g > 90
+  })
+}
+
+test "a stroke at the edge of a wide, low window stays where it's drawn" {
+  tab = open_page()
+  tab.resize(1920, 400)
+  wait(1s)
+  drag_along(tab, [(40.0, 260.0), (40.0, 160.0), (160.0, 160.0), (160.0, 260.0)])
+  expect is_white_ice(tab, 100.0, 200.0)
+}
+
 test "random clicks, keys and reloads break nothing" {
   set_time_limit(3m)
   tab = open_page()
