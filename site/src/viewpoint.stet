@@ -17,19 +17,12 @@ pub fn glide(seconds: F64) { @camera.glide_toward(goal(), seconds) }
 
 fn goal() -> Camera {
   match session.scene.phase {
-    :drawing => for_drawing()
+    :drawing => Camera.for_sketch(session.scene.sketch.lines, @screen)
     :searching(replay) =>
-      with_margin(Bounds.around(replay.on_show().outline + replay.search.kept.outline))
-    :afloat(berg) => with_margin(room_for(berg))
+      Camera.around(Bounds.around(replay.on_show().outline + replay.search.kept.outline), @screen)
+    :afloat(berg) => Camera.around(room_for(berg), @screen)
     :melted => Camera { ..@camera, origin: point(@camera.origin.x, @screen.y * 0.4) }
   }
-}
-
-// The camera keeps still for drawing, unless the window has shrunk round what's already there.
-fn for_drawing() -> Camera {
-  usual = Camera.for_drawing(@screen)
-  drawn = Bounds.around_all(session.scene.sketch.lines)
-  if usual.shows(drawn, @screen) { usual } else { with_margin(drawn) }
 }
 
 // The camera follows a berg that drifts, and backs away from one that rolls. It never closes in, so
@@ -38,8 +31,4 @@ fn room_for(berg: Berg) -> Bounds {
   now = berg.floe.bounds()
   drift = point(now.middle().x - berg.berth.middle().x, 0.0)
   now.joined(Bounds { low: berg.berth.low + drift, high: berg.berth.high + drift })
-}
-
-fn with_margin(subject: Bounds) -> Camera {
-  Camera.framing(subject.grown(subject.size().length() * 0.035), @screen)
 }

@@ -1,4 +1,5 @@
 // Which part of the world the canvas shows.
+import ./line { Line }
 import ./plane { Bounds, Point, point }
 
 // These are in pixels, and follow style.css. The heading covers the top of the canvas. On a wide
@@ -21,6 +22,18 @@ pub fn Camera.for_drawing(screen: Point) -> Camera {
   horizon = screen.y * 0.75
   zoom = min(screen.x / 560.0, max(horizon - heading_height, 60.0) / 400.0)
   Camera { origin: point(screen.x / 2.0, horizon), zoom }
+}
+
+// The camera keeps still for drawing, unless the window has shrunk round what's already there.
+pub fn Camera.for_sketch(lines: [Line], screen: Point) -> Camera {
+  usual = Camera.for_drawing(screen)
+  drawn = Bounds.around_all(lines)
+  if usual.shows(drawn, screen) { usual } else { Camera.around(drawn, screen) }
+}
+
+// Frames the subject with a margin.
+pub fn Camera.around(subject: Bounds, screen: Point) -> Camera {
+  Camera.framing(subject.grown(subject.size().length() * 0.035), screen)
 }
 
 // Fits the subject into the part of the canvas that nothing covers.

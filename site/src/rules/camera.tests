@@ -1,3 +1,6 @@
+import ./helpers { path }
+import ./sketch { Sketch }
+
 test "what's framed is on the screen, below the heading" (
   width: u8,
   height: u8,
@@ -17,4 +20,30 @@ test "a drawing from a wide window doesn't all show in a narrow one" {
   (wide, narrow) = (point(1280.0, 700.0), point(390.0, 700.0))
   expect Camera.for_drawing(wide).shows(subject, wide)
   expect not Camera.for_drawing(narrow).shows(subject, narrow)
+}
+
+// Any canvas from a small phone's up to a large monitor's, however wide or tall.
+fn screen_of(width: u8, height: u8) -> Point {
+  point(280.0 + F64(width) * 14.0, 220.0 + F64(height) * F64(height) / 32.0)
+}
+
+test "a drawing, and the sea under it, show in any window" (
+  size: (u8, u8),
+  corners: [(i8, u8); 2],
+) {
+  screen = screen_of(size.0, size.1)
+  line = corners.map(((x, y)) => point(F64(x) * 12.0, -F64(y) * 6.0))
+  camera = Camera.for_sketch([line], screen)
+  expect camera.shows(Bounds.around(line), screen)
+  expect 0.0 < camera.to_screen(point(0.0, 0.0)).y < screen.y - 10.0
+}
+
+test "a first stroke stays where it's drawn, even in the corners of any window" (size: (u8, u8)) {
+  screen = screen_of(size.0, size.1)
+  camera = Camera.for_sketch([], screen)
+  stroke = path([(0.0, 0.0), (screen.x, 0.0)]).map(pixel => camera.to_world(pixel))
+  var sketch = Sketch()
+  sketch.add_stroke(stroke)
+  expect sketch.lines[0].size == 2
+  for i, spot in sketch.lines[0] { expect (spot - stroke[i]).length() < 1e-6 }
 }
