@@ -1,6 +1,7 @@
 // Which part of the world the canvas shows.
 import ./line { Line }
 import ./plane { Bounds, Point, point }
+import ./sketch { edge_of_sheet }
 
 // These are in pixels, and follow style.css. The heading covers the top of the canvas. On a wide
 // screen the gauges and the album cover its sides, and otherwise the gauges cover its bottom.
@@ -17,18 +18,23 @@ pub data Camera { origin: Point, zoom: F64 }
 pub fn Camera.to_screen(self, spot: Point) -> Point { @origin + spot * @zoom }
 pub fn Camera.to_world(self, pixel: Point) -> Point { (pixel - @origin) / @zoom }
 
-// Mostly sky, with just enough sea to show that there's a secret in it.
+// Mostly sky, with just enough sea to show that there's a secret in it. It never shows sky that's
+// off the sheet, where the pen can't go.
 pub fn Camera.for_drawing(screen: Point) -> Camera {
   horizon = screen.y * 0.75
   zoom = min(screen.x / 560.0, max(horizon - heading_height, 60.0) / 400.0)
-  Camera { origin: point(screen.x / 2.0, horizon), zoom }
+  least_zoom = max(screen.x / 2.0, horizon) / edge_of_sheet
+  Camera { origin: point(screen.x / 2.0, horizon), zoom: max(zoom, least_zoom) }
 }
 
 // The camera keeps still for drawing, unless the window has shrunk round what's already there.
 pub fn Camera.for_sketch(lines: [Line], screen: Point) -> Camera {
   usual = Camera.for_drawing(screen)
   drawn = Bounds.around_all(lines)
-  if usual.shows(drawn, screen) { usual } else { Camera.around(drawn, screen) }
+  if usual.shows(drawn, screen) { return usual }
+
+  // The lines may all be in the sky, and some of the sea has to show under them.
+  Camera.around(Bounds { ..drawn, high: point(drawn.high.x, -drawn.low.y / 5.0) }, screen)
 }
 
 // Frames the subject with a margin.

@@ -10,8 +10,8 @@ import ./tip { Tip }
 // A shorter stroke is a dot, which can be an eye on the ice but can't stand by itself.
 const shortest_stroke = 14.0
 
-// The pen stops this far from the middle, which is well outside a window, to limit skyline's grid.
-const edge_of_sheet = 2000.0
+// The pen stops this far from the middle, to limit skyline's grid.
+pub const edge_of_sheet = 2000.0
 
 // `lines` are as they were drawn.
 pub type Sketch { pub readonly lines: List<Line>, pub readonly tip: Tip? }
