@@ -122,3 +122,26 @@ test "a stroke by the keys ends when the focus leaves" {
   tab.focus("Castle")
   expect caption(tab).starts_with("Add more lines")
 }
+
+test "a stray key doesn't lose the stroke that's being drawn" {
+  tab = open_page()
+  press_along(tab, [(440.0, 540.0), (440.0, 430.0), (840.0, 430.0)])
+  tab.press("m")
+  tab.point_at(canvas(), 840.0, 540.0)
+  tab.pointer_up()
+  wait(400ms)
+  expect is_white_ice(tab, 820.0, 500.0)
+}
+
+test "a stroke by the keys doesn't jump when the mouse leaves the picture" {
+  tab = open_page()
+  tab.point_at(canvas(), 200.0, 300.0)
+  tab.focus(canvas())
+  tab.key_down("space")
+  for _ in 0..4 { tab.press("right") }
+  tab.hover("Castle")
+  for _ in 0..4 { tab.press("right") }
+  tab.key_up("space")
+  wait(400ms)
+  expect is_white_ice(tab, 310.0, 450.0) and not is_white_ice(tab, 500.0, 450.0)
+}
