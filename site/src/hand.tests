@@ -1,7 +1,8 @@
 import test_tabs { becomes_true, wait }
+import ./commands { Command }
 import ./visitor {
-  canvas, caption, drag_along, gauge, has_stripe, is_blue_ice, is_white_ice, open_afloat, open_page,
-  press_along, reading,
+  canvas, caption, drag_along, draw_hut, gauge, has_stripe, is_blue_ice, is_white_ice, open_afloat,
+  open_page, press_along, reading,
 }
 
 with test_tabs
@@ -144,4 +145,57 @@ test "a stroke by the keys doesn't jump when the mouse leaves the picture" {
   tab.key_up("space")
   wait(400ms)
   expect is_white_ice(tab, 310.0, 450.0) and not is_white_ice(tab, 500.0, 450.0)
+}
+
+test "whichever shortcut interrupts a stroke, the stroke stays or is one step away" {
+  set_time_limit(3m)
+  tab = open_page()
+  for command in Command.all {
+    draw_hut(tab)
+    press_along(tab, [(100.0, 540.0), (200.0, 350.0), (300.0, 540.0)])
+    tab.press(command.keys.replace("mod", "ctrl"))
+    tab.pointer_up()
+    match command {
+      :undo => tab.click("Redo")
+      :start_afresh | :find => tab.click("Undo")
+      :help => tab.press("escape")
+      else => {}
+    }
+
+    wait(400ms)
+    expect is_white_ice(tab, 200.0, 480.0) and is_white_ice(tab, 640.0, 480.0)
+    tab.click("New drawing")
+  }
+}
+
+test "nothing that the mouse or a finger does changes a stroke by the keys" {
+  set_time_limit(3m)
+  tab = open_page()
+  tab.point_at(canvas(), 200.0, 300.0)
+  tab.focus(canvas())
+  tab.key_down("space")
+  for meddling in 0..5 {
+    match meddling {
+      0 => tab.point_at(canvas(), 900.0, 200.0)
+      1 => drag_along(tab, [(800.0, 200.0), (1000.0, 300.0)])
+      2 => tab.hover("Castle")
+      3 => tab.tap(canvas())
+      else => {
+        tab.finger_down(canvas(), 900.0, 300.0)
+        tab.cancel_touch()
+      }
+    }
+
+    for _ in 0..2 { tab.press("right") }
+  }
+
+  tab.key_up("space")
+  wait(400ms)
+
+  // Ten presses make a level line from 200 to 360, which is filled down to the sea.
+  for x in [205.0, 280.0, 355.0] {
+    expect is_white_ice(tab, x, 320.0) and not is_white_ice(tab, x, 290.0)
+  }
+
+  expect [375.0, 500.0, 640.0, 900.0].all(x => not is_white_ice(tab, x, 450.0))
 }
