@@ -40,8 +40,8 @@ pub fn is_available(command: Command) -> Bool {
 
 // A key or a second finger can do this in the middle of a gesture, which has to end first.
 pub fn run(command: Command) {
-  hand.let_go()
   if not is_available(command) { return }
+  hand.end_gesture()
   match command {
     :undo => session.step_back()
     :redo => session.step_forward()
@@ -62,12 +62,12 @@ pub fn run(command: Command) {
 pub fn close_help() { @shows_help = false }
 
 pub fn try_sample(sample: Sample) {
-  hand.let_go()
+  hand.end_gesture()
   session.draw_sample(sample)
 }
 
 pub fn open_stage(stage: Stage) {
-  hand.let_go()
+  hand.end_gesture()
   session.resume(stage)
 }
 

@@ -53,11 +53,14 @@ pub fn move(event: PointerEvent) { point_at(event.id, point(event.x, event.y)) }
 
 pub fn lift(event: PointerEvent) { finish(event.id) }
 
+// The browser takes a touch back if it was a palm, say, so a stroke that it began is dropped.
 pub fn interrupt(event: PointerEvent) {
-  if event.id == @owner { let_go() }
+  if event.id == @owner { @gesture = :idle }
 }
 
-pub fn leave() { @is_over_canvas = false }
+pub fn leave(event: PointerEvent) {
+  if not is_busy_with_other(event.id) { @is_over_canvas = false }
+}
 
 pub fn press_key(event: KeyEvent) {
   if event.ctrl or event.alt or event.meta { return }
@@ -84,12 +87,15 @@ pub fn lose_keys() {
   @is_on_keys = false
 }
 
-// Ends the gesture without finishing it, so a stroke that's half drawn is dropped.
-pub fn let_go() { @gesture = :idle }
+// A stroke that's half drawn is kept, as far as it has got.
+pub fn end_gesture() {
+  if @gesture is :drawing(stroke) { session.add_stroke(stroke) }
+  @gesture = :idle
+}
 
 fn begin(pointer: Int, target: Point) {
   if is_busy_with_other(pointer) { return }
-  let_go()
+  end_gesture()
   @owner = pointer
   point_at(pointer, target)
   if session.scene.phase is :drawing {
@@ -103,9 +109,7 @@ fn begin(pointer: Int, target: Point) {
 }
 
 fn finish(pointer: Int) {
-  if pointer != @owner { return }
-  if @gesture is :drawing(stroke) { session.add_stroke(stroke) }
-  let_go()
+  if pointer == @owner { end_gesture() }
 }
 
 fn is_busy_with_other(pointer: Int) -> Bool { @gesture is not :idle and pointer != @owner }

@@ -29,7 +29,7 @@ pub view Picture() {
     on.pointermove={hand.move(event)}
     on.pointerup={hand.lift(event)}
     on.pointercancel={hand.interrupt(event)}
-    on.pointerleave={hand.leave()}
+    on.pointerleave={hand.leave(event)}
     on.keydown={hand.press_key(event)}
     on.keyup={hand.lift_key(event)}
     on.blur={hand.lose_keys()}
