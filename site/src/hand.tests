@@ -199,3 +199,23 @@ test "nothing that the mouse or a finger does changes a stroke by the keys" {
 
   expect [375.0, 500.0, 640.0, 900.0].all(x => not is_white_ice(tab, x, 450.0))
 }
+
+test "with Shift, the keys take steps that are fine enough to draw a slope" {
+  set_time_limit(3m)
+  tab = open_page()
+  tab.point_at(canvas(), 300.0, 400.0)
+  tab.focus(canvas())
+  tab.key_down("space")
+  for _ in 0..20 {
+    tab.press("shift+right")
+    tab.press("shift+up")
+  }
+
+  tab.key_up("space")
+  wait(400ms)
+  for x in [305.0, 315.0, 325.0, 335.0] {
+    expect is_white_ice(tab, x, 712.0 - x) and not is_white_ice(tab, x, 688.0 - x)
+  }
+
+  expect not is_white_ice(tab, 355.0, 450.0)
+}
