@@ -12,6 +12,7 @@ const fingertip = 16.0
 // The keyboard acts as one more pointer, with an id that no real one has.
 const keyboard = -100
 const pixels_per_key = 16.0
+const pixels_with_shift = 2.0
 
 pub type Tool = push | melt
 
@@ -65,11 +66,12 @@ pub fn leave(event: PointerEvent) {
 pub fn press_key(event: KeyEvent) {
   if event.ctrl or event.alt or event.meta { return }
   from = if @is_over_canvas { @pixel } else { viewpoint.screen / 2.0 }
+  step = if event.shift { pixels_with_shift } else { pixels_per_key }
   match event.key {
-    "ArrowLeft" => point_at(keyboard, from - point(pixels_per_key, 0.0))
-    "ArrowRight" => point_at(keyboard, from + point(pixels_per_key, 0.0))
-    "ArrowUp" => point_at(keyboard, from - point(0.0, pixels_per_key))
-    "ArrowDown" => point_at(keyboard, from + point(0.0, pixels_per_key))
+    "ArrowLeft" => point_at(keyboard, from - point(step, 0.0))
+    "ArrowRight" => point_at(keyboard, from + point(step, 0.0))
+    "ArrowUp" => point_at(keyboard, from - point(0.0, step))
+    "ArrowDown" => point_at(keyboard, from + point(0.0, step))
     " " => if not event.repeat { begin(keyboard, from) }
     else => return
   }

@@ -20,7 +20,10 @@ pub view Help(on.close) {
       "whenever the two arrows are out of line."
     </p>
     <h3>"Keys"</h3>
-    <p>"On the picture, the arrow keys move the pointer. Hold Space to draw, push or melt."</p>
+    <p>
+      "On the picture, the arrow keys move the pointer, in small steps if you hold Shift. Hold Space "
+      "to draw, push or melt."
+    </p>
     <shortcuts.Sheet commands={commands.all_shortcuts()}/>
     <footer><button class="primary" on.click={on.close()}>"Back to the sea"</button></footer>
   </dialog.Dialog>
