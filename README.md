@@ -17,6 +17,15 @@ It's written in Stet, whose pages are experimental, and it has only been tried i
     stet prove
     stet release        # writes the site to site/dist
 
+## Questions for the owner
+
+The spec doesn't settle these, so they're as they were built.
+
+1. **Should a drawing outlast a reload?** Only saved stages do, and a drawing can't be saved until it's afloat. A reload loses the rest without asking. The alternative is to keep the work in hand in the browser too.
+2. **How should joined strokes in the air be propped?** A hill that's drawn as two slopes is filled under only one, though it's filled under both if it's one stroke. A stick person in the air gets a slab under one leg. Treating strokes that meet end to end as one would mend the hill, but would put more ice under the person.
+3. **Should a hill fill the sky under an eave that it overlaps?** It does, since that sky is then closed in. Leaving it open would take tips with holes in them.
+4. **Is 6° enough for "a small tilt"?** A tap on the far edge swings a berg further than that, and about one accepted berg in 700 doesn't come back. Trying larger tilts would make undersides wider, and reject more drawings.
+
 ## The rules that it keeps
 
 The proofs are about calls that return, and go by the computer's own rounded arithmetic. None says what's painted, or which drawing, point or stage a gesture or a button passes to the rules. Those are only tested, by reading the page and its canvas back.
@@ -33,12 +42,12 @@ The proofs are about calls that return, and go by the computer's own rounded ari
 **An underside is accepted only if it supports the weight and rights itself after a small tilt.**
 - Proved: an underside is accepted exactly when it passes three checks, which are run on every one. It displaces the berg's weight at the drawn waterline, its lift is under its weight, and it's turned back from ¼°, 1°, 2°, 4° and 6° on both sides, each at a level where it displaces its weight. Weight and balance may be out by one part in a million.
 - Proved: those checks compute the textbook's formulas for a polygon's area, center and wet part, which are written out separately in rules/textbook.stet.
-- Proved: the caption says that a berg floats only if it was accepted, hasn't melted and is within 45° of upright. Such a berg has the drawn tip and meets those formulas, unless it came from a saved stage. A stage's word is taken for whether it was accepted.
+- Proved: the caption says that a berg floats only if it was accepted, hasn't melted and is within 45° of upright. Such a berg meets those formulas, even if it came from a saved stage, since a whole berg is judged again when it's opened. If it didn't come from a stage, it has the drawn tip too.
 - Only tested: that the formulas are true to the geometry, against worked answers, a count of wet squares and a model that adds up level slices. They take it that an outline doesn't cross itself, which is only tested too. So are the tilts between the ones listed, and that generated bergs come back when they're let go.
 
 **When none is found, the berg is shown honestly tipping over.**
-- Proved: the search gives up only after 13 shapes have been rejected, and shows one that it expects to fall as far as any. A rejected berg is never launched as a success, and until it melts its caption says that no shape would do. The caption says that a berg went over only while it's more than 45° from upright. Passing time never changes a berg's shape, and nor does a push.
-- Only tested: that the search succeeds for ordinary drawings, how far a shape is expected to fall, and that a rejected berg doesn't stay upright. It's nudged once, and then moves by the same physics as any other. So a near miss only leans, as about one in twenty-five did among generated drawings.
+- Proved: the search gives up only after at least 13 shapes have been rejected, and shows one that it expects to fall as far as any. That's 55° or more, unless it has tried 17. A rejected berg is never launched as a success, and until it melts its caption says that no shape would do. The caption says that a berg went over only while it's more than 45° from upright. Passing time never changes a berg's shape, and nor does a push.
+- Only tested: that the search succeeds for ordinary drawings, how far a shape is expected to fall, and that a rejected berg really goes past 45°, even from a stage that was saved as it began to fall. It's nudged once, and then moves by the same physics as any other.
 
 **Melting takes only what's under the brush.**
 - Proved: each edge of the ice that the brush doesn't reach is still there, with exactly the same ends, on the berg or on a loose piece. The exception is a crumb, which goes with the bite. That's a piece with under 0.03% of the first berg's ice, or a ring with no ice in it or round it. A bite doesn't shift or turn the berg, or change its grooves or its old waterlines.
@@ -46,24 +55,28 @@ The proofs are about calls that return, and go by the computer's own rounded ari
 - Only tested: which edges the brush reaches, that the ice under it goes, and how the cut edges are joined up. So that every spot outside the brush stays as it was is tested, on tilted and half melted bergs, and not proved.
 
 **Each stage can be saved, with its old waterlines.**
-- Proved: a stage holds the berg's exact outline, tilt, grooves, old waterlines and share of ice, and opens with them unless it fails a check for damage. Its drawing comes back with exactly the same lines and tip. A waterline is only added where the berg is at rest, and only the oldest of 12 is ever dropped.
-- Only tested: that a real berg passes the check for damage, that it opens at the same depth, that a rest does leave a waterline, and which waterlines show as stripes. So are JSON and the browser's storage.
+- Proved: a stage holds the berg's exact outline, tilt, grooves, old waterlines and share of ice, and opens with them unless it fails a check for damage. Its drawing comes back with exactly the same lines and tip. A waterline is only added while the berg is nearly still and isn't held, where the water turns it back from a degree to each side. Only the oldest of 12 is ever dropped.
+- Only tested: that a real berg passes the check for damage, that it opens at the same depth, that a berg would stay at each waterline that it's marked with, that a rest does leave one, and which waterlines show as stripes. So are JSON, the browser's storage, and that a stage is only called saved once it's on the device.
 
 ## What was decided
 
 - The berg is a flat slice of evenly dense ice, nine tenths as heavy as seawater. Water runs through any hole that's melted in it.
 - A deep, narrow berg can't hold up a tall tip, so most undersides are wide, with ledges that just reach the surface. The search stops at a width of six times the average depth, unless the tip's feet are further apart than that. "None is found" doesn't mean that none exists.
+- If every shape is rejected but would only lean, the search goes on to deep, narrow keels, and shows one of those tipping over. So the berg that falls isn't always the nearest miss.
 - What's drawn under the water is ignored. A space that's closed in by lines and the sea is ice, even between an animal's legs.
 - Strokes hold each other up wherever they touch, cross or come within a fingertip. A gap at the end of a stroke is always closed, and one along its side is closed if something needs holding up.
 - A stroke that stands alone has its ends dropped to the sea, and a loop in the sky gets a stalk. These props stop at the first standing line beneath them, and go away once another stroke does their job. A lone hill is still filled over whatever is under it, so one that's drawn half over an eave fills the sky beneath that eave too.
 - **Where joined strokes reach the sea nowhere, the one that comes lowest is propped as if it stood alone,** and holds up the rest. The limit is that the lowest may not be the one that was meant: a hill drawn as two slopes is filled under only one, and a stick person in the air gets ice under one leg.
 - Where just one of them reaches the sea, and its other end hangs back down, it's a hill and stays filled. If that end is its top, it's a leg or a post, and gets nothing.
 - Props hold up a smaller drawing that has an end or a loop stuck into their ice, such as a leaf on a stalk. They don't hold a larger one, or a stroke that they only pass through, so a hill under a sun is still filled.
+- The pen stops at the edge of a sheet that's 4,000 by 2,000, where the castle is 340 wide. That edge only comes into view once the camera has pulled back from a very large drawing or berg, and a stroke that's drawn past it is flattened against it.
+- A command that comes in the middle of a stroke keeps what's been drawn so far. A touch that the browser takes back is dropped.
 - A dot is taken only on ice, and holds no line up. If the ice goes from under it, it gets a stalk.
 - A saved stage opens with the ice that it was saved with. Changing its drawing, or trying another underside, works the ice out again from its strokes.
 - A berg isn't saved again if a stage already has its ice and its stripes, and lies within 2° of it.
+- A stage that finds no room on the device stays on the shelf until the page is closed, so that it can be downloaded. Saving it again is another try.
 - When the berg is cut in two, the larger piece goes on. The other floats in front of it for a few seconds and fades, and they don't collide.
-- A berg keeps its last 12 waterlines. Only saved stages outlast a reload.
+- A berg keeps its last 12 waterlines. Undo goes back 100 steps.
 
 ## The code
 
