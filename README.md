@@ -24,7 +24,7 @@ The spec doesn't settle these, so they're as they were built.
 1. **Should a drawing outlast a reload?** Only saved stages do, and a drawing can't be saved until it's afloat. A reload loses the rest without asking. The alternative is to keep the work in hand in the browser too.
 2. **How should joined strokes in the air be propped?** A hill that's drawn as two slopes is filled under only one, though it's filled under both if it's one stroke. A stick person in the air gets a slab under one leg. Treating strokes that meet end to end as one would mend the hill, but would put more ice under the person.
 3. **Should a hill fill the sky under an eave that it overlaps?** It does, since that sky is then closed in. Leaving it open would take tips with holes in them.
-4. **Is 6° enough for "a small tilt"?** A tap on the far edge swings a berg further than that, and about one accepted berg in 700 doesn't come back. Trying larger tilts would make undersides wider, and reject more drawings.
+4. **Is 6° enough for "a small tilt"?** A tap on the far edge swings a berg further than that, and about one accepted berg in 800 doesn't come back. Trying larger tilts would make undersides wider, and reject more drawings.
 
 ## The rules that it keeps
 

@@ -39,7 +39,7 @@ pub type Berg {
       and identical(@floe.rings.value[0], attempt.outline)
       and identical(@floe.bulk.area, @first_area)
   }
-  // That goes for a berg from a stage too.
+  // A whole berg that's called a success passes the checks, even if it came from a stage.
   claim if @was_accepted and not (@floe.bulk.area < @first_area) {
     passes_checks(@floe.rings.value) and identical(@floe.bulk.area, @first_area)
   }
