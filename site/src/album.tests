@@ -1,9 +1,9 @@
 import test_tabs { BrowserTab, becomes_true, css, wait }
-import ./visitor { caption, drag_along, find_the_rest, gauge, is_white_ice, open_afloat, open_page }
+import ./visitor {
+  caption, drag_along, find_the_rest, gauge, is_white_ice, open_afloat, open_page, stages,
+}
 
 with test_tabs
-
-fn stages(tab: BrowserTab) -> List<Text> { tab.texts(css(".shelf p")) }
 
 fn save_stage(tab: BrowserTab) {
   tab.click("Save stage")

@@ -15,6 +15,12 @@ pub fn open_page() -> BrowserTab {
 
 pub fn caption(tab: BrowserTab) -> Text { tab.texts(css(".caption")).join("") }
 
+pub fn stages(tab: BrowserTab) -> List<Text> { tab.texts(css(".shelf p")) }
+
+pub fn messages(tab: BrowserTab) -> List<Text> {
+  tab.texts(css(".toasts [data-kind]")).map(text => text.replace(" ×", ""))
+}
+
 pub fn press_along(tab: BrowserTab, places: [(F64, F64)]) {
   for i, (x, y) in places {
     tab.point_at(canvas(), x, y)
@@ -30,6 +36,10 @@ pub fn drag_along(tab: BrowserTab, places: [(F64, F64)]) {
 
 pub fn draw_hut(tab: BrowserTab) {
   drag_along(tab, [(440.0, horizon), (440.0, 430.0), (840.0, 430.0), (840.0, horizon)])
+}
+
+pub fn draw_roof(tab: BrowserTab) {
+  drag_along(tab, [(420.0, 430.0), (640.0, 300.0), (860.0, 430.0)])
 }
 
 pub fn is_white_ice(tab: BrowserTab, x: F64, y: F64) -> Bool {
