@@ -1,12 +1,13 @@
-import test_tabs { BrowserTab, wait }
+import test_tabs { BrowserTab, role, wait }
 import ./visitor {
-  canvas, draw_hut, draw_roof, is_white_ice, messages, open_afloat, open_page, stages,
+  canvas, draw_hut, draw_roof, find_the_rest, is_white_ice, messages, open_afloat, open_page,
+  stages,
 }
 
 with test_tabs
 
 fn has_forces_on(tab: BrowserTab) -> Bool {
-  tab.attribute("Show the forces", "aria-pressed") == "true"
+  tab.attribute(role(:button, "Show the forces"), "aria-pressed") == "true"
 }
 
 test "holding W turns the forces on, and they stay on" {
@@ -59,7 +60,7 @@ test "the keys for Undo and Redo repeat while they're held, and so do the arrows
   expect is_white_ice(tab, 355.0, 450.0) and not is_white_ice(tab, 375.0, 450.0)
 }
 
-fn hold(tab: BrowserTab, key: Str, repeats: Int = 0) {
+fn hold(tab: BrowserTab, key: Str, repeats: Int) {
   tab.key_down(key)
   for _ in 0..repeats {
     wait(200ms)
@@ -68,4 +69,48 @@ fn hold(tab: BrowserTab, key: Str, repeats: Int = 0) {
 
   tab.key_up(key)
   wait(400ms)
+}
+
+// A berg is afloat, with steps both to undo and to redo, unless the command is for a drawing.
+fn ready_for(command: Command) -> BrowserTab {
+  tab = open_page()
+  tab.resize(480, 480)
+  tab.click("Whale")
+  if command == :find { return tab }
+  find_the_rest(tab)
+  for label in ["Change the drawing", "New drawing", "Undo", "Undo"] { tab.click(label) }
+  tab
+}
+
+// Whatever the press began has time to finish before the key repeats.
+fn acts_again(tab: BrowserTab, keys: Str) -> Bool {
+  chord = keys.replace("mod", "ctrl").split('+').list()
+  tab.set_frame_rate(4)
+  for key in chord { tab.key_down(key) }
+  wait(7s)
+  before = on_show(tab)
+  tab.key_repeat(chord[chord.size - 1])
+  wait(100ms)
+  for key in chord.reversed() { tab.key_up(key) }
+  on_show(tab) != before
+}
+
+// Any key hides a tooltip, so those are left out.
+fn on_show(tab: BrowserTab) -> List<Text> {
+  tips = tab.texts(role(:tooltip))
+  tab.screen().lines().map(line => "{line}").filter(line => not tips.has(line))
+}
+
+test "of all the shortcuts, only Undo and Redo act again when their key repeats" {
+  set_time_limit(3m)
+  command = Command.all[each(0..Command.all.size)]
+  expect acts_again(ready_for(command), command.keys) == (command is :undo | :redo)
+}
+
+test "Enter that's held on a button presses it once" {
+  tab = open_page()
+  tab.focus("Whale")
+  hold(tab, "enter", repeats: 2)
+  tab.click("Undo")
+  expect tab.is_disabled("Undo") and tab.is_disabled("Find the rest")
 }
