@@ -71,6 +71,7 @@ The proofs are about calls that return, and go by the computer's own rounded ari
 - Props hold up a smaller drawing that has an end or a loop stuck into their ice, such as a leaf on a stalk. They don't hold a larger one, or a stroke that they only pass through, so a hill under a sun is still filled.
 - The pen stops at the edge of a sheet that's 4,000 by 2,000, where the castle is 340 wide. That edge only comes into view once the camera has pulled back from a very large drawing or berg, and a stroke that's drawn past it is flattened against it.
 - A command that comes in the middle of a stroke keeps what's been drawn so far. A touch that the browser takes back is dropped.
+- A shortcut acts once for each press, however long it's held. Undo, Redo and the arrow keys repeat.
 - A dot is taken only on ice, and holds no line up. If the ice goes from under it, it gets a stalk.
 - A saved stage opens with the ice that it was saved with. Changing its drawing, or trying another underside, works the ice out again from its strokes.
 - A berg isn't saved again if a stage already has its ice and its stripes, and lies within 2° of it.

@@ -59,6 +59,11 @@ pub fn run(command: Command) {
   }
 }
 
+// Children lean on keys, so only Undo and Redo go on for as long as theirs are held.
+pub fn run_shortcut(command: Command, key: KeyEvent) {
+  if not key.repeat or command is :undo | :redo { run(command) }
+}
+
 pub fn close_help() { @shows_help = false }
 
 pub fn try_sample(sample: Sample) {
