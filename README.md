@@ -17,14 +17,17 @@ It's written in Stet, whose pages are experimental, and it has only been tried i
     stet prove
     stet release        # writes the site to site/dist
 
-## Questions for the owner
+## The work in hand
 
-The spec doesn't settle these, so they're as they were built.
+When the page is opened again in the same browser, it shows the work as it was after the last finished stroke, sweep of the brush or command, including Undo, Redo and opening a stage.
 
-1. **Should a drawing outlast a reload?** Only saved stages do, and a drawing can't be saved until it's afloat. A reload loses the rest without asking. The alternative is to keep the work in hand in the browser too.
-2. **How should joined strokes in the air be propped?** A hill that's drawn as two slopes is filled under only one, though it's filled under both if it's one stroke. A stick person in the air gets a slab under one leg. Treating strokes that meet end to end as one would mend the hill, but would put more ice under the person.
-3. **Should a hill fill the sky under an eave that it overlaps?** It does, since that sky is then closed in. Leaving it open would take tips with holes in them.
-4. **Is 6° enough for "a small tilt"?** A tap on the far edge swings a berg further than that, and about one accepted berg in 800 doesn't come back. Trying larger tilts would make undersides wider, and reject more drawings.
+- A drawing comes back with the same lines and ice. So does the drawing of a berg that was being searched for, or had all melted.
+- A berg comes back as a saved stage of it would. If it has come to rest since, it has that tilt and every old waterline.
+- Undo starts with nothing to take back. New drawing clears the page for the next visit too.
+- The work in hand isn't a stage. It's not on the shelf, and takes no number.
+- Two tabs never change what the other shows, and the next visit gets the work that was changed last. Opening or closing a tab isn't a change, and nor is a berg's launch, its bobbing or its coming to rest.
+- If what was kept is damaged, the page opens empty, with its stages.
+- If the device has no room, the page goes on working, and says once that the work can't be kept.
 
 ## The rules that it keeps
 
@@ -62,10 +65,11 @@ The proofs are about calls that return, and go by the computer's own rounded ari
 
 - The berg is a flat slice of evenly dense ice, nine tenths as heavy as seawater. Water runs through any hole that's melted in it.
 - A deep, narrow berg can't hold up a tall tip, so most undersides are wide, with ledges that just reach the surface. The search stops at a width of six times the average depth, unless the tip's feet are further apart than that. "None is found" doesn't mean that none exists.
+- A small tilt is up to 6°. The limit is that a tap on the far edge swings a berg further than that, and about one accepted berg in 800 doesn't come back.
 - If every shape is rejected but would only lean, the search goes on to deep, narrow keels, and shows one of those tipping over. So the berg that falls isn't always the nearest miss.
 - What's drawn under the water is ignored. A space that's closed in by lines and the sea is ice, even between an animal's legs.
 - Strokes hold each other up wherever they touch, cross or come within a fingertip. A gap at the end of a stroke is always closed, and one along its side is closed if something needs holding up.
-- A stroke that stands alone has its ends dropped to the sea, and a loop in the sky gets a stalk. These props stop at the first standing line beneath them, and go away once another stroke does their job. A lone hill is still filled over whatever is under it, so one that's drawn half over an eave fills the sky beneath that eave too.
+- A stroke that stands alone has its ends dropped to the sea, and a loop in the sky gets a stalk. These props stop at the first standing line beneath them, and go away once another stroke does their job. A lone hill is still filled over whatever is under it. The limit is that one that's drawn half over an eave fills the sky beneath that eave too, since a tip has no holes.
 - **Where joined strokes reach the sea nowhere, the one that comes lowest is propped as if it stood alone,** and holds up the rest. The limit is that the lowest may not be the one that was meant: a hill drawn as two slopes is filled under only one, and a stick person in the air gets ice under one leg.
 - Where just one of them reaches the sea, and its other end hangs back down, it's a hill and stays filled. If that end is its top, it's a leg or a post, and gets nothing.
 - Props hold up a smaller drawing that has an end or a loop stuck into their ice, such as a leaf on a stalk. They don't hold a larger one, or a stroke that they only pass through, so a hill under a sun is still filled.
