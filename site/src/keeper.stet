@@ -1,0 +1,1 @@
+// What's kept of the work in hand, for the next visit.
