@@ -1,0 +1,57 @@
+// The work in hand, as it's kept in the browser for the next visit.
+import crc
+import json { Json }
+import ./line { Line }
+import ./scene { Scene }
+import ./sketch { Sketch, could_be_drawn }
+import ./stage { Stage }
+
+pub type Work = drawing(List<Line>) | berg(Stage)
+pub Work is Json
+
+// A search, or a berg that has all melted, is kept as its drawing.
+pub fn Work.of(scene: Scene) -> Work {
+  if scene.phase is :afloat(berg) { :berg(berg.stage()) } else { :drawing(scene.sketch.lines) }
+}
+
+// It's none if the work couldn't have been made on this page.
+pub fn Work.scene(self) -> Scene? {
+  match self {
+    :drawing(lines) if lines.all(line => could_be_drawn(line)) => Scene(Sketch.from_lines(lines))
+    :drawing(_) => none
+    :berg(stage) => Scene.from_stage(stage)
+  }
+}
+
+// `change` is an id for the stroke, sweep or command that the work came from.
+pub data Kept { change: Text, work: Work }
+pub Kept is Json { is_saved = true }
+
+// Damage to a digit would leave good JSON for some other shape, so a checksum goes in front.
+pub fn Kept.text(self) -> Text {
+  body = json.encode(self)
+  "{checksum_of(body)} {body}"
+}
+
+pub fn Kept.from_text(text: Str) -> Kept? {
+  (checksum, some(body)) = text.cut(' ') else return none
+  if checksum.to_int() != checksum_of(body) { return none }
+  json.try_decode<Kept>(body)
+}
+
+fn checksum_of(body: Str) -> Int { crc.crc32(0, body) }
+
+pub proof fn reads_back(kept: Kept) {
+  claim if kept.text() returns text { identical(Kept.from_text(text), some(kept)) }
+}
+
+// The drawing comes back with the same lines and ice, and a berg just as its stage would.
+pub proof fn comes_back_as_it_was(scene: Scene) {
+  claim if Work.of(scene).scene() is some(back) { identical(back.sketch.value, scene.sketch.value) }
+
+  claim if scene.phase is :afloat(berg) {
+    identical(Work.of(scene).scene(), Scene.from_stage(berg.stage()))
+  } else if scene.sketch.lines.all(line => could_be_drawn(line)) {
+    Work.of(scene).scene() is some(back) and back.phase is :drawing
+  }
+}

@@ -1,0 +1,77 @@
+import random
+import ./bite { Disc }
+import ./helpers { block, freehand, path }
+import ./plane { point }
+import ./samples { Sample }
+
+fn text_of(scene: Scene) -> Text { Kept { change: "first", work: Work.of(scene) }.text() }
+fn opened(text: Str) -> Scene? { (try Kept.from_text(text)).work.scene() }
+fn reopened(scene: Scene) -> Scene { opened(text_of(scene)) else panic("it isn't damaged") }
+
+fn afloat(sample: Sample) -> Scene {
+  var scene = Scene(sample.sketch()).searching(1) else panic("a sample has a tip")
+  scene.advance(9.0, none)
+  scene
+}
+
+test "any freehand drawing comes back with the same lines and ice" (seed: u16, strokes: u8) {
+  var rng = random.new(seed)
+  scene = Scene(Sketch.of(List.filled_by(strokes % 6, _ => freehand(edit rng))))
+  expect reopened(scene).sketch == scene.sketch and reopened(scene).phase is :drawing
+}
+
+test "a search, and a berg that has all melted, come back as their drawing" {
+  var melted = afloat(:castle)
+  expect melted.melt(Disc { center: point(0.0, 0.0), radius: 5000.0 }) is :vanished(_)
+  for scene in [melted, melted.searching(1) else panic("it has a tip")] {
+    expect reopened(scene).phase is :drawing
+    expect reopened(scene).sketch.value == Sample.castle.sketch()
+  }
+}
+
+test "a berg keeps its shape and its verdict, however often it's kept and opened" (
+  sample: Sample,
+  dabs: [(i8, u8); 3],
+) {
+  var scene = afloat(sample)
+  for (x, y) in dabs {
+    back = reopened(scene)
+    (:afloat(before), :afloat(after)) = (scene.phase, back.phase) else panic("it's afloat")
+    expect after.floe.rings == before.floe.rings and after.floe.tilt == before.floe.tilt
+    expect after.share_left() == before.share_left() and after.was_accepted == before.was_accepted
+    expect back.sketch.value == sample.sketch()
+    scene = back
+    _ = scene.melt(Disc { center: point(F64(x) * 3.0, F64(y) * 2.0), radius: 70.0 })
+    scene.advance(1.0, none)
+  }
+}
+
+test "a text that's cut short, or has any one character changed, is refused" {
+  text = text_of(Scene(Sketch.of([path([(0.0, -10.0), (31.5, -72.25), (90.0, -10.0)])])))
+  expect opened(text) is not none
+  for i in 0..text.size {
+    expect opened(text[..i]) is none
+    for other in ["0", "7", "-", " ", "}"].filter(each => each != text[i..i + 1]) {
+      expect opened("{text[..i]}{other}{text[i + 1..]}") is none
+    }
+  }
+}
+
+test "so is work that couldn't have been made here, even with the right checksum" {
+  :berg(stage) = Work.of(afloat(:castle)) else panic("it's afloat")
+  for work in [
+    Work.drawing([[]]),
+    Work.drawing([block(0.0, -50.0, 50.0, 50.0)]),
+    Work.drawing([[point(90_000.0, -90_000.0)]]),
+    Work.drawing([[point(F64.nan(), -1.0)]]),
+    Work.berg(Stage { ..stage, rings: [] }),
+  ] {
+    expect opened(Kept { change: "first", work }.text()) is none
+  }
+}
+
+test "a rejected berg isn't accepted on the word of what was kept" {
+  :berg(stage) = Work.of(afloat(:flamingo)) else panic("it's afloat")
+  expect Work.berg(Stage { ..stage, was_accepted: true }).scene()?.phase is some(:afloat(berg))
+    and not berg.was_accepted
+}
