@@ -55,8 +55,11 @@ pub fn move(event: PointerEvent) { point_at(event.id, point(event.x, event.y)) }
 pub fn lift(event: PointerEvent) { finish(event.id) }
 
 // The browser takes a touch back if it was a palm, say, so a stroke that it began is dropped.
+// Ice that it melted stays melted.
 pub fn interrupt(event: PointerEvent) {
-  if event.id == @owner { @gesture = :idle }
+  if event.id != @owner { return }
+  session.end_sweep()
+  @gesture = :idle
 }
 
 pub fn leave(event: PointerEvent) {
@@ -92,6 +95,7 @@ pub fn lose_keys() {
 // A stroke that's half drawn is kept, as far as it has got.
 pub fn end_gesture() {
   if @gesture is :drawing(stroke) { session.add_stroke(stroke) }
+  session.end_sweep()
   @gesture = :idle
 }
 

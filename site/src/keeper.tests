@@ -1,8 +1,9 @@
+import random
 import test_tabs { BrowserTab, becomes_true, css, open_blank_tab, wait }
 import ./commands { Command }
 import ./visitor {
-  canvas, caption, drag_along, draw_hut, draw_roof, gauge, has_stripe, is_white_ice, open_afloat,
-  open_page, reading, stages,
+  find_the_rest, is_blue_ice, press_along, canvas, caption, drag_along, draw_hut, draw_roof, gauge,
+  has_stripe, is_white_ice, open_afloat, open_page, reading, stages,
 }
 
 with test_tabs
@@ -48,12 +49,12 @@ test "a melted berg outlasts a reload" {
 }
 
 // Something that a visitor does. A stroke melts a berg, since the brush is chosen first.
-type Step = stroke(place: u8, is_taken_back: Bool) | press(Command) | sample | open_stage
+type Step = stroke(place: Int, is_taken_back: Bool) | press(Command) | sample | open_stage
 
 fn take_step(tab: BrowserTab, step: Step) {
   match step {
     :stroke(place, is_taken_back) => {
-      x = 100.0 + F64(place % 4) * 80.0
+      x = 100.0 + F64(place) * 80.0
       tab.press("m")
       tab.finger_down(canvas(), x, 180.0)
       tab.finger_move(canvas(), x + 40.0, 270.0)
@@ -66,6 +67,9 @@ fn take_step(tab: BrowserTab, step: Step) {
   }
 
   expect becomes_true(8s, () => not caption(tab).starts_with("Trying shapes"))
+
+  // The camera has to glide back for drawing.
+  if step is :press(_) and not tab.is_visible(css(".gauges")) { wait(1.5s) }
 }
 
 // A berg's share of ice, or else a rough picture of the drawing.
@@ -77,14 +81,16 @@ fn work_in(tab: BrowserTab) -> Text {
     .join("")
 }
 
+// Frames are slow to test, so the second tab is hidden while the first is used.
 fn expect_each_step_kept(steps: [Step]) {
-  tab = open_small_page()
+  (tab, next_visit) = (open_small_page(), open_small_page())
   for step in steps {
+    next_visit.hide()
     take_step(tab, step)
-    shown = work_in(tab)
-    next_visit = open_small_page()
-    expect work_in(next_visit) == shown and next_visit.is_disabled("Undo")
-    next_visit.close()
+    next_visit.show()
+    next_visit.reload()
+    wait(500ms)
+    expect work_in(next_visit) == work_in(tab) and next_visit.is_disabled("Undo")
   }
 }
 
@@ -117,8 +123,108 @@ test "after each kind of change, the next visit shows what this one does" {
   ])
 }
 
-test "so it does after any steps at all" (starts_afloat: Bool, steps: [Step; 4]) {
+test "so it does after steps that are drawn at random" {
   set_time_limit(3m)
-  start: List<Step> = if starts_afloat { [:sample, :press(:find)] } else { [:stroke(0, false)] }
-  expect_each_step_kept(start + steps.list())
+  var rng = random.new(each(0..3))
+  expect_each_step_kept(List.filled_by(14, _ => match rng.below(8) {
+    0..=2 => Step.stroke(rng.below(4), rng.below(3) == 0)
+    3 => if rng.below(2) == 0 { Step.sample } else { Step.open_stage }
+    4 => Step.press(:find)
+    else => Step.press(Command.all[rng.below(Command.all.size)])
+  }))
+}
+
+test "a rejected berg that's reloaded as it's launched is still called one, and goes over" {
+  set_time_limit(3m)
+  tab = open_page()
+  tab.click("Flamingo")
+  find_the_rest(tab)
+  tab.reload()
+  expect caption(tab).starts_with("No shape we tried") and reading(tab, "Tilt") < 10
+  expect becomes_true(8s, () => reading(tab, "Tilt") > 45)
+}
+
+test "a reload during a search brings back the drawing" {
+  tab = open_page()
+  tab.click("Castle")
+  wait(400ms)
+  castle = ice_in(tab)
+  tab.click("Find the rest")
+  wait(400ms)
+  expect caption(tab).starts_with("Trying shapes")
+  reopen(tab)
+  expect ice_in(tab) == castle and castle.has(true) and tab.is_enabled("Find the rest")
+}
+
+// Where the ice is, at places all over the sky that a sample is drawn in.
+fn ice_in(tab: BrowserTab) -> List<Bool> {
+  List.filled_by(36, i => is_white_ice(tab, 445.0 + F64(i % 9) * 49.0, 300.0 + F64(i / 9) * 75.0))
+}
+
+test "half a stroke or half a sweep isn't kept" {
+  set_time_limit(3m)
+  tab = open_page()
+  press_along(tab, [(440.0, 540.0), (440.0, 430.0), (840.0, 430.0)])
+  wait(400ms)
+  expect is_empty(open_page())
+  tab.pointer_up()
+  find_the_rest(tab)
+  tab.click("Melt")
+  press_along(tab, [(600.0, 450.0), (680.0, 450.0)])
+  wait(6s)
+  expect reading(tab, "Ice left") < 100 and gauge(open_page(), "Ice left") == "100%"
+}
+
+test "tabs leave each other alone, and the next visit gets the work that was changed last" {
+  set_time_limit(3m)
+  first = open_afloat("Castle")
+  wait(3s)
+  second = open_page()
+  expect caption(second).starts_with("It floats")
+  second.click("New drawing")
+  wait(3s)
+  draw_hut(second)
+  expect caption(first).starts_with("It floats") and is_blue_ice(first, 640.0, 480.0)
+  wait(10s)
+  first.close()
+  expect shows_hut(second) and shows_hut(open_page())
+}
+
+fn shows_hut(tab: BrowserTab) -> Bool {
+  caption(tab).starts_with("Add more lines")
+    and is_white_ice(tab, 450.0, 440.0)
+    and not is_white_ice(tab, 640.0, 420.0)
+}
+
+test "a launch gives way to a later change in another tab, even one to the very same drawing" {
+  set_time_limit(3m)
+  (first, second) = (open_page(), open_page())
+  first.click("Castle")
+  first.click("Find the rest")
+  second.click("Castle")
+  expect becomes_true(8s, () => caption(first).starts_with("It floats"))
+  expect caption(open_page()).starts_with("Add more lines")
+
+  // A real change takes it back.
+  first.click("Melt")
+  drag_along(first, [(540.0, 480.0), (740.0, 480.0)])
+  expect gauge(open_page(), "Ice left") == gauge(first, "Ice left")
+  expect caption(second).starts_with("Add more lines")
+}
+
+test "if what was kept is damaged, the page opens empty, with its stages" {
+  set_time_limit(3m)
+  tab = open_afloat("Whale")
+  tab.click("Save stage")
+  wait(200ms)
+  text = tab.stored(:local, key) else panic("the berg should have been kept")
+  for damaged in ["", "junk", text[..text.size / 2], text.replace("4", "5")] {
+    tab.store(:local, key, damaged)
+    reopen(tab)
+    expect is_empty(tab) and stages(tab) == ["Stage 1 100% left"]
+  }
+
+  draw_hut(tab)
+  reopen(tab)
+  expect shows_hut(tab)
 }

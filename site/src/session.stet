@@ -1,5 +1,6 @@
 // What's in the sea, and the changes that can be made to it and undone.
 import extra/undo
+import ./keeper
 import ./rules/bite { Disc }
 import ./rules/debris { Chip, Debris, Puff }
 import ./rules/floe { Grip }
@@ -10,8 +11,11 @@ import ./rules/scene { Scene }
 import ./rules/sketch { Refusal, Sketch }
 import ./rules/stage { Stage }
 
-pub var scene = Scene(Sketch())
+pub var scene = keeper.first_scene()
 var history = undo.History<Scene>.new(max_steps: 100)
+
+// Whether the brush has bitten since it was last lifted. Half a sweep isn't kept.
+var is_mid_sweep = false
 
 pub var debris = Debris {}
 
@@ -54,6 +58,7 @@ pub fn melt(brush: Disc, begins_step: Bool) -> Bool {
 
   if begins_step { @history.record(@scene) }
   @scene = next
+  @is_mid_sweep = true
   @debris.chips.append(loose.map(floe => Chip { floe }))
   @debris.puffs.push(Puff {
     place: brush.center + heading(F64(Random.below(360)).to_radians()) * brush.radius * 0.8,
@@ -63,9 +68,14 @@ pub fn melt(brush: Disc, begins_step: Bool) -> Bool {
   true
 }
 
+pub fn end_sweep() {
+  if @is_mid_sweep { keeper.keep_change(@scene) }
+  @is_mid_sweep = false
+}
+
 pub fn advance(seconds: F64, grip: Grip?) {
   @debris.advance(seconds)
-  @scene.advance(seconds, grip)
+  if @scene.advance(seconds, grip) and not @is_mid_sweep { keeper.catch_up(@scene) }
 }
 
 pub fn step_back() {
@@ -87,4 +97,5 @@ fn show(take next: Scene) {
   @scene = next
   @debris = Debris {}
   @refusal = none
+  keeper.keep_change(@scene)
 }

@@ -47,7 +47,8 @@ pub fn Scene.searching(self, seed: Int) -> Scene? {
   Scene { sketch: @sketch, phase: :searching(Replay(search(try @sketch.tip, seed))) }
 }
 
-pub fn Scene.advance(edit self, seconds: F64, grip: Grip?) {
+// Returns whether a berg has just been launched.
+pub fn Scene.advance(edit self, seconds: F64, grip: Grip?) -> ignorable Bool {
   claim identical(@sketch, old @sketch)
 
   // What's launched is what the search kept, unturned, and it begins with the tip on the screen.
@@ -62,7 +63,10 @@ pub fn Scene.advance(edit self, seconds: F64, grip: Grip?) {
   if edit @phase is :searching(replay) { replay.advance(seconds) }
   if @phase is :searching(replay) and replay.showing() is :done {
     @phase = :afloat(Berg.launch(replay.search.kept, @sketch.lines))
+    return true
   }
+
+  false
 }
 
 // Returns the spot of the ice that was pushed, unless the push missed.

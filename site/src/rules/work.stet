@@ -27,6 +27,9 @@ pub fn Work.scene(self) -> Scene? {
 pub data Kept { change: Text, work: Work }
 pub Kept is Json { is_saved = true }
 
+// Whether this only brings the other up to date.
+pub fn Kept.follows(self, other: Kept) -> Bool { @change == other.change }
+
 // Damage to a digit would leave good JSON for some other shape, so a checksum goes in front.
 pub fn Kept.text(self) -> Text {
   body = json.encode(self)
