@@ -18,7 +18,9 @@ view Page() {
   <main
     class="app dark"
     on.keydown={
-      if @listener.press(event, commands.all_shortcuts()) is some(command) { commands.run_shortcut(command, event) }
+      if @listener.press(event, commands.all_shortcuts()) is some(command) {
+        commands.run_shortcut(command, event)
+      }
     }
   >
     <div class="seascape">

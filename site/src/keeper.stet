@@ -20,9 +20,10 @@ pub fn keep_change(scene: Scene) {
   @own = kept
 }
 
-// For what has happened by itself, which gives way to a later change in another tab.
+// For a berg's launch or its coming to rest, which give way to a later change in another tab.
 pub fn catch_up(scene: Scene) {
   earlier = @own else return
+  if earlier.work.is_up_to_date(scene) { return }
   kept = Kept { ..earlier, work: Work.of(scene) }
   if on_device() is some(stored) and kept.follows(stored) { store(kept) }
   @own = kept

@@ -2,8 +2,8 @@ import random
 import test_tabs { BrowserTab, becomes_true, css, open_blank_tab, wait }
 import ./commands { Command }
 import ./visitor {
-  find_the_rest, is_blue_ice, press_along, canvas, caption, drag_along, draw_hut, draw_roof, gauge,
-  has_stripe, is_white_ice, open_afloat, open_page, reading, stages,
+  canvas, caption, drag_along, draw_hut, draw_roof, find_the_rest, gauge, is_blue_ice, is_pink,
+  is_white_ice, messages, open_afloat, open_page, press_along, reading, stages,
 }
 
 with test_tabs
@@ -227,4 +227,65 @@ test "if what was kept is damaged, the page opens empty, with its stages" {
   draw_hut(tab)
   reopen(tab)
   expect shows_hut(tab)
+}
+
+fn melt_one_side(tab: BrowserTab) {
+  tab.click("Melt")
+  drag_along(tab, [(760.0, 280.0), (760.0, 720.0)])
+}
+
+test "a berg that has rolled comes back as it rested, and isn't a stage" {
+  set_time_limit(3m)
+  tab = open_page()
+  tab.click("Castle")
+  wait(400ms)
+  castle = ice_in(tab)
+  find_the_rest(tab)
+  wait(1s)
+  melt_one_side(tab)
+  wait(15s)
+  (left, tilt) = (gauge(tab, "Ice left"), reading(tab, "Tilt"))
+  expect tilt > 15 and gauge(tab, "Old waterlines") == "1"
+  tab.reload()
+  expect gauge(tab, "Ice left") == left and gauge(tab, "Old waterlines") == "1"
+  expect (reading(tab, "Tilt") - tilt).abs() <= 2
+
+  // The camera frames the berg afresh, and the stripe still runs along the foot of the castle.
+  wait(600ms)
+  expect is_pink(tab.color_at(canvas(), 700.0, 275.0))
+    and is_pink(tab.color_at(canvas(), 810.0, 318.0))
+    and not is_pink(tab.color_at(canvas(), 700.0, 295.0))
+  tab.click("Save stage")
+  wait(200ms)
+  expect messages(tab) == ["Saved as stage 1."]
+  tab.click("Change the drawing")
+  wait(3s)
+  expect ice_in(tab) == castle
+}
+
+test "a berg that's reloaded in the middle of a roll is kept again once it rests" {
+  set_time_limit(3m)
+  tab = open_afloat("Castle")
+  melt_one_side(tab)
+  tab.reload()
+  expect reading(tab, "Tilt") < 5
+  wait(15s)
+  tilt = reading(tab, "Tilt")
+  tab.reload()
+  expect tilt > 15 and (reading(tab, "Tilt") - tilt).abs() <= 2
+}
+
+test "a berg that comes to rest, or is pushed, doesn't take the place of another tab's work" {
+  set_time_limit(3m)
+  first = open_afloat("Castle")
+  second = open_page()
+  second.click("New drawing")
+  wait(3s)
+  melt_one_side(first)
+  draw_hut(second)
+  second.close()
+  first.click("Push")
+  drag_along(first, [(640.0, 480.0)])
+  wait(15s)
+  expect reading(first, "Tilt") > 15 and shows_hut(open_page())
 }

@@ -7,7 +7,7 @@ import ./rules/buoyancy { Waterline }
 import ./rules/helpers { block, path }
 import ./rules/stage { Stage }
 import ./rules/stripes { Mark }
-import ./visitor { canvas, drag_along, gauge, is_blue_ice, is_white_ice, open_page }
+import ./visitor { canvas, drag_along, gauge, is_blue_ice, is_pink, is_white_ice, open_page }
 
 with test_tabs
 
@@ -37,7 +37,6 @@ fn open_fallen_column() -> BrowserTab {
   tab
 }
 
-fn is_pink(color: TestColor) -> Bool { color.r > 200 and color.g < 170 }
 fn is_green(color: TestColor) -> Bool { color.g > 200 and color.b < 180 }
 
 test "the ice, its stripes and its gauges all show how it lies" {

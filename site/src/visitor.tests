@@ -1,5 +1,5 @@
 // What a visitor does and sees, for the page tests. Places are pixels of a 1280 by 800 window.
-import test_tabs { BrowserTab, becomes_true, css, open_tab, wait }
+import test_tabs { BrowserTab, TestColor, becomes_true, css, open_tab, wait }
 
 // The surface is at this height while a tip is being drawn.
 pub const horizon = 547.5
@@ -52,6 +52,8 @@ pub fn is_blue_ice(tab: BrowserTab, x: F64, y: F64) -> Bool {
   color.b > 185 and color.b > color.r + 70
 }
 
+pub fn is_pink(color: TestColor) -> Bool { color.r > 200 and color.g < 170 }
+
 pub fn gauge(tab: BrowserTab, name: Str) -> Text {
   tab.texts(css(".gauges div:has(dt) dd"))[
     tab.texts(css(".gauges dt")).find(name) else panic("there's no such gauge")
@@ -77,8 +79,5 @@ pub fn open_afloat(sample: Str) -> BrowserTab {
 
 // Whether the first stripe's pink shows anywhere in the top of the sea, in this column.
 pub fn has_stripe(tab: BrowserTab, x: F64) -> Bool {
-  List.filled_by(30, i => 325.0 + F64(i) * 4.0).any(y => {
-    color = tab.color_at(canvas(), x, y)
-    color.r > 200 and color.g < 170
-  })
+  List.filled_by(30, i => 325.0 + F64(i) * 4.0).any(y => is_pink(tab.color_at(canvas(), x, y)))
 }

@@ -7,7 +7,7 @@ import ./line { Line, nearest_on }
 import ./plane { Bounds, Point, distance, point }
 import ./shape { Ring, bulk_of, covers }
 import ./stage { Stage }
-import ./stripes { Mark, Marks, Stripe }
+import ./stripes { Mark, Marks, Stripe, separation }
 import ./verdict { judge }
 
 // A berg that's balanced on a knife's edge would stay there, so one that was rejected is given this
@@ -75,7 +75,8 @@ fn nudge_over(edit floe: Floe) {
   floe.shove(point(0.0, 0.0), if fall_of(floe.rings.value) < 0 { -nudge } else { nudge })
 }
 
-pub fn Berg.advance(edit self, seconds: F64, grip: Grip? = none) {
+// Returns true each time that it has lain still for a while.
+pub fn Berg.advance(edit self, seconds: F64, grip: Grip? = none) -> ignorable Bool {
   claim identical(@floe.rings, old @floe.rings)
   claim identical(self, Berg { ..old self, floe: @floe, marks: @marks })
 
@@ -201,6 +202,11 @@ pub fn Berg.stage(self) -> Stage {
 pub fn Berg.looks_like(self, other: Berg) -> Bool {
   @stage().looks_like(other.stage())
     and @stripes().map(stripe => stripe.mark) == other.stripes().map(stripe => stripe.mark)
+}
+
+// Whether it has this stage's waterlines, and lies so nearly as that does that no gauge could tell.
+pub fn Berg.lies_as(self, stage: Stage) -> Bool {
+  @marks.all == stage.marks and separation(@floe, @floe.waterline(), stage.waterline) < 0.05
 }
 
 // The berg is put back as it lay, at rest. If it was in the middle of a roll, it goes on falling,

@@ -47,7 +47,7 @@ pub fn Scene.searching(self, seed: Int) -> Scene? {
   Scene { sketch: @sketch, phase: :searching(Replay(search(try @sketch.tip, seed))) }
 }
 
-// Returns whether a berg has just been launched.
+// Returns whether a berg has just been launched, or has lain still for a while.
 pub fn Scene.advance(edit self, seconds: F64, grip: Grip?) -> ignorable Bool {
   claim identical(@sketch, old @sketch)
 
@@ -59,7 +59,7 @@ pub fn Scene.advance(edit self, seconds: F64, grip: Grip?) -> ignorable Bool {
       and identical(berg.floe.rings.value[0][..tip.points.size], tip.points)
   }
 
-  if edit @phase is :afloat(berg) { berg.advance(seconds, grip: grip) }
+  if edit @phase is :afloat(berg) { return berg.advance(seconds, grip: grip) }
   if edit @phase is :searching(replay) { replay.advance(seconds) }
   if @phase is :searching(replay) and replay.showing() is :done {
     @phase = :afloat(Berg.launch(replay.search.kept, @sketch.lines))

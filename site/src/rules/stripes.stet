@@ -28,8 +28,11 @@ pub fn Marks.of(marks: [Mark]) -> Marks {
   Marks { all: marks[max(marks.size - most_marks, 0)..].list() }
 }
 
-// Call this as time passes. A berg that's being held isn't at rest, however still it is.
-pub fn Marks.watch(edit self, floe: Floe, seconds: F64, is_held: Bool) {
+// Call this as time passes. It returns true each time that the berg has lain still for a while. One
+// that's being held isn't at rest, however still it is.
+pub fn Marks.watch(edit self, floe: Floe, seconds: F64, is_held: Bool) -> ignorable Bool {
+  claim if result { floe.is_still() and not is_held } else { identical(@all, old @all) }
+
   // A new mark is where the berg floats now, and only the oldest of 12 ever makes way for it.
   spec kept = (old @all)[max(old @all.size - 11, 0)..]
   claim identical(@all, old @all)
@@ -41,7 +44,7 @@ pub fn Marks.watch(edit self, floe: Floe, seconds: F64, is_held: Bool) {
       and identical(@all[kept.size].waterline, floating_at(floe.rings.value, floe.tilt)))
 
   @seconds_at_rest = if floe.is_still() and not is_held { @seconds_at_rest + seconds } else { 0.0 }
-  if @seconds_at_rest < seconds_to_mark { return }
+  if @seconds_at_rest < seconds_to_mark { return false }
 
   @seconds_at_rest = 0.0
   waterline = floating_at(floe.rings.value, floe.tilt)
@@ -52,6 +55,8 @@ pub fn Marks.watch(edit self, floe: Floe, seconds: F64, is_held: Bool) {
     number = (@all.last()?.number else -1) + 1
     self = Marks.of(@all + [Mark { number, waterline }])
   }
+
+  true
 }
 
 // The marks that are away from the surface, and that still have some ice to show on.
@@ -66,7 +71,7 @@ pub fn Marks.stripes(self, floe: Floe) -> List<Stripe> {
 }
 
 // It's over 1 if the two lines can be told apart.
-fn separation(floe: Floe, a: Waterline, b: Waterline) -> F64 {
+pub fn separation(floe: Floe, a: Waterline, b: Waterline) -> F64 {
   turn = ((a.tilt - b.tilt + pi).floor_mod(tau) - pi).abs().to_degrees()
   rise = (a.place(floe.bulk.center).y - b.place(floe.bulk.center).y).abs()
   max(turn / least_turn, rise / (floe.size() * least_rise))

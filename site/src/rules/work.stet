@@ -14,6 +14,16 @@ pub fn Work.of(scene: Scene) -> Work {
   if scene.phase is :afloat(berg) { :berg(berg.stage()) } else { :drawing(scene.sketch.lines) }
 }
 
+// Whether time has made no difference to a scene that was kept as this.
+pub fn Work.is_up_to_date(self, scene: Scene) -> Bool {
+  :afloat(berg) = scene.phase else return true
+  self is :berg(stage) and berg.lies_as(stage)
+}
+
+fn Work.newest_mark(self) -> Int {
+  if self is :berg(stage) and stage.marks.last() is some(mark) { mark.number } else { -1 }
+}
+
 // It's none if the work couldn't have been made on this page.
 pub fn Work.scene(self) -> Scene? {
   match self {
@@ -27,8 +37,11 @@ pub fn Work.scene(self) -> Scene? {
 pub data Kept { change: Text, work: Work }
 pub Kept is Json { is_saved = true }
 
-// Whether this only brings the other up to date.
-pub fn Kept.follows(self, other: Kept) -> Bool { @change == other.change }
+// Whether this only brings the other up to date. Two tabs may have the same berg, and the one that
+// has fallen behind mustn't take waterlines off it.
+pub fn Kept.follows(self, other: Kept) -> Bool {
+  @change == other.change and @work.newest_mark() >= other.work.newest_mark()
+}
 
 // Damage to a digit would leave good JSON for some other shape, so a checksum goes in front.
 pub fn Kept.text(self) -> Text {

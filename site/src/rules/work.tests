@@ -1,5 +1,6 @@
 import random
 import ./bite { Disc }
+import ./floe { Grip }
 import ./helpers { block, freehand, path }
 import ./plane { point }
 import ./samples { Sample }
@@ -74,4 +75,47 @@ test "a rejected berg isn't accepted on the word of what was kept" {
   :berg(stage) = Work.of(afloat(:flamingo)) else panic("it's afloat")
   expect Work.berg(Stage { ..stage, was_accepted: true }).scene()?.phase is some(:afloat(berg))
     and not berg.was_accepted
+}
+
+// Lets 40 seconds pass, keeping the work as the page does. Returns it, and how often it was kept.
+fn left_alone(edit scene: Scene) -> (Work, Int) {
+  var work = Work.of(scene), times = 0
+  for _ in 0..400 {
+    if scene.advance(0.1, none) and not work.is_up_to_date(scene) {
+      work = Work.of(scene)
+      times += 1
+    }
+  }
+
+  (work, times)
+}
+
+test "a berg that has come to rest is kept with that tilt, its depth and every waterline" (
+  sample: Sample,
+  aim: (i8, u8),
+) {
+  var scene = afloat(sample)
+  _ = scene.melt(Disc { center: point(F64(aim.0) * 3.0, F64(aim.1) * 2.0), radius: 200.0 })
+  back = left_alone(edit scene).0.scene() else panic("it isn't damaged")
+  (:afloat(before), :afloat(after)) = (scene.phase, back.phase) else panic("it's afloat")
+  if not before.floe.is_still() { return }
+  expect (after.floe.tilt - before.floe.tilt).abs().to_degrees() < 2.0
+  expect after.floe.share_above_water().is_near(before.floe.share_above_water(), 0.005)
+  expect after.marks.all == before.marks.all
+}
+
+test "a berg that stays as it is isn't kept again, and one that's held isn't at rest" {
+  var scene = afloat(:castle)
+  expect left_alone(edit scene).1 == 0
+  grip = Grip { spot: point(150.0, 0.0), target: point(150.0, 200.0) }
+  for _ in 0..200 { expect not scene.advance(0.1, grip) }
+}
+
+test "a berg follows only its own change, and never with fewer waterlines" {
+  var scene = afloat(:flamingo)
+  (drawn, launched) = (Work.drawing(scene.sketch.lines), Work.of(scene))
+  in_order = [drawn, launched, left_alone(edit scene).0].map(work => Kept { change: "first", work })
+  expect in_order[1].follows(in_order[0]) and in_order[2].follows(in_order[1])
+  expect not in_order[1].follows(in_order[2])
+  expect not in_order[2].follows(Kept { ..in_order[1], change: "second" })
 }
