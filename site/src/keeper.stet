@@ -1,6 +1,7 @@
 // Keeps the work in hand on the device, for the next visit. It's only shown as the page opens, so
 // no other tab can change what this one shows.
 import page
+import widgets/toasts
 import ./rules/scene { Scene }
 import ./rules/sketch { Sketch }
 import ./rules/work { Kept, Work }
@@ -10,6 +11,9 @@ const key = "work-in-hand"
 
 // This tab's work, as it was opened or last kept.
 var own: Kept? = on_device()
+
+// The visitor is told once, and not again until something has been kept.
+var has_warned = false
 
 pub fn first_scene() -> Scene { @own?.work.scene() else Scene(Sketch()) }
 
@@ -31,4 +35,17 @@ pub fn catch_up(scene: Scene) {
 
 fn on_device() -> Kept? { Kept.from_text(try Storage.get(:local, key)) }
 
-fn store(kept: Kept) { _ = Storage.set(:local, key, kept.text()) }
+fn store(kept: Kept) {
+  // An empty page is kept as nothing at all, which works even when there's no room.
+  text: Text? = if kept.work is :drawing([]) { none } else { kept.text() }
+  if Storage.set(:local, key, text) {
+    if text is not none { @has_warned = false }
+  } else if not @has_warned {
+    toasts.show(
+      "Your work can't be kept for next time. This device may have no room left.",
+      kind: :warning,
+      duration: 10s,
+    )
+    @has_warned = true
+  }
+}

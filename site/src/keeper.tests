@@ -289,3 +289,45 @@ test "a berg that comes to rest, or is pushed, doesn't take the place of another
   wait(15s)
   expect reading(first, "Tilt") > 15 and shows_hut(open_page())
 }
+
+const no_room = "Your work can't be kept for next time. This device may have no room left."
+
+test "with no room the page goes on working, says so once, and leaves its stages alone" {
+  set_time_limit(3m)
+  tab = open_afloat("Castle")
+  tab.click("Save stage")
+  wait(3s)
+  readings = tab.texts(css(".gauges dd"))
+  tab.set_storage_full(true)
+  tab.click("New drawing")
+  wait(3s)
+  draw_hut(tab)
+  draw_roof(tab)
+  expect is_white_ice(tab, 640.0, 500.0) and is_white_ice(tab, 640.0, 380.0)
+  expect messages(tab) == [no_room]
+
+  // New drawing needed no room, so the castle doesn't come back.
+  reopen(tab)
+  expect is_empty(tab) and messages(tab).is_empty() and stages(tab) == ["Stage 1 100% left"]
+  tab.click("Open stage 1")
+  expect caption(tab).starts_with("It floats") and tab.texts(css(".gauges dd")) == readings
+}
+
+test "the notice isn't given again until the work has been kept, which each change tries" {
+  set_time_limit(3m)
+  tab = open_page()
+  tab.set_storage_full(true)
+  draw_hut(tab)
+  expect messages(tab) == [no_room] and becomes_true(12s, () => messages(tab).is_empty())
+  tab.click("Undo")
+  draw_roof(tab)
+  tab.click("Undo")
+  expect messages(tab).is_empty()
+
+  tab.set_storage_full(false)
+  draw_hut(tab)
+  expect messages(tab).is_empty() and shows_hut(open_page())
+  tab.set_storage_full(true)
+  draw_roof(tab)
+  expect messages(tab) == [no_room] and shows_hut(open_page())
+}
