@@ -19,6 +19,8 @@ pub fn first_scene() -> Scene { @own?.work.scene() else Scene(Sketch()) }
 
 // For a stroke, a sweep of the brush or a command, which takes the place of any tab's work.
 pub fn keep_change(scene: Scene) {
+  claim never uses Storage except [store]
+
   kept = Kept { change: page.uuid(), work: Work.of(scene) }
   store(kept)
   @own = kept
@@ -26,6 +28,11 @@ pub fn keep_change(scene: Scene) {
 
 // For a berg's launch or its coming to rest, which give way to a later change in another tab.
 pub fn catch_up(scene: Scene) {
+  claim never uses Storage except [on_device, store]
+  claim before store(next) {
+    last on_device() returned some(found) and found.change == next.change
+  }
+
   earlier = @own else return
   if earlier.work.is_up_to_date(scene) { return }
   kept = Kept { ..earlier, work: Work.of(scene) }
@@ -33,9 +40,17 @@ pub fn catch_up(scene: Scene) {
   @own = kept
 }
 
-fn on_device() -> Kept? { Kept.from_text(try Storage.get(:local, key)) }
+fn on_device() -> Kept? {
+  claim never uses Storage.set
+
+  Kept.from_text(try Storage.get(:local, key))
+}
 
 fn store(kept: Kept) {
+  // It writes its own text, and no file, so it can't change or remove a stage.
+  claim before Storage.set(area, name, _) { area == :local and name == "work-in-hand" }
+  claim Storage.set_file never called
+
   // An empty page is kept as nothing at all, which works even when there's no room.
   text: Text? = if kept.work is :drawing([]) { none } else { kept.text() }
   if Storage.set(:local, key, text) {

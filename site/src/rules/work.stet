@@ -61,13 +61,16 @@ pub proof fn reads_back(kept: Kept) {
   claim if kept.text() returns text { identical(Kept.from_text(text), some(kept)) }
 }
 
-// The drawing comes back with the same lines and ice, and a berg just as its stage would.
+// Unless it's taken for damage, the drawing comes back with the same lines and ice, and a berg just
+// as its stage would.
 pub proof fn comes_back_as_it_was(scene: Scene) {
   claim if Work.of(scene).scene() is some(back) { identical(back.sketch.value, scene.sketch.value) }
 
-  claim if scene.phase is :afloat(berg) {
-    identical(Work.of(scene).scene(), Scene.from_stage(berg.stage()))
-  } else if scene.sketch.lines.all(line => could_be_drawn(line)) {
-    Work.of(scene).scene() is some(back) and back.phase is :drawing
+  claim if Work.of(scene).scene() returns opened {
+    if scene.phase is :afloat(berg) {
+      identical(opened, Scene.from_stage(berg.stage()))
+    } else if scene.sketch.lines.all(line => could_be_drawn(line)) {
+      opened is some(back) and back.phase is :drawing
+    }
   }
 }

@@ -119,3 +119,17 @@ test "a berg follows only its own change, and never with fewer waterlines" {
   expect not in_order[1].follows(in_order[2])
   expect not in_order[2].follows(Kept { ..in_order[1], change: "second" })
 }
+
+test "the largest and the smallest drawings' bergs come back too" (seed: u8) {
+  for strokes in [
+    [block(-2000.0, -2000.0, 2000.0, 0.0)].list(),
+    [block(-2000.0, -2000.0, 2000.0, -900.0), path([(-2000.0, 0.0), (-1990.0, -20.0)])].list(),
+    [block(0.0, -2000.0, 2000.0, -900.0), path([(-2000.0, 0.0), (-1990.0, -20.0)])].list(),
+    [path([(0.0, 0.0), (0.0, -2000.0)]), path([(2000.0, 0.0), (1990.0, -20.0)])].list(),
+    [path([(0.0, -0.1), (14.1, -0.1)])].list(),
+  ] {
+    var scene = Scene(Sketch.of(strokes)).searching(seed) else panic("it has a tip")
+    scene.advance(9.0, none)
+    expect reopened(scene).phase is :afloat(_) and reopened(scene).sketch == scene.sketch
+  }
+}
