@@ -8,7 +8,7 @@ Draw only the tip, and the page invents a hidden underside that would really hol
 4. **Melt** it with the warm brush until it rolls. Each waterline that it rested at stays as a stripe.
 5. **Save** any stage. Stages stay in this browser, to open again or download as pictures.
 
-Strokes, searches and melting can all be undone. It works with a mouse, a finger or the keyboard, and `?` lists the keys.
+Strokes, searches and melting can all be undone, and the work in hand outlasts a reload. It works with a mouse, a finger or the keyboard, and `?` lists the keys.
 
 It's written in Stet, whose pages are experimental, and it has only been tried in Chromium.
 
@@ -23,11 +23,14 @@ When the page is opened again in the same browser, it shows the work as it was a
 
 - A drawing comes back with the same lines and ice. So does the drawing of a berg that was being searched for, or had all melted.
 - A berg comes back as a saved stage of it would. If it has come to rest since, it has that tilt and every old waterline.
+- The camera frames it afresh, Push is the tool, and the forces are off.
 - Undo starts with nothing to take back. New drawing clears the page for the next visit too.
 - The work in hand isn't a stage. It's not on the shelf, and takes no number.
-- Two tabs never change what the other shows, and the next visit gets the work that was changed last. Opening or closing a tab isn't a change, and nor is a berg's launch, its bobbing or its coming to rest.
+- Two tabs never change what the other shows, and the next visit gets the work that was changed last. Opening or closing a tab isn't a change, and nor is a berg's launch, a push, its bobbing or its coming to rest. Nor is a command that leaves the work alone, such as Save stage.
 - If what was kept is damaged, the page opens empty, with its stages.
-- If the device has no room, the page goes on working, and says once that the work can't be kept.
+- If the device has no room, the page goes on working, and says once that the work can't be kept. Each change is another try, and until one succeeds the next visit gets what was last kept. New drawing needs no room.
+
+The limits are the browser's. There's room for about 5 MB, which is well over a thousand long strokes. A browser that crashes may lose the last minute, and it has no lock to settle what two tabs do within a few milliseconds.
 
 ## The rules that it keeps
 
@@ -45,7 +48,7 @@ The proofs are about calls that return, and go by the computer's own rounded ari
 **An underside is accepted only if it supports the weight and rights itself after a small tilt.**
 - Proved: an underside is accepted exactly when it passes three checks, which are run on every one. It displaces the berg's weight at the drawn waterline, its lift is under its weight, and it's turned back from ¼°, 1°, 2°, 4° and 6° on both sides, each at a level where it displaces its weight. Weight and balance may be out by one part in a million.
 - Proved: those checks compute the textbook's formulas for a polygon's area, center and wet part, which are written out separately in rules/textbook.stet.
-- Proved: the caption says that a berg floats only if it was accepted, hasn't melted and is within 45° of upright. Such a berg meets those formulas, even if it came from a saved stage, since a whole berg is judged again when it's opened. If it didn't come from a stage, it has the drawn tip too.
+- Proved: the caption says that a berg floats only if it was accepted, hasn't melted and is within 45° of upright. Such a berg meets those formulas, even if it came from a saved stage or a reload, since a whole berg is judged again when it's opened. If it came from neither, it has the drawn tip too.
 - Only tested: that the formulas are true to the geometry, against worked answers, a count of wet squares and a model that adds up level slices. They take it that an outline doesn't cross itself, which is only tested too. So are the tilts between the ones listed, and that generated bergs come back when they're let go.
 
 **When none is found, the berg is shown honestly tipping over.**
@@ -60,6 +63,14 @@ The proofs are about calls that return, and go by the computer's own rounded ari
 **Each stage can be saved, with its old waterlines.**
 - Proved: a stage holds the berg's exact outline, tilt, grooves, old waterlines and share of ice, and opens with them unless it fails a check for damage. Its drawing comes back with exactly the same lines and tip. A waterline is only added while the berg is nearly still and isn't held, where the water turns it back from a degree to each side. Only the oldest of 12 is ever dropped.
 - Only tested: that a real berg passes the check for damage, that it opens at the same depth, that a berg would stay at each waterline that it's marked with, that a rest does leave one, and which waterlines show as stripes. So are JSON, the browser's storage, and that a stage is only called saved once it's on the device.
+
+**A reload never changes a point of a finished drawing, or the shape of a berg.**
+- Proved: the text that's made of the work reads back as exactly that work. Unless the work then fails a check for damage, its drawing has exactly the same lines and ice, and its berg opens just as its stage would.
+- Only tested: that real work passes that check, and that damage is caught, by that check or by a checksum. So is when the work is kept, which is after each change and each rest but never in mid-sweep, and that the page opens with it.
+
+**Keeping the work in hand never changes or removes a saved stage.**
+- Proved: it writes one text, under its own name, and no file. A launch or a rest is only written just after the device was seen to hold work from the same change. These go by Stet's experimental model of a page.
+- Only tested: that stages, which are files, are still there afterward, that each change has its own id, that tabs leave each other alone, and the notice that there's no room.
 
 ## What was decided
 
@@ -89,7 +100,7 @@ The proofs are about calls that return, and go by the computer's own rounded ari
 |-|-|
 | rules/ | Geometry, physics and the claims, with no vars or views. Start at scene.stet, sketch.stet, fitting.stet and verdict.stet |
 | paint/ | What goes on the canvas |
-| session, hand, viewpoint, album, commands | The state, and what changes it |
+| session, hand, viewpoint, album, keeper, commands | The state, and what changes it |
 | app, picture, toolbar, gauges, shelf, help | The views |
 
-It uses Stet's look, icons, undo, storage, dialog, toasts, tooltips and shortcuts. It leaves out extra/gestures and extra/zoomable, since a drag here draws, pulls or melts from its first pixel and the camera frames the berg by itself. The album is a strip of pictures in the order they were saved, so it needs neither extra/data_table nor extra/sortable.
+It uses Stet's look, icons, undo, storage, dialog, toasts, tooltips and shortcuts. It leaves out extra/gestures and extra/zoomable, since a drag here draws, pulls or melts from its first pixel and the camera frames the berg by itself. The album is a strip of pictures in the order they were saved, so it needs neither extra/data_table nor extra/sortable. The work in hand isn't in a `storage.slot`, since a slot follows other tabs and can't be removed to clear a full device.

@@ -233,6 +233,20 @@ test "a rejected berg goes over in good time, at whatever moment it was saved" (
   }
 }
 
+// The work in hand is kept whenever a berg lies still, as it may at the start of a slow fall.
+test "so does one that was kept as it lingered on the way" (shape: (u8, u8, u8), seed: u8) {
+  kept = search(near_miss(shape.0, shape.1, shape.2).tip else return, seed).kept
+  if kept.verdict == :floats { return }
+  var berg = Berg.launch(kept, [])
+  for _ in 0..150 {
+    if not berg.advance(0.1) { continue }
+    var back = reopened(berg)
+    back.advance(15.0)
+    expect back.floe.degrees_from_upright() > 45.0
+    if berg.floe.degrees_from_upright() > 45.0 { return }
+  }
+}
+
 // Something that a visitor does, at a place near the middle of the berg.
 type Play = dab(i8, i8) | cut(i8) | tap(i8) | rest
 
