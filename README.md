@@ -2,13 +2,13 @@
 
 Draw only the tip, and the page invents a hidden underside that would really hold it up.
 
-1. **Draw** above the water, in as many strokes as you like, or pick a sample. What you enclose turns to ice, and lines inside it stay as grooves.
-2. **Find the rest.** Undersides are tried from deep and narrow to wide, until one floats your drawing upright. If none does, you watch it tip over. Try the flamingo.
+1. **Draw** above the water, in as many strokes as you like, or pick a sample. What you enclose turns to ice, and lines inside it stay as grooves. **Move** slides the drawing, and **Rub out** takes parts of it away.
+2. **Find the rest.** Undersides are tried from deep and narrow to wide, until one floats your drawing upright. If none does, you watch it tip over. Try the flamingo, and then **Lower it**.
 3. **Push** it with a tap, or hold it and pull. The button with two arrows shows its weight and the water's lift.
 4. **Melt** it with the warm brush until it rolls. Each waterline that it rested at stays as a stripe.
 5. **Save** any stage. Stages stay in this browser, to open again or download as pictures.
 
-Strokes, searches and melting can all be undone, and the work in hand outlasts a reload. It works with a mouse, a finger or the keyboard, and `?` lists the keys.
+Every change can be undone, and the work in hand outlasts a reload. It works with a mouse, a finger or the keyboard, and `?` lists the keys.
 
 It's written in Stet, whose pages are experimental, and it has only been tried in Chromium.
 
@@ -17,9 +17,29 @@ It's written in Stet, whose pages are experimental, and it has only been tried i
     stet prove
     stet release        # writes the site to site/dist
 
+## Putting a drawing right
+
+**Pen** is the tool when the page opens and after New drawing. Otherwise the last choice stays.
+
+**Move** slides the whole drawing with the pointer, while the camera keeps still. It stops at the edge of the sheet, which goes as far below the sea as above it.
+- What goes below the sea is *sunk*. It shows faintly, makes no ice, and comes back when it's lifted. Stages and the work in hand keep it.
+- The ice is what the lines above the water make, and is worked out when the drag ends. A peak that shows for no longer than a dot counts as one.
+- If everything is sunk, Find the rest is off, and the caption says to lift the drawing.
+- Afloat, sunk lines are grooves wherever there's ice, and don't shape the underside. The berg is said to float "with part of your drawing under water".
+- If a drag leaves any of the drawing out of sight, the camera then brings it into view.
+
+**Rub out** is a round eraser, 40 pixels across. It takes the parts of lines that it passes over, sunk or not, and any scrap that it leaves as short as a dot. When it's lifted, the ice follows the lines that are left. So a cut that's narrower than a fingertip is closed like any other gap.
+
+**Lower it** is offered by a rejected berg that hasn't melted. Nothing else but Move ever moves the drawing.
+- If the lines above the water are in the air, they're set down on the sea, and that's the first depth to be tried. Then come six equal steps, each a tenth of the height that showed before the first. A depth that's off the sheet is left out.
+- The drawing is seen to go down to the first depth where an underside is accepted, and that berg is launched.
+- If no depth will do, the caption says so, and nothing changes.
+
+A drag, a sweep of the eraser or a lowering is one step to undo, and is kept as the work in hand once it's finished. A lowering is finished when its berg is launched. One that changes nothing is neither a step nor kept.
+
 ## The work in hand
 
-When the page is opened again in the same browser, it shows the work as it was after the last finished stroke, sweep of the brush or command, including Undo, Redo and opening a stage.
+When the page is opened again in the same browser, it shows the work as it was after the last finished stroke, drag, sweep, lowering or command, including Undo, Redo and opening a stage.
 
 - A drawing comes back with the same lines and ice. So does the drawing of a berg that was being searched for, or had all melted.
 - A berg comes back as a saved stage of it would. If it has come to rest since, it has that tilt and every old waterline.
@@ -78,14 +98,14 @@ The proofs are about calls that return, and go by the computer's own rounded ari
 - A deep, narrow berg can't hold up a tall tip, so most undersides are wide, with ledges that just reach the surface. The search stops at a width of six times the average depth, unless the tip's feet are further apart than that. "None is found" doesn't mean that none exists.
 - A small tilt is up to 6°. The limit is that a tap on the far edge swings a berg further than that, and about one accepted berg in 800 doesn't come back.
 - If every shape is rejected but would only lean, the search goes on to deep, narrow keels, and shows one of those tipping over. So the berg that falls isn't always the nearest miss.
-- What's drawn under the water is ignored. A space that's closed in by lines and the sea is ice, even between an animal's legs.
+- The pen ignores what's drawn under the water. A space that's closed in by lines and the sea is ice, even between an animal's legs.
 - Strokes hold each other up wherever they touch, cross or come within a fingertip. A gap at the end of a stroke is always closed, and one along its side is closed if something needs holding up.
 - A stroke that stands alone has its ends dropped to the sea, and a loop in the sky gets a stalk. These props stop at the first standing line beneath them, and go away once another stroke does their job. A lone hill is still filled over whatever is under it. The limit is that one that's drawn half over an eave fills the sky beneath that eave too, since a tip has no holes.
 - **Where joined strokes reach the sea nowhere, the one that comes lowest is propped as if it stood alone,** and holds up the rest. The limit is that the lowest may not be the one that was meant: a hill drawn as two slopes is filled under only one, and a stick person in the air gets ice under one leg.
 - Where just one of them reaches the sea, and its other end hangs back down, it's a hill and stays filled. If that end is its top, it's a leg or a post, and gets nothing.
 - Props hold up a smaller drawing that has an end or a loop stuck into their ice, such as a leaf on a stalk. They don't hold a larger one, or a stroke that they only pass through, so a hill under a sun is still filled.
 - The pen stops at the edge of a sheet that's 4,000 by 2,000, where the castle is 340 wide. That edge only comes into view once the camera has pulled back from a very large drawing or berg, and a stroke that's drawn past it is flattened against it.
-- A command that comes in the middle of a stroke keeps what's been drawn so far. A touch that the browser takes back is dropped.
+- A command that comes in the middle of a stroke, a drag or a sweep of the eraser keeps it as far as it has got. One that the browser takes back is dropped.
 - A shortcut acts once for each press, however long it's held. Undo, Redo and the arrow keys repeat.
 - A dot is taken only on ice, and holds no line up. If the ice goes from under it, it gets a stalk.
 - A saved stage opens with the ice that it was saved with. Changing its drawing, or trying another underside, works the ice out again from its strokes.
