@@ -345,7 +345,7 @@ test "a damaged stage is refused" {
     Stage { ..stage, grooves: [[point(F64.nan(), 0.0)]] },
     Stage { ..stage, grooves: [[point(0.0, F64.nan())]] },
     Stage { ..stage, grooves: [[]] },
-    Stage { ..stage, grooves: [[point(0.0, -50.0), point(0.0, 50.0)]] },
+    Stage { ..stage, grooves: [[point(0.0, -50.0), point(0.0, 2002.0)]] },
     Stage { ..stage, grooves: [[point(0.0, -50.0), point(90_000.0, -90_000.0)]] },
     Stage { ..stage, first_area: 0.0 },
   ] {

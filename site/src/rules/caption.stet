@@ -33,6 +33,13 @@ pub fn caption_for(scene: Scene, refusal: Refusal?, has_brush: Bool) -> Text {
       and identical(outline[..tip.points.size], tip.points)
   }
 
+  // It's only said to be as it was drawn if none of the drawing is sunk, rounding aside.
+  claim if result.contains("just as you drew it") {
+    every line in scene.sketch.lines {
+      every spot in line { not (spot.y > 0.01) }
+    }
+  }
+
   // A berg that's whole is called a failure just when it was rejected.
   claim result.starts_with("No shape we tried")
     == (scene.phase is :afloat(berg) and not berg.was_accepted and not berg.has_melted())
@@ -45,7 +52,7 @@ pub fn caption_for(scene: Scene, refusal: Refusal?, has_brush: Bool) -> Text {
   match scene.phase {
     :drawing => while_drawing(scene, refusal)
     :searching(_) => "Trying shapes under the water, to find one that holds it up…"
-    :afloat(berg) => while_afloat(berg, has_brush)
+    :afloat(berg) => while_afloat(berg, scene.sketch.is_partly_sunk(), has_brush)
     :melted => "It's all melted. Undo brings it back, or you can start a new drawing."
   }
 }
@@ -53,6 +60,10 @@ pub fn caption_for(scene: Scene, refusal: Refusal?, has_brush: Bool) -> Text {
 fn while_drawing(scene: Scene, refusal: Refusal?) -> Text {
   claim not result.starts_with("No shape we tried")
   claim not result.contains("over it went") and not result.contains("rolled over")
+
+  if scene.sketch.is_all_sunk() {
+    return "Your drawing is all under the water. Use Move to lift it."
+  }
 
   match refusal {
     some(:under_water) => "The sea keeps that part secret. Draw above the water."
@@ -64,7 +75,7 @@ fn while_drawing(scene: Scene, refusal: Refusal?) -> Text {
 }
 
 // These go by how the berg really lies, and not by what was expected of it.
-fn while_afloat(berg: Berg, has_brush: Bool) -> Text {
+fn while_afloat(berg: Berg, is_partly_sunk: Bool, has_brush: Bool) -> Text {
   tilt = berg.floe.degrees_from_upright()
   if berg.has_melted() { return while_melting(berg, tilt, has_brush) }
 
@@ -76,6 +87,8 @@ fn while_afloat(berg: Berg, has_brush: Bool) -> Text {
     "That was more than a small push! It has found another way to float."
   } else if has_brush {
     how_to_melt
+  } else if is_partly_sunk {
+    "It floats with part of your drawing under water! Give it a push, or melt it with the warm brush."
   } else {
     "It floats, just as you drew it! Give it a push, or melt it with the warm brush."
   }

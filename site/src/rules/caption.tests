@@ -9,11 +9,12 @@ fn said_of(
   was_accepted: Bool,
   first_area: F64 = 10_000.0,
   rests: [F64] = [0.0],
+  drawn_down_to: F64 = 0.0,
 ) -> Text {
   stage = Stage {
     rings: [block(-100.0, -5.0, 100.0, 45.0)],
     waterline: lying_at(degrees),
-    grooves: [],
+    grooves: [block(-90.0, -1.0, 90.0, drawn_down_to)],
     marks: List.filled_by(rests.size, i => Mark { number: i, waterline: lying_at(rests[i]) }),
     first_area,
     was_accepted,
@@ -32,6 +33,13 @@ test "an accepted berg floats as it was drawn, until it goes over or settles at 
   for degrees in [46.0, -46.0, 180.0] { expect said_of(degrees, true).starts_with("That was more") }
   expect said_of(9.0, true, rests: [0.0, 9.0]).starts_with("That was more")
   expect said_of(0.0, true, rests: [0.0, 9.0]).starts_with("It floats")
+}
+
+test "a berg with a sunk line is said to float with part of the drawing under water" {
+  expect said_of(0.0, true, drawn_down_to: 1.0).starts_with("It floats with part of your drawing")
+  for depth in [0.0, 1e-13] {
+    expect said_of(0.0, true, drawn_down_to: depth).starts_with("It floats, just as you drew it!")
+  }
 }
 
 test "a rejected berg that only leans isn't said to have gone over" {

@@ -10,10 +10,13 @@ import ./tip { Tip }
 // A shorter stroke is a dot, which can be an eye on the ice but can't stand by itself.
 const shortest_stroke = 14.0
 
-// The pen stops this far from the middle, to limit skyline's grid.
+// A drawing stops this far from the middle, to limit skyline's grid.
 pub const edge_of_sheet = 2000.0
 
-// `lines` are as they were drawn.
+// Moving a drawing rounds its points, by far less than this.
+pub const rounding = 0.01
+
+// `lines` are as they were drawn, or have since been moved. They include what's sunk.
 pub type Sketch { pub readonly lines: List<Line>, pub readonly tip: Tip? }
   // The ice goes by the lines that are there now, with nothing left over from an earlier stroke.
   claim identical(@tip, tip_around(@lines))
@@ -77,10 +80,37 @@ pub proof fn comes_back_the_same(sketch: Sketch) {
   claim if Sketch.from_lines(sketch.lines) returns back { identical(back, sketch) }
 }
 
-// A cut at the water may be rounded to just past the edge of the sheet.
+// A cut at the water, or a move, may be rounded to just past the edge of the sheet.
 pub fn could_be_drawn(line: [Point]) -> Bool {
-  not line.is_empty()
-    and line.all(spot => spot.y <= 0.0 and spot.max_abs_component() <= edge_of_sheet + 1.0)
+  not line.is_empty() and line.all(spot => is_on_sheet(spot))
+}
+
+fn is_on_sheet(spot: Point) -> Bool {
+  spot.x.abs() <= edge_of_sheet + 1.0 and spot.y.abs() <= edge_of_sheet + 1.0
+}
+
+pub fn Sketch.is_partly_sunk(self) -> Bool {
+  @lines.any(line => line.any(spot => spot.y > rounding))
+}
+
+pub fn Sketch.is_all_sunk(self) -> Bool { @tip is none and not @lines.is_empty() }
+
+// The lines without what's sunk. Cutting one that only reaches the sea could round its foot.
+pub fn above_water(lines: [Line]) -> List<Line> {
+  // Each point that's out of the water is there, in order, and nothing that's under it.
+  claim identical(dry_points_of(result), dry_points_of(lines))
+  claim every line in result {
+    every spot in line { spot.y <= 0.0 }
+  }
+
+  // So a drawing with nothing sunk is left exactly as it is.
+  claim if lines.all(line => line.all(spot => spot.y <= 0.0)) { identical(result, lines) }
+
+  lines.flat_map(line => if line.all(spot => spot.y <= 0.0) { [line] } else { dry_parts(line) })
+}
+
+spec fn dry_points_of(lines: [Line]) -> [Point] {
+  lines.flat_map(line => line).filter(spot => spot.y < 0.0)
 }
 
 pub fn Sketch.add_stroke(edit self, stroke: [Point]) {
@@ -120,19 +150,20 @@ fn is_on(ice: Tip?, line: [Point]) -> Bool {
 // The lines are sorted, so that not even a tie can go by which was drawn first. Dots aren't, since
 // one may have been put on the edge of another.
 fn tip_around(drawn: [Line]) -> Tip? {
-  lines = in_fixed_order(without_dots(drawn))
-  Tip.of(skyline(propped_up(lines, drawn.filter(line => is_dot(line)))))
+  dry = above_water(drawn)
+  Tip.of(skyline(propped_up(in_fixed_order(without_dots(dry)), dots_of(dry))))
 }
 
 // Dots aside, the same lines make the same ice, in whatever order they were drawn.
 pub proof fn order_makes_no_difference(drawn: [Line], redrawn: [Line]) {
   require is_permutation(drawn, redrawn)
-  require identical(drawn.filter(line => is_dot(line)), redrawn.filter(line => is_dot(line)))
+  require identical(dots_of(above_water(drawn)), dots_of(above_water(redrawn)))
   claim identical(tip_around(drawn), tip_around(redrawn))
 
-  proof has_one_fixed_order(without_dots(drawn), without_dots(redrawn))
+  proof has_one_fixed_order(without_dots(above_water(drawn)), without_dots(above_water(redrawn)))
 }
 
 fn is_dot(line: [Point]) -> Bool { length_of(line) < shortest_stroke }
 
+fn dots_of(lines: [Line]) -> List<Line> { lines.filter(line => is_dot(line)) }
 fn without_dots(lines: [Line]) -> List<Line> { lines.filter(line => not is_dot(line)) }

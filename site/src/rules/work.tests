@@ -21,6 +21,17 @@ test "any freehand drawing comes back with the same lines and ice" (seed: u16, s
   expect reopened(scene).sketch == scene.sketch and reopened(scene).phase is :drawing
 }
 
+test "what's sunk comes back too, with a drawing or with its berg" {
+  deep = block(0.0, 1900.0, 50.0, 2000.0)
+  for lines in [[deep].list(), [deep, block(-200.0, -50.0, 200.0, 50.0)].list()] {
+    var scene = Scene(Sketch.from_lines(lines))
+    expect reopened(scene).sketch == scene.sketch
+    scene = scene.searching(1) else continue
+    scene.advance(9.0, none)
+    expect reopened(scene).phase is :afloat(_) and reopened(scene).sketch.lines == lines
+  }
+}
+
 test "a search, and a berg that has all melted, come back as their drawing" {
   var melted = afloat(:castle)
   expect melted.melt(Disc { center: point(0.0, 0.0), radius: 5000.0 }) is :vanished(_)
@@ -62,7 +73,7 @@ test "so is work that couldn't have been made here, even with the right checksum
   :berg(stage) = Work.of(afloat(:castle)) else panic("it's afloat")
   for work in [
     Work.drawing([[]]),
-    Work.drawing([block(0.0, -50.0, 50.0, 50.0)]),
+    Work.drawing([block(0.0, -50.0, 50.0, 2002.0)]),
     Work.drawing([[point(90_000.0, -90_000.0)]]),
     Work.drawing([[point(F64.nan(), -1.0)]]),
     Work.berg(Stage { ..stage, rings: [] }),
