@@ -27,14 +27,21 @@ pub fn Camera.for_drawing(screen: Point) -> Camera {
   Camera { origin: point(screen.x / 2.0, horizon), zoom: max(zoom, least_zoom) }
 }
 
-// The camera keeps still for drawing, unless the window has shrunk round what's already there.
+// The camera keeps still for drawing, unless what's there has been moved out of sight, or the
+// window has shrunk round it.
 pub fn Camera.for_sketch(lines: [Line], screen: Point) -> Camera {
   usual = Camera.for_drawing(screen)
   drawn = Bounds.around_all(lines)
   if usual.shows(drawn, screen) { return usual }
 
-  // The lines may all be in the sky, and some of the sea has to show under them.
-  Camera.around(Bounds { ..drawn, high: point(drawn.high.x, -drawn.low.y / 5.0) }, screen)
+  // For what's sunk it looks further down, at the same scale while there's sky to spare.
+  horizon = screen.y * 0.95 - drawn.high.y * usual.zoom
+  deeper = Camera { ..usual, origin: point(usual.origin.x, horizon) }
+  if screen.y / 4.0 <= horizon < usual.origin.y and deeper.shows(drawn, screen) { return deeper }
+
+  // The lines may all be in the sky or all be sunk, and some of both sea and sky has to show.
+  (top, bottom) = (min(drawn.low.y, -drawn.high.y / 5.0), max(drawn.high.y, -drawn.low.y / 5.0))
+  Camera.around(Bounds { low: point(drawn.low.x, top), high: point(drawn.high.x, bottom) }, screen)
 }
 
 // Frames the subject with a margin.

@@ -38,6 +38,25 @@ test "a drawing, and the sea under it, show in any window" (
   expect 0.0 < camera.to_screen(point(0.0, 0.0)).y < screen.y - 10.0
 }
 
+test "so does one that's sunk to any depth, and the sky over it" (
+  size: (u8, u8),
+  corners: [(i8, i8); 2],
+) {
+  screen = screen_of(size.0, size.1)
+  line = corners.map(((x, y)) => point(F64(x), F64(y)) * 15.0)
+  camera = Camera.for_sketch([line], screen)
+  expect camera.shows(Bounds.around(line), screen)
+  expect 10.0 < camera.to_screen(point(0.0, 0.0)).y < screen.y - 10.0
+}
+
+test "a drawing that's sunk off the bottom of the canvas is followed at the same scale" {
+  screen = point(1280.0, 730.0)
+  usual = Camera.for_drawing(screen)
+  expect Camera.for_sketch([path([(0.0, -100.0), (0.0, 160.0)])], screen) == usual
+  deeper = Camera.for_sketch([path([(0.0, -100.0), (0.0, 300.0)])], screen)
+  expect deeper.zoom == usual.zoom and deeper.origin.y < usual.origin.y
+}
+
 test "a first stroke stays where it's drawn, even in the corners of any window" (size: (u8, u8)) {
   screen = screen_of(size.0, size.1)
   camera = Camera.for_sketch([], screen)

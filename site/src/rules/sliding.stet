@@ -1,0 +1,29 @@
+// Moves a whole drawing, without changing its shape.
+import ./line { Line }
+import ./plane { Bounds, Point, point }
+import ./sketch { edge_of_sheet, rounding }
+
+pub fn shifted(lines: [Line], shift: Point) -> List<Line> {
+  // No line or point is lost or added, and every point goes the same way.
+  claim result.size == lines.size
+  claim every i, line in lines {
+    result[i].size == line.size and every j, spot in line { identical(result[i][j], spot + shift) }
+  }
+
+  lines.map(line => line.map(spot => spot + shift))
+}
+
+// As much of a shift as the sheet has room for. A drawing that meets an edge slides along it.
+pub fn shift_within_sheet(lines: [Line], wanted: Point) -> Point {
+  drawn = Bounds.around_all(lines)
+  point(
+    within_sheet(wanted.x, drawn.low.x, drawn.high.x),
+    within_sheet(wanted.y, drawn.low.y, drawn.high.y),
+  )
+}
+
+// A drawing that's at the edge, but for rounding, goes no further.
+fn within_sheet(wanted: F64, low: F64, high: F64) -> F64 {
+  room = if wanted > 0.0 { edge_of_sheet - high } else { edge_of_sheet + low }
+  if room > rounding { wanted.clamp(-room, room) } else { 0.0 }
+}
