@@ -52,6 +52,10 @@ body {
     &.pushing {
       cursor: grab;
     }
+
+    &.moving {
+      cursor: move;
+    }
   }
 
   > header {
@@ -123,6 +127,13 @@ body {
 
   > :last-child {
     justify-self: end;
+  }
+
+  .middle {
+    display: flex;
+    flex-wrap: wrap;
+    gap: 8px 20px;
+    justify-content: center;
   }
 
   .group {
@@ -268,6 +279,34 @@ body {
   .gauges {
     grid-template-columns: auto auto;
     gap: 6px 14px;
+  }
+}
+
+/* A low window has no height for another row of buttons, so the drawing tools lose their words. */
+@media (width >= 460px) and (height < 560px) {
+  .toolbar {
+    .middle {
+      column-gap: 10px;
+    }
+
+    .for-drawing button {
+      gap: 0;
+      padding-inline: 0;
+      font-size: 0;
+    }
+
+    .for-drawing svg {
+      width: 20px;
+      height: 20px;
+    }
+
+    .samples > span {
+      display: none;
+    }
+
+    .samples button {
+      padding-inline: 10px;
+    }
   }
 }
 

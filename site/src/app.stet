@@ -12,7 +12,13 @@ import ./shelf { Shelf }
 import ./toolbar { IconButton, Toolbar }
 
 var listener = shortcuts.Listener()
-live status = caption_for(session.scene, session.refusal, hand.tool == :melt)
+
+live status = caption_for(
+  session.scene,
+  session.refusal,
+  hand.tool == :melt,
+  has_pen: hand.drawing_tool == :pen,
+)
 
 view Page() {
   <main

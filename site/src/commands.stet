@@ -11,6 +11,8 @@ pub table Command | label: Str              | keys: Str     | icon: icons.Drawin
   undo            | "Undo"                  | "mod+z"       | icons.undo_2
   redo            | "Redo"                  | "mod+shift+z" | icons.redo_2
   start_afresh    | "New drawing"           | "n"           | icons.file_plus
+  pen             | "Pen"                   | "i"           | icons.pen_line
+  move            | "Move"                  | "v"           | icons.move
   find            | "Find the rest"         | "f"           | icons.sparkles
   find_another    | "Try another underside" | "a"           | icons.dices
   redraw          | "Change the drawing"    | "d"           | icons.pencil
@@ -29,6 +31,7 @@ pub fn is_available(command: Command) -> Bool {
     :undo => session.can_undo
     :redo => session.can_redo
     :start_afresh => not session.scene.sketch.lines.is_empty()
+    :pen | :move => session.scene.phase is :drawing
     :find => session.scene.phase is :drawing and session.scene.sketch.tip is not none
     :find_another => session.scene.phase is :afloat(_) | :melted
     :push | :melt | :forces => session.scene.phase is :afloat(_)
@@ -45,7 +48,12 @@ pub fn run(command: Command) {
   match command {
     :undo => session.step_back()
     :redo => session.step_forward()
-    :start_afresh => session.start_afresh()
+    :start_afresh => {
+      session.start_afresh()
+      hand.choose_for_drawing(:pen)
+    }
+    :pen => hand.choose_for_drawing(:pen)
+    :move => hand.choose_for_drawing(:move)
     :find | :find_another => {
       session.find_underside()
       hand.choose(:push)

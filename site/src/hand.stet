@@ -3,6 +3,7 @@ import ./rules/bite { Disc }
 import ./rules/floe { Grip }
 import ./rules/line { Line }
 import ./rules/plane { Point, distance, point }
+import ./rules/sliding { shift_within_sheet, shifted }
 import ./session
 import ./viewpoint
 
@@ -14,11 +15,19 @@ const keyboard = -100
 const pixels_per_key = 16.0
 const pixels_with_shift = 2.0
 
+pub type DrawingTool = pen | move
 pub type Tool = push | melt
 
-// `holding` has the spot of the ice that's held.
-pub type Gesture = idle | drawing(Line) | holding(Point) | melting(has_bitten: Bool)
+// `moving` has the pixel where the drag began, and how far the drawing has gone since. `holding`
+// has the spot of the ice that's held.
+pub type Gesture =
+  | idle
+  | drawing(Line)
+  | moving(start: Point, shift: Point)
+  | holding(Point)
+  | melting(has_bitten: Bool)
 
+pub var drawing_tool = DrawingTool.pen
 pub var tool = Tool.push
 pub var gesture = Gesture.idle
 
@@ -45,6 +54,7 @@ pub live brush = Disc {
 }
 
 pub fn choose(choice: Tool) { @tool = choice }
+pub fn choose_for_drawing(choice: DrawingTool) { @drawing_tool = choice }
 
 pub fn press(event: PointerEvent) {
   if event.button == 0 { begin(event.id, point(event.x, event.y)) }
@@ -54,7 +64,7 @@ pub fn move(event: PointerEvent) { point_at(event.id, point(event.x, event.y)) }
 
 pub fn lift(event: PointerEvent) { finish(event.id) }
 
-// The browser takes a touch back if it was a palm, say, so a stroke that it began is dropped.
+// The browser takes a touch back if it was a palm, say, so what it did to the drawing is dropped.
 // Ice that it melted stays melted.
 pub fn interrupt(event: PointerEvent) {
   if event.id != @owner { return }
@@ -92,9 +102,14 @@ pub fn lose_keys() {
   @is_on_keys = false
 }
 
-// A stroke that's half drawn is kept, as far as it has got.
+// A stroke or a drag that's half done is kept, as far as it has got.
 pub fn end_gesture() {
-  if @gesture is :drawing(stroke) { session.add_stroke(stroke) }
+  match @gesture {
+    :drawing(stroke) => session.add_stroke(stroke)
+    :moving(_, shift) => session.change_lines(shifted(session.scene.sketch.lines, shift))
+    :idle | :holding(_) | :melting(_) => {}
+  }
+
   session.end_sweep()
   @gesture = :idle
 }
@@ -105,7 +120,10 @@ fn begin(pointer: Int, target: Point) {
   @owner = pointer
   point_at(pointer, target)
   if session.scene.phase is :drawing {
-    @gesture = :drawing([@spot])
+    @gesture = match @drawing_tool {
+      :pen => :drawing([@spot])
+      :move => :moving(@pixel, point(0.0, 0.0))
+    }
   } else if @tool == :melt {
     @gesture = :melting(false)
     keep_melting()
@@ -129,12 +147,19 @@ pub fn keep_melting() {
 
 fn point_at(pointer: Int, target: Point) {
   if is_busy_with_other(pointer) { return }
-  (from, to) = (@pixel, target.max(point(0.0, 0.0)).min(viewpoint.screen))
+
+  // A drag follows a mouse or a finger off the canvas. Anything else stops at its edge.
+  may_leave = @gesture is :moving(_, _) and pointer != keyboard
+  (from, to) =
+    (@pixel, if may_leave { target } else { target.max(point(0.0, 0.0)).min(viewpoint.screen) })
   if @gesture is :melting(_) { sweep_brush(from, to) }
   @pixel = to
   @is_over_canvas = true
   @is_on_keys = pointer == keyboard
   if edit @gesture is :drawing(stroke) { stroke.push(@spot) }
+  if edit @gesture is :moving(start, shift) {
+    shift = shift_within_sheet(session.scene.sketch.lines, (to - start) / viewpoint.camera.zoom)
+  }
 }
 
 // A quick sweep comes as a few long moves, and has to melt the ice between them too.

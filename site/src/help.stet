@@ -22,7 +22,7 @@ pub view Help(on.close) {
     <h3>"Keys"</h3>
     <p>
       "On the picture, the arrow keys move the pointer, in small steps if you hold Shift. Hold Space "
-      "to draw, push or melt."
+      "to use the tool that's chosen."
     </p>
     <shortcuts.Sheet commands={commands.all_shortcuts()}/>
     <footer><button class="primary" on.click={on.close()}>"Back to the sea"</button></footer>

@@ -3,15 +3,10 @@ import test_tabs { BrowserTab, becomes_true, css, open_blank_tab, wait }
 import ./commands { Command }
 import ./visitor {
   canvas, caption, drag_along, draw_hut, draw_roof, find_the_rest, gauge, is_blue_ice, is_pink,
-  is_white_ice, messages, open_afloat, open_page, press_along, reading, stages,
+  is_white_ice, messages, open_afloat, open_page, press_along, reading, reopen, stages,
 }
 
 with test_tabs
-
-fn reopen(tab: BrowserTab) {
-  tab.reload()
-  wait(600ms)
-}
 
 fn is_empty(tab: BrowserTab) -> Bool {
   caption(tab).starts_with("Draw anything") and tab.is_disabled("New drawing")

@@ -4,7 +4,7 @@ import ./commands
 import ./hand
 import ./paint/afloat { paint_berg, paint_grip }
 import ./paint/drawing {
-  paint_cursor, paint_invitation, paint_question, paint_sketch, paint_wet_ink,
+  paint_cursor, paint_invitation, paint_question, paint_sketch, paint_sliding, paint_wet_ink,
 }
 import ./paint/easel { Easel }
 import ./paint/forces { paint_forces }
@@ -22,9 +22,10 @@ const longest_frame = 0.25
 pub view Picture() {
   <canvas
     role="application"
-    aria-label="The sea. Move with the arrow keys, and hold Space to draw, push or melt."
+    aria-label="The sea. Move with the arrow keys, and hold Space to use the tool."
     tabindex="0"
     class.pushing={session.scene.phase is :afloat(_) and hand.tool == :push}
+    class.moving={session.scene.phase is :drawing and hand.drawing_tool == :move}
     on.pointerdown={hand.press(event)}
     on.pointermove={hand.move(event)}
     on.pointerup={hand.lift(event)}
@@ -75,7 +76,7 @@ fn paint(easel: Easel) {
   paint_scenery(easel)
   match session.scene.phase {
     :drawing => paint_drawing(easel)
-    :searching(replay) => paint_search(easel, replay, session.scene.sketch.lines)
+    :searching(replay) => paint_search(easel, replay, session.scene.sketch.value)
     :afloat(berg) => paint_afloat(easel, berg)
     :melted => paint_debris(easel, session.debris, session.scene.sketch.lines)
   }
@@ -85,12 +86,16 @@ fn paint(easel: Easel) {
 }
 
 fn paint_drawing(easel: Easel) {
+  sketch = session.scene.sketch.value
   paint_question(easel)
-  paint_sketch(easel, session.scene.sketch.value)
-  if hand.gesture is :drawing(stroke) {
-    paint_wet_ink(easel, stroke)
-  } else if session.scene.sketch.tip is none {
-    paint_invitation(easel)
+  match hand.gesture {
+    :moving(_, shift) => paint_sliding(easel, sketch, shift)
+    :drawing(stroke) => {
+      paint_sketch(easel, sketch)
+      paint_wet_ink(easel, [stroke])
+    }
+    _ if sketch.lines.is_empty() => paint_invitation(easel)
+    else => paint_sketch(easel, sketch)
   }
 }
 

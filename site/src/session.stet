@@ -35,6 +35,10 @@ pub fn add_stroke(stroke: Line) {
   change_to(Scene(changed))
 }
 
+pub fn change_lines(take lines: List<Line>) {
+  if lines != @scene.sketch.lines { change_to(Scene(Sketch.from_lines(lines))) }
+}
+
 pub fn start_afresh() { change_to(Scene(Sketch())) }
 pub fn draw_sample(sample: Sample) { change_to(Scene(sample.sketch())) }
 pub fn return_to_drawing() { change_to(Scene(@scene.sketch.value)) }

@@ -13,7 +13,7 @@ pub view Toolbar() {
       <IconButton command={:start_afresh}/>
     </div>
     if session.scene.phase is :drawing {
-      <Samples/>
+      <div class="middle"><DrawingTools/><Samples/></div>
       <Button command={:find} class="primary"/>
     } else {
       <Tools/>
@@ -24,6 +24,13 @@ pub view Toolbar() {
       </div>
     }
   </footer>
+}
+
+view DrawingTools() {
+  <div class="group tools for-drawing" role="group" aria-label="Tools">
+    <Button command={:pen} aria-pressed={hand.drawing_tool == :pen}/>
+    <Button command={:move} aria-pressed={hand.drawing_tool == :move}/>
+  </div>
 }
 
 view Samples() {

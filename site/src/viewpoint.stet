@@ -7,10 +7,12 @@ import ./session
 pub var screen = point(1.0, 1.0)
 pub var camera = Camera.for_drawing(point(1.0, 1.0))
 
+// On a phone the drawing tools take a row of their own, and the camera mustn't jump when that goes.
 pub fn resize(size: Point) {
   if size == @screen { return }
+  is_new_width = size.x != @screen.x
   @screen = size
-  @camera = goal()
+  if is_new_width { @camera = goal() }
 }
 
 pub fn glide(seconds: F64) { @camera.glide_toward(goal(), seconds) }

@@ -13,6 +13,15 @@ pub fn open_page() -> BrowserTab {
   tab
 }
 
+pub fn reopen(tab: BrowserTab) {
+  tab.reload()
+  wait(600ms)
+}
+
+pub fn chosen_tool(tab: BrowserTab) -> Text {
+  tab.texts(css(".tools [aria-pressed=true]")).join("")
+}
+
 pub fn caption(tab: BrowserTab) -> Text { tab.texts(css(".caption")).join("") }
 
 pub fn stages(tab: BrowserTab) -> List<Text> { tab.texts(css(".shelf p")) }
@@ -50,6 +59,12 @@ pub fn is_white_ice(tab: BrowserTab, x: F64, y: F64) -> Bool {
 pub fn is_blue_ice(tab: BrowserTab, x: F64, y: F64) -> Bool {
   color = tab.color_at(canvas(), x, y)
   color.b > 185 and color.b > color.r + 70
+}
+
+// Whether a pale upright line shows here in the sea, too faintly to be ice.
+pub fn has_sunk_line(tab: BrowserTab, x: F64, y: F64) -> Bool {
+  red = tab.color_at(canvas(), x, y).r
+  red < 130 and [x - 9.0, x + 9.0].all(beside => tab.color_at(canvas(), beside, y).r + 25 < red)
 }
 
 pub fn is_pink(color: TestColor) -> Bool { color.r > 200 and color.g < 170 }

@@ -7,19 +7,38 @@ import ../rules/plane { Point, point }
 import ../rules/samples { Sample }
 import ../rules/sketch { Sketch }
 import ../rules/skyline { pen_radius }
+import ../rules/sliding { shifted }
 import ./easel { Easel }
 import ./ice { paint_grooves, paint_ice }
 
 pub fn paint_sketch(easel: Easel, sketch: Sketch) {
+  if sketch.is_partly_sunk() { paint_sunk(easel, sketch.lines) }
   tip = sketch.tip else return
   paint_ice(easel, Floe([tip.points], as_drawn), sketch.lines, depths_shown: 0.0)
 }
 
-pub fn paint_wet_ink(easel: Easel, stroke: Line) {
+// The ice isn't worked out again on the way, so what's lifted out of the sea is only ink.
+pub fn paint_sliding(easel: Easel, sketch: Sketch, shift: Point) {
+  lines = shifted(sketch.lines, shift)
+  paint_sunk(easel, lines)
+  if sketch.is_partly_sunk() { easel.in_air(() => paint_wet_ink(easel, lines)) }
+  tip = sketch.tip else return
+  paint_ice(easel, Floe(shifted([tip.points], shift), as_drawn), lines, depths_shown: 0.0)
+}
+
+pub fn paint_sunk(easel: Easel, lines: [Line], strength: F64 = 1.0) {
+  width = max(pen_radius * 1.5, 2.0 / easel.camera.zoom)
+  easel.in_water(() => easel.in_world(() => {
+    easel.pen.global_alpha = strength
+    easel.stroke_lines(lines, "rgb(220 240 255 / 0.3)", width)
+  }))
+}
+
+pub fn paint_wet_ink(easel: Easel, lines: [Line]) {
   easel.in_world(() => {
-    easel.stroke_lines([stroke], "rgb(170 230 255 / 0.3)", pen_radius * 4.5)
-    easel.stroke_lines([stroke], "#ffffff", pen_radius * 2.0)
-    paint_grooves(easel, [stroke])
+    easel.stroke_lines(lines, "rgb(170 230 255 / 0.3)", pen_radius * 4.5)
+    easel.stroke_lines(lines, "#ffffff", pen_radius * 2.0)
+    paint_grooves(easel, lines)
   })
 }
 

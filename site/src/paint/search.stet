@@ -6,7 +6,9 @@ import ../rules/floe { Floe }
 import ../rules/line { Line }
 import ../rules/plane { point }
 import ../rules/replay { Replay }
+import ../rules/sketch { Sketch }
 import ../rules/verdict { Verdict }
+import ./drawing { paint_sunk }
 import ./easel { Easel }
 import ./ice { paint_ice }
 
@@ -17,7 +19,7 @@ table complaint(verdict: Verdict) -> Str {
   :floats       => "floats"
 }
 
-pub fn paint_search(easel: Easel, replay: Replay, grooves: [Line]) {
+pub fn paint_search(easel: Easel, replay: Replay, sketch: Sketch) {
   rejected = replay.search.rejected[..]
   var depths_shown = 0.0
   match replay.showing() {
@@ -33,7 +35,11 @@ pub fn paint_search(easel: Easel, replay: Replay, grooves: [Line]) {
   }
 
   floe = Floe([replay.search.kept.outline], as_drawn)
-  paint_ice(easel, floe, grooves, depths_shown: depths_shown)
+  if sketch.is_partly_sunk() {
+    paint_sunk(easel, sketch.lines, strength: 1.0 - depths_shown)
+  }
+
+  paint_ice(easel, floe, sketch.lines, depths_shown: depths_shown)
 }
 
 fn underside_of(attempt: Attempt) -> Line {

@@ -10,7 +10,7 @@ const rolled = 45.0
 
 const how_to_melt = "Rub the ice to melt it. Take enough off its sides, and it will roll."
 
-pub fn caption_for(scene: Scene, refusal: Refusal?, has_brush: Bool) -> Text {
+pub fn caption_for(scene: Scene, refusal: Refusal?, has_brush: Bool, has_pen: Bool = true) -> Text {
   // Only a berg that was accepted, and is still whole and the right way up, is said to float.
   claim if result.contains("floats") {
     scene.phase is :afloat(berg)
@@ -50,14 +50,14 @@ pub fn caption_for(scene: Scene, refusal: Refusal?, has_brush: Bool) -> Text {
   }
 
   match scene.phase {
-    :drawing => while_drawing(scene, refusal)
+    :drawing => while_drawing(scene, refusal, has_pen)
     :searching(_) => "Trying shapes under the water, to find one that holds it up…"
     :afloat(berg) => while_afloat(berg, scene.sketch.is_partly_sunk(), has_brush)
     :melted => "It's all melted. Undo brings it back, or you can start a new drawing."
   }
 }
 
-fn while_drawing(scene: Scene, refusal: Refusal?) -> Text {
+fn while_drawing(scene: Scene, refusal: Refusal?, has_pen: Bool) -> Text {
   claim not result.starts_with("No shape we tried")
   claim not result.contains("over it went") and not result.contains("rolled over")
 
@@ -68,6 +68,8 @@ fn while_drawing(scene: Scene, refusal: Refusal?) -> Text {
   match refusal {
     some(:under_water) => "The sea keeps that part secret. Draw above the water."
     some(:too_small) => "That's too small to be ice. Try a longer line."
+    none if scene.sketch.tip is none and not has_pen =>
+      "Draw anything above the water. Choose the Pen first."
     none if scene.sketch.tip is none =>
       "Draw anything above the water. The sea will work out the rest."
     none => "Add more lines if you like, and then find the rest."
