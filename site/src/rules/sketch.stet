@@ -163,7 +163,7 @@ pub proof fn order_makes_no_difference(drawn: [Line], redrawn: [Line]) {
   proof has_one_fixed_order(without_dots(above_water(drawn)), without_dots(above_water(redrawn)))
 }
 
-fn is_dot(line: [Point]) -> Bool { length_of(line) < shortest_stroke }
+pub fn is_dot(line: [Point]) -> Bool { length_of(line) < shortest_stroke }
 
 fn dots_of(lines: [Line]) -> List<Line> { lines.filter(line => is_dot(line)) }
 fn without_dots(lines: [Line]) -> List<Line> { lines.filter(line => not is_dot(line)) }
