@@ -13,6 +13,7 @@ pub table Command | label: Str              | keys: Str     | icon: icons.Drawin
   start_afresh    | "New drawing"           | "n"           | icons.file_plus
   pen             | "Pen"                   | "i"           | icons.pen_line
   move            | "Move"                  | "v"           | icons.move
+  rub_out         | "Rub out"               | "r"           | icons.eraser
   find            | "Find the rest"         | "f"           | icons.sparkles
   find_another    | "Try another underside" | "a"           | icons.dices
   redraw          | "Change the drawing"    | "d"           | icons.pencil
@@ -31,7 +32,7 @@ pub fn is_available(command: Command) -> Bool {
     :undo => session.can_undo
     :redo => session.can_redo
     :start_afresh => not session.scene.sketch.lines.is_empty()
-    :pen | :move => session.scene.phase is :drawing
+    :pen | :move | :rub_out => session.scene.phase is :drawing
     :find => session.scene.phase is :drawing and session.scene.sketch.tip is not none
     :find_another => session.scene.phase is :afloat(_) | :melted
     :push | :melt | :forces => session.scene.phase is :afloat(_)
@@ -54,6 +55,7 @@ pub fn run(command: Command) {
     }
     :pen => hand.choose_for_drawing(:pen)
     :move => hand.choose_for_drawing(:move)
+    :rub_out => hand.choose_for_drawing(:eraser)
     :find | :find_another => {
       session.find_underside()
       hand.choose(:push)

@@ -76,7 +76,7 @@ fn ready_for(command: Command) -> BrowserTab {
   tab = open_page()
   tab.resize(480, 480)
   tab.click("Whale")
-  if command is :find | :pen | :move { return tab }
+  if command is :find | :pen | :move | :rub_out { return tab }
   find_the_rest(tab)
   for label in ["Change the drawing", "New drawing", "Undo", "Undo"] { tab.click(label) }
   tab

@@ -1,5 +1,6 @@
 // What the pointer, or the keyboard in its place, is doing to the picture.
 import ./rules/bite { Disc }
+import ./rules/eraser { Swipe, rubbed_out }
 import ./rules/floe { Grip }
 import ./rules/line { Line }
 import ./rules/plane { Point, distance, point }
@@ -10,20 +11,24 @@ import ./viewpoint
 // A push that misses the ice by this many pixels still counts.
 const fingertip = 16.0
 
+// This is in pixels too.
+const eraser_radius = 20.0
+
 // The keyboard acts as one more pointer, with an id that no real one has.
 const keyboard = -100
 const pixels_per_key = 16.0
 const pixels_with_shift = 2.0
 
-pub type DrawingTool = pen | move
+pub type DrawingTool = pen | move | eraser
 pub type Tool = push | melt
 
-// `moving` has the pixel where the drag began, and how far the drawing has gone since. `holding`
-// has the spot of the ice that's held.
+// `moving` has the pixel where the drag began, and how far the drawing has gone since. `rubbing`
+// has the lines that are left, and `holding` the spot of the ice that's held.
 pub type Gesture =
   | idle
   | drawing(Line)
   | moving(start: Point, shift: Point)
+  | rubbing(List<Line>)
   | holding(Point)
   | melting(has_bitten: Bool)
 
@@ -52,6 +57,8 @@ pub live brush = Disc {
   center: @spot,
   radius: (viewpoint.screen.x / 20.0).clamp(18.0, 34.0) / viewpoint.camera.zoom,
 }
+
+pub live eraser = Disc { center: @spot, radius: eraser_radius / viewpoint.camera.zoom }
 
 pub fn choose(choice: Tool) { @tool = choice }
 pub fn choose_for_drawing(choice: DrawingTool) { @drawing_tool = choice }
@@ -102,11 +109,12 @@ pub fn lose_keys() {
   @is_on_keys = false
 }
 
-// A stroke or a drag that's half done is kept, as far as it has got.
+// A stroke, a drag or a sweep that's half done is kept, as far as it has got.
 pub fn end_gesture() {
   match @gesture {
     :drawing(stroke) => session.add_stroke(stroke)
     :moving(_, shift) => session.change_lines(shifted(session.scene.sketch.lines, shift))
+    :rubbing(lines) => session.change_lines(lines)
     :idle | :holding(_) | :melting(_) => {}
   }
 
@@ -123,6 +131,7 @@ fn begin(pointer: Int, target: Point) {
     @gesture = match @drawing_tool {
       :pen => :drawing([@spot])
       :move => :moving(@pixel, point(0.0, 0.0))
+      :eraser => :rubbing(rubbed_out(session.scene.sketch.lines, swipe_from(@pixel)))
     }
   } else if @tool == :melt {
     @gesture = :melting(false)
@@ -148,8 +157,8 @@ pub fn keep_melting() {
 fn point_at(pointer: Int, target: Point) {
   if is_busy_with_other(pointer) { return }
 
-  // A drag follows a mouse or a finger off the canvas. Anything else stops at its edge.
-  may_leave = @gesture is :moving(_, _) and pointer != keyboard
+  // A drag or the eraser follows a mouse or a finger off the canvas. The rest stop at its edge.
+  may_leave = @gesture is :moving(_, _) | :rubbing(_) and pointer != keyboard
   (from, to) =
     (@pixel, if may_leave { target } else { target.max(point(0.0, 0.0)).min(viewpoint.screen) })
   if @gesture is :melting(_) { sweep_brush(from, to) }
@@ -157,9 +166,14 @@ fn point_at(pointer: Int, target: Point) {
   @is_over_canvas = true
   @is_on_keys = pointer == keyboard
   if edit @gesture is :drawing(stroke) { stroke.push(@spot) }
+  if @gesture is :rubbing(lines) { @gesture = :rubbing(rubbed_out(lines, swipe_from(from))) }
   if edit @gesture is :moving(start, shift) {
     shift = shift_within_sheet(session.scene.sketch.lines, (to - start) / viewpoint.camera.zoom)
   }
+}
+
+fn swipe_from(start: Point) -> Swipe {
+  Swipe { from: viewpoint.camera.to_world(start), to: @spot, radius: @eraser.radius }
 }
 
 // A quick sweep comes as a few long moves, and has to melt the ice between them too.

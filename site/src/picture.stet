@@ -4,7 +4,8 @@ import ./commands
 import ./hand
 import ./paint/afloat { paint_berg, paint_grip }
 import ./paint/drawing {
-  paint_cursor, paint_invitation, paint_question, paint_sketch, paint_sliding, paint_wet_ink,
+  paint_cursor, paint_eraser, paint_invitation, paint_question, paint_rubbing, paint_sketch,
+  paint_sliding, paint_wet_ink,
 }
 import ./paint/easel { Easel }
 import ./paint/forces { paint_forces }
@@ -90,6 +91,7 @@ fn paint_drawing(easel: Easel) {
   paint_question(easel)
   match hand.gesture {
     :moving(_, shift) => paint_sliding(easel, sketch, shift)
+    :rubbing(lines) if lines != sketch.lines => paint_rubbing(easel, sketch, lines)
     :drawing(stroke) => {
       paint_sketch(easel, sketch)
       paint_wet_ink(easel, [stroke])
@@ -97,6 +99,8 @@ fn paint_drawing(easel: Easel) {
     _ if sketch.lines.is_empty() => paint_invitation(easel)
     else => paint_sketch(easel, sketch)
   }
+
+  if hand.drawing_tool == :eraser and hand.is_over_canvas { paint_eraser(easel, hand.eraser) }
 }
 
 fn paint_afloat(easel: Easel, berg: Berg) {

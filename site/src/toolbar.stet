@@ -30,6 +30,7 @@ view DrawingTools() {
   <div class="group tools for-drawing" role="group" aria-label="Tools">
     <Button command={:pen} aria-pressed={hand.drawing_tool == :pen}/>
     <Button command={:move} aria-pressed={hand.drawing_tool == :move}/>
+    <Button command={:rub_out} aria-pressed={hand.drawing_tool == :eraser}/>
   </div>
 }
 

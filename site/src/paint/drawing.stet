@@ -1,5 +1,6 @@
 // The tip while it's being drawn.
 import browser
+import ../rules/bite { Disc }
 import ../rules/buoyancy { as_drawn }
 import ../rules/floe { Floe }
 import ../rules/line { Line }
@@ -10,6 +11,7 @@ import ../rules/skyline { pen_radius }
 import ../rules/sliding { shifted }
 import ./easel { Easel }
 import ./ice { paint_grooves, paint_ice }
+import ./melting { stroke_circle }
 
 pub fn paint_sketch(easel: Easel, sketch: Sketch) {
   if sketch.is_partly_sunk() { paint_sunk(easel, sketch.lines) }
@@ -24,6 +26,26 @@ pub fn paint_sliding(easel: Easel, sketch: Sketch, shift: Point) {
   if sketch.is_partly_sunk() { easel.in_air(() => paint_wet_ink(easel, lines)) }
   tip = sketch.tip else return
   paint_ice(easel, Floe(shifted([tip.points], shift), as_drawn), lines, depths_shown: 0.0)
+}
+
+// The old ice fades until the eraser is lifted, so that the lines that are `left` stand out.
+pub fn paint_rubbing(easel: Easel, sketch: Sketch, left: [Line]) {
+  paint_sunk(easel, left)
+  if sketch.tip is some(tip) {
+    easel.layer(() => {
+      easel.pen.global_alpha = 0.35
+      paint_ice(easel, Floe([tip.points], as_drawn), sketch.lines, depths_shown: 0.0)
+    })
+  }
+
+  easel.in_air(() => paint_wet_ink(easel, left))
+}
+
+// It has a dark ring and a light one, to show on both ice and sky.
+pub fn paint_eraser(easel: Easel, eraser: Disc) {
+  (center, radius) = (easel.camera.to_screen(eraser.center), eraser.radius * easel.camera.zoom)
+  stroke_circle(easel, Disc { center, radius }, "#071a36")
+  stroke_circle(easel, Disc { center, radius: radius - 1.5 }, "#ffd9a0")
 }
 
 pub fn paint_sunk(easel: Easel, lines: [Line], strength: F64 = 1.0) {

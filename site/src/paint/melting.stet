@@ -42,7 +42,7 @@ fn paint_puff(easel: Easel, puff: Puff) {
   }
 }
 
-fn stroke_circle(easel: Easel, circle: Disc, color: Str) {
+pub fn stroke_circle(easel: Easel, circle: Disc, color: Str) {
   easel.pen.begin_path()
   easel.pen.arc(circle.center.x, circle.center.y, circle.radius, 0, tau)
   easel.pen.stroke_style = color
