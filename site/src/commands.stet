@@ -16,6 +16,7 @@ pub table Command | label: Str              | keys: Str     | icon: icons.Drawin
   rub_out         | "Rub out"               | "r"           | icons.eraser
   find            | "Find the rest"         | "f"           | icons.sparkles
   find_another    | "Try another underside" | "a"           | icons.dices
+  lower           | "Lower it"              | "l"           | icons.arrow_down_to_line
   redraw          | "Change the drawing"    | "d"           | icons.pencil
   push            | "Push"                  | "p"           | icons.hand
   melt            | "Melt"                  | "m"           | icons.flame
@@ -35,6 +36,7 @@ pub fn is_available(command: Command) -> Bool {
     :pen | :move | :rub_out => session.scene.phase is :drawing
     :find => session.scene.phase is :drawing and session.scene.sketch.tip is not none
     :find_another => session.scene.phase is :afloat(_) | :melted
+    :lower => session.scene.can_be_lowered()
     :push | :melt | :forces => session.scene.phase is :afloat(_)
     :help => true
     :save => session.scene.phase is :afloat(_) and album.is_ready
@@ -60,6 +62,7 @@ pub fn run(command: Command) {
       session.find_underside()
       hand.choose(:push)
     }
+    :lower => if session.lower() { hand.choose(:push) }
     :save => if session.scene.phase is :afloat(berg) { album.save(berg) }
     :forces => @shows_forces = not @shows_forces
     :help => @shows_help = true

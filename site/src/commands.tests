@@ -75,7 +75,7 @@ fn hold(tab: BrowserTab, key: Str, repeats: Int) {
 fn ready_for(command: Command) -> BrowserTab {
   tab = open_page()
   tab.resize(480, 480)
-  tab.click("Whale")
+  tab.click(if command == :lower { "Flamingo" } else { "Whale" })
   if command is :find | :pen | :move | :rub_out { return tab }
   find_the_rest(tab)
   for label in ["Change the drawing", "New drawing", "Undo", "Undo"] { tab.click(label) }

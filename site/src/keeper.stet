@@ -17,7 +17,7 @@ var has_warned = false
 
 pub fn first_scene() -> Scene { @own?.work.scene() else Scene(Sketch()) }
 
-// For a stroke, a sweep of the brush or a command, which takes the place of any tab's work.
+// For a stroke, a drag, a sweep or a command, which takes the place of any tab's work.
 pub fn keep_change(scene: Scene) {
   claim never uses Storage except [store]
 

@@ -19,7 +19,7 @@ var is_mid_sweep = false
 
 pub var debris = Debris {}
 
-// Why the last stroke made no ice, if it didn't.
+// Why the last stroke or lowering did nothing, if it didn't.
 pub var refusal: Refusal? = none
 
 pub live can_undo = @history.can_undo()
@@ -46,6 +46,18 @@ pub fn resume(stage: Stage) { change_to(Scene.from_stage(stage) else return) }
 
 pub fn find_underside() {
   change_to(@scene.searching(Random.below(1_000_000_000)) else return)
+}
+
+// Returns whether some depth would do. Half a lowering isn't kept, so `advance` does that.
+pub fn lower() -> Bool {
+  next = @scene.lowered(Random.below(1_000_000_000)) else {
+    @refusal = :no_depth
+    return false
+  }
+
+  @history.record(@scene)
+  put_on_show(next)
+  true
 }
 
 // Returns the spot of the ice that was pushed, unless the push missed.
@@ -79,7 +91,9 @@ pub fn end_sweep() {
 
 pub fn advance(seconds: F64, grip: Grip?) {
   @debris.advance(seconds)
-  if @scene.advance(seconds, grip) and not @is_mid_sweep { keeper.catch_up(@scene) }
+  was_lowering = @scene.is_lowering()
+  if not @scene.advance(seconds, grip) or @is_mid_sweep { return }
+  if was_lowering { keeper.keep_change(@scene) } else { keeper.catch_up(@scene) }
 }
 
 pub fn step_back() {
@@ -98,8 +112,12 @@ fn change_to(take next: Scene) {
 }
 
 fn show(take next: Scene) {
+  put_on_show(next)
+  keeper.keep_change(@scene)
+}
+
+fn put_on_show(take next: Scene) {
   @scene = next
   @debris = Debris {}
   @refusal = none
-  keeper.keep_change(@scene)
 }

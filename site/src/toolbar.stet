@@ -16,7 +16,10 @@ pub view Toolbar() {
       <div class="middle"><DrawingTools/><Samples/></div>
       <Button command={:find} class="primary"/>
     } else {
-      <Tools/>
+      <div class="middle">
+        <Tools/>
+        if commands.is_available(:lower) { <Button command={:lower} class="lower"/> }
+      </div>
       <div class="group">
         <IconButton command={:redraw}/>
         <IconButton command={:find_another}/>

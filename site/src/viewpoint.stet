@@ -2,6 +2,7 @@
 import ./rules/berg { Berg }
 import ./rules/camera { Camera }
 import ./rules/plane { Bounds, Point, point }
+import ./rules/replay { Replay }
 import ./session
 
 pub var screen = point(1.0, 1.0)
@@ -20,10 +21,19 @@ pub fn glide(seconds: F64) { @camera.glide_toward(goal(), seconds) }
 fn goal() -> Camera {
   match session.scene.phase {
     :drawing => Camera.for_sketch(session.scene.sketch.lines, @screen)
-    :searching(replay) =>
-      Camera.around(Bounds.around(replay.on_show().outline + replay.search.kept.outline), @screen)
+    :searching(replay) => Camera.around(room_for_search(replay), @screen)
     :afloat(berg) => Camera.around(room_for(berg), @screen)
     :melted => Camera { ..@camera, origin: point(@camera.origin.x, @screen.y * 0.4) }
+  }
+}
+
+// A drawing that's being lowered is seen from where it starts.
+fn room_for_search(replay: Replay) -> Bounds {
+  room = Bounds.around(replay.on_show().outline + replay.search.kept.outline)
+  if replay.showing() is :lowering(_) and replay.descent is some(descent) {
+    Bounds { ..room, low: room.low - point(0.0, descent.depth) }
+  } else {
+    room
   }
 }
 

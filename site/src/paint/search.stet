@@ -8,7 +8,7 @@ import ../rules/plane { point }
 import ../rules/replay { Replay }
 import ../rules/sketch { Sketch }
 import ../rules/verdict { Verdict }
-import ./drawing { paint_sunk }
+import ./drawing { paint_sliding, paint_sunk }
 import ./easel { Easel }
 import ./ice { paint_ice }
 
@@ -20,9 +20,15 @@ table complaint(verdict: Verdict) -> Str {
 }
 
 pub fn paint_search(easel: Easel, replay: Replay, sketch: Sketch) {
-  rejected = replay.search.rejected[..]
+  rejected = replay.rejects_shown()
   var depths_shown = 0.0
   match replay.showing() {
+    :lowering(progress) => {
+      descent = replay.descent else panic("only a descent is shown as a lowering")
+      eased = progress * progress * (3.0 - 2.0 * progress)
+      paint_sliding(easel, descent.from.value, point(0.0, descent.depth * eased))
+      return
+    }
     :rejecting(index, progress) => {
       paint_ghosts(easel, rejected[..index], 1.0)
       paint_candidate(easel, rejected[index], index + 1, progress)

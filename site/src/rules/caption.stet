@@ -51,8 +51,9 @@ pub fn caption_for(scene: Scene, refusal: Refusal?, has_brush: Bool, has_pen: Bo
 
   match scene.phase {
     :drawing => while_drawing(scene, refusal, has_pen)
+    :searching(_) if scene.is_lowering() => "Lowering your drawing into the sea…"
     :searching(_) => "Trying shapes under the water, to find one that holds it up…"
-    :afloat(berg) => while_afloat(berg, scene.sketch.is_partly_sunk(), has_brush)
+    :afloat(berg) => while_afloat(berg, scene.sketch.is_partly_sunk(), refusal, has_brush)
     :melted => "It's all melted. Undo brings it back, or you can start a new drawing."
   }
 }
@@ -68,21 +69,23 @@ fn while_drawing(scene: Scene, refusal: Refusal?, has_pen: Bool) -> Text {
   match refusal {
     some(:under_water) => "The sea keeps that part secret. Draw above the water."
     some(:too_small) => "That's too small to be ice. Try a longer line."
-    none if scene.sketch.tip is none and not has_pen =>
+    _ if scene.sketch.tip is none and not has_pen =>
       "Draw anything above the water. Choose the Pen first."
-    none if scene.sketch.tip is none =>
+    _ if scene.sketch.tip is none =>
       "Draw anything above the water. The sea will work out the rest."
-    none => "Add more lines if you like, and then find the rest."
+    else => "Add more lines if you like, and then find the rest."
   }
 }
 
 // These go by how the berg really lies, and not by what was expected of it.
-fn while_afloat(berg: Berg, is_partly_sunk: Bool, has_brush: Bool) -> Text {
+fn while_afloat(berg: Berg, is_partly_sunk: Bool, refusal: Refusal?, has_brush: Bool) -> Text {
   tilt = berg.floe.degrees_from_upright()
   if berg.has_melted() { return while_melting(berg, tilt, has_brush) }
 
-  if not berg.was_accepted and tilt > rolled {
-    "No shape we tried could hold that up, so over it went. A wider base would help."
+  if not berg.was_accepted and refusal == :no_depth {
+    "No shape we tried could hold that up, and no depth would do. A wider base would help."
+  } else if not berg.was_accepted and tilt > rolled {
+    "No shape we tried could hold that up, so over it went. A wider base would help, or press Lower it."
   } else if not berg.was_accepted {
     "No shape we tried would keep that steady and upright. Watch what it does…"
   } else if tilt > rolled or (tilt > leaning and berg.has_resettled()) {

@@ -44,7 +44,10 @@ test "a berg with a sunk line is said to float with part of the drawing under wa
 
 test "a rejected berg that only leans isn't said to have gone over" {
   for degrees in [0.0, 44.0, -44.0] { expect said_of(degrees, false).ends_with("what it does…") }
-  for degrees in [46.0, -46.0] { expect said_of(degrees, false).contains("over it went") }
+  for degrees in [46.0, -46.0] {
+    expect said_of(degrees, false).contains("over it went")
+    expect said_of(degrees, false).contains("Lower it")
+  }
 }
 
 test "the least melting ends the announcement, and stripes are only spoken of if they show" {

@@ -4,9 +4,11 @@ import ./berg { Berg, Melt }
 import ./bite { Disc }
 import ./fitting { search }
 import ./floe { Grip }
-import ./plane { Point }
-import ./replay { Replay }
+import ./lowering { lower }
+import ./plane { Point, point }
+import ./replay { Descent, Replay }
 import ./sketch { Sketch }
+import ./sliding { shifted }
 import ./stage { Stage }
 
 pub type Phase = drawing | searching(Replay) | afloat(Berg) | melted
@@ -45,6 +47,32 @@ pub fn Scene.searching(self, seed: Int) -> Scene? {
   }
 
   Scene { sketch: @sketch, phase: :searching(Replay(search(try @sketch.tip, seed))) }
+}
+
+pub fn Scene.can_be_lowered(self) -> Bool {
+  @phase is :afloat(berg) and not berg.was_accepted and not berg.has_melted()
+}
+
+// The drawing on its way down to the first depth where it floats. It's none if no depth will do.
+pub fn Scene.lowered(self, seed: Int) -> Scene? {
+  // The whole drawing goes straight down, and the berg that will be launched has been accepted.
+  claim if result is some(scene) {
+    scene.phase is :searching(replay)
+      and replay.search.kept.verdict == :floats
+      and replay.descent is some(descent)
+      and identical(descent.from, @sketch)
+      and identical(scene.sketch.lines, shifted(@sketch.lines, point(0.0, descent.depth)))
+  }
+
+  claim (result is none) == (lower(@sketch.lines, seed) is none)
+
+  found = try lower(@sketch.lines, seed)
+  replay = Replay(found.search, descent: Descent { from: @sketch, depth: found.depth })
+  Scene { sketch: Frozen.of(found.sketch), phase: :searching(replay) }
+}
+
+pub fn Scene.is_lowering(self) -> Bool {
+  @phase is :searching(replay) and replay.descent is not none
 }
 
 // Returns whether a berg has just been launched, or has lain still for a while.

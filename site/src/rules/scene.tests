@@ -30,4 +30,32 @@ test "the brush and the hand do nothing until there's a berg, or once it's gone"
   expect scene.searching(2) is not none
 }
 
+test "only a rejected berg that hasn't melted can be lowered" {
+  for sample in Sample.all {
+    var scene = searching(sample)
+    expect not scene.can_be_lowered()
+    scene.advance(7.0, none)
+    expect scene.can_be_lowered() == (sample == :flamingo)
+    expect scene.melt(Disc { center: point(0.0, 0.0), radius: 30.0 }) is :shrank(_)
+    expect not scene.can_be_lowered()
+  }
+}
+
+test "a lowered drawing goes down, and then its berg is launched with the tip that's left" {
+  var scene = searching(:flamingo).lowered(1) else panic("some depth should do")
+  scene.advance(1.0, none)
+  expect scene.is_lowering()
+    and scene.phase is :searching(replay)
+    and replay.showing() is :lowering(_)
+  scene.advance(2.0, none)
+  :afloat(berg) = scene.phase else panic("it should have been launched")
+  tip = scene.sketch.tip else panic("some of it shows")
+  expect berg.was_accepted and berg.floe.rings.value[0][..tip.points.size] == tip.points
+
+  // It stays up, and another search leaves the drawing at that depth.
+  scene.advance(20.0, none)
+  expect scene.phase is :afloat(later) and later.floe.degrees_from_upright() < 0.1
+  expect scene.searching(2)?.sketch == scene.sketch
+}
+
 expect Scene(Sketch()).searching(1) is none

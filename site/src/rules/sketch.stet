@@ -21,7 +21,8 @@ pub type Sketch { pub readonly lines: List<Line>, pub readonly tip: Tip? }
   // The ice goes by the lines that are there now, with nothing left over from an earlier stroke.
   claim identical(@tip, tip_around(@lines))
 
-pub type Refusal = under_water | too_small
+// Why a stroke made no ice, or why a drawing wasn't lowered.
+pub type Refusal = under_water | too_small | no_depth
 
 pub fn Sketch.new() -> Sketch { Sketch.of([]) }
 
