@@ -120,7 +120,7 @@ body {
 .toolbar {
   grid-area: toolbar;
   display: grid;
-  grid-template-columns: 1fr auto 1fr;
+  grid-template-columns: minmax(max-content, 1fr) auto minmax(max-content, 1fr);
   gap: 8px 12px;
   align-items: center;
   padding: 10px 20px 16px;
@@ -157,6 +157,10 @@ body {
     &:hover {
       background: rgb(120 190 255 / 0.2);
     }
+  }
+
+  button.lower {
+    color: #ffd9a0;
   }
 
   .icon svg {
@@ -305,7 +309,8 @@ body {
     }
 
     .samples button {
-      padding-inline: 10px;
+      padding-inline: 6px;
+      font-size: 0.9rem;
     }
   }
 }
@@ -352,7 +357,7 @@ body {
 
     > :nth-child(2) {
       grid-area: 1 / 1 / auto / -1;
-      justify-content: center;
+      column-gap: 6px;
     }
 
     .group:not(.tools, .samples) {
@@ -372,5 +377,17 @@ body {
 
   .toasts {
     --toasts-inset: 96px 12px auto auto;
+  }
+}
+
+@media (width < 360px) {
+  .toolbar {
+    button {
+      padding-inline: 8px;
+    }
+
+    .primary svg {
+      display: none;
+    }
   }
 }

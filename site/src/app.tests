@@ -94,7 +94,10 @@ test "the help lists the keys, which do nothing while it's open" {
   tab = open_page()
   tab.click("Castle")
   tab.click("How it works")
-  expect tab.has_text(css("dialog"), "Save stage")
+  for label in ["Save stage", "Pen", "Move", "Rub out", "Lower it"] {
+    expect tab.has_text(css("dialog dl"), label)
+  }
+
   tab.press("n")
   tab.press("escape")
   expect not tab.is_visible(css("dialog")) and caption(tab).starts_with("Add more lines")
@@ -126,6 +129,44 @@ test "every screen fits a small phone" {
   expect not tab.overflows_horizontally(css("html"))
   toolbar = tab.bounding_box(css(".toolbar"))
   expect toolbar.y + toolbar.height <= 640.0 and tab.bounding_box(canvas()).height > 400.0
+}
+
+// Whether these are all inside the window and below the canvas, and none is over another.
+fn all_fit(tab: BrowserTab, labels: [Str], width: Int, height: Int) -> Bool {
+  sea = tab.bounding_box(canvas())
+  boxes = labels.map(label => tab.bounding_box(label))
+  not tab.overflows_horizontally(css("html")) and boxes.all(box => {
+    (right, bottom) = (box.x + box.width, box.y + box.height)
+    overlaps = boxes.count(
+      other => other.x < right - 1.0
+        and box.x < other.x + other.width - 1.0
+        and other.y < bottom - 1.0
+        and box.y < other.y + other.height - 1.0
+    )
+    box.x >= 0.0
+      and right <= F64(width)
+      and box.y >= sea.y + sea.height
+      and bottom <= F64(height)
+      and box.width >= 40.0
+      and overlaps == 1
+  })
+}
+
+test "the tools, the samples and Lower it fit a phone either way up, and a tablet" {
+  set_time_limit(3m)
+  (width, height) = each((320, 568), (640, 360), (844, 390), (780, 1024))
+  tab = open_page()
+  tab.resize(width, height)
+  for label in ["Move", "Rub out", "Pen", "Flamingo"] { tab.click(label) }
+  for_drawing = ["Pen", "Move", "Rub out", "Castle", "Rabbit", "Whale", "Flamingo", "Find the rest"]
+  expect all_fit(tab, for_drawing[..] + ["Undo", "New drawing"], width, height)
+  find_the_rest(tab)
+  afloat = [
+    "Push", "Show the forces", "Lower it", "New drawing", "Change the drawing", "Save stage",
+  ]
+  expect all_fit(tab, afloat, width, height)
+  tab.click("Lower it")
+  expect caption(tab).starts_with("Lowering")
 }
 
 test "the sea stays in sight when the window narrows round a drawing in the sky" {

@@ -19,6 +19,10 @@ pub view Help(on.close) {
       "Turn on the forces to see why. Weight pulls down and the water lifts up, and the berg turns "
       "whenever the two arrows are out of line."
     </p>
+    <p>
+      "If your drawing tips over, it may float lower down. Move slides it into the sea, and Lower it "
+      "looks for a depth that works. Nothing that's sunk is lost."
+    </p>
     <h3>"Keys"</h3>
     <p>
       "On the picture, the arrow keys move the pointer, in small steps if you hold Shift. Hold Space "

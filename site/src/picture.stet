@@ -88,7 +88,7 @@ fn paint(easel: Easel) {
 
 fn paint_drawing(easel: Easel) {
   sketch = session.scene.sketch.value
-  paint_question(easel)
+  if not sketch.is_partly_sunk() { paint_question(easel) }
   match hand.gesture {
     :moving(_, shift) => paint_sliding(easel, sketch, shift)
     :rubbing(lines) if lines != sketch.lines => paint_rubbing(easel, sketch, lines)
