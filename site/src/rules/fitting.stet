@@ -77,11 +77,8 @@ pub fn search(tip: Tip, seed: Int) -> Search {
     or result.rejected.size == 17
 
   var rng = random.new(seed), rejected = List<Attempt>()
-  for breadth in breadths {
-    design = Design { breadth, has_ledges: breadth >= least_breadth_for_ledges }
-    attempt = Attempt(tip, invent(tip, design, edit rng))
-    if attempt.verdict == :floats { return Search { rejected, kept: attempt } }
-    rejected.push(attempt)
+  if try_each_breadth(tip, edit rng, edit rejected) is some(found) {
+    return Search { rejected, kept: found }
   }
 
   // A near miss may only lean, so this shows the widest one that goes right over.
@@ -110,6 +107,28 @@ pub fn search(tip: Tip, seed: Int) -> Search {
   }
 
   Search { kept: rejected[kept], rejected }
+}
+
+// Most of a failed search goes on choosing a berg to show tipping over, and this leaves that out.
+pub fn successful_search(tip: Tip, seed: Int) -> Search? {
+  claim if result is some(found) {
+    identical(found.kept.tip, tip) and found.kept.verdict == :floats
+  }
+
+  var rng = random.new(seed), rejected = List<Attempt>()
+  kept = try try_each_breadth(tip, edit rng, edit rejected)
+  Search { rejected, kept }
+}
+
+fn try_each_breadth(tip: Tip, edit rng: random.Rng, edit rejected: List<Attempt>) -> Attempt? {
+  for breadth in breadths {
+    design = Design { breadth, has_ledges: breadth >= least_breadth_for_ledges }
+    attempt = Attempt(tip, invent(tip, design, edit rng))
+    if attempt.verdict == :floats { return attempt }
+    rejected.push(attempt)
+  }
+
+  none
 }
 
 pub fn Attempt.fall(self) -> Int { fall_of([@outline]) }

@@ -53,6 +53,8 @@ test "any scribble gets sound undersides, and either floats or falls" (
   }
 
   expect (found.kept.verdict == :floats) == (found.kept.fall() == 0)
+  expect successful_search(tip, seed)
+    == if found.kept.verdict == :floats { some(found) } else { none }
 }
 
 test "each design is wider than the last, even under two posts that stand far apart" {

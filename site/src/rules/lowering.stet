@@ -1,5 +1,5 @@
 // Lets a drawing down into the sea, until an underside will hold it up.
-import ./fitting { Search, search }
+import ./fitting { Search, successful_search }
 import ./line { Line }
 import ./plane { Bounds, point }
 import ./sketch { Sketch, above_water, could_be_drawn }
@@ -53,6 +53,6 @@ fn depths_for(lines: [Line]) -> List<F64> {
 fn floated_at(lines: [Line], depth: F64, seed: Int) -> Lowered? {
   sketch = Sketch.from_lines(shifted(lines, point(0.0, depth)))
   if not sketch.lines.all(line => could_be_drawn(line)) { return none }
-  found = search(try sketch.tip, seed)
-  if found.kept.verdict == :floats { Lowered { depth, sketch, search: found } } else { none }
+  search = try successful_search(try sketch.tip, seed)
+  Lowered { depth, sketch, search }
 }

@@ -1,3 +1,4 @@
+import ./fitting { search }
 import ./helpers { block, path }
 import ./samples { Sample }
 
