@@ -96,7 +96,7 @@ pub fn Sketch.is_partly_sunk(self) -> Bool {
 
 pub fn Sketch.is_all_sunk(self) -> Bool { @tip is none and not @lines.is_empty() }
 
-// The lines without what's sunk. Cutting one that only reaches the sea could round its foot.
+// The lines without what's sunk.
 pub fn above_water(lines: [Line]) -> List<Line> {
   // Each point that's out of the water is there, in order, and nothing that's under it.
   claim identical(dry_points_of(result), dry_points_of(lines))
@@ -107,7 +107,12 @@ pub fn above_water(lines: [Line]) -> List<Line> {
   // So a drawing with nothing sunk is left exactly as it is.
   claim if lines.all(line => line.all(spot => spot.y <= 0.0)) { identical(result, lines) }
 
-  lines.flat_map(line => if line.all(spot => spot.y <= 0.0) { [line] } else { dry_parts(line) })
+  lines.flat_map(line => parts_showing(line))
+}
+
+// Cutting a line that only reaches the sea could round its foot.
+fn parts_showing(line: Line) -> List<Line> {
+  if line.all(spot => spot.y <= 0.0) { [line] } else { dry_parts(line) }
 }
 
 spec fn dry_points_of(lines: [Line]) -> [Point] {
@@ -161,7 +166,24 @@ pub proof fn order_makes_no_difference(drawn: [Line], redrawn: [Line]) {
   require identical(dots_of(above_water(drawn)), dots_of(above_water(redrawn)))
   claim identical(tip_around(drawn), tip_around(redrawn))
 
+  prove every part: Line {
+    above_water(drawn).count_of(part) == above_water(redrawn).count_of(part)
+  } by {
+    counts_line_by_line(drawn, part)
+    counts_line_by_line(redrawn, part)
+    permutation_sum(drawn, redrawn, line => parts_showing(line).count_of(part))
+  }
+
+  prove is_permutation(above_water(drawn), above_water(redrawn))
   proof has_one_fixed_order(without_dots(above_water(drawn)), without_dots(above_water(redrawn)))
+}
+
+proof fn counts_line_by_line(lines: [Line], part: Line) {
+  require every line in lines { parts_showing(line) returns _ }
+  claim lines.flat_map(line => parts_showing(line)).count_of(part)
+    == lines.sum(line => parts_showing(line).count_of(part))
+
+  if lines.size > 0 { counts_line_by_line(lines[..lines.size - 1], part) }
 }
 
 pub fn is_dot(line: [Point]) -> Bool { length_of(line) < shortest_stroke }

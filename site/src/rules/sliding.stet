@@ -24,6 +24,10 @@ pub fn shift_within_sheet(lines: [Line], wanted: Point) -> Point {
 
 // A drawing that's at the edge, but for rounding, goes no further.
 fn within_sheet(wanted: F64, low: F64, high: F64) -> F64 {
+  claim if low >= -2001.0 and high <= 2001.0 and low <= high and wanted.is_finite() {
+    low + result >= -2001.0 and high + result <= 2001.0
+  }
+
   room = if wanted > 0.0 { edge_of_sheet - high } else { edge_of_sheet + low }
   if room > rounding { wanted.clamp(-room, room) } else { 0.0 }
 }
