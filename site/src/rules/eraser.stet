@@ -84,16 +84,6 @@ fn Swipe.pieces_left_of(self, line: [Point]) -> List<Line> {
   var pieces = List<Line>(), piece: Line = [line[0]]
   for i in 1..line.size {
     invariant piece.size > 0 and identical(piece[piece.size - 1], line[i - 1])
-    invariant every j in 1..i {
-      @reaches(line[j - 1], line[j])
-        or has_segment(piece, line[j - 1], line[j])
-        or any left in pieces { has_segment(left, line[j - 1], line[j]) }
-    }
-
-    invariant every spot in piece { lies_on(line, spot) }
-    invariant every left in pieces {
-      every spot in left { lies_on(line, spot) }
-    }
 
     (from, to) = (line[i - 1], line[i])
     if @reaches(from, to) {

@@ -171,6 +171,8 @@ pub proof fn order_makes_no_difference(drawn: [Line], redrawn: [Line]) {
   } by {
     counts_line_by_line(drawn, part)
     counts_line_by_line(redrawn, part)
+
+    // A sum over the lines is the same in any order.
     permutation_sum(drawn, redrawn, line => parts_showing(line).count_of(part))
   }
 
