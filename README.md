@@ -26,7 +26,7 @@ It's written in Stet, whose pages are experimental, and it has only been tried i
 - The ice is what the lines above the water make, and is worked out when the drag ends. A peak that shows for no longer than a dot counts as one.
 - If everything is sunk, Find the rest is off, and the caption says to lift the drawing.
 - Afloat, sunk lines are grooves wherever there's ice, and don't shape the underside. The berg is said to float "with part of your drawing under water".
-- If a drag leaves any of the drawing out of sight, the camera then brings it into view.
+- If a drag leaves any of the drawing out of sight, the camera then brings it into view. It keeps its scale for what's sunk, while there's room.
 
 **Rub out** is a round eraser, 40 pixels across. It takes the parts of lines that it passes over, sunk or not, and any scrap that it leaves as short as a dot. When it's lifted, the ice follows the lines that are left. So a cut that's narrower than a fingertip is closed like any other gap.
 
@@ -36,6 +36,8 @@ It's written in Stet, whose pages are experimental, and it has only been tried i
 - If no depth will do, the caption says so, and nothing changes.
 
 A drag, a sweep of the eraser or a lowering is one step to undo, and is kept as the work in hand once it's finished. A lowering is finished when its berg is launched. One that changes nothing is neither a step nor kept.
+
+With fifty strokes a drag or a sweep keeps to about 60 frames a second in Chromium, and Lower it answers within 0.2 s. The limit is that it works the ice out afresh at each depth. With 600 strokes on top of each other, that's 8 s a time, and the page waits.
 
 ## The work in hand
 
@@ -57,9 +59,22 @@ The limits are the browser's. There's room for about 5 MB, which is well over a 
 The proofs are about calls that return, and go by the computer's own rounded arithmetic. None says what's painted, or which drawing, point or stage a gesture or a button passes to the rules. Those are only tested, by reading the page and its canvas back.
 
 **Dots aside, the same strokes make the same ice, and none is added under a stroke that's held up.**
-- Proved: a drawing's ice depends only on the lines that are in it now, and is exactly the same for any order of them that leaves the dots in theirs. Every line of a stroke is kept, whatever was drawn before, except that a new dot is kept just when it's on the ice. A stroke is refused only if none is kept.
+- Proved: a drawing's ice depends only on the lines that are in it now, and is exactly the same for any order of them that leaves the dots in theirs, counting as a dot any short peak of a sunk line. Every line of a stroke is kept, whatever was drawn before, except that a new dot is kept just when it's on the ice. A stroke is refused only if none is kept.
 - Proved of two steps on the way: smoothing a stroke adds no point and strays from none by more than its tolerance, and cutting it at the water loses no point above it.
-- Only tested: how distances are measured, what counts as a dot or as on the ice, which strokes hold each other up, that nothing is added under those, and where the props go. So is that the ice covers the path of the pen, and every line from end to end.
+- Only tested: how distances are measured, what counts as a dot or as on the ice, which strokes hold each other up, that nothing is added under those, and where the props go. So is that the ice covers the path of the pen, and every line from end to end, as far as it's above the water.
+
+**Moving or lowering a drawing never changes its shape or loses any of it.**
+- Proved: a move keeps every line and point, and adds the same shift to each. That sum is rounded, by less than a trillionth of the castle's width. A lowering is such a move, straight down, and leaves the drawing on the sheet. So does a drag, given the box round the drawing.
+- Proved: the lines that the ice is made from have every point that's above the water and none that's below, and are the drawing's own if nothing is sunk. So a drawing that was saved before lines could sink has the ice that it had.
+- Only tested: that box, that the shift follows the pointer, and that a sunk line makes the ice that the pen would have made of it.
+
+**The eraser takes only what's under it, scraps aside, and moves nothing that's left.**
+- Proved: a line that it doesn't reach is still there exactly. So is each segment that it doesn't reach, unless that's left on a scrap. Every point that's left is a corner of an earlier line, or lies between two of its neighboring corners.
+- Only tested, against a model that walks along each line: which segments it reaches, that what's under it goes, and that each cut is at its rim. So is what counts as a scrap.
+
+**A lowered berg is said to float only if it really does, with exactly the tip that shows.**
+- Proved: a lowering only ends in an underside that was accepted for the lowered drawing's tip, so the next three rules hold for it too. It stops at the first depth where its search succeeds, and gives up only if that fails at them all. A new search never moves the drawing. The caption says "just as you drew it" only if no point is sunk by more than a hundredth of a unit.
+- Only tested: what the depths are, that its search finds what Find the rest would, when the button is offered, and that a failure changes nothing.
 
 **Fitting an underside never moves a point of the drawn tip.**
 - Proved: every outline that's tried begins with exactly the tip's points, and has no other point above the water. Launching an outline doesn't change it or tilt it. Whatever is drawn, undone or redone, the search is for the current drawing's tip, and the berg that's launched is the one that the search kept.
@@ -104,9 +119,10 @@ The proofs are about calls that return, and go by the computer's own rounded ari
 - **Where joined strokes reach the sea nowhere, the one that comes lowest is propped as if it stood alone,** and holds up the rest. The limit is that the lowest may not be the one that was meant: a hill drawn as two slopes is filled under only one, and a stick person in the air gets ice under one leg.
 - Where just one of them reaches the sea, and its other end hangs back down, it's a hill and stays filled. If that end is its top, it's a leg or a post, and gets nothing.
 - Props hold up a smaller drawing that has an end or a loop stuck into their ice, such as a leaf on a stalk. They don't hold a larger one, or a stroke that they only pass through, so a hill under a sun is still filled.
-- The pen stops at the edge of a sheet that's 4,000 by 2,000, where the castle is 340 wide. That edge only comes into view once the camera has pulled back from a very large drawing or berg, and a stroke that's drawn past it is flattened against it.
+- The pen stops at the edge of a sheet that's 4,000 by 2,000 above the sea, where the castle is 340 wide. That edge only comes into view once the camera has pulled back from a very large drawing or berg, or followed a drawing that was moved there, and a stroke that's drawn past it is flattened against it.
 - A command that comes in the middle of a stroke, a drag or a sweep of the eraser keeps it as far as it has got. One that the browser takes back is dropped.
 - A shortcut acts once for each press, however long it's held. Undo, Redo and the arrow keys repeat.
+- The keys for Pen, Move, Rub out and Lower it are I, V, R and L, since P and M were taken. In a low window the three tools show only their icons.
 - A dot is taken only on ice, and holds no line up. If the ice goes from under it, it gets a stalk.
 - A saved stage opens with the ice that it was saved with. Changing its drawing, or trying another underside, works the ice out again from its strokes.
 - A berg isn't saved again if a stage already has its ice and its stripes, and lies within 2° of it.
@@ -123,4 +139,4 @@ The proofs are about calls that return, and go by the computer's own rounded ari
 | session, hand, viewpoint, album, keeper, commands | The state, and what changes it |
 | app, picture, toolbar, gauges, shelf, help | The views |
 
-It uses Stet's look, icons, undo, storage, dialog, toasts, tooltips and shortcuts. It leaves out extra/gestures and extra/zoomable, since a drag here draws, pulls or melts from its first pixel and the camera frames the berg by itself. The album is a strip of pictures in the order they were saved, so it needs neither extra/data_table nor extra/sortable. The work in hand isn't in a `storage.slot`, since a slot follows other tabs and can't be removed to clear a full device.
+It uses Stet's look, icons, undo, storage, dialog, toasts, tooltips and shortcuts. It leaves out extra/gestures and extra/zoomable, since a drag here draws, moves, rubs, pulls or melts from its first pixel and the camera frames the berg by itself. The album is a strip of pictures in the order they were saved, so it needs neither extra/data_table nor extra/sortable. The work in hand isn't in a `storage.slot`, since a slot follows other tabs and can't be removed to clear a full device.

@@ -169,6 +169,19 @@ test "the tools, the samples and Lower it fit a phone either way up, and a table
   expect caption(tab).starts_with("Lowering")
 }
 
+test "on a phone the camera still glides to the search, though a row of buttons goes" {
+  tab = open_page()
+  tab.resize(360, 640)
+  tab.click("Whale")
+  tab.set_frame_rate(50)
+  wait(400ms)
+  tab.click("Find the rest")
+  wait(40ms)
+  expect tab.color_at(canvas(), 20.0, 320.0).r > 150
+  wait(1s)
+  expect tab.color_at(canvas(), 20.0, 320.0).r < 60
+}
+
 test "the sea stays in sight when the window narrows round a drawing in the sky" {
   tab = open_page()
   drag_along(tab, [(200.0, 200.0), (260.0, 140.0), (320.0, 200.0), (260.0, 260.0), (200.0, 200.0)])
