@@ -64,9 +64,9 @@ The proofs are about calls that return, and go by the computer's own rounded ari
 - Only tested: how distances are measured, what counts as a dot or as on the ice, which strokes hold each other up, that nothing is added under those, and where the props go. So is that the ice covers the path of the pen, and every line from end to end, as far as it's above the water.
 
 **Moving or lowering a drawing never changes its shape or loses any of it.**
-- Proved: a move keeps every line and point, and adds the same shift to each. That sum is rounded, by less than a trillionth of the castle's width. A lowering is such a move, straight down, and leaves the drawing on the sheet. So does a drag, given the box round the drawing.
+- Proved: a move keeps every line and point, and adds the same shift to each. Those sums are rounded like any others. A lowering is such a move, straight down, and leaves the drawing on the sheet. So does a drag, given the box round the drawing.
 - Proved: the lines that the ice is made from have every point that's above the water and none that's below, and are the drawing's own if nothing is sunk. So a drawing that was saved before lines could sink has the ice that it had.
-- Only tested: that box, that the shift follows the pointer, and that a sunk line makes the ice that the pen would have made of it.
+- Only tested: that box, that the rounding stays too small to see, that the shift follows the pointer, and that a sunk line makes the ice that the pen would have made of it.
 
 **The eraser takes only what's under it, scraps aside, and moves nothing that's left.**
 - Proved: a line that it doesn't reach is still there exactly. So is each segment that it doesn't reach, unless that's left on a scrap. Every point that's left is a corner of an earlier line, or lies between two of its neighboring corners.

@@ -25,6 +25,28 @@ test "the flamingo floats with some of its leg sunk, and its body above the wate
   }
 }
 
+test "so do a tree, a heart and a house in the air, which don't where they were drawn" {
+  crown = path([
+    (0.0, -170.0), (-110.0, -210.0), (-90.0, -320.0), (0.0, -360.0), (90.0, -320.0),
+    (110.0, -210.0), (0.0, -170.0),
+  ])
+  heart = path([
+    (0.0, -60.0), (-150.0, -250.0), (-80.0, -340.0), (0.0, -270.0), (80.0, -340.0), (150.0, -250.0),
+    (0.0, -60.0),
+  ])
+  house = path([
+    (-100.0, -120.0), (-100.0, -260.0), (0.0, -350.0), (100.0, -260.0), (100.0, -120.0),
+    (-100.0, -120.0),
+  ])
+  drawings: List<List<Line>> = [post(-170.0, 0.0) + [crown], [heart], [house]]
+  for lines in drawings {
+    tip = Sketch.from_lines(lines).tip else panic("it shows")
+    for seed in 0..5 {
+      expect search(tip, seed).kept.verdict != :floats and lower(lines, seed) is not none
+    }
+  }
+}
+
 test "a wide box in the air only has to be set down" {
   lowered = lower([block(-200.0, -400.0, 200.0, -300.0) + [point(-200.0, -400.0)]], 1)
     else panic("some depth should do")
