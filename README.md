@@ -5,7 +5,7 @@ Draw only the tip, and the page invents a hidden underside that would really hol
 1. **Draw** above the water, in as many strokes as you like, or pick a sample. What you enclose turns to ice, and lines inside it stay as grooves. **Move** slides the drawing, and **Rub out** takes parts of it away.
 2. **Find the rest.** Undersides are tried from deep and narrow to wide, until one floats your drawing upright. If none does, you watch it tip over. Try the flamingo, and then **Lower it**.
 3. **Push** it with a tap, or hold it and pull. The button with two arrows shows its weight and the water's lift.
-4. **Melt** it with the warm brush until it rolls. Each waterline that it rested at stays as a stripe.
+4. **Melt** it with the warm brush until it rolls. Each waterline that it rested at stays as a stripe. **Stand it up** shows what's left the right way up, and lets it roll again.
 5. **Save** any stage. Stages stay in this browser, to open again or download as pictures.
 
 Every change can be undone, and the work in hand outlasts a reload. It works with a mouse, a finger or the keyboard, and `?` lists the keys.
@@ -39,9 +39,20 @@ A drag, a sweep of the eraser or a lowering is one step to undo, and is kept as 
 
 With fifty strokes a drag or a sweep keeps to about 60 frames a second in Chromium, and Lower it answers within 0.2 s. The limit is that it works the ice out afresh at each depth. With 600 strokes on top of each other, that's 8 s a time, and the page waits.
 
+## Standing a berg up
+
+**Stand it up**, or U, can be pressed while a berg is more than 10° from upright, and isn't already being stood up. A hold or a sweep of the brush ends first, and the tool stays as it was.
+
+- The berg turns the short way round, in a second, to the way up that it was drawn. It's let go there, at rest, at the depth where the water bears its weight.
+- A rejected berg that hasn't melted is then nudged, as it was at its launch, so that it can't balance on a knife's edge.
+- While it turns it can't be pushed or melted, and the camera keeps it in view. A brush that's still down when it's let go begins to melt it then.
+- Its ice, its grooves and its old waterlines don't change. A waterline only shows, and is only counted, while it's away from the surface. So the one that the berg lay at comes into sight as it turns, and one that it ends at goes out of sight.
+- It's one step to undo, and is kept as the work in hand when the berg is let go. A reload on the way never gives a half turned berg, though Save stage saves one.
+- Any other command works during the turn. If Undo or Redo comes back to a berg that was turning, it goes on from there.
+
 ## The work in hand
 
-When the page is opened again in the same browser, it shows the work as it was after the last finished stroke, drag, sweep, lowering or command, including Undo, Redo and opening a stage.
+When the page is opened again in the same browser, it shows the work as it was after the last finished stroke, drag, sweep, lowering, turn or command, including Undo, Redo and opening a stage.
 
 - A drawing comes back with the same lines and ice. So does the drawing of a berg that was being searched for, or had all melted.
 - A berg comes back as a saved stage of it would. If it has come to rest since, it has that tilt and every old waterline.
