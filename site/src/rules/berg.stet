@@ -8,6 +8,7 @@ import ./plane { Bounds, Point, distance, point }
 import ./shape { Ring, bulk_of, covers }
 import ./stage { Stage }
 import ./stripes { Mark, Marks, Stripe, separation }
+import ./turn { Turn }
 import ./verdict { judge }
 
 // A berg that's balanced on a knife's edge would stay there, so one that was rejected is given this
@@ -17,12 +18,16 @@ const nudge = 0.08
 // Within this many degrees of upright, it has hardly begun to fall.
 const nearly_upright = 6.0
 
+// It can be stood up once it's more than this many degrees from upright.
+const least_to_stand_up = 10.0
+
 // A berg is gone once it's down to this share of its ice, and a loose piece this small isn't shown.
 const least_berg = 0.01
 const least_chip = 0.0003
 
 // `grooves` are the lines that were drawn. `berth` is the room that it took up at first.
-// `launched_from` is none for a berg that was opened from a stage.
+// `launched_from` is none for a berg that was opened from a stage. It has a `turn` while it's being
+// stood up.
 pub type Berg {
   pub readonly floe: Floe,
   pub readonly grooves: Frozen<List<Line>>,
@@ -31,6 +36,7 @@ pub type Berg {
   pub readonly first_area: F64,
   pub readonly marks: Marks,
   pub readonly launched_from: ProofOnly<Attempt?>,
+  pub readonly turn: Turn? = none,
 }
   // It's only called a success if it was one, and until it melts it's exactly what was judged.
   claim if @launched_from is some(attempt) { @was_accepted == (attempt.verdict == :floats) }
@@ -75,13 +81,34 @@ fn nudge_over(edit floe: Floe) {
   floe.shove(point(0.0, 0.0), if fall_of(floe.rings.value) < 0 { -nudge } else { nudge })
 }
 
-// Returns true each time that it has lain still for a while.
+// Returns true as it's let go after a turn, and each time that it has lain still for a while.
 pub fn Berg.advance(edit self, seconds: F64, grip: Grip? = none) -> ignorable Bool {
   claim identical(@floe.rings, old @floe.rings)
-  claim identical(self, Berg { ..old self, floe: @floe, marks: @marks })
+  claim identical(self, Berg { ..old self, floe: @floe, marks: @marks, turn: @turn })
 
+  if @turn is not none { return @keep_turning(seconds) }
   @floe.advance(seconds, grip: grip)
   @marks.watch(@floe, seconds, grip is not none)
+}
+
+pub fn Berg.can_stand_up(self) -> Bool {
+  @turn is none and @floe.degrees_from_upright() > least_to_stand_up
+}
+
+// Begins to turn it to the way up that it was drawn.
+pub fn Berg.stand_up(edit self) {
+  if @can_stand_up() { @turn = Turn(@floe) }
+}
+
+// Returns whether it has been let go. The sea gets none of this time, so it's seen quite upright.
+fn Berg.keep_turning(edit self, seconds: F64) -> Bool {
+  var turn = @turn else return false
+  turn.advance(seconds)
+  @floe.hold_at(turn.waterline(@floe.rings.value))
+  @marks.interrupt_rest()
+  @turn = if turn.is_over() { none } else { turn }
+  if turn.is_over() and not @was_accepted and not @has_melted() { nudge_over(edit @floe) }
+  turn.is_over()
 }
 
 pub fn Berg.stripes(self) -> List<Stripe> { @marks.stripes(@floe) }
@@ -94,6 +121,7 @@ pub fn Berg.push(edit self, place: Point, reach: F64) -> Point? {
   claim identical(@floe.rings, old @floe.rings)
   claim identical(self, Berg { ..old self, floe: @floe })
 
+  if @turn is not none { return none }
   spot = @floe.to_ice(place)
   rings = @floe.rings.value[..]
   is_near = nearest_on(rings, spot) is some(edge) and distance(edge, spot) <= reach
@@ -137,6 +165,7 @@ pub fn Berg.melt(edit self, brush: Disc) -> Melt {
   claim identical(@floe.tilt, old @floe.tilt)
   claim identical(self, Berg { ..old self, floe: @floe })
 
+  if @turn is not none { return :missed }
   left = bite(@floe.rings.value, Disc { ..brush, center: @floe.to_ice(brush.center) })
     else return :missed
   var pieces = pieces_of(left).map(rings => @floe.part(rings))

@@ -1,7 +1,8 @@
 import json
 import random
 import ./fitting { search }
-import ./helpers { freehand, has_crossing, path, tip_of }
+import ./buoyancy { Waterline }
+import ./helpers { block, freehand, has_crossing, path, tip_of }
 import ./samples { Sample }
 import ./sketch { Sketch }
 
@@ -351,4 +352,107 @@ test "a damaged stage is refused" {
   ] {
     expect Berg.from_stage(damaged) is none
   }
+}
+
+// A raft that's 200 by 50, and floats with 5 showing when it's level.
+fn raft_at(degrees: F64, level: F64 = 0.0) -> Berg {
+  Berg.from_stage(Stage {
+    rings: [block(-100.0, -5.0, 100.0, 45.0)],
+    waterline: Waterline { tilt: degrees.to_radians(), level },
+    grooves: [],
+    marks: [],
+    first_area: 10_000.0,
+    was_accepted: true,
+  }) else panic("it's sound")
+}
+
+test "a berg can be stood up from more than 10°, however often it has gone round" {
+  for degrees in [0.0, 9.9, -9.9, 355.0, -729.0] { expect not raft_at(degrees).can_stand_up() }
+  for degrees in [10.1, -10.1, 180.0, 349.0, 731.0] { expect raft_at(degrees).can_stand_up() }
+}
+
+test "it turns the short way round, and is let go level and at rest after a second" {
+  (degrees, halfway) = each((70.0, 35.0), (-170.0, -85.0), (190.0, -85.0), (-680.0, 20.0))
+  var berg = raft_at(degrees, level: -30.0)
+  x = berg.floe.position.x
+  berg.stand_up()
+  expect not berg.advance(0.5) and berg.floe.tilt.to_degrees().is_near(halfway, 1e-9)
+
+  // Asking again doesn't start it over.
+  expect not berg.can_stand_up()
+  berg.stand_up()
+  expect not berg.advance(0.49) and berg.advance(0.25) and berg.turn is none
+  expect berg.floe.tilt == 0.0 and distance(berg.floe.position, point(x, 20.0)) < 1e-6
+  expect berg.floe.velocity == point(0.0, 0.0) and berg.floe.spin == 0.0
+}
+
+test "it can't be pushed, pulled or melted until it's let go" {
+  var berg = raft_at(70.0)
+  berg.stand_up()
+  var left_alone = copy berg
+  for _ in 0..4 {
+    middle = berg.floe.position
+    expect berg.push(middle, 20.0) is none
+    expect berg.melt(Disc { center: middle, radius: 20.0 }) is :missed
+    berg.advance(0.25, grip: Grip { spot: point(90.0, 0.0), target: point(0.0, 900.0) })
+    left_alone.advance(0.25)
+    expect berg.floe == left_alone.floe
+  }
+
+  expect berg.push(berg.floe.position, 20.0) is not none
+  expect berg.melt(Disc { center: berg.floe.position, radius: 20.0 }) is :shrank(_)
+}
+
+// Stands it up a frame at a time, and checks each frame against the last.
+fn expect_clean_turn(edit berg: Berg, frame: F64) {
+  before = copy berg
+  berg.stand_up()
+  berg.advance(1e-6)
+  expect distance(berg.floe.position, before.floe.position) < 0.01
+  var seconds = 0.0
+  while berg.turn is not none {
+    tilt = berg.floe.degrees_from_upright()
+    expect berg.advance(frame) == (berg.turn is none)
+    seconds += frame
+    expect berg.floe.degrees_from_upright() <= tilt and seconds < 1.001 + frame
+    expect berg.floe.rings == before.floe.rings and berg.grooves == before.grooves
+    expect berg.marks.all == before.marks.all and berg.share_left() == before.share_left()
+  }
+
+  expect seconds > 0.999 and berg.floe.tilt == 0.0
+  expect berg.floe.share_above_water().is_near(0.1, 1e-6)
+}
+
+test "whatever was done to a berg, it stands up with no jump, and with its ice and waterlines" (
+  sample: Sample,
+  actions: [Play; 4],
+  frame: u8,
+) {
+  var berg = launched(sample)
+  _ = slice(edit berg, 150.0)
+  berg.advance(2.0)
+  for action in actions {
+    play(edit berg, action)
+    if berg.can_stand_up() { expect_clean_turn(edit berg, F64(frame) / 1100.0 + 0.01) }
+  }
+}
+
+test "stillness from before a turn doesn't count toward a waterline after it" {
+  var berg = raft_at(180.0, level: -40.0)
+  berg.advance(0.7)
+  expect_clean_turn(edit berg, 0.1)
+  berg.advance(0.7)
+  expect berg.marks.all.is_empty()
+  berg.advance(0.2)
+  expect berg.marks.all.size == 1
+}
+
+test "a rejected berg that's stood up goes over again" (shape: (u8, u8, u8), seed: u8) {
+  kept = search(near_miss(shape.0, shape.1, shape.2).tip else return, seed).kept
+  if kept.verdict == :floats { return }
+  var berg = Berg.launch(kept, [])
+  berg.advance(15.0)
+  expect_clean_turn(edit berg, 0.25)
+  berg.advance(15.0)
+  expect berg.floe.degrees_from_upright() > 45.0
 }

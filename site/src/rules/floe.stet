@@ -83,12 +83,21 @@ pub fn Floe.bounds(self) -> Bounds {
 pub fn Floe.size(self) -> F64 { @bulk.area.sqrt() }
 pub fn Floe.share_above_water(self) -> F64 { 1.0 - @lift().area / @bulk.area }
 
+// Its tilt without any whole turns, from -pi to pi.
+pub fn Floe.lean(self) -> F64 { (@tilt + pi).floor_mod(tau) - pi }
+
 // How far it is from the way that it was drawn, from 0 to 180.
-pub fn Floe.degrees_from_upright(self) -> F64 {
-  ((@tilt + pi).floor_mod(tau) - pi).abs().to_degrees()
-}
+pub fn Floe.degrees_from_upright(self) -> F64 { @lean().abs().to_degrees() }
 
 pub fn Floe.is_still(self) -> Bool { @velocity.y.abs() < @size() * 0.03 and @spin.abs() < 0.025 }
+
+// Holds it still at this waterline, without moving its center to either side.
+pub fn Floe.hold_at(edit self, waterline: Waterline) {
+  @position = point(@position.x, waterline.place(@bulk.center).y)
+  @tilt = waterline.tilt
+  @velocity = point(0.0, 0.0)
+  @spin = 0.0
+}
 
 pub fn Floe.shove(edit self, velocity: Point, spin: F64) {
   @velocity += velocity

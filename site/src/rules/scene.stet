@@ -75,7 +75,14 @@ pub fn Scene.is_lowering(self) -> Bool {
   @phase is :searching(replay) and replay.descent is not none
 }
 
-// Returns whether a berg has just been launched, or has lain still for a while.
+pub fn Scene.can_stand_up(self) -> Bool { @phase is :afloat(berg) and berg.can_stand_up() }
+pub fn Scene.is_turning(self) -> Bool { @phase is :afloat(berg) and berg.turn is not none }
+
+pub fn Scene.stand_up(edit self) {
+  if edit @phase is :afloat(berg) { berg.stand_up() }
+}
+
+// Returns whether a berg has just been launched or let go, or has lain still for a while.
 pub fn Scene.advance(edit self, seconds: F64, grip: Grip?) -> ignorable Bool {
   claim identical(@sketch, old @sketch)
 

@@ -59,6 +59,8 @@ pub fn Marks.watch(edit self, floe: Floe, seconds: F64, is_held: Bool) -> ignora
   true
 }
 
+pub fn Marks.interrupt_rest(edit self) { @seconds_at_rest = 0.0 }
+
 // The marks that are away from the surface, and that still have some ice to show on.
 pub fn Marks.stripes(self, floe: Floe) -> List<Stripe> {
   @all
