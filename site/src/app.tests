@@ -94,7 +94,7 @@ test "the help lists the keys, which do nothing while it's open" {
   tab = open_page()
   tab.click("Castle")
   tab.click("How it works")
-  for label in ["Save stage", "Pen", "Move", "Rub out", "Lower it"] {
+  for label in ["Save stage", "Pen", "Move", "Rub out", "Lower it", "Stand it up"] {
     expect tab.has_text(css("dialog dl"), label)
   }
 

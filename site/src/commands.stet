@@ -20,6 +20,7 @@ pub table Command | label: Str              | keys: Str     | icon: icons.Drawin
   redraw          | "Change the drawing"    | "d"           | icons.pencil
   push            | "Push"                  | "p"           | icons.hand
   melt            | "Melt"                  | "m"           | icons.flame
+  stand_up        | "Stand it up"           | "u"           | icons.rotate_ccw_square
   save            | "Save stage"            | "s"           | icons.camera
   forces          | "Show the forces"       | "w"           | icons.arrow_down_up
   help            | "How it works"          | "?"           | icons.circle_question_mark
@@ -38,6 +39,7 @@ pub fn is_available(command: Command) -> Bool {
     :find_another => session.scene.phase is :afloat(_) | :melted
     :lower => session.scene.can_be_lowered()
     :push | :melt | :forces => session.scene.phase is :afloat(_)
+    :stand_up => session.scene.can_stand_up()
     :help => true
     :save => session.scene.phase is :afloat(_) and album.is_ready
     :redraw => session.scene.phase is not :drawing
@@ -68,6 +70,7 @@ pub fn run(command: Command) {
     :help => @shows_help = true
     :push => hand.choose(:push)
     :melt => hand.choose(:melt)
+    :stand_up => session.stand_up()
     :redraw => session.return_to_drawing()
   }
 }

@@ -60,6 +60,12 @@ pub fn lower() -> Bool {
   true
 }
 
+// Half a turn isn't kept either. Any loose pieces go on floating.
+pub fn stand_up() {
+  @history.record(@scene)
+  @scene.stand_up()
+}
+
 // Returns the spot of the ice that was pushed, unless the push missed.
 pub fn push(place: Point, reach: F64) -> Point? { @scene.push(place, reach) }
 
@@ -91,9 +97,9 @@ pub fn end_sweep() {
 
 pub fn advance(seconds: F64, grip: Grip?) {
   @debris.advance(seconds)
-  was_lowering = @scene.is_lowering()
+  was_changing = @scene.is_lowering() or @scene.is_turning()
   if not @scene.advance(seconds, grip) or @is_mid_sweep { return }
-  if was_lowering { keeper.keep_change(@scene) } else { keeper.catch_up(@scene) }
+  if was_changing { keeper.keep_change(@scene) } else { keeper.catch_up(@scene) }
 }
 
 pub fn step_back() {

@@ -50,6 +50,7 @@ view Tools() {
   <div class="group tools" role="group" aria-label="Tools">
     <Button command={:push} aria-pressed={hand.tool == :push}/>
     <Button command={:melt} class="warm" aria-pressed={hand.tool == :melt}/>
+    <Button command={:stand_up}/>
     <IconButton command={:forces} aria-pressed={commands.shows_forces}/>
   </div>
 }

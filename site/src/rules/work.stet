@@ -9,9 +9,11 @@ import ./stage { Stage }
 pub type Work = drawing(List<Line>) | berg(Stage)
 pub Work is Json
 
-// A search, or a berg that has all melted, is kept as its drawing.
+// A search, or a berg that has all melted, is kept as its drawing. Undo or Redo can come back to a
+// berg that's half turned, and that's kept as it lay before.
 pub fn Work.of(scene: Scene) -> Work {
-  if scene.phase is :afloat(berg) { :berg(berg.stage()) } else { :drawing(scene.sketch.lines) }
+  :afloat(berg) = scene.phase else return :drawing(scene.sketch.lines)
+  :berg(Stage { ..berg.stage(), waterline: berg.turn?.from else berg.floe.waterline() })
 }
 
 // Whether time has made no difference to a scene that was kept as this.
@@ -62,12 +64,14 @@ pub proof fn reads_back(kept: Kept) {
 }
 
 // Unless it's taken for damage, the drawing comes back with the same lines and ice, and a berg just
-// as its stage would.
+// as its stage would, or as it lay before a turn that isn't over.
 pub proof fn comes_back_as_it_was(scene: Scene) {
   claim if Work.of(scene).scene() is some(back) { identical(back.sketch.value, scene.sketch.value) }
 
   claim if Work.of(scene).scene() returns opened {
-    if scene.phase is :afloat(berg) {
+    if scene.phase is :afloat(berg) and berg.turn is some(turn) {
+      identical(opened, Scene.from_stage(Stage { ..berg.stage(), waterline: turn.from }))
+    } else if scene.phase is :afloat(berg) {
       identical(opened, Scene.from_stage(berg.stage()))
     } else if scene.sketch.lines.all(line => could_be_drawn(line)) {
       opened is some(back) and back.phase is :drawing
