@@ -48,10 +48,12 @@ fn animate(canvas: HTMLCanvasElement) {
     last_frame = now
     if not Window.matches_media("(prefers-reduced-motion: reduce)") { time += seconds }
 
+    is_turning = session.scene.is_turning()
     session.advance(seconds, hand.grip)
     hand.keep_melting()
     viewpoint.resize(fit_to_element(canvas, pen))
-    if hand.gesture is :idle { viewpoint.glide(seconds) }
+    if hand.gesture is :idle or is_turning { viewpoint.glide(seconds) }
+    if is_turning { viewpoint.keep_berg_in_view() }
     paint(Easel { pen, camera: viewpoint.camera, screen: viewpoint.screen, time })
   }
 }

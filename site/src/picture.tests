@@ -7,7 +7,9 @@ import ./rules/buoyancy { Waterline }
 import ./rules/helpers { block, path }
 import ./rules/stage { Stage }
 import ./rules/stripes { Mark }
-import ./visitor { canvas, drag_along, gauge, is_blue_ice, is_pink, is_white_ice, open_page }
+import ./visitor {
+  canvas, drag_along, gauge, is_blue_ice, is_pink, is_white_ice, open_page, press_along,
+}
 
 with test_tabs
 
@@ -125,4 +127,29 @@ test "the underside fades in" {
   }
 
   expect blues.count(blue => 130 < blue < 200) >= 2 and blues[24] > 200
+}
+
+// Whether any of the column shows at the bottom of the canvas, where all else fades to black.
+fn runs_off_bottom(tab: BrowserTab) -> Bool {
+  bottom = tab.bounding_box(canvas()).height - 10.0
+  List.filled_by(20, i => 340.0 + F64(i) * 20.0).any(x => tab.color_at(canvas(), x, bottom).b > 75)
+}
+
+test "the column stays in view as it's stood up, even with the brush down" {
+  set_time_limit(3m)
+  has_brush_down = each(false, true)
+  tab = open_fallen_column()
+  tab.click("Melt")
+  tab.set_frame_rate(25)
+  wait(200ms)
+  tab.click("Stand it up")
+  if has_brush_down { press_along(tab, [(100.0, 200.0)]) }
+  for _ in 0..13 {
+    wait(80ms)
+    expect not runs_off_bottom(tab)
+  }
+
+  // It stands on end.
+  expect gauge(tab, "Tilt") == "0°" and gauge(tab, "Above water") == "10%"
+  expect is_blue_ice(tab, 640.0, 520.0) and not is_blue_ice(tab, 850.0, 520.0)
 }

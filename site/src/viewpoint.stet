@@ -18,6 +18,12 @@ pub fn resize(size: Point) {
 
 pub fn glide(seconds: F64) { @camera.glide_toward(goal(), seconds) }
 
+// A long berg that's being stood up swings round faster than the camera glides.
+pub fn keep_berg_in_view() {
+  :afloat(berg) = session.scene.phase else return
+  @camera.hurry_toward(goal(), berg.floe.bounds(), @screen)
+}
+
 fn goal() -> Camera {
   match session.scene.phase {
     :drawing => Camera.for_sketch(session.scene.sketch.lines, @screen)

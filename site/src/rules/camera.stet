@@ -78,3 +78,13 @@ pub fn Camera.glide_toward(edit self, goal: Camera, seconds: F64) {
   @origin = @origin.mix(goal.origin, share)
   @zoom += (goal.zoom - @zoom) * share
 }
+
+// Skips ahead in its glide until the subject shows, with about half of the margin that `around`
+// gives it.
+pub fn Camera.hurry_toward(edit self, goal: Camera, subject: Bounds, screen: Point) {
+  with_margin = subject.grown(subject.size().length() * 0.02)
+  for _ in 0..1000 {
+    if @shows(with_margin, screen) { return }
+    @glide_toward(goal, 0.002)
+  }
+}

@@ -66,3 +66,20 @@ test "a first stroke stays where it's drawn, even in the corners of any window" 
   expect sketch.lines[0].size == 2
   for i, spot in sketch.lines[0] { expect (spot - stroke[i]).length() < 1e-6 }
 }
+
+test "a camera that hurries shows a subject that has swung round, and only moves if it must" (
+  size: (u8, u8),
+  length: u8,
+  width: u8,
+) {
+  screen = screen_of(size.0, size.1)
+  half = point(F64(length) * 20.0 + 10.0, F64(width) + 10.0)
+  lying = Bounds { low: -half, high: half }
+  standing = Bounds { low: -point(half.y, half.x), high: point(half.y, half.x) }
+  goal = Camera.around(lying.joined(standing), screen)
+  var camera = Camera.around(lying, screen)
+  camera.hurry_toward(goal, lying, screen)
+  expect camera == Camera.around(lying, screen)
+  camera.hurry_toward(goal, standing, screen)
+  expect camera.shows(standing, screen)
+}
