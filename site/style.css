@@ -391,3 +391,24 @@ body {
     }
   }
 }
+
+/* Stand it up shows only its icon, unless there's room for its words in the same row. */
+@media (width < 1000px) {
+  .toolbar button.stand {
+    gap: 0;
+    padding-inline: 0;
+    font-size: 0;
+
+    svg {
+      width: 20px;
+      height: 20px;
+    }
+  }
+}
+
+/* At these widths, Lower it only fits that row if the buttons with words lose their icons. */
+@media (width < 390px), (780px <= width < 860px) {
+  .toolbar .middle:has(.lower) button:not(.icon, .stand) svg {
+    display: none;
+  }
+}

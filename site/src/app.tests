@@ -162,11 +162,25 @@ test "the tools, the samples and Lower it fit a phone either way up, and a table
   expect all_fit(tab, for_drawing[..] + ["Undo", "New drawing"], width, height)
   find_the_rest(tab)
   afloat = [
-    "Push", "Show the forces", "Lower it", "New drawing", "Change the drawing", "Save stage",
+    "Push", "Melt", "Stand it up", "Show the forces", "Lower it", "New drawing",
+    "Change the drawing", "Save stage",
   ]
   expect all_fit(tab, afloat, width, height)
   tab.click("Lower it")
   expect caption(tab).starts_with("Lowering")
+}
+
+test "with a berg afloat, every button fits the smallest phone in two rows" {
+  set_time_limit(3m)
+  tab = open_page()
+  tab.resize(320, 568)
+  tab.click(each("Castle", "Flamingo"))
+  find_the_rest(tab)
+  buttons = [
+    "Undo", "Redo", "New drawing", "Push", "Melt", "Stand it up", "Show the forces",
+    "Change the drawing", "Try another underside", "Save stage",
+  ]
+  expect all_fit(tab, buttons, 320, 568) and tab.bounding_box(css(".toolbar")).height < 120.0
 }
 
 test "on a phone the camera still glides to the search, though a row of buttons goes" {

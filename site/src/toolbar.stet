@@ -50,7 +50,7 @@ view Tools() {
   <div class="group tools" role="group" aria-label="Tools">
     <Button command={:push} aria-pressed={hand.tool == :push}/>
     <Button command={:melt} class="warm" aria-pressed={hand.tool == :melt}/>
-    <Button command={:stand_up}/>
+    <Button command={:stand_up} class="stand" data-tip={Command.stand_up.label}/>
     <IconButton command={:forces} aria-pressed={commands.shows_forces}/>
   </div>
 }
