@@ -1,6 +1,6 @@
 // A berg in the water, and what it remembers.
 import ./bite { Disc, bite, edges_of, has_edge, is_placed, pieces_of }
-import ./buoyancy { as_drawn }
+import ./buoyancy { as_drawn, floating_at }
 import ./fitting { Attempt, fall_of }
 import ./floe { Floe, Grip }
 import ./line { Line, nearest_on }
@@ -86,6 +86,26 @@ pub fn Berg.advance(edit self, seconds: F64, grip: Grip? = none) -> ignorable Bo
   claim identical(@floe.rings, old @floe.rings)
   claim identical(self, Berg { ..old self, floe: @floe, marks: @marks, turn: @turn })
 
+  // No turn starts by itself, or forgets how the berg lay. None adds or removes an old waterline.
+  claim if @turn is some(now) {
+    (old @turn) is some(before) and identical(now.from, before.from)
+  }
+
+  claim if (old @turn) is not none {
+    identical(@marks.all, old @marks.all) and result == (@turn is none)
+  }
+
+  // It's let go upright, where it floats. Only a whole, rejected berg is given any motion.
+  claim if (old @turn) is not none and @turn is none {
+    @floe.tilt == 0.0
+      and identical(
+        @floe.position.y,
+        floating_at(@floe.rings.value, 0.0).place(@floe.bulk.center).y,
+      )
+      and @floe.velocity == point(0.0, 0.0)
+      and (@floe.spin == 0.0) == (@was_accepted or @has_melted())
+  }
+
   if @turn is not none { return @keep_turning(seconds) }
   @floe.advance(seconds, grip: grip)
   @marks.watch(@floe, seconds, grip is not none)
@@ -97,6 +117,13 @@ pub fn Berg.can_stand_up(self) -> Bool {
 
 // Begins to turn it to the way up that it was drawn.
 pub fn Berg.stand_up(edit self) {
+  claim identical(self, Berg { ..old self, turn: @turn })
+  claim if (old @turn) is none and @floe.degrees_from_upright() > 10.0 {
+    @turn is some(turn) and identical(turn.from, @floe.waterline())
+  } else {
+    identical(self, old self)
+  }
+
   if @can_stand_up() { @turn = Turn(@floe) }
 }
 
@@ -120,6 +147,7 @@ pub fn Berg.has_resettled(self) -> Bool { @marks.all.size > 1 }
 pub fn Berg.push(edit self, place: Point, reach: F64) -> Point? {
   claim identical(@floe.rings, old @floe.rings)
   claim identical(self, Berg { ..old self, floe: @floe })
+  claim if @turn is not none { result is none and identical(self, old self) }
 
   if @turn is not none { return none }
   spot = @floe.to_ice(place)
@@ -141,6 +169,8 @@ pub fn Berg.melt(edit self, brush: Disc) -> Melt {
   } else {
     identical(self, old self)
   }
+
+  claim if @turn is not none { result is :missed }
 
   // Each edge that the brush doesn't reach is still on the berg or on a loose piece, unless it was
   // left on a mere crumb.

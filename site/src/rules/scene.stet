@@ -79,12 +79,16 @@ pub fn Scene.can_stand_up(self) -> Bool { @phase is :afloat(berg) and berg.can_s
 pub fn Scene.is_turning(self) -> Bool { @phase is :afloat(berg) and berg.turn is not none }
 
 pub fn Scene.stand_up(edit self) {
+  claim identical(@sketch, old @sketch) and keeps_berg(old self, self)
+
   if edit @phase is :afloat(berg) { berg.stand_up() }
 }
 
 // Returns whether a berg has just been launched or let go, or has lain still for a while.
 pub fn Scene.advance(edit self, seconds: F64, grip: Grip?) -> ignorable Bool {
   claim identical(@sketch, old @sketch)
+
+  claim if (old self).is_turning() { keeps_berg(old self, self) }
 
   // What's launched is what the search kept, unturned, and it begins with the tip on the screen.
   claim if (old @phase) is :searching(replay) and @phase is :afloat(berg) {
@@ -104,9 +108,22 @@ pub fn Scene.advance(edit self, seconds: F64, grip: Grip?) -> ignorable Bool {
   false
 }
 
+// If there was a berg, it's still afloat with the same ice, grooves and old waterlines.
+spec fn keeps_berg(before: Scene, after: Scene) -> Bool {
+  if before.phase is :afloat(was) {
+    after.phase is :afloat(berg)
+      and identical(berg.floe.rings, was.floe.rings)
+      and identical(berg.grooves, was.grooves)
+      and identical(berg.marks.all, was.marks.all)
+  } else {
+    true
+  }
+}
+
 // Returns the spot of the ice that was pushed, unless the push missed.
 pub fn Scene.push(edit self, place: Point, reach: F64) -> Point? {
   claim identical(@sketch, old @sketch)
+  claim if (old self).is_turning() { result is none and identical(self, old self) }
 
   if edit @phase is :afloat(berg) { berg.push(place, reach) } else { none }
 }
@@ -114,6 +131,7 @@ pub fn Scene.push(edit self, place: Point, reach: F64) -> Point? {
 pub fn Scene.melt(edit self, brush: Disc) -> Melt {
   claim identical(@sketch, old @sketch)
   claim if result is :missed { identical(self, old self) }
+  claim if (old self).is_turning() { result is :missed }
 
   melt = if edit @phase is :afloat(berg) { berg.melt(brush) } else { Melt.missed }
   if melt is :vanished(_) { @phase = :melted }
