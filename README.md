@@ -48,7 +48,7 @@ With fifty strokes a drag or a sweep keeps to about 60 frames a second in Chromi
 - While it turns it can't be pushed or melted, and the camera keeps it in view. A brush that's still down when it's let go begins to melt it then.
 - Its ice, its grooves and its old waterlines don't change. A waterline only shows, and is only counted, while it's away from the surface. So the one that the berg lay at comes into sight as it turns, and one that it ends at goes out of sight.
 - It's one step to undo, and is kept as the work in hand when the berg is let go. A reload on the way never gives a half turned berg, though Save stage saves one.
-- Any other command works during the turn. If Undo or Redo comes back to a berg that was turning, it goes on from there.
+- Any other command works during the turn. If Undo or Redo comes back to a berg that was turning, it goes on from there, and until it's let go it's kept as it lay before.
 
 ## The work in hand
 
@@ -99,19 +99,24 @@ The proofs are about calls that return, and go by the computer's own rounded ari
 
 **When none is found, the berg is shown honestly tipping over.**
 - Proved: the search gives up only after at least 13 shapes have been rejected, and shows one that it expects to fall as far as any. That's 55° or more, unless it has tried 17. A rejected berg is never launched as a success, and until it melts its caption says that no shape would do. The caption says that a berg went over only while it's more than 45° from upright. Passing time never changes a berg's shape, and nor does a push.
-- Only tested: that the search succeeds for ordinary drawings, how far a shape is expected to fall, and that a rejected berg really goes past 45°, even from a stage that was saved as it began to fall. It's nudged once, and then moves by the same physics as any other.
+- Only tested: that the search succeeds for ordinary drawings, how far a shape is expected to fall, and that a rejected berg really goes past 45°, even from a stage that was saved as it began to fall. It's nudged as it's launched, or let go after being stood up, and then moves by the same physics as any other.
 
 **Melting takes only what's under the brush.**
 - Proved: each edge of the ice that the brush doesn't reach is still there, with exactly the same ends, on the berg or on a loose piece. The exception is a crumb, which goes with the bite. That's a piece with under 0.03% of the first berg's ice, or a ring with no ice in it or round it. A bite doesn't shift or turn the berg, or change its grooves or its old waterlines.
 - Checked on every call: a bite leaves the berg with less ice, or else leaves it alone.
 - Only tested: which edges the brush reaches, that the ice under it goes, and how the cut edges are joined up. So that every spot outside the brush stays as it was is tested, on tilted and half melted bergs, and not proved.
 
+**Standing a berg up never changes its ice or its grooves, and the turn adds and removes no old waterline.**
+- Proved: from the start of a turn until the berg is let go, it has exactly the same outline, grooves and old waterlines, and a push or the brush does nothing to it. That's of all the waterlines that it remembers, whether or not they show.
+- Proved: asking starts a turn just when the berg is more than 10° from upright and isn't turning already. It's let go exactly upright, at the depth that's found for it to float at. It's then at rest, except for the nudge that a whole, rejected berg gets.
+- Only tested: that the water bears its weight at that depth, that the turn takes a second and goes the short way without turning back, and that the berg stays in view. So are the end of a hold or a sweep, the step to undo, and when it's kept.
+
 **Each stage can be saved, with its old waterlines.**
 - Proved: a stage holds the berg's exact outline, tilt, grooves, old waterlines and share of ice, and opens with them unless it fails a check for damage. Its drawing comes back with exactly the same lines and tip. A waterline is only added while the berg is nearly still and isn't held, where the water turns it back from a degree to each side. Only the oldest of 12 is ever dropped.
 - Only tested: that a real berg passes the check for damage, that it opens at the same depth, that a berg would stay at each waterline that it's marked with, that a rest does leave one, and which waterlines show as stripes. So are JSON, the browser's storage, and that a stage is only called saved once it's on the device.
 
 **A reload never changes a point of a finished drawing, or the shape of a berg.**
-- Proved: the text that's made of the work reads back as exactly that work. Unless the work then fails a check for damage, its drawing has exactly the same lines and ice, and its berg opens just as its stage would.
+- Proved: the text that's made of the work reads back as exactly that work. Unless the work then fails a check for damage, its drawing has exactly the same lines and ice, and its berg opens just as its stage would. One that was being stood up opens as it lay before the turn.
 - Only tested: that real work passes that check, and that damage is caught, by that check or by a checksum. So is when the work is kept, which is after each change and each rest but never in mid-sweep, and that the page opens with it.
 
 **Keeping the work in hand never changes or removes a saved stage.**
@@ -134,6 +139,7 @@ The proofs are about calls that return, and go by the computer's own rounded ari
 - A command that comes in the middle of a stroke, a drag or a sweep of the eraser keeps it as far as it has got. One that the browser takes back is dropped.
 - A shortcut acts once for each press, however long it's held. Undo, Redo and the arrow keys repeat.
 - The keys for Pen, Move, Rub out and Lower it are I, V, R and L, since P and M were taken. In a low window the three tools show only their icons.
+- Stand it up shows only its icon in a window under 1,000 pixels wide. Where Lower it would then need a row of its own, it and Push and Melt show only their words.
 - A dot is taken only on ice, and holds no line up. If the ice goes from under it, it gets a stalk.
 - A saved stage opens with the ice that it was saved with. Changing its drawing, or trying another underside, works the ice out again from its strokes.
 - A berg isn't saved again if a stage already has its ice and its stripes, and lies within 2° of it.
