@@ -89,6 +89,22 @@ test "the brush melts nothing until the berg has been let go" {
   expect reading(tab, "Ice left") < left
 }
 
+test "a brush that's still down then begins to melt it, as a step of its own" {
+  set_time_limit(3m)
+  tab = open_afloat("Flamingo")
+  wait(5s)
+  tab.click("Melt")
+  tab.press("u")
+  press_along(tab, [(640.0, 500.0)])
+  wait(800ms)
+  expect gauge(tab, "Ice left") == "100%"
+  wait(400ms)
+  tab.pointer_up()
+  expect reading(tab, "Ice left") < 100
+  tab.click("Undo")
+  expect gauge(tab, "Ice left") == "100%" and gauge(tab, "Tilt") == "0°"
+}
+
 test "a sweep that's under way ends, and is a step of its own" {
   set_time_limit(3m)
   tab = open_rolled_rabbit()
