@@ -67,17 +67,21 @@ The limits are the browser's. There's room for about 5 MB, which is well over a 
 
 ## The rules that it keeps
 
-The proofs are about calls that return, and go by the computer's own rounded arithmetic. None says what's painted, or which drawing, point or stage a gesture or a button passes to the rules. Those are only tested, by reading the page and its canvas back.
+The proofs are about calls that return, and go by the computer's own rounded arithmetic. These are only tested, for all of the rules below:
+- What's painted, and which drawing, point or stage a gesture or a button passes to the rules. The tests read the page and its canvas back.
+- How a distance is measured, how far a berg is from upright, and what counts as nearly still.
 
 **Dots aside, the same strokes make the same ice, and none is added under a stroke that's held up.**
-- Proved: a drawing's ice depends only on the lines that are in it now, and is exactly the same for any order of them that leaves the dots in theirs, counting as a dot any short peak of a sunk line. Every line of a stroke is kept, whatever was drawn before, except that a new dot is kept just when it's on the ice. A stroke is refused only if none is kept.
+- Proved: a drawing's ice depends only on the lines that are in it now, and is exactly the same whatever order they were drawn in. Only the order of its dots can matter. The short peak of a sunk line counts as a dot.
+- Proved: what was drawn earlier never keeps a line out of the drawing, except that a new dot has to be on the ice. A stroke is refused only if no part of it is kept.
 - Proved of two steps on the way: smoothing a stroke adds no point and strays from none by more than its tolerance, and cutting it at the water loses no point above it.
-- Only tested: how distances are measured, what counts as a dot or as on the ice, which strokes hold each other up, that nothing is added under those, and where the props go. So is that the ice covers the path of the pen, and every line from end to end, as far as it's above the water.
+- Only tested: what counts as a dot or as on the ice, which strokes hold each other up, that nothing is added under those, and where the props go. So is that the ice covers the path of the pen, and every line from end to end, as far as it's above the water.
 
 **Moving or lowering a drawing never changes its shape or loses any of it.**
-- Proved: a move keeps every line and point, and adds the same shift to each. Those sums are rounded like any others. A lowering is such a move, straight down, and leaves the drawing on the sheet. So does a drag, given the box round the drawing.
-- Proved: the lines that the ice is made from have every point that's above the water and none that's below, and are the drawing's own if nothing is sunk. So a drawing that was saved before lines could sink has the ice that it had.
-- Only tested: that box, that the rounding stays too small to see, that the shift follows the pointer, and that a sunk line makes the ice that the pen would have made of it.
+- Proved of its lines: a move keeps every line and point, and shifts them all by the same amount. A lowering is such a move, with no shift sideways. Neither takes the drawing off the sheet, though for a drag that depends on its edges being found correctly.
+- Proved: leaving out what's sunk keeps every point that's above the water and none that's below. If nothing is sunk, it changes nothing.
+- Only tested: finding the drawing's edges, that rounding stays too small to see, that the shift follows the pointer, and that a sunk line makes the ice that the pen would have made of it.
+- Not proved of its ice, which is worked out afresh after each move. Today even a sideways move can change it (REVIEWS.md).
 
 **The eraser takes only what's under it, scraps aside, and moves nothing that's left.**
 - Proved: a line that it doesn't reach is still there exactly. So is each segment that it doesn't reach, unless that's left on a scrap. Every point that's left is a corner of an earlier line, or lies between two of its neighboring corners.
@@ -92,7 +96,7 @@ The proofs are about calls that return, and go by the computer's own rounded ari
 - Only tested: that the tip follows the strokes, and that an accepted berg stays at the height where it was drawn. The camera does pull back to show the underside.
 
 **An underside is accepted only if it supports the weight and rights itself after a small tilt.**
-- Proved: an underside is accepted exactly when it passes three checks, which are run on every one. It displaces the berg's weight at the drawn waterline, its lift is under its weight, and it's turned back from ¼°, 1°, 2°, 4° and 6° on both sides, each at a level where it displaces its weight. Weight and balance may be out by one part in a million.
+- Proved: an underside is accepted exactly when it passes three checks, which are run on every one. It displaces the berg's weight at the drawn waterline, its lift is under its weight, and it's turned back from ¼°, 1°, 2°, 4° and 6° on both sides, each at a level where it displaces its weight. One that's only feebly turned back fails. Weight and balance may be out by one part in a million.
 - Proved: those checks compute the textbook's formulas for a polygon's area, center and wet part, which are written out separately in rules/textbook.stet.
 - Proved: the caption says that a berg floats only if it was accepted, hasn't melted and is within 45° of upright. Such a berg meets those formulas, even if it came from a saved stage or a reload, since a whole berg is judged again when it's opened. If it came from neither, it has the drawn tip too.
 - Only tested: that the formulas are true to the geometry, against worked answers, a count of wet squares and a model that adds up level slices. They take it that an outline doesn't cross itself, which is only tested too. So are the tilts between the ones listed, and that generated bergs come back when they're let go.
@@ -103,25 +107,26 @@ The proofs are about calls that return, and go by the computer's own rounded ari
 
 **Melting takes only what's under the brush.**
 - Proved: each edge of the ice that the brush doesn't reach is still there, with exactly the same ends, on the berg or on a loose piece. The exception is a crumb, which goes with the bite. That's a piece with under 0.03% of the first berg's ice, or a ring with no ice in it or round it. A bite doesn't shift or turn the berg, or change its grooves or its old waterlines.
-- Checked on every call: a bite leaves the berg with less ice, or else leaves it alone.
-- Only tested: which edges the brush reaches, that the ice under it goes, and how the cut edges are joined up. So that every spot outside the brush stays as it was is tested, on tilted and half melted bergs, and not proved.
+- Checked on every call: a bite leaves the berg with less ice, or else leaves it alone. Once no piece has 1% of the first berg's ice, the berg has all melted, and those pieces fade too.
+- Only tested: which edges the brush reaches, that the ice under it goes, and how the cut edges are joined up. So is that every spot outside the brush stays as it was, on tilted and half melted bergs too.
 
 **Standing a berg up never changes its ice or its grooves, and the turn adds and removes no old waterline.**
-- Proved: from the start of a turn until the berg is let go, it has exactly the same outline, grooves and old waterlines, and a push or the brush does nothing to it. That's of all the waterlines that it remembers, whether or not they show.
-- Proved: asking starts a turn just when the berg is more than 10° from upright and isn't turning already. It's let go exactly upright, at the depth that's found for it to float at. It's then at rest, except for the nudge that a whole, rejected berg gets.
+- Proved: from the start of a turn until the berg is let go, it has exactly the same outline, grooves and old waterlines, and a push or the brush does nothing to it. Which of those waterlines show can change as it turns, and so can the gauge that counts them.
+- Proved: asking starts a turn just when the berg is more than 10° from upright and isn't turning already. It's let go exactly upright, at a depth that's worked out from its shape. It's then at rest, except for the nudge that a whole, rejected berg gets.
 - Only tested: that the water bears its weight at that depth, that the turn takes a second and goes the short way without turning back, and that the berg stays in view. So are the end of a hold or a sweep, the step to undo, and when it's kept.
 
 **Each stage can be saved, with its old waterlines.**
-- Proved: a stage holds the berg's exact outline, tilt, grooves, old waterlines and share of ice, and opens with them unless it fails a check for damage. Its drawing comes back with exactly the same lines and tip. A waterline is only added while the berg is nearly still and isn't held, where the water turns it back from a degree to each side. Only the oldest of 12 is ever dropped.
-- Only tested: that a real berg passes the check for damage, that it opens at the same depth, that a berg would stay at each waterline that it's marked with, that a rest does leave one, and which waterlines show as stripes. So are JSON, the browser's storage, and that a stage is only called saved once it's on the device.
+- Proved: a stage holds the berg's exact outline, tilt, grooves, old waterlines and share of ice, and opens with them unless it fails a check for damage. Its drawing comes back with exactly the same lines and tip.
+- Proved of the step that adds a waterline: it does so only while the berg is nearly still and isn't held, and only where the water turns it back from a degree to each side. It drops none but the oldest of 12.
+- Only tested: that a real berg passes the check for damage, that it opens at the same depth, that a berg would stay at each waterline that it's marked with, that a rest does leave one, that a hold is noticed, and which waterlines show as stripes. So are JSON, the browser's storage, and that a stage is only called saved once it's on the device.
 
 **A reload never changes a point of a finished drawing, or the shape of a berg.**
 - Proved: the text that's made of the work reads back as exactly that work. Unless the work then fails a check for damage, its drawing has exactly the same lines and ice, and its berg opens just as its stage would. One that was being stood up opens as it lay before the turn.
 - Only tested: that real work passes that check, and that damage is caught, by that check or by a checksum. So is when the work is kept, which is after each change and each rest but never in mid-sweep, and that the page opens with it.
 
 **Keeping the work in hand never changes or removes a saved stage.**
-- Proved: it writes one text, under its own name, and no file. A launch or a rest is only written just after the device was seen to hold work from the same change. These go by Stet's experimental model of a page.
-- Only tested: that stages, which are files, are still there afterward, that each change has its own id, that tabs leave each other alone, and the notice that there's no room.
+- Proved: it writes to one place of its own, and never to a file, which is how stages are stored. When it only updates work that it has already kept, it first checks that no other change has been kept since. These go by Stet's experimental model of a page.
+- Only tested: that stages are still there afterward, that changes are told apart, that tabs leave each other alone, and the notice that there's no room. So is that a rest, or the launch after a search, counts as such an update. The end of a lowering or a turn is a new change, and replaces any other tab's work.
 
 ## What was decided
 
