@@ -214,6 +214,23 @@ test "a hill with one foot in the sea keeps its fill under a flag, until a post 
   expect_ice([hill, on_screen([(640, 560), (640, 330)])], ice: [(600, 500)], sky: [(700, 500)])
 }
 
+test "a hill stays filled with grass at the foot that's in the sea, on either side" {
+  hill = on_screen([(440, 550), (640, 250), (840, 480)])
+  grass = [on_screen([(430, 550), (415, 505)]), on_screen([(425, 550), (395, 515)])]
+  for blades in 1..=2 {
+    strokes = grass[..blades] + [hill]
+    mirrored = strokes.map(line => line.map(spot => point(-spot.x, spot.y)))
+    expect_ice(strokes, ice: [(640, 450), (800, 520)])
+    expect_ice(mirrored, ice: [(640, 450), (480, 520)])
+  }
+}
+
+test "a leg that meets a hook higher up does hold it" {
+  hook = on_screen([(600, 560), (600, 300), (760, 300), (760, 380)])
+  expect_ice([hook], ice: [(720, 480)])
+  expect_ice([hook, on_screen([(680, 560), (680, 300)])], ice: [(640, 480)], sky: [(720, 480)])
+}
+
 test "a leaning post and a bent neck have sky under what they carry" {
   expect_ice([on_screen([(540, 560), (700, 250)]), arms()], sky: [(680, 315), (680, 420)])
   neck = on_screen([(500, 560), (500, 200), (700, 200), (700, 330)])
