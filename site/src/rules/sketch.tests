@@ -337,6 +337,65 @@ test "a stalk closes nothing in, whether it meets held-up strokes, grazes them o
   )
 }
 
+// A number from `low` up to `high`.
+fn between(edit rng: random.Rng, low: F64, high: F64) -> F64 { low + rng.float() * (high - low) }
+
+// One foot is in the sea at x = 0, and the other end hangs in the air on the right.
+fn any_hill(edit rng: random.Rng) -> Line {
+  peak = point(between(edit rng, 20.0, 150.0), between(edit rng, -300.0, -120.0))
+  end = point(peak.x + between(edit rng, 60.0, 150.0), between(edit rng, peak.y + 30.0, -60.0))
+  [point(0.0, between(edit rng, -20.0, 0.0)), peak, end]
+}
+
+// A stroke that stands in the sea. It starts at the hill's foot and goes anywhere, or it starts far
+// off and hangs beside that foot, so that its prop comes down there.
+fn any_neighbor(edit rng: random.Rng) -> Line {
+  foot = point(between(edit rng, -20.0, 20.0), between(edit rng, -20.0, 0.0))
+  if rng.below(4) == 0 {
+    return path([
+      (-500.0, 0.0),
+      (-250.0, -300.0),
+      (-foot.x.abs(), between(edit rng, -280.0, -60.0)),
+    ])
+  }
+
+  reach = between(edit rng, 40.0, 400.0)
+  [foot] + List.filled_by(1 + rng.below(2), _ => {
+    point(between(edit rng, -reach, reach), between(edit rng, -reach / 2.0, -1.0))
+  })
+}
+
+// Spots all along a line, wherever it's more than a fingertip above the water.
+fn spots_higher_up(line: Line) -> List<Point> {
+  List
+    .filled_by(
+      line.size - 1,
+      i => List.filled_by(101, j => line[i].mix(line[i + 1], F64(j) / 100.0)),
+    )
+    .flat_map(spots => spots)
+    .filter(spot => spot.y < -22.0)
+}
+
+fn meet_higher_up(line: Line, other: Line) -> Bool {
+  spots = spots_higher_up(other)
+  spots_higher_up(line).any(spot => spots.any(each => (each - spot).length() < 26.0))
+}
+
+test "whatever meets a hill only at a foot that's in the sea takes none of its ice" (seed: u16) {
+  var rng = random.new(seed)
+  hill = any_hill(edit rng)
+  neighbor = List.filled_by(20, _ => any_neighbor(edit rng)).first_where(line => {
+    touches = bridge_between([line], [hill], 8.0) is not none
+    (touches or line[0].x == -500.0) and not meet_higher_up(line, hill)
+  }) else return
+
+  side = point(if seed % 2 == 0 { 1.0 } else { -1.0 }, 1.0)
+  sketch = Sketch.of([hill, neighbor].map(line => line.map(spot => spot.times(side))))
+  for spot in spots_higher_up(hill) {
+    for share in [0.05, 0.5, 0.95] { expect is_ice(sketch, spot.x * side.x, spot.y * share) }
+  }
+}
+
 // A stroke of two to four corners, which may be closed. They're spread widely enough that some
 // strokes meet, some nearly do, and some are alone, and coarsely enough that there are ties.
 data Doodle { place: (u8, u8), corners: [(u8, u8); 4], kind: u8 }
