@@ -75,7 +75,7 @@ The proofs are about calls that return, and go by the computer's own rounded ari
 - Proved: a drawing's ice depends only on the lines that are in it now, and is exactly the same whatever order they were drawn in. Only the order of its dots can matter. The short peak of a sunk line counts as a dot.
 - Proved: what was drawn earlier never keeps a line out of the drawing, except that a new dot has to be on the ice. A stroke is refused only if no part of it is kept.
 - Proved of two steps on the way: smoothing a stroke adds no point and strays from none by more than its tolerance, and cutting it at the water loses no point above it.
-- Only tested: what counts as a dot or as on the ice, which strokes hold each other up, that nothing is added under those, and where the props go. So is that the ice covers the path of the pen, and every line from end to end, as far as it's above the water.
+- Only tested: what counts as a dot or as on the ice, which strokes hold each other up, that nothing is added under those, that what meets a hill only at its foot takes none of its ice, and where the props go. So is that the ice covers the path of the pen, and every line from end to end, as far as it's above the water.
 
 **Moving or lowering a drawing never changes its shape or loses any of it.**
 - Proved of its lines: a move keeps every line and point, and shifts them all by the same amount. A lowering is such a move, with no shift sideways. Neither takes the drawing off the sheet, though for a drag that depends on its edges being found correctly.
@@ -139,6 +139,7 @@ The proofs are about calls that return, and go by the computer's own rounded ari
 - A stroke that stands alone has its ends dropped to the sea, and a loop in the sky gets a stalk. These props stop at the first standing line beneath them, and go away once another stroke does their job. A lone hill is still filled over whatever is under it. The limit is that one that's drawn half over an eave fills the sky beneath that eave too, since a tip has no holes.
 - **Where joined strokes reach the sea nowhere, the one that comes lowest is propped as if it stood alone,** and holds up the rest. The limit is that the lowest may not be the one that was meant: a hill drawn as two slopes is filled under only one, and a stick person in the air gets ice under one leg.
 - Where just one of them reaches the sea, and its other end hangs back down, it's a hill and stays filled. If that end is its top, it's a leg or a post, and gets nothing.
+- **A stroke or a prop that meets a hill only within a fingertip of the water holds none of it up,** so a hill with grass at its foot stays filled. One that stands in the sea and meets the hill any higher is taken for a leg, and the hill's props go. The limit is that a flagpole does the same, and so does grass whose tip comes within a fingertip of the slope up there. A slope that never hangs back down is still a post once grass meets it.
 - Props hold up a smaller drawing that has an end or a loop stuck into their ice, such as a leaf on a stalk. They don't hold a larger one, or a stroke that they only pass through, so a hill under a sun is still filled.
 - The pen stops at the edge of a sheet that's 4,000 by 2,000 above the sea, where the castle is 340 wide. That edge only comes into view once the camera has pulled back from a very large drawing or berg, or followed a drawing that was moved there, and a stroke that's drawn past it is flattened against it.
 - A command that comes in the middle of a stroke, a drag or a sweep of the eraser keeps it as far as it has got. One that the browser takes back is dropped.

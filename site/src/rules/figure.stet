@@ -2,34 +2,57 @@
 import ./line { Line, bridge_between }
 import ./plane { Bounds }
 import ./skyline { pen_radius }
-import ./stroke { Stroke, near_miss }
+import ./stroke { Stroke, is_high_up, near_miss, upper_parts }
 
-// `ink` has the strokes and the bridges between them, and is all in one piece.
+// Lines that are this close have ice that touches.
+const touch = 2.0 * pen_radius
+
+// `ink` has the strokes and the bridges between them, and is all in one piece. `upper_ink` is as
+// much of it as is clear of the water by a fingertip.
 pub type Figure {
   pub readonly strokes: List<Stroke>,
   pub readonly ink: List<Line>,
   pub readonly bounds: Bounds,
+  upper_ink: List<Line>,
 }
 
 pub fn Figure.stands_on_sea(self) -> Bool { @strokes.any(stroke => stroke.stands_on_sea()) }
 
+// Figures that touch would have been joined, unless they both stand in the sea and meet only there.
+pub fn Figure.meets_at_foot(self, other: Figure) -> Bool {
+  @bounds.grown(touch).meets(other.bounds)
+    and self != other
+    and bridge_between(@ink, other.ink, touch) is not none
+}
+
 pub fn figures_of(strokes: [Stroke]) -> List<Figure> {
   var singles = List<Figure>()
   for i, stroke in strokes {
-    var ink = stroke.ink
+    var bridges = List<Line>()
     for j, other in strokes {
       if i != j and stroke.bounds.grown(near_miss).meets(other.bounds) {
-        ink.append(stroke.bridges_to(other.ink))
+        bridges.append(stroke.bridges_to(other.ink))
       }
     }
 
-    singles.push(Figure { strokes: [stroke], bounds: Bounds.around_all(ink), ink })
+    ink = stroke.ink + bridges
+    upper_ink = stroke.ink.flat_map(upper_parts) + bridges.filter(is_high_up)
+    singles.push(Figure { strokes: [stroke], bounds: Bounds.around_all(ink), ink, upper_ink })
   }
 
-  // Away from the ends, a gap is only closed to hold something up. Between two figures that are
-  // both standing, a bridge would just shut in the sky.
-  touching = joined(singles, 2.0 * pen_radius, (_, _) => true)
-  joined(touching, near_miss, (one, other) => not (one.stands_on_sea() and other.stands_on_sea()))
+  // Near the water, or across a gap that's away from the ends, figures are only joined to hold one
+  // of them up. Between two that are both standing, a bridge would just shut in the sky.
+  high_up = joined(singles, touch, meet_high_up)
+  joined(joined(high_up, touch, either_needs_holding), near_miss, either_needs_holding)
+}
+
+// Lines that part from each other near the water are closest just where their upper ink begins.
+fn meet_high_up(one: Figure, other: Figure) -> Bool {
+  bridge_between(one.upper_ink, other.upper_ink, touch) is some(bridge) and is_high_up(bridge)
+}
+
+fn either_needs_holding(one: Figure, other: Figure) -> Bool {
+  not (one.stands_on_sea() and other.stands_on_sea())
 }
 
 // Bridges the figures that come within `reach` of each other.
@@ -41,11 +64,12 @@ fn joined(figures: [Figure], reach: F64, may_join: fn(Figure, Figure) -> Bool) -
       if figure.bounds.grown(reach).meets(other.bounds)
           and may_join(grown, other)
           and bridge_between(figure.ink, other.ink, reach) is some(bridge) {
-        Figure { strokes, ink, bounds } = take other
+        Figure { strokes, ink, bounds, upper_ink } = take other
         grown.bounds = grown.bounds.joined(bounds)
         grown.strokes.append(strokes)
         grown.ink.append(ink)
         grown.ink.push(bridge)
+        grown.upper_ink.append(upper_ink)
       } else {
         apart.push(other)
       }

@@ -3,7 +3,7 @@ import ./figure { Figure, figures_of }
 import ./line { Line, bridge_between, gaps_along }
 import ./plane { Bounds, Point, point }
 import ./skyline { pen_radius }
-import ./stroke { Stroke, near_miss }
+import ./stroke { Stroke, is_high_up, near_miss }
 
 // A prop that passes this close to a line could run into it on skyline's grid.
 const graze = 3.0 * pen_radius
@@ -14,18 +14,20 @@ pub fn propped_up(lines: [Line], dots: [Line]) -> List<Line> {
   // mouth needs anything, and a hill before its whisker.
   figures = figures_of(lines.map(line => Stroke(line)))
     .sorted_by(figure => (not figure.stands_on_sea(), -room_taken_by(figure)))
-  var standing = figures.filter(figure => figure.stands_on_sea()).flat_map(figure => figure.ink)
-  var props_so_far = List<List<Line>>()
+  on_sea = figures[..figures.count(figure => figure.stands_on_sea())]
+  var held_up = List<Line>(), props_so_far = List<List<Line>>()
   for figure in figures {
-    var added = props_so_far.flat_map(props => bridges_to_props(figure, props))
-    if added.is_empty() {
-      added = props_for(figure, standing)
-      props_so_far.push(added)
-    }
+    bridges = props_so_far.flat_map(props => bridges_to_props(figure, props))
 
-    standing.append(added)
-    if not figure.stands_on_sea() { standing.extend(figure.ink) }
+    // A prop that only comes down beside a foot in the sea holds nothing up.
+    is_held = bridges.any(bridge => is_high_up(bridge) or not figure.stands_on_sea())
+    props = if is_held { [] } else { props_for(figure, not bridges.is_empty(), on_sea, held_up) }
+    held_up.append(bridges + props)
+    if not props.is_empty() { props_so_far.push(props) }
+    if not figure.stands_on_sea() { held_up.extend(figure.ink) }
   }
+
+  var standing = on_sea.flat_map(figure => figure.ink) + held_up
 
   // A dot holds no line up. It was put on ice, but that may since have gone from under it.
   for dot in dots.map(line => Stroke(line)) {
@@ -58,19 +60,25 @@ fn bridges_to_props(figure: Figure, props: [Line]) -> List<Line> {
 }
 
 // Only a figure's base is propped, which is the one stroke that no other holds up.
-fn props_for(figure: Figure, standing: [Line]) -> List<Line> {
+fn props_for(figure: Figure, meets_prop: Bool, on_sea: [Figure], held_up: [Line]) -> List<Line> {
   if figure.strokes.count(stroke => stroke.stands_on_sea()) > 1 { return [] }
   base = figure.strokes.max_by(stroke => stroke.bounds.high.y) else return []
-  tops: List<Point> = if base.stands_on_sea() and figure.strokes.size > 1 {
+  is_joined =
+    figure.strokes.size > 1 or meets_prop or on_sea.any(other => figure.meets_at_foot(other))
+  tops: List<Point> = if base.stands_on_sea() and is_joined {
     // A hill with one foot in the sea stays filled, but a leg or a leaning post is only a line.
-    base.ends.filter(end => not base.is_loop and end.y > base.bounds.low.y + near_miss)
+    low_ends = base.ends.filter(end => not base.is_loop and end.y > base.bounds.low.y + near_miss)
+    if not low_ends.any(end => end.y < -near_miss) { return [] }
+    low_ends
   } else if base.is_loop {
     [base.lowest]
   } else {
     base.ends.list()
   }
 
-  others = standing.filter(line => not base.ink.has(line))
+  // What meets it only at its foot holds none of it up, so no prop stops there.
+  standing = on_sea.filter(other => not figure.meets_at_foot(other)).flat_map(other => other.ink)
+  others = (standing + held_up).filter(line => not base.ink.has(line))
   props = tops.map(top => prop_under(top, others))
   props
     + figure.strokes.filter(stroke => stroke != base).flat_map(stroke => stroke.bridges_to(props))

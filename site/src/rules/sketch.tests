@@ -225,6 +225,19 @@ test "a hill stays filled with grass at the foot that's in the sea, on either si
   }
 }
 
+test "so it does beside a reed that crosses that foot, under a flag, or with a twin" {
+  hill = on_screen([(640, 550), (740, 250), (940, 480)])
+  reed = on_screen([(643, 550), (660, 250)])
+  flag = on_screen([(740, 250), (740, 150), (1000, 150)])
+  expect_ice([hill, reed, flag], ice: [(900, 520)], sky: [(980, 300), (680, 300)])
+  expect_ice([hill, hill.map(spot => point(-spot.x, spot.y))], ice: [(900, 520), (380, 520)])
+}
+
+test "two leaning posts that share a foot are only lines" {
+  posts = [on_screen([(640, 550), (500, 300)]), on_screen([(640, 550), (780, 300)])]
+  expect_ice(posts, ice: [(570, 425), (710, 425)], sky: [(540, 500), (740, 500), (640, 400)])
+}
+
 test "a leg that meets a hook higher up does hold it" {
   hook = on_screen([(600, 560), (600, 300), (760, 300), (760, 380)])
   expect_ice([hook], ice: [(720, 480)])

@@ -1,5 +1,5 @@
 // One drawn line, and what its shape says about how it was meant.
-import ./line { Line, length_of, nearest_on }
+import ./line { Line, dry_parts, length_of, nearest_on }
 import ./plane { Bounds, Point, distance, point }
 import ./skyline { pen_radius }
 
@@ -39,3 +39,12 @@ pub fn Stroke.bridges_to(self, lines: [Line]) -> List<Line> {
     if distance(loose_end, nearest) <= near_miss { bridge } else { none }
   })
 }
+
+// The parts of a line that are a fingertip or more above the water.
+pub fn upper_parts(line: Line) -> List<Line> {
+  drop = point(0.0, near_miss)
+  dry_parts(line.map(spot => spot + drop)).map(part => part.map(spot => spot - drop))
+}
+
+// Whether all of a bridge is over a fingertip above the water, by more than rounding.
+pub fn is_high_up(bridge: Line) -> Bool { bridge.all(spot => spot.y < -near_miss - 1e-6) }
