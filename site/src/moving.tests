@@ -44,6 +44,37 @@ test "what's sunk outlasts a reload, and comes back when it's lifted" {
   expect [(640.0, 500.0), (640.0, 380.0), (450.0, 530.0)].all(((x, y)) => is_white_ice(tab, x, y))
 }
 
+// Whether there's ice at each of these two places, just above the sea.
+fn fill_at(tab: BrowserTab, left: F64, right: F64) -> (Bool, Bool) {
+  (is_white_ice(tab, left, 500.0), is_white_ice(tab, right, 500.0))
+}
+
+test "a hill of two slopes keeps its fill under the same one, wherever it's dragged" {
+  tab = open_page()
+  drag_along(tab, [(760.0, 450.0), (640.0, 300.0)])
+  drag_along(tab, [(640.0, 300.0), (520.0, 450.0)])
+  fill = fill_at(tab, 580.0, 700.0)
+  expect fill.0 != fill.1
+  var moved = 0.0
+  for (across, down) in [(-100.0, 0.0), (37.0, 0.0), (63.0, 0.0), (100.0, 0.0), (0.0, -30.0)] {
+    move_by(tab, across, down)
+    moved += across
+    expect fill_at(tab, 580.0 + moved, 700.0 + moved) == fill
+  }
+}
+
+test "so does one that was lifted out of the sea, even after a reload" {
+  tab = open_page()
+  drag_along(tab, [(560.0, 560.0), (620.0, 300.0)])
+  drag_along(tab, [(620.0, 300.0), (860.0, 560.0)])
+  move_by(tab, 0.0, -80.0)
+  fill = fill_at(tab, 600.0, 740.0)
+  move_by(tab, 100.0, 0.0)
+  expect fill.0 != fill.1 and fill_at(tab, 700.0, 840.0) == fill
+  reopen(tab)
+  expect fill_at(tab, 700.0, 840.0) == fill
+}
+
 test "a drawing that's all sunk shows faintly, and has to be lifted" {
   tab = open_page()
   draw_hut(tab)
