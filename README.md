@@ -78,10 +78,13 @@ The proofs are about calls that return, and go by the computer's own rounded ari
 - Only tested: what counts as a dot or as on the ice, which strokes hold each other up, that nothing is added under those, that what meets a hill only at its foot takes none of its ice, and where the props go. So is that the ice covers the path of the pen, and every line from end to end, as far as it's above the water.
 
 **Moving or lowering a drawing never changes its shape or loses any of it.**
-- Proved of its lines: a move keeps every line and point, and shifts them all by the same amount. A lowering is such a move, with no shift sideways. Neither takes the drawing off the sheet, though for a drag that depends on its edges being found correctly.
+- Proved of its lines: a move keeps every line and point, and shifts them all by the same amount, to within a billionth of a unit. A lowering is such a move, with no shift sideways. Neither takes the drawing off the sheet, though for a drag that depends on its edges being found correctly.
 - Proved: leaving out what's sunk keeps every point that's above the water and none that's below. If nothing is sunk, it changes nothing.
-- Only tested: finding the drawing's edges, that rounding stays too small to see, that the shift follows the pointer, and that a sunk line makes the ice that the pen would have made of it.
-- Not proved of its ice, which is worked out afresh after each move. Today even a sideways move can change it (REVIEWS.md).
+- Only tested: finding the drawing's edges, that rounding doesn't build up over many moves, that the shift follows the pointer, and that a sunk line makes the ice that the pen would have made of it.
+
+**Moving a drawing sideways moves its ice with it, and changes none of it.**
+- Proved, for any drawing on the sheet, sunk or not: after a sideways move its ice is made from exactly the outline that it had, put that much further along.
+- Only tested: that a hill in the air is filled under the same slope however high it's lifted. A move up or down can change other ice, since the sea then cuts or holds the lines differently.
 
 **The eraser takes only what's under it, scraps aside, and moves nothing that's left.**
 - Proved: a line that it doesn't reach is still there exactly. So is each segment that it doesn't reach, unless that's left on a scrap. Every point that's left is a corner of an earlier line, or lies between two of its neighboring corners.
@@ -137,7 +140,7 @@ The proofs are about calls that return, and go by the computer's own rounded ari
 - The pen ignores what's drawn under the water. A space that's closed in by lines and the sea is ice, even between an animal's legs.
 - Strokes hold each other up wherever they touch, cross or come within a fingertip. A gap at the end of a stroke is always closed, and one along its side is closed if something needs holding up.
 - A stroke that stands alone has its ends dropped to the sea, and a loop in the sky gets a stalk. These props stop at the first standing line beneath them, and go away once another stroke does their job. A lone hill is still filled over whatever is under it. The limit is that one that's drawn half over an eave fills the sky beneath that eave too, since a tip has no holes.
-- **Where joined strokes reach the sea nowhere, the one that comes lowest is propped as if it stood alone,** and holds up the rest. The limit is that the lowest may not be the one that was meant: a hill drawn as two slopes is filled under only one, and a stick person in the air gets ice under one leg.
+- **Where joined strokes reach the sea nowhere, the one that comes lowest is propped as if it stood alone,** and holds up the rest. The limit is that the lowest may not be the one that was meant: a hill drawn as two slopes is filled under only one, even if their feet are level, and a stick person in the air gets ice under one leg.
 - Where just one of them reaches the sea, and its other end hangs back down, it's a hill and stays filled. If that end is its top, it's a leg or a post, and gets nothing.
 - **A stroke or a prop that meets a hill only within a fingertip of the water holds none of it up,** so a hill with grass at its foot stays filled. One that stands in the sea and meets the hill any higher is taken for a leg, and the hill's props go. The limit is that a flagpole does the same, and so does grass whose tip comes within a fingertip of the slope up there. A slope that never hangs back down is still a post once grass meets it.
 - Props hold up a smaller drawing that has an end or a loop stuck into their ice, such as a leaf on a stalk. They don't hold a larger one, or a stroke that they only pass through, so a hill under a sun is still filled.

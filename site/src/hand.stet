@@ -113,9 +113,11 @@ pub fn lose_keys() {
 pub fn end_gesture() {
   match @gesture {
     :drawing(stroke) => session.add_stroke(stroke)
-    :moving(_, shift) => session.change_lines(shifted(session.scene.sketch.lines, shift))
+    :moving(_, shift) if shift != point(0.0, 0.0) => {
+      session.change_lines(shifted(session.scene.sketch.lines, shift))
+    }
     :rubbing(lines) => session.change_lines(lines)
-    :idle | :holding(_) | :melting(_) => {}
+    :idle | :moving(_, _) | :holding(_) | :melting(_) => {}
   }
 
   session.end_sweep()

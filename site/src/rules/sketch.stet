@@ -1,10 +1,14 @@
 // Turns a child's strokes, which seldom meet up or reach the water, into one tip.
+import ./grain {
+  all_slid, edge_goes_along, edge_is_same_in_any_order, from_left_edge, grains_in, left_edge, slid,
+}
 import ./line { Line, dry_parts, length_of, simplified }
 import ./order { has_one_fixed_order, in_fixed_order }
-import ./plane { Point }
+import ./plane { Point, point }
 import ./props { propped_up }
 import ./shape { covers }
 import ./skyline { skyline }
+import ./sliding { shifted }
 import ./tip { Tip }
 
 // A shorter stroke is a dot, which can be an eye on the ice but can't stand by itself.
@@ -153,18 +157,71 @@ fn is_on(ice: Tip?, line: [Point]) -> Bool {
   line.any(spot => covers(rings, spot))
 }
 
+// The ice is worked out with the drawing's left edge at 0, and is then put back. So not even a tie,
+// or rounding, can go by where the drawing is.
+fn tip_around(drawn: [Line]) -> Tip? {
+  tip_at(left_edge(drawn), outline_of(shown_from_edge(drawn)))
+}
+
+fn tip_at(across: Int, outline: Line) -> Tip? { Tip.of(outline.map(spot => slid(spot, across, 0))) }
+
+// The cuts at the water are brought to whole grains too, as the pen's are.
+fn shown_from_edge(drawn: [Line]) -> List<Line> {
+  all_slid(above_water(from_left_edge(drawn)), 0, 0)
+}
+
 // The lines are sorted, so that not even a tie can go by which was drawn first. Dots aren't, since
 // one may have been put on the edge of another.
-fn tip_around(drawn: [Line]) -> Tip? {
-  dry = above_water(drawn)
-  Tip.of(skyline(propped_up(in_fixed_order(without_dots(dry)), dots_of(dry))))
+fn outline_of(dry: [Line]) -> Line {
+  skyline(propped_up(in_fixed_order(without_dots(dry)), dots_of(dry)))
+}
+
+// After a sideways move the ice has exactly the outline that it had, just that much further along.
+pub proof fn ice_goes_along(drawn: [Line], across: F64) {
+  require not drawn.is_empty() and drawn.all(line => could_be_drawn(line))
+  require across.abs() <= 4096.0
+  claim if shifted(drawn, point(across, 0.0)) returns moved
+      and tip_around(moved) returns tip
+      and shown_from_edge(drawn) returns shown {
+    identical(tip, tip_at(left_edge(drawn) + grains_in(across), outline_of(shown)))
+  }
+
+  proof edge_goes_along(drawn, grains_in(across))
 }
 
 // Dots aside, the same lines make the same ice, in whatever order they were drawn.
 pub proof fn order_makes_no_difference(drawn: [Line], redrawn: [Line]) {
   require is_permutation(drawn, redrawn)
-  require identical(dots_of(above_water(drawn)), dots_of(above_water(redrawn)))
+  require identical(dots_of(shown_from_edge(drawn)), dots_of(shown_from_edge(redrawn)))
   claim identical(tip_around(drawn), tip_around(redrawn))
+
+  proof edge_is_same_in_any_order(drawn, redrawn)
+
+  spec left = left_edge(drawn)
+  proof slides_in_any_order(drawn, redrawn, -left)
+  proof shows_in_any_order(all_slid(drawn, -left, 0), all_slid(redrawn, -left, 0))
+  proof slides_in_any_order(
+    above_water(all_slid(drawn, -left, 0)),
+    above_water(all_slid(redrawn, -left, 0)),
+    0,
+  )
+  proof has_one_fixed_order(
+    without_dots(shown_from_edge(drawn)),
+    without_dots(shown_from_edge(redrawn)),
+  )
+}
+
+proof fn slides_in_any_order(drawn: [Line], redrawn: [Line], across: Int) {
+  require is_permutation(drawn, redrawn)
+  require all_slid(drawn, across, 0) returns _ and all_slid(redrawn, across, 0) returns _
+  claim is_permutation(all_slid(drawn, across, 0), all_slid(redrawn, across, 0))
+
+  permutation_map(drawn, redrawn, line => line.map(spot => slid(spot, across, 0)))
+}
+
+proof fn shows_in_any_order(drawn: [Line], redrawn: [Line]) {
+  require is_permutation(drawn, redrawn)
+  claim is_permutation(above_water(drawn), above_water(redrawn))
 
   prove every part: Line {
     above_water(drawn).count_of(part) == above_water(redrawn).count_of(part)
@@ -175,9 +232,6 @@ pub proof fn order_makes_no_difference(drawn: [Line], redrawn: [Line]) {
     // A sum over the lines is the same in any order.
     permutation_sum(drawn, redrawn, line => parts_showing(line).count_of(part))
   }
-
-  prove is_permutation(above_water(drawn), above_water(redrawn))
-  proof has_one_fixed_order(without_dots(above_water(drawn)), without_dots(above_water(redrawn)))
 }
 
 proof fn counts_line_by_line(lines: [Line], part: Line) {

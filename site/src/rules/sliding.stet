@@ -1,4 +1,5 @@
 // Moves a whole drawing, without changing its shape.
+import ./grain { all_slid, grains_in, is_near_sheet, slid }
 import ./line { Line }
 import ./plane { Bounds, Point, point }
 import ./sketch { edge_of_sheet, rounding }
@@ -7,10 +8,22 @@ pub fn shifted(lines: [Line], shift: Point) -> List<Line> {
   // No line or point is lost or added, and every point goes the same way.
   claim result.size == lines.size
   claim every i, line in lines {
-    result[i].size == line.size and every j, spot in line { identical(result[i][j], spot + shift) }
+    result[i].size == line.size and every j, spot in line {
+      identical(result[i][j], slid(spot, grains_in(shift.x), grains_in(shift.y)))
+    }
   }
 
-  lines.map(line => line.map(spot => spot + shift))
+  // That's the way that was asked for, to well within a millionth of a pixel.
+  claim every i, line in lines {
+    every j, spot in line {
+      if is_near_sheet(spot) and is_near_sheet(shift) {
+        (result[i][j].x - (spot.x + shift.x)).abs() <= 1e-9
+          and (result[i][j].y - (spot.y + shift.y)).abs() <= 1e-9
+      }
+    }
+  }
+
+  all_slid(lines, grains_in(shift.x), grains_in(shift.y))
 }
 
 // As much of a shift as the sheet has room for. A drawing that meets an edge slides along it.
