@@ -47,14 +47,6 @@ pub proof fn edge_is_same_in_any_order(lines: [Line], shuffled: [Line]) {
   require is_permutation(lines, shuffled)
   require left_edge(lines) returns _ and left_edge(shuffled) returns _
   claim left_edge(lines) == left_edge(shuffled)
-
-  prove every line in lines {
-    any other in shuffled { identical(line, other) }
-  }
-
-  prove every line in shuffled {
-    any other in lines { identical(line, other) }
-  }
 }
 
 proof fn is_counted_exactly(length: F64, added: Int) {

@@ -195,10 +195,10 @@ pub proof fn order_makes_no_difference(drawn: [Line], redrawn: [Line]) {
   require identical(dots_of(shown_from_edge(drawn)), dots_of(shown_from_edge(redrawn)))
   claim identical(tip_around(drawn), tip_around(redrawn))
 
+  // Each step on the way to the ice gives the same lines, in some order, until they're sorted.
   proof edge_is_same_in_any_order(drawn, redrawn)
 
   spec left = left_edge(drawn)
-  proof slides_in_any_order(drawn, redrawn, -left)
   proof shows_in_any_order(all_slid(drawn, -left, 0), all_slid(redrawn, -left, 0))
   proof slides_in_any_order(
     above_water(all_slid(drawn, -left, 0)),
@@ -215,8 +215,6 @@ proof fn slides_in_any_order(drawn: [Line], redrawn: [Line], across: Int) {
   require is_permutation(drawn, redrawn)
   require all_slid(drawn, across, 0) returns _ and all_slid(redrawn, across, 0) returns _
   claim is_permutation(all_slid(drawn, across, 0), all_slid(redrawn, across, 0))
-
-  permutation_map(drawn, redrawn, line => line.map(spot => slid(spot, across, 0)))
 }
 
 proof fn shows_in_any_order(drawn: [Line], redrawn: [Line]) {
