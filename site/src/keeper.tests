@@ -207,6 +207,44 @@ test "a launch gives way to a later change in another tab, even one to the very 
   expect caption(second).starts_with("Add more lines")
 }
 
+fn draw_hut_in_another_tab() {
+  other = open_page()
+  other.click("New drawing")
+  wait(3s)
+  draw_hut(other)
+  other.close()
+}
+
+test "a lowering or a turn that ends in an old tab leaves a newer drawing kept" {
+  set_time_limit(3m)
+  tab = open_afloat("Flamingo")
+  wait(5s)
+  tab.click(each("Lower it", "Stand it up"))
+  wait(200ms)
+  tab.hide()
+  draw_hut_in_another_tab()
+  tab.show()
+  expect becomes_true(8s, () => tab.is_visible(css(".gauges")) and gauge(tab, "Tilt") == "0°")
+  wait(8s)
+  tab.close()
+  expect shows_hut(open_page())
+}
+
+test "a lowering takes the place of a drawing from before it was asked for" {
+  set_time_limit(3m)
+  tab = open_afloat("Flamingo")
+  wait(5s)
+  draw_hut_in_another_tab()
+  tab.click("Lower it")
+  wait(200ms)
+  tab.hide()
+  wait(4s)
+  tab.show()
+  wait(8s)
+  tab.close()
+  expect caption(open_page()).starts_with("It floats with part of your drawing under water")
+}
+
 test "if what was kept is damaged, the page opens empty, with its stages" {
   set_time_limit(3m)
   tab = open_afloat("Whale")
