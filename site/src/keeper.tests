@@ -245,6 +245,75 @@ test "a lowering takes the place of a drawing from before it was asked for" {
   expect caption(open_page()).starts_with("It floats with part of your drawing under water")
 }
 
+// What's done in a second tab, while the first is left in the middle of a change. A slow change
+// there may finish before the first tab's, or after it.
+type Meanwhile = push | draw | draw_and_clear | change_slowly(finishes_first: Bool)
+
+// The first words of the caption tell all the work in these tests apart.
+fn kind_of_work(tab: BrowserTab) -> Text { caption(tab).first_bytes(8) }
+
+fn let_finish(tab: BrowserTab) {
+  tab.show()
+  wait(5s)
+  tab.hide()
+}
+
+fn expect_last_change_kept(keys: [Str], meanwhile: Meanwhile) {
+  first = open_small_page()
+  first.click("Flamingo")
+  find_the_rest(first)
+  let_finish(first)
+  second = open_small_page()
+  second.hide()
+
+  // An empty page is what's kept, so a drawing that's cleared again leaves it just as it was.
+  first.store(:local, key, none)
+  first.show()
+  for each_key in keys { first.press(each_key) }
+  first.hide()
+  second.show()
+  match meanwhile {
+    :push => drag_along(second, [(240.0, 200.0)])
+    :draw | :draw_and_clear => {
+      second.press("n")
+      second.click("Whale")
+      if meanwhile == :draw_and_clear { second.press("n") }
+    }
+    :change_slowly(finishes_first) => {
+      second.press(if keys[0] == "l" { "u" } else { "l" })
+      if finishes_first { let_finish(second) }
+    }
+  }
+
+  second.hide()
+  for tab in [first, second] { let_finish(tab) }
+  expect kind_of_work(first) != kind_of_work(second) or meanwhile == :push
+  expect kind_of_work(open_small_page())
+    == kind_of_work(if meanwhile == :push { first } else { second })
+}
+
+test "the next visit gets the change that was asked for last, whichever finishes last" {
+  set_time_limit(3m)
+  expect_last_change_kept(
+    [each("l", "u")],
+    each(
+      Meanwhile.push,
+      Meanwhile.draw,
+      Meanwhile.draw_and_clear,
+      Meanwhile.change_slowly(true),
+      Meanwhile.change_slowly(false),
+    ),
+  )
+}
+
+test "so it does when Redo has come back to a change that was half done" {
+  set_time_limit(3m)
+  expect_last_change_kept(
+    [each("l", "u"), "ctrl+z", "ctrl+shift+z"],
+    each(Meanwhile.push, Meanwhile.draw),
+  )
+}
+
 test "if what was kept is damaged, the page opens empty, with its stages" {
   set_time_limit(3m)
   tab = open_afloat("Whale")
