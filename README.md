@@ -60,6 +60,7 @@ When the page is opened again in the same browser, it shows the work as it was a
 - Undo starts with nothing to take back. New drawing clears the page for the next visit too.
 - The work in hand isn't a stage. It's not on the shelf, and takes no number.
 - Two tabs never change what the other shows, and the next visit gets the work that was changed last. Opening or closing a tab isn't a change, and nor is a berg's launch, a push, its bobbing or its coming to rest. Nor is a command that leaves the work alone, such as Save stage.
+- A lowering or a turn counts as a change from when it's asked for, or when Undo or Redo comes back to it. It's kept when it finishes, unless another tab has made or begun a change since. Then that newer work stays kept, until the next change here. The limit is that if the other tab is closed halfway through its own lowering or turn, neither is kept.
 - If what was kept is damaged, the page opens empty, with its stages.
 - If the device has no room, the page goes on working, and says once that the work can't be kept. Each change is another try, and until one succeeds the next visit gets what was last kept. New drawing needs no room.
 
@@ -128,8 +129,8 @@ The proofs are about calls that return, and go by the computer's own rounded ari
 - Only tested: that real work passes that check, and that damage is caught, by that check or by a checksum. So is when the work is kept, which is after each change and each rest but never in mid-sweep, and that the page opens with it.
 
 **Keeping the work in hand never changes or removes a saved stage.**
-- Proved: it writes to one place of its own, and never to a file, which is how stages are stored. When it only updates work that it has already kept, it first checks that no other change has been kept since. These go by Stet's experimental model of a page.
-- Only tested: that stages are still there afterward, that changes are told apart, that tabs leave each other alone, and the notice that there's no room. So is that a rest, or the launch after a search, counts as such an update. The end of a lowering or a turn is a new change, and replaces any other tab's work.
+- Proved: it writes to two places of its own, and never to a file, which is how stages are stored. When it only updates work that it has already kept, it first checks that no other change has been kept since. Before it keeps the end of a lowering or a turn, it checks that the device's note of the latest change is as it was at the start. These go by Stet's experimental model of a page.
+- Only tested: that stages are still there afterward, that changes are told apart, that tabs leave each other alone, and the notice that there's no room. So is that a rest, or the launch after a search, counts as such an update, that every change alters that note, and so that the next visit gets the work that was changed last, in whichever tab.
 
 ## What was decided
 

@@ -226,8 +226,14 @@ test "a lowering or a turn that ends in an old tab leaves a newer drawing kept" 
   tab.show()
   expect becomes_true(8s, () => tab.is_visible(css(".gauges")) and gauge(tab, "Tilt") == "0°")
   wait(8s)
+  next_visit = open_page()
+  expect shows_hut(next_visit)
+
+  // The next change here takes it back.
+  tab.click("Change the drawing")
   tab.close()
-  expect shows_hut(open_page())
+  reopen(next_visit)
+  expect caption(next_visit).starts_with("Add more lines") and not shows_hut(next_visit)
 }
 
 test "a lowering takes the place of a drawing from before it was asked for" {
@@ -254,7 +260,7 @@ fn kind_of_work(tab: BrowserTab) -> Text { caption(tab).first_bytes(8) }
 
 fn let_finish(tab: BrowserTab) {
   tab.show()
-  wait(5s)
+  wait(3.5s)
   tab.hide()
 }
 
@@ -262,13 +268,12 @@ fn expect_last_change_kept(keys: [Str], meanwhile: Meanwhile) {
   first = open_small_page()
   first.click("Flamingo")
   find_the_rest(first)
-  let_finish(first)
   second = open_small_page()
+  expect becomes_true(5s, () => [first, second].all(tab => tab.is_enabled("Stand it up")))
   second.hide()
 
   // An empty page is what's kept, so a drawing that's cleared again leaves it just as it was.
   first.store(:local, key, none)
-  first.show()
   for each_key in keys { first.press(each_key) }
   first.hide()
   second.show()
@@ -312,6 +317,21 @@ test "so it does when Redo has come back to a change that was half done" {
     [each("l", "u"), "ctrl+z", "ctrl+shift+z"],
     each(Meanwhile.push, Meanwhile.draw),
   )
+}
+
+test "a lowering that was asked for with no room still gives way to a later change, and only to that" {
+  set_time_limit(3m)
+  is_overtaken = each(false, true)
+  tab = open_small_page()
+  tab.click("Flamingo")
+  find_the_rest(tab)
+  tab.set_storage_full(true)
+  tab.press("l")
+  tab.hide()
+  tab.set_storage_full(false)
+  if is_overtaken { open_small_page().press("d") }
+  let_finish(tab)
+  expect caption(open_small_page()).starts_with(if is_overtaken { "Add more" } else { "It floats" })
 }
 
 test "if what was kept is damaged, the page opens empty, with its stages" {

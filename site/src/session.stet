@@ -57,6 +57,7 @@ pub fn lower() -> Bool {
 
   @history.record(@scene)
   put_on_show(next)
+  keeper.begin_change()
   true
 }
 
@@ -64,6 +65,7 @@ pub fn lower() -> Bool {
 pub fn stand_up() {
   @history.record(@scene)
   @scene.stand_up()
+  keeper.begin_change()
 }
 
 // Returns the spot of the ice that was pushed, unless the push missed.
@@ -97,9 +99,9 @@ pub fn end_sweep() {
 
 pub fn advance(seconds: F64, grip: Grip?) {
   @debris.advance(seconds)
-  was_changing = @scene.is_lowering() or @scene.is_turning()
+  was_changing = @scene.is_changing()
   if not @scene.advance(seconds, grip) or @is_mid_sweep { return }
-  if was_changing { keeper.keep_change(@scene) } else { keeper.catch_up(@scene) }
+  if was_changing { keeper.finish_change(@scene) } else { keeper.catch_up(@scene) }
 }
 
 pub fn step_back() {
@@ -120,6 +122,9 @@ fn change_to(take next: Scene) {
 fn show(take next: Scene) {
   put_on_show(next)
   keeper.keep_change(@scene)
+
+  // Undo or Redo can come back to the middle of a lowering or a turn.
+  if @scene.is_changing() { keeper.begin_change() }
 }
 
 fn put_on_show(take next: Scene) {

@@ -78,6 +78,8 @@ pub fn Scene.is_lowering(self) -> Bool {
 pub fn Scene.can_stand_up(self) -> Bool { @phase is :afloat(berg) and berg.can_stand_up() }
 pub fn Scene.is_turning(self) -> Bool { @phase is :afloat(berg) and berg.turn is not none }
 
+pub fn Scene.is_changing(self) -> Bool { @is_lowering() or @is_turning() }
+
 pub fn Scene.stand_up(edit self) {
   claim identical(@sketch, old @sketch) and keeps_berg(old self, self)
 
