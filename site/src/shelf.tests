@@ -1,6 +1,6 @@
 // The saved stages, in windows of each size.
-import test_tabs { BoundingBox, BrowserTab, css, role, wait }
-import ./visitor { drag_along, open_afloat, stages }
+import test_tabs { BoundingBox, BrowserTab, css, open_blank_tab, wait }
+import ./visitor { drag_along, find_the_rest, open_afloat, stages }
 
 with test_tabs
 
@@ -22,11 +22,12 @@ fn is_inside(box: BoundingBox, room: BoundingBox) -> Bool {
     and box.y + box.height <= room.y + room.height + 0.5
 }
 
-// Hovering over something scrolls to it, and fails if it's covered.
-fn expect_all_in_reach(tab: BrowserTab, width: Int, height: Int) {
+// Hovering over something scrolls to it, and fails if it's covered. It's slow, so a test of many
+// windows looks at just the stage that's furthest along the shelf.
+fn expect_in_reach(tab: BrowserTab, width: Int, height: Int, first_place: Int = 3) {
   tab.resize(width, height)
   whole_window = BoundingBox { x: 0.0, y: 0.0, width: F64(width), height: F64(height) }
-  for place in 1..=3 {
+  for place in first_place..=3 {
     card = ".shelf li:nth-child({place})"
     scroll_to(tab, css(card))
     box = tab.bounding_box(css(card))
@@ -37,10 +38,11 @@ fn expect_all_in_reach(tab: BrowserTab, width: Int, height: Int) {
     for action in ["Open", "Download", "Remove"] { tab.hover("{action} stage {4 - place}") }
   }
 
-  for label in ["Undo", "New drawing", "Push", "Save stage", "Pen", "Flamingo", "Find the rest"] {
-    if tab.count(role(:button, label)) > 0 { tab.hover(label) }
-  }
-
+  // The page may have to be scrolled down to the toolbar.
+  toolbar = tab.bounding_box(css(".toolbar"))
+  expect tab.bounding_boxes(css(".toolbar button")).all(button => is_inside(button, toolbar))
+  expect not toolbar.overlaps(tab.bounding_box(css(".shelf")))
+  tab.hover(css(".toolbar .primary"))
   expect not tab.overflows_horizontally(css("html"))
 }
 
@@ -58,11 +60,32 @@ test "on a small phone on its side, each stage can be seen and pressed" {
   tab = open_afloat("Castle")
   save_three_stages(tab)
   phones = [(568, 320), (667, 331), (640, 360), (740, 360)]
-  for (width, height) in phones { expect_all_in_reach(tab, width, height) }
+  for (width, height) in phones { expect_in_reach(tab, width, height, first_place: 1) }
   tab.click("New drawing")
-  for (width, height) in phones { expect_all_in_reach(tab, width, height) }
+  for (width, height) in phones { expect_in_reach(tab, width, height, first_place: 1) }
   tab.click("Download stage 2")
   tab.click("Remove stage 3")
   tab.click("Open stage 1")
   expect tab.downloads().size == 1 and stages(tab).size == 2 and tab.is_visible(css(".gauges"))
+}
+
+// The sizes are on each side of every place where style.css changes the layout.
+test "so it can in any window from 568 by 320 or 320 by 568, with a mouse or a finger" {
+  set_time_limit(5m)
+  tab = open_blank_tab()
+  if each(false, true) { tab.add_touch_screen() }
+  tab.visit("/")
+  tab.set_frame_rate(5)
+  tab.click("Flamingo")
+  find_the_rest(tab)
+  save_three_stages(tab)
+  tab.set_frame_rate(1)
+  for _ in 0..2 {
+    for width in [568, 779, 780, 1000] {
+      for height in [320, 419, 420, 560] { expect_in_reach(tab, width, height) }
+    }
+
+    for width in [320, 360, 460, 780] { expect_in_reach(tab, width, max(width, 568)) }
+    tab.press("n")
+  }
 }
