@@ -150,6 +150,7 @@ The proofs are about calls that return, and go by the computer's own rounded ari
 - A shortcut acts once for each press, however long it's held. Undo, Redo and the arrow keys repeat.
 - The keys for Pen, Move, Rub out and Lower it are I, V, R and L, since P and M were taken. In a low window the three tools show only their icons.
 - Stand it up shows only its icon in a window under 1,000 pixels wide. Where Lower it would then need a row of its own, it and Push and Melt show only their words.
+- Every stage can be reached, if need be by scrolling the shelf, in any window from 568 by 320 or 320 by 568. On a small phone that's on its side, the shelf stands beside the sea.
 - A dot is taken only on ice, and holds no line up. If the ice goes from under it, it gets a stalk.
 - A saved stage opens with the ice that it was saved with. Changing its drawing, or trying another underside, works the ice out again from its strokes.
 - A berg isn't saved again if a stage already has its ice and its stripes, and lies within 2° of it.

@@ -31,7 +31,7 @@ body {
 
 .app {
   display: grid;
-  grid-template: "seascape" minmax(220px, 1fr) "shelf" auto "toolbar" auto / minmax(0, 1fr);
+  grid-template: "seascape" minmax(220px, 1fr) "shelf" max-content "toolbar" auto / minmax(0, 1fr);
   height: 100dvh;
   background: var(--deep);
   color: var(--frost);
@@ -330,8 +330,10 @@ body {
       font-size: 1.1rem;
     }
   }
+}
 
-  /* The postcards lie on their sides, to leave more height for the sea. */
+/* The postcards lie on their sides, to leave more height for the sea. */
+@media (width < 780px) and (height >= 420px), (orientation: portrait) {
   .shelf {
     li {
       grid-template-columns: 76px auto auto auto;
@@ -380,10 +382,31 @@ body {
   }
 }
 
+/* A small phone on its side has no height for a row of postcards, so they stand beside the sea. */
+@media (width < 780px) and (height < 420px) and (orientation: landscape) {
+  .app {
+    grid-template: "seascape shelf" minmax(220px, 1fr) "toolbar toolbar" auto / minmax(0, 1fr) auto;
+  }
+
+  .shelf {
+    flex-direction: column;
+    padding: 8px;
+  }
+
+  .app:has(.shelf) .toasts {
+    --toasts-inset: 96px 188px auto auto;
+  }
+}
+
 @media (width < 360px) {
   .toolbar {
     button {
       padding-inline: 8px;
+    }
+
+    /* On a touch screen the look makes these wider than the row has room for. */
+    button.icon {
+      width: 40px;
     }
 
     .primary svg {
