@@ -2,6 +2,7 @@
 import ./line { Line }
 import ./plane { Bounds, Point, point }
 import ./sketch { edge_of_sheet }
+import ./stroke { near_miss }
 
 // These are in pixels, and follow style.css. The heading covers the top of the canvas. On a wide
 // screen the gauges and the album cover its sides, and otherwise the gauges cover its bottom.
@@ -21,6 +22,11 @@ pub fn Camera.to_world(self, pixel: Point) -> Point { (pixel - @origin) / @zoom 
 // Mostly sky, with just enough sea to show that there's a secret in it. It never shows sky that's
 // off the sheet, where the pen can't go.
 pub fn Camera.for_drawing(screen: Point) -> Camera {
+  // On any canvas, a near miss takes in 10 pixels, and the 0.4 that smoothing may add to a gap.
+  claim if 1.0 <= screen.x <= 1e6 and 1.0 <= screen.y <= 1e6 {
+    result.zoom * (near_miss - 0.4) >= 10.0
+  }
+
   horizon = screen.y * 0.75
   zoom = min(screen.x / 560.0, max(horizon - heading_height, 60.0) / 400.0)
   least_zoom = max(screen.x / 2.0, horizon) / edge_of_sheet

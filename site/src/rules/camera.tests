@@ -1,4 +1,5 @@
 import ./helpers { path }
+import ./shape { covers }
 import ./sketch { Sketch }
 
 test "what's framed is on the screen, below the heading" (
@@ -65,6 +66,24 @@ test "a first stroke stays where it's drawn, even in the corners of any window" 
   sketch.add_stroke(stroke)
   expect sketch.lines[0].size == 2
   for i, spot in sketch.lines[0] { expect (spot - stroke[i]).length() < 1e-6 }
+}
+
+test "on any canvas, a gap of up to ten pixels at the end of a stroke is closed" (
+  size: (u8, u8),
+  narrower_by: u8,
+  is_to_side: Bool,
+) {
+  camera = Camera.for_sketch([], screen_of(size.0, size.1))
+  gap = 10.0 - F64(narrower_by % 20) / 2.0
+
+  // The roof stops short of the other wall's top, or of its side. These are pixels from the origin.
+  roof = path([(-50.0, 0.0), (-50.0, -80.0), (50.0 - gap, -80.0)])
+  wall = path([(50.0, 0.0), (50.0, if is_to_side { -140.0 } else { -80.0 })])
+  sketch = Sketch.of([roof, wall].map(line => line.map(pixel => pixel / camera.zoom)))
+  tip = sketch.tip else panic("it's above the water")
+  for across in [-30.0, 0.0, 50.0 - gap / 2.0] {
+    expect covers([tip.points], point(across, -40.0) / camera.zoom)
+  }
 }
 
 test "a camera that hurries shows a subject that has swung round, and only moves if it must" (
