@@ -78,6 +78,10 @@ The proofs are about calls that return, and go by the computer's own rounded ari
 - Proved of two steps on the way: smoothing a stroke adds no point and strays from none by more than its tolerance, and cutting it at the water loses no point above it.
 - Only tested: what counts as a dot or as on the ice, which strokes hold each other up, that nothing is added under those, that what meets a hill only at its foot takes none of its ice, and where the props go. So is that the ice covers the path of the pen, and every line from end to end, as far as it's above the water.
 
+**A gap of up to 10 pixels at the end of a stroke is closed, unless the camera has pulled back.**
+- Proved: on any canvas, the usual view for drawing shows a fingertip as 10 pixels or more.
+- Only tested: that a gap of a fingertip is closed, and that the page uses that view.
+
 **Moving or lowering a drawing never changes its shape or loses any of it.**
 - Proved of its lines: a move keeps every line and point, and shifts them all by the same amount, to within a billionth of a unit. A lowering is such a move, with no shift sideways. Neither takes the drawing off the sheet, though for a drag that depends on its edges being found correctly.
 - Proved: leaving out what's sunk keeps every point that's above the water and none that's below. If nothing is sunk, it changes nothing.
@@ -140,6 +144,7 @@ The proofs are about calls that return, and go by the computer's own rounded ari
 - If every shape is rejected but would only lean, the search goes on to deep, narrow keels, and shows one of those tipping over. So the berg that falls isn't always the nearest miss.
 - The pen ignores what's drawn under the water. A space that's closed in by lines and the sea is ice, even between an animal's legs.
 - Strokes hold each other up wherever they touch, cross or come within a fingertip. A gap at the end of a stroke is always closed, and one along its side is closed if something needs holding up.
+- **A fingertip is 22 units of the drawing, and the camera shows that as at least 10 pixels in any window.** So turning the phone changes no ice, and in a low window a tall drawing reaches up behind the heading. The limit is that a fingertip shrinks with the picture once the camera has pulled back, and for a second while it glides in again. It pulls back for a drawing that doesn't all show, which in the lowest window is one over 357 units tall, about the flamingo's height.
 - A stroke that stands alone has its ends dropped to the sea, and a loop in the sky gets a stalk. These props stop at the first standing line beneath them, and go away once another stroke does their job. A lone hill is still filled over whatever is under it. The limit is that one that's drawn half over an eave fills the sky beneath that eave too, since a tip has no holes.
 - **Where joined strokes reach the sea nowhere, the one that comes lowest is propped as if it stood alone,** and holds up the rest. The limit is that the lowest may not be the one that was meant: a hill drawn as two slopes is filled under only one, even if their feet are level, and a stick person in the air gets ice under one leg.
 - Where just one of them reaches the sea, and its other end hangs back down, it's a hill and stays filled. If that end is its top, it's a leg or a post, and gets nothing.

@@ -398,6 +398,29 @@ body {
   }
 }
 
+/* In so low a window a drawing reaches up behind the heading, which shrinks and stands out. */
+@media (height < 420px) {
+  .seascape {
+    > header {
+      top: 4px;
+      text-shadow: 0 0 2px #171d4d, 0 0 4px #171d4d;
+
+      button {
+        margin-block: -8px;
+      }
+    }
+
+    h1 {
+      font-size: 1.1rem;
+    }
+  }
+
+  .caption {
+    margin: 0;
+    font-size: 0.85rem;
+  }
+}
+
 @media (width < 360px) {
   .toolbar {
     button {

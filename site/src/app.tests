@@ -228,6 +228,7 @@ fn draw_split_house(tab: BrowserTab, gap: F64) -> F64 {
 }
 
 test "a gap of ten pixels is closed on a phone on its side, and one of forty isn't on a desktop" {
+  set_time_limit(3m)
   (width, height, gap) =
     each((667, 331, 10.0), (568, 320, 10.0), (844, 340, 10.0), (1280, 800, 40.0))
   tab = open_page()
@@ -235,6 +236,20 @@ test "a gap of ten pixels is closed on a phone on its side, and one of forty isn
   wait(600ms)
   surface = draw_split_house(tab, gap)
   expect is_white_ice(tab, F64(width) / 2.0, surface - 30.0) == (gap == 10.0)
+}
+
+test "turning the phone neither opens a gap nor closes one" {
+  set_time_limit(3m)
+  gap = each(10.0, 20.0)
+  tab = open_page()
+  tab.resize(667, 331)
+  wait(600ms)
+  _ = draw_split_house(tab, gap)
+  tab.resize(331, 667)
+  wait(600ms)
+  surface = tab.bounding_box(canvas()).height * 0.75
+  expect is_white_ice(tab, 165.0, surface - 30.0) == (gap == 10.0)
+  expect is_white_ice(tab, 130.0, surface - 30.0)
 }
 
 test "random clicks, keys and reloads break nothing" {

@@ -13,6 +13,9 @@ const gauges_height = 48.0
 
 const closest_zoom = 3.0
 
+// Any further out than this, a finger couldn't be expected to land within a near miss.
+const zoom_for_fingers = 0.464
+
 // `origin` is the pixel where the world's origin is, and `zoom` is pixels for each of its units.
 pub data Camera { origin: Point, zoom: F64 }
 
@@ -28,8 +31,8 @@ pub fn Camera.for_drawing(screen: Point) -> Camera {
   }
 
   horizon = screen.y * 0.75
-  zoom = min(screen.x / 560.0, max(horizon - heading_height, 60.0) / 400.0)
-  least_zoom = max(screen.x / 2.0, horizon) / edge_of_sheet
+  zoom = min(screen.x / 560.0, (horizon - heading_height) / 400.0)
+  least_zoom = max(zoom_for_fingers, max(screen.x / 2.0, horizon) / edge_of_sheet)
   Camera { origin: point(screen.x / 2.0, horizon), zoom: max(zoom, least_zoom) }
 }
 
