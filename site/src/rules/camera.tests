@@ -86,6 +86,22 @@ test "on any canvas, a gap of up to ten pixels at the end of a stroke is closed"
   }
 }
 
+test "so is one to the stroke's own side, as when a flag is drawn with its pole" (
+  size: (u8, u8),
+  narrower_by: u8,
+  is_reversed: Bool,
+) {
+  camera = Camera.for_sketch([], screen_of(size.0, size.1))
+  gap = 10.0 - F64(narrower_by % 20) / 2.0
+  hut = path([(-30.0, 0.0), (-30.0, -60.0), (30.0, -60.0), (30.0, 0.0)])
+  var flag = path([(0.0, -60.0), (0.0, -300.0), (150.0, -250.0), (gap, -200.0)])
+  if is_reversed { flag.reverse() }
+  sketch = Sketch.of([hut, flag].map(line => line.map(pixel => pixel / camera.zoom)))
+  tip = sketch.tip else panic("it's above the water")
+  expect covers([tip.points], point(60.0, -250.0) / camera.zoom)
+  expect not covers([tip.points], point(60.0, -150.0) / camera.zoom)
+}
+
 test "a camera that hurries shows a subject that has swung round, and only moves if it must" (
   size: (u8, u8),
   length: u8,
