@@ -143,7 +143,7 @@ The proofs are about calls that return, and go by the computer's own rounded ari
 - A small tilt is up to 6°. The limit is that a tap on the far edge swings a berg further than that, and about one accepted berg in 800 doesn't come back.
 - If every shape is rejected but would only lean, the search goes on to deep, narrow keels, and shows one of those tipping over. So the berg that falls isn't always the nearest miss.
 - The pen ignores what's drawn under the water. A space that's closed in by lines and the sea is ice, even between an animal's legs.
-- Strokes hold each other up wherever they touch, cross or come within a fingertip. A gap at the end of a stroke is always closed, and one along its side is closed if something needs holding up.
+- Strokes hold each other up wherever they touch, cross or come within a fingertip. A gap at the end of a stroke is always closed, even to its own side, and one along its side is closed if something needs holding up.
 - **A fingertip is 22 units of the drawing, and the camera shows that as at least 10 pixels in any window.** So turning the phone changes no ice, and in a low window a tall drawing reaches up behind the heading. The limit is that a fingertip shrinks with the picture once the camera has pulled back, and for a second while it glides in again. It pulls back for a drawing that doesn't all show, which in the lowest window is one over 357 units tall, about the flamingo's height.
 - A stroke that stands alone has its ends dropped to the sea, and a loop in the sky gets a stalk. These props stop at the first standing line beneath them, and go away once another stroke does their job. A lone hill is still filled over whatever is under it. The limit is that one that's drawn half over an eave fills the sky beneath that eave too, since a tip has no holes.
 - **Where joined strokes reach the sea nowhere, the one that comes lowest is propped as if it stood alone,** and holds up the rest. The limit is that the lowest may not be the one that was meant: a hill drawn as two slopes is filled under only one, even if their feet are level, and a stick person in the air gets ice under one leg.

@@ -7,7 +7,7 @@ import ./skyline { pen_radius }
 pub const near_miss = 22.0
 
 // `ink` is the line as it was meant. It's closed if it's a loop, and an end that's nearly at the
-// sea goes down to it.
+// sea, or at the line's own side, goes on to it.
 pub type Stroke {
   pub readonly ends: [Point; 2],
   pub readonly lowest: Point,
@@ -21,7 +21,12 @@ pub fn Stroke.new(line: Line) -> Stroke {
   (start, end) = (line[0], line[line.size - 1])
   is_loop = distance(start, end) <= max(near_miss, length_of(line) / 10.0)
   var ink: List<Line> = [line]
-  if is_loop { ink.push([start, end]) }
+  if is_loop {
+    ink.push([start, end])
+  } else {
+    ink.append([line, line.reversed()].filter_map(bridge_to_own_side))
+  }
+
   for loose_end in [start, end] {
     if loose_end.y >= -near_miss { ink.push([loose_end, point(loose_end.x, 0.0)]) }
   }
@@ -33,11 +38,19 @@ pub fn Stroke.stands_on_sea(self) -> Bool { @bounds.high.y >= -pen_radius }
 
 // Closes the gap from each end to the nearest of these lines, if it's a near miss.
 pub fn Stroke.bridges_to(self, lines: [Line]) -> List<Line> {
-  @ends.filter_map(loose_end => {
-    nearest = try nearest_on(lines, loose_end)
-    bridge: Line = [loose_end, nearest]
-    if distance(loose_end, nearest) <= near_miss { bridge } else { none }
-  })
+  @ends.filter_map(loose_end => bridge_from(loose_end, lines))
+}
+
+// From a line's start to where it comes back, once it has been further away than a near miss.
+fn bridge_to_own_side(line: Line) -> Line? {
+  away = try line.find_where(spot => distance(spot, line[0]) > near_miss)
+  bridge_from(line[0], [line[away..].list()])
+}
+
+fn bridge_from(loose_end: Point, lines: [Line]) -> Line? {
+  nearest = try nearest_on(lines, loose_end)
+  bridge: Line = [loose_end, nearest]
+  if distance(loose_end, nearest) <= near_miss { bridge } else { none }
 }
 
 // The parts of a line that are a fingertip or more above the water.
