@@ -42,28 +42,26 @@ pub fn figures_of(strokes: [Stroke]) -> List<Figure> {
 
   // Near the water, or across a gap that's away from the ends, figures are only joined to hold one
   // of them up. Between two that are both standing, a bridge would just shut in the sky.
-  high_up = joined(singles, touch, meet_high_up)
-  joined(joined(high_up, touch, either_needs_holding), near_miss, either_needs_holding)
+  high_up = joined(singles, touch, :high_up)
+  joined(joined(high_up, touch, :to_hold_up), near_miss, :to_hold_up)
 }
 
-// Lines that part from each other near the water are closest just where their upper ink begins.
-fn meet_high_up(one: Figure, other: Figure) -> Bool {
-  bridge_between(one.upper_ink, other.upper_ink, touch) is some(bridge) and is_high_up(bridge)
-}
-
-fn either_needs_holding(one: Figure, other: Figure) -> Bool {
-  not (one.stands_on_sea() and other.stands_on_sea())
-}
+type Join = high_up | to_hold_up
 
 // Bridges the figures that come within `reach` of each other.
-fn joined(figures: [Figure], reach: F64, may_join: fn(Figure, Figure) -> Bool) -> List<Figure> {
+fn joined(figures: [Figure], reach: F64, join: Join) -> List<Figure> {
   var apart = List<Figure>()
   for figure in figures {
     var grown = figure
     for other in take replace(edit apart, []) {
-      if figure.bounds.grown(reach).meets(other.bounds)
-          and may_join(grown, other)
-          and bridge_between(figure.ink, other.ink, reach) is some(bridge) {
+      found = match join {
+        _ if not figure.bounds.grown(reach).meets(other.bounds) => none
+        :high_up => bridge_high_up(figure, other, reach)
+        :to_hold_up if grown.stands_on_sea() and other.stands_on_sea() => none
+        :to_hold_up => bridge_between(figure.ink, other.ink, reach)
+      }
+
+      if found is some(bridge) {
         Figure { strokes, ink, bounds, upper_ink } = take other
         grown.bounds = grown.bounds.joined(bounds)
         grown.strokes.append(strokes)
@@ -79,4 +77,10 @@ fn joined(figures: [Figure], reach: F64, may_join: fn(Figure, Figure) -> Bool) -
   }
 
   apart
+}
+
+// Lines that part from each other near the water are closest just where their upper ink begins.
+fn bridge_high_up(figure: Figure, other: Figure, reach: F64) -> Line? {
+  bridge = try bridge_between(figure.upper_ink, other.upper_ink, reach)
+  if is_high_up(bridge) { bridge } else { none }
 }
