@@ -2,7 +2,7 @@
 
 ## 2027-01-09, of 1df70cb
 
-Places are pixels in a window of 1280 by 800, unless another size is given.
+Places are pixels in a window of 1280 by 800, unless another size is given. Bugs 1 and 2 have since been fixed, and so has the first thing to decide.
 
 ### What was tried
 
@@ -38,7 +38,7 @@ No panic was seen, and no reload changed a berg's ice or lost a saved stage.
 
 ## 2027-01-09, second review, of 0637e82
 
-The code is as it was for the review above, whose findings weren't tried again. Places are as above.
+The code is as it was for the review above, whose findings weren't tried again. Places are as above. Bugs 1 and 2 have since been fixed.
 
 ### What was tried
 
