@@ -183,6 +183,25 @@ test "with a berg afloat, every button fits the smallest phone in two rows" {
   expect all_fit(tab, buttons, 320, 568) and tab.bounding_box(css(".toolbar")).height < 120.0
 }
 
+fn width_in_window(tab: BrowserTab, label: Str, width: Int, height: Int) -> F64 {
+  tab.resize(width, height)
+  tab.bounding_box(label).width
+}
+
+test "the drawing tools lose their words in a low window, and Stand it up in a narrow one" {
+  set_time_limit(3m)
+  tab = open_page()
+  for label in ["Pen", "Rub out"] {
+    expect width_in_window(tab, label, 900, 560) > 60.0
+    expect width_in_window(tab, label, 900, 559) == 44.0
+  }
+
+  tab.click("Castle")
+  find_the_rest(tab)
+  expect width_in_window(tab, "Stand it up", 1000, 800) > 100.0
+  expect width_in_window(tab, "Stand it up", 999, 800) == 44.0
+}
+
 test "on a phone the camera still glides to the search, though a row of buttons goes" {
   tab = open_page()
   tab.resize(360, 640)

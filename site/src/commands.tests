@@ -1,13 +1,30 @@
 import test_tabs { BrowserTab, role, wait }
 import ./visitor {
-  canvas, draw_hut, draw_roof, find_the_rest, is_white_ice, messages, open_afloat, open_page,
-  stages,
+  canvas, chosen_tool, draw_hut, draw_roof, find_the_rest, is_white_ice, messages, open_afloat,
+  open_page, reopen, stages,
 }
 
 with test_tabs
 
 fn has_forces_on(tab: BrowserTab) -> Bool {
   tab.attribute(role(:button, "Show the forces"), "aria-pressed") == "true"
+}
+
+test "the drawing tool outlasts a float, but no tool outlasts a reload, and nor do the forces" {
+  set_time_limit(3m)
+  tab = open_page()
+  for label in ["Castle", "Move"] { tab.click(label) }
+  find_the_rest(tab)
+  expect chosen_tool(tab) == "Push"
+  tab.click("Change the drawing")
+  expect chosen_tool(tab) == "Move"
+  find_the_rest(tab)
+  for label in ["Melt", "Show the forces"] { tab.click(label) }
+  expect has_forces_on(tab)
+  reopen(tab)
+  expect chosen_tool(tab) == "Push" and not has_forces_on(tab)
+  tab.click("Change the drawing")
+  expect chosen_tool(tab) == "Pen"
 }
 
 test "holding W turns the forces on, and they stay on" {

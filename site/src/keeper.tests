@@ -319,6 +319,24 @@ test "so it does when Redo has come back to a change that was half done" {
   )
 }
 
+test "if a second tab is closed halfway through a turn, the first tab's lowering isn't kept either" {
+  set_time_limit(3m)
+  first = open_afloat("Flamingo")
+  wait(7s)
+  second = open_page()
+  first.click("Lower it")
+  wait(200ms)
+  first.hide()
+  second.click("Stand it up")
+  wait(200ms)
+  second.close()
+  first.show()
+  wait(8s)
+  expect caption(first).starts_with("It floats with part of your drawing under water")
+  first.close()
+  expect caption(open_page()).starts_with("No shape we tried")
+}
+
 test "a lowering that was asked for with no room still gives way to a later change, and only to that" {
   set_time_limit(3m)
   is_overtaken = each(false, true)

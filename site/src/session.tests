@@ -80,3 +80,20 @@ test "the berg is fitted to the drawing that Undo and Redo have left on the scre
   wait(7s)
   expect caption(tab).starts_with("No shape we tried")
 }
+
+test "Undo goes back exactly 100 steps" {
+  set_time_limit(3m)
+  tab = open_page()
+  draw_hut(tab)
+  for i in 0..100 {
+    tab.click(if i % 2 == 0 { "Castle" } else { "Whale" })
+  }
+
+  for _ in 0..100 {
+    expect tab.is_enabled("Undo")
+    tab.click("Undo")
+  }
+
+  wait(400ms)
+  expect tab.is_disabled("Undo") and is_white_ice(tab, 450.0, 440.0)
+}

@@ -137,6 +137,21 @@ test "a berg from a stage can be stood up, and the stage stays as it was saved" 
   expect gauges(tab) == as_saved
 }
 
+test "a stage that's saved in the middle of a turn opens half turned, and falls from there" {
+  set_time_limit(3m)
+  tab = open_afloat("Flamingo")
+  wait(7s)
+  tab.click("Stand it up")
+  wait(600ms)
+  tilt = reading(tab, "Tilt")
+  tab.click("Save stage")
+  wait(8s)
+  tab.click("Open stage 1")
+  expect reading(tab, "Tilt") == tilt and 10 < tilt < 60
+  wait(10s)
+  expect reading(tab, "Tilt") > 45 and caption(tab).contains("so over it went")
+}
+
 test "an upright berg can't be stood up, and a drawing has no such button" {
   set_time_limit(3m)
   tab = open_afloat("Castle")
