@@ -9,7 +9,7 @@ import ./session
 import ./viewpoint
 
 // A push that misses the ice by this many pixels still counts.
-const fingertip = 16.0
+const push_reach = 16.0
 
 // This is in pixels too.
 const eraser_radius = 20.0
@@ -138,7 +138,7 @@ fn begin(pointer: Int, target: Point) {
   } else if @tool == :melt {
     @gesture = :melting(false)
     keep_melting()
-  } else if session.push(@spot, fingertip / viewpoint.camera.zoom) is some(held) {
+  } else if session.push(@spot, push_reach / viewpoint.camera.zoom) is some(held) {
     @gesture = :holding(held)
   }
 }

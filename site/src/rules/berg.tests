@@ -54,14 +54,14 @@ test "any berg stays as drawn if it was accepted, or else goes over to its weake
 
 // A balloon on a stalk, with a post some way off. Few freehand drawings are rejected, and fewer by
 // as little as many of these are.
-fn near_miss(height: u8, size: u8, gap: u8) -> Sketch {
+fn balloon_and_post(height: u8, size: u8, gap: u8) -> Sketch {
   (bottom, side) = (-60.0 - F64(height), 20.0 + F64(size) / 2.0)
   balloon = path([(0.0, bottom), (-side, bottom - side), (side, bottom - side), (0.0, bottom)])
   Sketch.of([balloon, path([(F64(gap) * 2.0, 0.0), (F64(gap) * 2.0, -20.0)])])
 }
 
 test "so does one that's top-heavy on a wide base" (height: u8, size: u8, gap: u8, seed: u8) {
-  _ = expect_as_judged(near_miss(height, size, gap), seed)
+  _ = expect_as_judged(balloon_and_post(height, size, gap), seed)
 }
 
 test "a berg falls to the left if that's its weaker side" { expect last_tilt(2334, 2) < -30.0 }
@@ -223,7 +223,7 @@ test "a rejected berg goes over in good time, at whatever moment it was saved" (
   shape: (u8, u8, u8),
   seed: u8,
 ) {
-  kept = search(near_miss(shape.0, shape.1, shape.2).tip else return, seed).kept
+  kept = search(balloon_and_post(shape.0, shape.1, shape.2).tip else return, seed).kept
   if kept.verdict == :floats { return }
   var berg = Berg.launch(kept, [])
   for seconds in [0.0, 0.02, 0.3, 1.0, 2.0] {
@@ -236,7 +236,7 @@ test "a rejected berg goes over in good time, at whatever moment it was saved" (
 
 // The work in hand is kept whenever a berg lies still, as it may at the start of a slow fall.
 test "so does one that was kept as it lingered on the way" (shape: (u8, u8, u8), seed: u8) {
-  kept = search(near_miss(shape.0, shape.1, shape.2).tip else return, seed).kept
+  kept = search(balloon_and_post(shape.0, shape.1, shape.2).tip else return, seed).kept
   if kept.verdict == :floats { return }
   var berg = Berg.launch(kept, [])
   for _ in 0..150 {
@@ -448,7 +448,7 @@ test "stillness from before a turn doesn't count toward a waterline after it" {
 }
 
 test "a rejected berg that's stood up goes over again" (shape: (u8, u8, u8), seed: u8) {
-  kept = search(near_miss(shape.0, shape.1, shape.2).tip else return, seed).kept
+  kept = search(balloon_and_post(shape.0, shape.1, shape.2).tip else return, seed).kept
   if kept.verdict == :floats { return }
   var berg = Berg.launch(kept, [])
   berg.advance(15.0)

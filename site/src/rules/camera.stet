@@ -2,7 +2,7 @@
 import ./line { Line }
 import ./plane { Bounds, Point, point }
 import ./sketch { edge_of_sheet }
-import ./stroke { near_miss }
+import ./stroke { fingertip }
 
 // These are in pixels, and follow style.css. The heading covers the top of the canvas. On a wide
 // screen the gauges and the album cover its sides, and otherwise the gauges cover its bottom.
@@ -13,7 +13,7 @@ const gauges_height = 48.0
 
 const closest_zoom = 3.0
 
-// Any further out than this, a finger couldn't be expected to land within a near miss.
+// Any further out than this, a fingertip would be too few pixels for a real finger to land within.
 const zoom_for_fingers = 0.464
 
 // `origin` is the pixel where the world's origin is, and `zoom` is pixels for each of its units.
@@ -25,9 +25,9 @@ pub fn Camera.to_world(self, pixel: Point) -> Point { (pixel - @origin) / @zoom 
 // Mostly sky, with just enough sea to show that there's a secret in it. It never shows sky that's
 // off the sheet, where the pen can't go.
 pub fn Camera.for_drawing(screen: Point) -> Camera {
-  // On any canvas, a near miss takes in 10 pixels, and the 0.4 that smoothing may add to a gap.
+  // On any canvas, a fingertip takes in 10 pixels, and the 0.4 that smoothing may add to a gap.
   claim if 1.0 <= screen.x <= 1e6 and 1.0 <= screen.y <= 1e6 {
-    result.zoom * (near_miss - 0.4) >= 10.0
+    result.zoom * (fingertip - 0.4) >= 10.0
   }
 
   horizon = screen.y * 0.75

@@ -2,7 +2,7 @@
 import ./line { Line, bridge_between }
 import ./plane { Bounds }
 import ./skyline { pen_radius }
-import ./stroke { Stroke, is_high_up, near_miss, upper_parts }
+import ./stroke { Stroke, is_high_up, fingertip, upper_parts }
 
 // Lines that are this close have ice that touches.
 const touch = 2.0 * pen_radius
@@ -30,7 +30,7 @@ pub fn figures_of(strokes: [Stroke]) -> List<Figure> {
   for i, stroke in strokes {
     var bridges = List<Line>()
     for j, other in strokes {
-      if i != j and stroke.bounds.grown(near_miss).meets(other.bounds) {
+      if i != j and stroke.bounds.grown(fingertip).meets(other.bounds) {
         bridges.append(stroke.bridges_to(other.ink))
       }
     }
@@ -43,7 +43,7 @@ pub fn figures_of(strokes: [Stroke]) -> List<Figure> {
   // Near the water, or across a gap that's away from the ends, figures are only joined to hold one
   // of them up. Between two that are both standing, a bridge would just shut in the sky.
   high_up = joined(singles, touch, :high_up)
-  joined(joined(high_up, touch, :to_hold_up), near_miss, :to_hold_up)
+  joined(joined(high_up, touch, :to_hold_up), fingertip, :to_hold_up)
 }
 
 type Join = high_up | to_hold_up

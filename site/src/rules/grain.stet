@@ -12,11 +12,11 @@ pub fn grains_in(length: F64) -> Int {
   (length * grains_in_unit).round().to_int() else panic("a drawing is never far off the sheet")
 }
 
-fn length_of(grains: Int) -> F64 { F64(grains) / grains_in_unit }
+fn units_in(grains: Int) -> F64 { F64(grains) / grains_in_unit }
 
 // The point, to the nearest grain, once it has gone this many grains across and down.
 pub fn slid(spot: Point, across: Int, down: Int) -> Point {
-  point(length_of(grains_in(spot.x) + across), length_of(grains_in(spot.y) + down))
+  point(units_in(grains_in(spot.x) + across), units_in(grains_in(spot.y) + down))
 }
 
 pub fn all_slid(lines: [Line], across: Int, down: Int) -> List<Line> {
@@ -52,15 +52,15 @@ pub proof fn edge_is_same_in_any_order(lines: [Line], shuffled: [Line]) {
 proof fn is_counted_exactly(length: F64, added: Int) {
   require length.abs() <= 4096.0 and added.abs() <= 1 << 45
   claim grains_in(length) returns _ and grains_in(length).abs() <= 1 << 45
-  claim grains_in(length_of(grains_in(length) + added)) returns _
-  claim grains_in(length_of(grains_in(length) + added)) == grains_in(length) + added
+  claim grains_in(units_in(grains_in(length) + added)) returns _
+  claim grains_in(units_in(grains_in(length) + added)) == grains_in(length) + added
 
   proof is_exact(grains_in(length) + added)
 }
 
 proof fn is_exact(grains: Int) {
   require grains.abs() <= 1 << 46
-  claim grains_in(length_of(grains)) returns _ and grains_in(length_of(grains)) == grains
+  claim grains_in(units_in(grains)) returns _ and grains_in(units_in(grains)) == grains
 }
 
 // Seen from their left edge, lines are exactly the same wherever they've been slid to.

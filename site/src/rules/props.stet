@@ -3,7 +3,7 @@ import ./figure { Figure, figures_of }
 import ./line { Line, bridge_between, gaps_along }
 import ./plane { Bounds, Point, point }
 import ./skyline { pen_radius }
-import ./stroke { Stroke, is_high_up, near_miss }
+import ./stroke { Stroke, is_high_up, fingertip }
 
 // A prop that passes this close to a line could run into it on skyline's grid.
 const graze = 3.0 * pen_radius
@@ -45,13 +45,13 @@ fn room_taken_by(figure: Figure) -> F64 { figure.bounds.size().x * -figure.bound
 // A figure's props hold up a whisker that's stuck into their ice, but not a hill that they only
 // pass through.
 fn bridges_to_props(figure: Figure, props: [Line]) -> List<Line> {
-  span = Bounds.around_all(props).grown(near_miss)
+  span = Bounds.around_all(props).grown(fingertip)
   figure.strokes
     .filter(stroke => stroke.bounds.meets(span))
     .filter(stroke => stroke.is_loop or stroke.ends.any(end => span.low.x <= end.x <= span.high.x))
     .flat_map(stroke => {
       from_ends = stroke.bridges_to(props)
-      if from_ends.is_empty() and bridge_between(stroke.ink, props, near_miss) is some(bridge) {
+      if from_ends.is_empty() and bridge_between(stroke.ink, props, fingertip) is some(bridge) {
         [bridge]
       } else {
         from_ends
@@ -67,8 +67,8 @@ fn props_for(figure: Figure, meets_prop: Bool, on_sea: [Figure], held_up: [Line]
     figure.strokes.size > 1 or meets_prop or on_sea.any(other => figure.meets_at_foot(other))
   tops: List<Point> = if base.stands_on_sea() and is_joined {
     // A hill with one foot in the sea stays filled, but a leg or a leaning post is only a line.
-    low_ends = base.ends.filter(end => not base.is_loop and end.y > base.bounds.low.y + near_miss)
-    if not low_ends.any(end => end.y < -near_miss) { return [] }
+    low_ends = base.ends.filter(end => not base.is_loop and end.y > base.bounds.low.y + fingertip)
+    if not low_ends.any(end => end.y < -fingertip) { return [] }
     low_ends
   } else if base.is_loop {
     [base.lowest]
@@ -88,7 +88,7 @@ fn props_for(figure: Figure, meets_prop: Bool, on_sea: [Figure], held_up: [Line]
 // the sky under that line. It starts looking a little way down, past whatever is beside its top.
 fn prop_under(top: Point, standing: [Line]) -> Line {
   sea = point(top.x, 0.0)
-  start = point(top.x, min(top.y + near_miss, 0.0))
+  start = point(top.x, min(top.y + fingertip, 0.0))
   landing = gaps_along(start, sea, standing, graze).min_by(gap => gap.from.y) else return [top, sea]
   [top, landing.from, landing.to]
 }

@@ -3,8 +3,9 @@ import ./line { Line, dry_parts, length_of, nearest_on }
 import ./plane { Bounds, Point, distance, point }
 import ./skyline { pen_radius }
 
-// A line that stops this close to something was meant to reach it.
-pub const near_miss = 22.0
+// A line that stops this close to something was meant to reach it. Like every length in a drawing,
+// it's in the drawing's own units, and not in pixels.
+pub const fingertip = 22.0
 
 // `ink` is the line as it was meant. It's closed if it's a loop, and an end that's nearly at the
 // sea, or at the line's own side, goes on to it.
@@ -19,7 +20,7 @@ pub type Stroke {
 pub fn Stroke.new(line: Line) -> Stroke {
   lowest = line.max_by(spot => spot.y) else panic("a drawn line has a point")
   (start, end) = (line[0], line[line.size - 1])
-  is_loop = distance(start, end) <= max(near_miss, length_of(line) / 10.0)
+  is_loop = distance(start, end) <= max(fingertip, length_of(line) / 10.0)
   var ink: List<Line> = [line]
   if is_loop {
     ink.push([start, end])
@@ -28,7 +29,7 @@ pub fn Stroke.new(line: Line) -> Stroke {
   }
 
   for loose_end in [start, end] {
-    if loose_end.y >= -near_miss { ink.push([loose_end, point(loose_end.x, 0.0)]) }
+    if loose_end.y >= -fingertip { ink.push([loose_end, point(loose_end.x, 0.0)]) }
   }
 
   Stroke { ends: [start, end], lowest, is_loop, bounds: Bounds.around_all(ink), ink }
@@ -36,28 +37,28 @@ pub fn Stroke.new(line: Line) -> Stroke {
 
 pub fn Stroke.stands_on_sea(self) -> Bool { @bounds.high.y >= -pen_radius }
 
-// Closes the gap from each end to the nearest of these lines, if it's a near miss.
+// Closes the gap from each end to the nearest of these lines, if that's within a fingertip.
 pub fn Stroke.bridges_to(self, lines: [Line]) -> List<Line> {
   @ends.filter_map(loose_end => bridge_from(loose_end, lines))
 }
 
-// From a line's start to where it comes back, once it has been further away than a near miss.
+// From a line's start to where it comes back, once it has been further away than a fingertip.
 fn bridge_to_own_side(line: Line) -> Line? {
-  away = try line.find_where(spot => distance(spot, line[0]) > near_miss)
+  away = try line.find_where(spot => distance(spot, line[0]) > fingertip)
   bridge_from(line[0], [line[away..].list()])
 }
 
 fn bridge_from(loose_end: Point, lines: [Line]) -> Line? {
   nearest = try nearest_on(lines, loose_end)
   bridge: Line = [loose_end, nearest]
-  if distance(loose_end, nearest) <= near_miss { bridge } else { none }
+  if distance(loose_end, nearest) <= fingertip { bridge } else { none }
 }
 
 // The parts of a line that are a fingertip or more above the water.
 pub fn upper_parts(line: Line) -> List<Line> {
-  drop = point(0.0, near_miss)
+  drop = point(0.0, fingertip)
   dry_parts(line.map(spot => spot + drop)).map(part => part.map(spot => spot - drop))
 }
 
 // Whether all of a bridge is over a fingertip above the water, by more than rounding.
-pub fn is_high_up(bridge: Line) -> Bool { bridge.all(spot => spot.y < -near_miss - 1e-6) }
+pub fn is_high_up(bridge: Line) -> Bool { bridge.all(spot => spot.y < -fingertip - 1e-6) }
