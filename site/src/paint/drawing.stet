@@ -11,7 +11,6 @@ import ../rules/skyline { pen_radius }
 import ../rules/sliding { shifted }
 import ./easel { Easel }
 import ./ice { paint_grooves, paint_ice }
-import ./melting { stroke_circle }
 
 pub fn paint_sketch(easel: Easel, sketch: Sketch) {
   if sketch.is_partly_sunk() { paint_sunk(easel, sketch.lines) }
@@ -44,8 +43,8 @@ pub fn paint_rubbing(easel: Easel, sketch: Sketch, left: [Line]) {
 // It has a dark ring and a light one, to show on both ice and sky.
 pub fn paint_eraser(easel: Easel, eraser: Disc) {
   (center, radius) = (easel.camera.to_screen(eraser.center), eraser.radius * easel.camera.zoom)
-  stroke_circle(easel, Disc { center, radius }, "#071a36")
-  stroke_circle(easel, Disc { center, radius: radius - 1.5 }, "#ffd9a0")
+  easel.stroke_circle(center, radius, "#071a36")
+  easel.stroke_circle(center, radius - 1.5, "#ffd9a0")
 }
 
 pub fn paint_sunk(easel: Easel, lines: [Line], strength: F64 = 1.0) {

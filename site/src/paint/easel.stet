@@ -41,6 +41,14 @@ pub fn Easel.stroke_lines(self, lines: [List<Point>], color: Str, width: F64) {
   @pen.stroke()
 }
 
+pub fn Easel.stroke_circle(self, center: Point, radius: F64, color: Str) {
+  @pen.begin_path()
+  @pen.arc(center.x, center.y, radius, 0, tau)
+  @pen.stroke_style = color
+  @pen.line_width = 1.5
+  @pen.stroke()
+}
+
 pub fn Easel.fill_polygon(self, corners: [Point]) {
   @pen.begin_path()
   @trace(corners)

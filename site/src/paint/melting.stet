@@ -1,6 +1,5 @@
 // The warm brush, and what it leaves behind.
 import browser
-import math { tau }
 import ../rules/bite { Disc }
 import ../rules/debris { Debris, Puff }
 import ../rules/line { Line }
@@ -13,7 +12,7 @@ pub fn paint_brush(easel: Easel, brush: Disc, is_pressed: Bool) {
   flicker = 1.0 + 0.05 * (easel.time * 9.0).sin()
   easel.glow(center, radius * 2.6 * flicker, "255 150 60", if is_pressed { 0.85 } else { 0.45 })
   easel.glow(center, radius * flicker, "255 240 190", if is_pressed { 1.0 } else { 0.5 })
-  stroke_circle(easel, Disc { center, radius }, "rgb(255 205 130 / 0.9)")
+  easel.stroke_circle(center, radius, "rgb(255 205 130 / 0.9)")
 }
 
 pub fn paint_debris(easel: Easel, debris: Debris, grooves: [Line]) {
@@ -32,20 +31,8 @@ fn paint_puff(easel: Easel, puff: Puff) {
   center = easel.camera.to_screen(puff.place)
   radius = puff.size * easel.camera.zoom
   if puff.place.y > 0.0 {
-    stroke_circle(
-      easel,
-      Disc { center, radius },
-      "rgb(235 252 255 / {(puff.life * 0.8).to_fixed(2)})",
-    )
+    easel.stroke_circle(center, radius, "rgb(235 252 255 / {(puff.life * 0.8).to_fixed(2)})")
   } else {
     easel.glow(center, radius * (9.0 - 6.0 * puff.life), "255 255 255", puff.life * 0.5)
   }
-}
-
-pub fn stroke_circle(easel: Easel, circle: Disc, color: Str) {
-  easel.pen.begin_path()
-  easel.pen.arc(circle.center.x, circle.center.y, circle.radius, 0, tau)
-  easel.pen.stroke_style = color
-  easel.pen.line_width = 1.5
-  easel.pen.stroke()
 }

@@ -1,6 +1,7 @@
 // The undersides that are tried, as ghosts under the tip.
 import browser
 import ../rules/buoyancy { as_drawn }
+import ../rules/easing { eased }
 import ../rules/fitting { Attempt }
 import ../rules/floe { Floe }
 import ../rules/line { Line }
@@ -25,8 +26,7 @@ pub fn paint_search(easel: Easel, replay: Replay, sketch: Sketch) {
   match replay.showing() {
     :lowering(progress) => {
       descent = replay.descent else panic("only a descent is shown as a lowering")
-      eased = progress * progress * (3.0 - 2.0 * progress)
-      paint_sliding(easel, descent.from.value, point(0.0, descent.depth * eased))
+      paint_sliding(easel, descent.from.value, point(0.0, descent.depth * eased(progress)))
       return
     }
     :rejecting(index, progress) => {

@@ -1,5 +1,6 @@
 // The way that a berg is carried round, to stand as it was drawn.
 import ./buoyancy { Waterline, floating_at }
+import ./easing { eased }
 import ./floe { Floe }
 import ./shape { Ring }
 
@@ -23,8 +24,7 @@ pub fn Turn.is_over(self) -> Bool { @seconds >= seconds_to_turn }
 pub fn Turn.waterline(self, rings: [Ring]) -> Waterline {
   if @is_over() { return floating_at(rings, 0.0) }
 
-  progress = @seconds / seconds_to_turn
-  share_left = 1.0 - progress * progress * (3.0 - 2.0 * progress)
+  share_left = 1.0 - eased(@seconds / seconds_to_turn)
   floating = floating_at(rings, @lean * share_left)
   Waterline { ..floating, level: floating.level + @lifted * share_left }
 }
