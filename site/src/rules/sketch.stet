@@ -5,7 +5,7 @@ import ./grain {
 import ./line { Line, dry_parts, length_of, simplified }
 import ./order { has_one_fixed_order, in_fixed_order }
 import ./plane { Point, point }
-import ./props { propped_up }
+import ./props { propped_up, with_dots_held_up }
 import ./shape { covers }
 import ./skyline { skyline }
 import ./sliding { shifted }
@@ -173,7 +173,7 @@ fn shown_from_edge(drawn: [Line]) -> List<Line> {
 // The lines are sorted, so that not even a tie can go by which was drawn first. Dots aren't, since
 // one may have been put on the edge of another.
 fn outline_of(dry: [Line]) -> Line {
-  skyline(propped_up(in_fixed_order(without_dots(dry)), dots_of(dry)))
+  skyline(with_dots_held_up(propped_up(in_fixed_order(without_dots(dry))), dots_of(dry)))
 }
 
 // After a sideways move the ice has exactly the outline that it had, just that much further along.

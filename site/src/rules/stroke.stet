@@ -1,5 +1,5 @@
 // One drawn line, and what its shape says about how it was meant.
-import ./line { Line, dry_parts, length_of, nearest_on }
+import ./line { Line, length_of, nearest_on }
 import ./plane { Bounds, Point, distance, point }
 import ./skyline { pen_radius }
 
@@ -7,12 +7,16 @@ import ./skyline { pen_radius }
 // it's in the drawing's own units, and not in pixels.
 pub const fingertip = 22.0
 
+// A loop ends where it began. A hill has an end that comes back down from its top, and stops in the
+// air. Anything else counts as a post, such as a leg, a plain slope or a level beam.
+pub type Form = loop | hill | post
+
 // `ink` is the line as it was meant. It's closed if it's a loop, and an end that's nearly at the
 // sea, or at the line's own side, goes on to it.
 pub type Stroke {
   pub readonly ends: [Point; 2],
   pub readonly lowest: Point,
-  pub readonly is_loop: Bool,
+  pub readonly form: Form,
   pub readonly ink: List<Line>,
   pub readonly bounds: Bounds,
 }
@@ -32,10 +36,17 @@ pub fn Stroke.new(line: Line) -> Stroke {
     if loose_end.y >= -fingertip { ink.push([loose_end, point(loose_end.x, 0.0)]) }
   }
 
-  Stroke { ends: [start, end], lowest, is_loop, bounds: Bounds.around_all(ink), ink }
+  (ends, bounds) = ([start, end], Bounds.around_all(ink))
+  is_hill = ends.any(each => is_well_below_top(each, bounds) and each.y < -fingertip)
+  form: Form = if is_loop { :loop } else if is_hill { :hill } else { :post }
+  Stroke { ends, lowest, form, ink, bounds }
 }
 
-pub fn Stroke.stands_on_sea(self) -> Bool { @bounds.high.y >= -pen_radius }
+pub fn Stroke.low_ends(self) -> List<Point> { @ends.filter(end => is_well_below_top(end, @bounds)) }
+
+fn is_well_below_top(end: Point, bounds: Bounds) -> Bool { end.y > bounds.low.y + fingertip }
+
+pub fn Stroke.stands_in_sea(self) -> Bool { @bounds.high.y >= -pen_radius }
 
 // Closes the gap from each end to the nearest of these lines, if that's within a fingertip.
 pub fn Stroke.bridges_to(self, lines: [Line]) -> List<Line> {
@@ -53,12 +64,3 @@ fn bridge_from(loose_end: Point, lines: [Line]) -> Line? {
   bridge: Line = [loose_end, nearest]
   if distance(loose_end, nearest) <= fingertip { bridge } else { none }
 }
-
-// The parts of a line that are a fingertip or more above the water.
-pub fn upper_parts(line: Line) -> List<Line> {
-  drop = point(0.0, fingertip)
-  dry_parts(line.map(spot => spot + drop)).map(part => part.map(spot => spot - drop))
-}
-
-// Whether all of a bridge is over a fingertip above the water, by more than rounding.
-pub fn is_high_up(bridge: Line) -> Bool { bridge.all(spot => spot.y < -fingertip - 1e-6) }
