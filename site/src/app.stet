@@ -15,7 +15,7 @@ var listener = shortcuts.Listener()
 
 live status = caption_for(
   session.scene,
-  session.refusal,
+  session.setback,
   hand.tool == :melt,
   has_pen: hand.drawing_tool == :pen,
 )

@@ -2,13 +2,14 @@
 import extra/undo
 import ./keeper
 import ./rules/bite { Disc }
+import ./rules/caption { Setback }
 import ./rules/debris { Chip, Debris, Puff }
 import ./rules/floe { Grip }
 import ./rules/line { Line }
 import ./rules/plane { Point, heading }
 import ./rules/samples { Sample }
 import ./rules/scene { Scene }
-import ./rules/sketch { Refusal, Sketch }
+import ./rules/sketch { Sketch }
 import ./rules/stage { Stage }
 
 pub var scene = keeper.first_scene()
@@ -20,7 +21,7 @@ var is_mid_sweep = false
 pub var debris = Debris {}
 
 // Why the last stroke or lowering did nothing, if it didn't.
-pub var refusal: Refusal? = none
+pub var setback: Setback? = none
 
 pub live can_undo = @history.can_undo()
 pub live can_redo = @history.can_redo()
@@ -28,7 +29,7 @@ pub live can_redo = @history.can_redo()
 pub fn add_stroke(stroke: Line) {
   var changed = @scene.sketch.value
   changed.add_stroke(stroke) catch reason {
-    @refusal = reason
+    @setback = :stroke_refused(reason)
     return
   }
 
@@ -51,7 +52,7 @@ pub fn find_underside() {
 // Returns whether some depth would do. Half a lowering isn't kept, so `advance` does that.
 pub fn lower() -> Bool {
   next = @scene.lowered(Random.below(1_000_000_000)) else {
-    @refusal = :no_depth
+    @setback = :no_depth
     return false
   }
 
@@ -130,5 +131,5 @@ fn show(take next: Scene) {
 fn put_on_show(take next: Scene) {
   @scene = next
   @debris = Debris {}
-  @refusal = none
+  @setback = none
 }

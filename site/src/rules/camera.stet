@@ -1,7 +1,7 @@
 // Which part of the world the canvas shows.
 import ./line { Line }
 import ./plane { Bounds, Point, point }
-import ./sketch { edge_of_sheet }
+import ./sheet { edge_of_sheet }
 import ./stroke { fingertip }
 
 // These are in pixels, and follow style.css. The heading covers the top of the canvas. On a wide

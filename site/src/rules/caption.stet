@@ -1,7 +1,7 @@
 // The sentence that says what's going on, and what to do next.
 import ./berg { Berg }
+import ./pen { Refusal }
 import ./scene { Scene }
-import ./sketch { Refusal }
 import ./textbook { floats_as_drawn }
 
 // These are degrees from upright.
@@ -10,7 +10,10 @@ const rolled = 45.0
 
 const how_to_melt = "Rub the ice to melt it. Take enough off its sides, and it will roll."
 
-pub fn caption_for(scene: Scene, refusal: Refusal?, has_brush: Bool, has_pen: Bool = true) -> Text {
+// Why a stroke made no ice, or why a drawing wasn't lowered.
+pub type Setback = stroke_refused(Refusal) | no_depth
+
+pub fn caption_for(scene: Scene, setback: Setback?, has_brush: Bool, has_pen: Bool = true) -> Text {
   // Only a berg that was accepted, and is still whole and the right way up, is said to float.
   claim if result.contains("floats") {
     scene.phase is :afloat(berg)
@@ -50,15 +53,15 @@ pub fn caption_for(scene: Scene, refusal: Refusal?, has_brush: Bool, has_pen: Bo
   }
 
   match scene.phase {
-    :drawing => while_drawing(scene, refusal, has_pen)
+    :drawing => while_drawing(scene, setback, has_pen)
     :searching(_) if scene.is_lowering() => "Lowering your drawing into the sea…"
     :searching(_) => "Trying shapes under the water, to find one that holds it up…"
-    :afloat(berg) => while_afloat(berg, scene.sketch.is_partly_sunk(), refusal, has_brush)
+    :afloat(berg) => while_afloat(berg, scene.sketch.is_partly_sunk(), setback, has_brush)
     :melted => "It's all melted. Undo brings it back, or you can start a new drawing."
   }
 }
 
-fn while_drawing(scene: Scene, refusal: Refusal?, has_pen: Bool) -> Text {
+fn while_drawing(scene: Scene, setback: Setback?, has_pen: Bool) -> Text {
   claim not result.starts_with("No shape we tried")
   claim not result.contains("over it went") and not result.contains("rolled over")
 
@@ -66,9 +69,9 @@ fn while_drawing(scene: Scene, refusal: Refusal?, has_pen: Bool) -> Text {
     return "Your drawing is all under the water. Use Move to lift it."
   }
 
-  match refusal {
-    some(:under_water) => "The sea keeps that part secret. Draw above the water."
-    some(:too_small) => "That's too small to be ice. Try a longer line."
+  match setback {
+    some(:stroke_refused(:under_water)) => "The sea keeps that part secret. Draw above the water."
+    some(:stroke_refused(:too_small)) => "That's too small to be ice. Try a longer line."
     _ if scene.sketch.tip is none and not has_pen =>
       "Draw anything above the water. Choose the Pen first."
     _ if scene.sketch.tip is none =>
@@ -78,11 +81,11 @@ fn while_drawing(scene: Scene, refusal: Refusal?, has_pen: Bool) -> Text {
 }
 
 // These go by how the berg really lies, and not by what was expected of it.
-fn while_afloat(berg: Berg, is_partly_sunk: Bool, refusal: Refusal?, has_brush: Bool) -> Text {
+fn while_afloat(berg: Berg, is_partly_sunk: Bool, setback: Setback?, has_brush: Bool) -> Text {
   tilt = berg.floe.degrees_from_upright()
   if berg.has_melted() { return while_melting(berg, tilt, has_brush) }
 
-  if not berg.was_accepted and refusal == :no_depth {
+  if not berg.was_accepted and setback == :no_depth {
     "No shape we tried could hold that up, and no depth would do. A wider base would help."
   } else if not berg.was_accepted and tilt > rolled {
     "No shape we tried could hold that up, so over it went. A wider base would help, or press Lower it."

@@ -1,7 +1,8 @@
 // Takes the parts of lines that an eraser passes over, and leaves the rest exactly where it was.
+import ./dot { is_dot }
 import ./line { Line }
 import ./plane { Bounds, Gap, Point, distance, distance_to_segment }
-import ./sketch { is_dot, rounding }
+import ./sheet { rounding }
 
 // One straight move of a round eraser. A tap has both its ends in the same place.
 pub data Swipe { from: Point, to: Point, radius: F64 }

@@ -2,7 +2,8 @@
 import ./fitting { Search, successful_search }
 import ./line { Line }
 import ./plane { Bounds, point }
-import ./sketch { Sketch, above_water, could_be_drawn }
+import ./sheet { could_be_drawn }
+import ./sketch { Sketch, above_water }
 import ./skyline { pen_radius }
 import ./sliding { shifted }
 

@@ -1,32 +1,22 @@
 // Turns a child's strokes, which seldom meet up or reach the water, into one tip.
+import ./dot { dots_of, is_dot, without_dots }
 import ./grain {
   all_slid, edge_goes_along, edge_is_same_in_any_order, from_left_edge, grains_in, left_edge, slid,
 }
-import ./line { Line, dry_parts, length_of, simplified }
+import ./line { Line, dry_parts }
 import ./order { has_one_fixed_order, in_fixed_order }
+import ./pen { Refusal, is_on, kept_of, parts_of }
 import ./plane { Point, point }
 import ./props { propped_up, with_dots_held_up }
-import ./shape { covers }
+import ./sheet { could_be_drawn, rounding }
 import ./skyline { skyline }
 import ./sliding { shifted }
 import ./tip { Tip }
-
-// A shorter stroke is a dot, which can be an eye on the ice but can't stand by itself.
-const shortest_stroke = 14.0
-
-// A drawing stops this far from the middle, to limit skyline's grid.
-pub const edge_of_sheet = 2000.0
-
-// Moving a drawing rounds its points, by far less than this.
-pub const rounding = 0.01
 
 // `lines` are as they were drawn, or have since been moved. They include what's sunk.
 pub type Sketch { pub readonly lines: List<Line>, pub readonly tip: Tip? }
   // The ice goes by the lines that are there now, with nothing left over from an earlier stroke.
   claim identical(@tip, tip_around(@lines))
-
-// Why a stroke made no ice, or why a drawing wasn't lowered.
-pub type Refusal = under_water | too_small | no_depth
 
 pub fn Sketch.new() -> Sketch { Sketch.of([]) }
 
@@ -56,17 +46,7 @@ pub fn Sketch.of(strokes: [Line]) -> Sketch {
       }
     }
 
-    parts = parts_of(stroke)
-    var kept = List<Line>()
-    for j, part in parts {
-      invariant identical(without_dots(kept), without_dots(parts[..j]))
-      invariant every line in kept {
-        any each in parts { identical(each, line) }
-      }
-
-      if not is_dot(part) or is_on(tip_around(lines), part) { kept.push(part) }
-    }
-
+    kept = kept_of(parts_of(stroke), dot => is_on(tip_around(lines), dot))
     lines.append(kept)
   }
 
@@ -83,15 +63,6 @@ pub fn Sketch.from_lines(take lines: List<Line>) -> Sketch {
 
 pub proof fn comes_back_the_same(sketch: Sketch) {
   claim if Sketch.from_lines(sketch.lines) returns back { identical(back, sketch) }
-}
-
-// A cut at the water, or a move, may be rounded to just past the edge of the sheet.
-pub fn could_be_drawn(line: [Point]) -> Bool {
-  not line.is_empty() and line.all(spot => is_on_sheet(spot))
-}
-
-fn is_on_sheet(spot: Point) -> Bool {
-  spot.x.abs() <= edge_of_sheet + 1.0 and spot.y.abs() <= edge_of_sheet + 1.0
 }
 
 pub fn Sketch.is_partly_sunk(self) -> Bool {
@@ -133,28 +104,11 @@ pub fn Sketch.add_stroke(edit self, stroke: [Point]) {
 
   parts = parts_of(stroke)
   if parts.is_empty() { fail Refusal.under_water }
-  var lines = List<Line>()
-  for i, part in parts {
-    invariant identical(without_dots(lines), without_dots(parts[..i]))
-
-    if not is_dot(part) or is_on(@tip, part) { lines.push(part) }
-  }
-
+  lines = kept_of(parts, dot => is_on(@tip, dot))
   if lines.is_empty() { fail Refusal.too_small }
 
   @lines.append(lines)
   @tip = tip_around(@lines)
-}
-
-fn parts_of(stroke: [Point]) -> List<Line> {
-  on_sheet = stroke.map(spot => spot.map(along => along.clamp(-edge_of_sheet, edge_of_sheet)))
-  dry_parts(simplified(on_sheet, 0.4))
-}
-
-fn is_on(ice: Tip?, line: [Point]) -> Bool {
-  tip = ice else return false
-  rings: List<Line> = [tip.points]
-  line.any(spot => covers(rings, spot))
 }
 
 // The ice is worked out with the drawing's left edge at 0, and is then put back. So not even a tie,
@@ -239,8 +193,3 @@ proof fn counts_line_by_line(lines: [Line], part: Line) {
 
   if lines.size > 0 { counts_line_by_line(lines[..lines.size - 1], part) }
 }
-
-pub fn is_dot(line: [Point]) -> Bool { length_of(line) < shortest_stroke }
-
-fn dots_of(lines: [Line]) -> List<Line> { lines.filter(line => is_dot(line)) }
-fn without_dots(lines: [Line]) -> List<Line> { lines.filter(line => not is_dot(line)) }

@@ -1,10 +1,11 @@
 import random
 import ./camera { Camera }
+import ./dot { shortest_stroke }
 import ./helpers { block, freehand, has_crossing, path, scribble, tip_of }
-import ./line { bridge_between }
+import ./line { bridge_between, length_of, simplified }
 import ./plane { Bounds, point }
 import ./samples { Sample }
-import ./shape { bulk_of }
+import ./shape { bulk_of, covers }
 import ./sliding { shifted }
 
 fn is_ice(sketch: Sketch, x: F64, y: F64) -> Bool { is_on(sketch.tip, [point(x, y)]) }

@@ -2,7 +2,7 @@
 import ./grain { all_slid, grains_in, is_near_sheet, slid }
 import ./line { Line }
 import ./plane { Bounds, Point, point }
-import ./sketch { edge_of_sheet, rounding }
+import ./sheet { edge_of_sheet, rounding }
 
 pub fn shifted(lines: [Line], shift: Point) -> List<Line> {
   // No line or point is lost or added, and every point goes the same way.

@@ -1,7 +1,7 @@
 import ./helpers { block }
 import ./plane { distance }
 import ./samples { Sample }
-import ./sketch { could_be_drawn }
+import ./sheet { could_be_drawn }
 
 fn dragged(lines: [Line], wanted: Point) -> List<Line> {
   shifted(lines, shift_within_sheet(lines, wanted))

@@ -3,7 +3,7 @@ import json { Json }
 import ./buoyancy { Waterline }
 import ./line { Line }
 import ./shape { Ring, bulk_of }
-import ./sketch { could_be_drawn }
+import ./sheet { could_be_drawn }
 import ./stripes { Mark }
 
 pub data Stage {

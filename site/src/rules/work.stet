@@ -3,7 +3,8 @@ import crc
 import json { Json }
 import ./line { Line }
 import ./scene { Scene }
-import ./sketch { Sketch, could_be_drawn }
+import ./sheet { could_be_drawn }
+import ./sketch { Sketch }
 import ./stage { Stage }
 
 pub type Work = drawing(List<Line>) | berg(Stage)
