@@ -1,9 +1,10 @@
 // Lets a drawing down into the sea, until an underside will hold it up.
 import ./fitting { Search, successful_search }
+import ./freezing { above_water }
 import ./line { Line }
 import ./plane { Bounds, point }
 import ./sheet { could_be_drawn }
-import ./sketch { Sketch, above_water }
+import ./sketch { Sketch }
 import ./skyline { pen_radius }
 import ./sliding { shifted }
 

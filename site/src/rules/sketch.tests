@@ -5,6 +5,8 @@ import ./helpers { block, freehand, has_crossing, path, scribble, tip_of }
 import ./line { bridge_between, length_of, simplified }
 import ./plane { Bounds, point }
 import ./samples { Sample }
+import ./sheet { could_be_drawn }
+import ./skyline { skyline }
 import ./shape { bulk_of, covers }
 import ./sliding { shifted }
 
