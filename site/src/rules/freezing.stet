@@ -2,9 +2,7 @@
 part freezing_proofs
 
 import ./dot { dots_of, without_dots }
-import ./grain {
-  all_slid, edge_goes_along, edge_is_same_in_any_order, from_left_edge, grains_in, left_edge, slid,
-}
+import ./grain { grains_in, is_counted_exactly, is_exact, is_near_sheet, rounded, sideways }
 import ./line { Line, dry_parts }
 import ./order { has_one_fixed_order, in_fixed_order }
 import ./plane { Point, point }
@@ -20,18 +18,36 @@ pub fn tip_around(drawn: [Line]) -> Tip? {
   tip_at(left_edge(drawn), outline_of(shown_from_edge(drawn)))
 }
 
-fn tip_at(across: Int, outline: Line) -> Tip? { Tip.of(outline.map(spot => slid(spot, across, 0))) }
+fn tip_at(across: Int, outline: Line) -> Tip? { Tip.of(shifted([outline], sideways(across))[0]) }
 
 // The cuts at the water are brought to whole grains too, as the pen's are.
-fn shown_from_edge(drawn: [Line]) -> List<Line> {
-  all_slid(above_water(from_left_edge(drawn)), 0, 0)
-}
+fn shown_from_edge(drawn: [Line]) -> List<Line> { rounded(above_water(from_left_edge(drawn))) }
 
 // The lines are sorted, so that not even a tie can go by which was drawn first. Dots aren't, since
 // one may have been put on the edge of another.
 fn outline_of(dry: [Line]) -> Line {
   skyline(with_dots_held_up(propped_up(in_fixed_order(without_dots(dry))), dots_of(dry)))
 }
+
+// How far across the leftmost corner is, in grains. One that's in the sea only counts if they all
+// are, so that a sunk line makes just the ice that the pen would have made of it.
+fn left_edge(lines: [Line]) -> Int {
+  claim lines.all(line => line.is_empty()) or any line in lines {
+    any spot in line {
+      result == grains_in(spot.x) and every other_line in lines {
+        every other in other_line { rank_of(spot) <= rank_of(other) }
+      }
+    }
+  }
+
+  claim if lines.all(line => line.is_empty()) { result == 0 }
+
+  (lines.flat_map(line => line).map(spot => rank_of(spot)).min() else return 0).1
+}
+
+fn from_left_edge(lines: [Line]) -> List<Line> { shifted(lines, sideways(-left_edge(lines))) }
+
+fn rank_of(spot: Point) -> (Bool, Int) { (grains_in(spot.y) >= 0, grains_in(spot.x)) }
 
 // The lines without what's sunk.
 pub fn above_water(lines: [Line]) -> List<Line> {

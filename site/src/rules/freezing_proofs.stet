@@ -11,7 +11,33 @@ pub proof fn ice_goes_along(drawn: [Line], across: F64) {
     identical(tip, tip_at(left_edge(drawn) + grains_in(across), outline_of(shown)))
   }
 
-  proof edge_goes_along(drawn, grains_in(across))
+  proof edge_goes_along(drawn, across)
+}
+
+// Seen from their left edge, lines are exactly the same wherever they've been slid to.
+proof fn edge_goes_along(lines: [Line], across: F64) {
+  require not lines.is_empty() and across.abs() <= 4096.0
+  require every line in lines {
+    not line.is_empty() and every spot in line { is_near_sheet(spot) }
+  }
+
+  claim if shifted(lines, point(across, 0.0)) returns moved
+      and from_left_edge(moved) returns after
+      and from_left_edge(lines) returns before {
+    left_edge(moved) == left_edge(lines) + grains_in(across) and identical(after, before)
+  }
+
+  if shifted(lines, point(across, 0.0)) returns moved {
+    prove every i, line in lines {
+      every j, spot in line {
+        grains_in(moved[i][j].x) == grains_in(spot.x) + grains_in(across)
+          and grains_in(moved[i][j].y) == grains_in(spot.y)
+      }
+    } by {
+      is_counted_exactly(spot.x, grains_in(across))
+      is_counted_exactly(spot.y, 0)
+    }
+  }
 }
 
 // Dots aside, the same lines make the same ice, in whatever order they were drawn.
@@ -23,12 +49,11 @@ pub proof fn order_makes_no_difference(drawn: [Line], redrawn: [Line]) {
   // Each step on the way to the ice gives the same lines, in some order, until they're sorted.
   proof edge_is_same_in_any_order(drawn, redrawn)
 
-  spec left = left_edge(drawn)
-  proof shows_in_any_order(all_slid(drawn, -left, 0), all_slid(redrawn, -left, 0))
-  proof slides_in_any_order(
-    above_water(all_slid(drawn, -left, 0)),
-    above_water(all_slid(redrawn, -left, 0)),
-    0,
+  proof shifts_in_any_order(drawn, redrawn, sideways(-left_edge(drawn)))
+  proof shows_in_any_order(from_left_edge(drawn), from_left_edge(redrawn))
+  proof rounds_in_any_order(
+    above_water(from_left_edge(drawn)),
+    above_water(from_left_edge(redrawn)),
   )
   proof has_one_fixed_order(
     without_dots(shown_from_edge(drawn)),
@@ -36,10 +61,22 @@ pub proof fn order_makes_no_difference(drawn: [Line], redrawn: [Line]) {
   )
 }
 
-proof fn slides_in_any_order(drawn: [Line], redrawn: [Line], across: Int) {
+proof fn edge_is_same_in_any_order(lines: [Line], shuffled: [Line]) {
+  require is_permutation(lines, shuffled)
+  require left_edge(lines) returns _ and left_edge(shuffled) returns _
+  claim left_edge(lines) == left_edge(shuffled)
+}
+
+proof fn shifts_in_any_order(drawn: [Line], redrawn: [Line], shift: Point) {
   require is_permutation(drawn, redrawn)
-  require all_slid(drawn, across, 0) returns _ and all_slid(redrawn, across, 0) returns _
-  claim is_permutation(all_slid(drawn, across, 0), all_slid(redrawn, across, 0))
+  require shifted(drawn, shift) returns _ and shifted(redrawn, shift) returns _
+  claim is_permutation(shifted(drawn, shift), shifted(redrawn, shift))
+}
+
+proof fn rounds_in_any_order(drawn: [Line], redrawn: [Line]) {
+  require is_permutation(drawn, redrawn)
+  require rounded(drawn) returns _ and rounded(redrawn) returns _
+  claim is_permutation(rounded(drawn), rounded(redrawn))
 }
 
 proof fn shows_in_any_order(drawn: [Line], redrawn: [Line]) {

@@ -1,5 +1,5 @@
 // Moves a whole drawing, without changing its shape.
-import ./grain { all_slid, grains_in, is_near_sheet, slid }
+import ./grain { grains_in, is_near_sheet, plus_grains }
 import ./line { Line }
 import ./plane { Bounds, Point, point }
 import ./sheet { edge_of_sheet, rounding }
@@ -9,7 +9,7 @@ pub fn shifted(lines: [Line], shift: Point) -> List<Line> {
   claim result.size == lines.size
   claim every i, line in lines {
     result[i].size == line.size and every j, spot in line {
-      identical(result[i][j], slid(spot, grains_in(shift.x), grains_in(shift.y)))
+      identical(result[i][j], plus_grains(spot, grains_in(shift.x), grains_in(shift.y)))
     }
   }
 
@@ -23,7 +23,8 @@ pub fn shifted(lines: [Line], shift: Point) -> List<Line> {
     }
   }
 
-  all_slid(lines, grains_in(shift.x), grains_in(shift.y))
+  (across, down) = (grains_in(shift.x), grains_in(shift.y))
+  lines.map(line => line.map(spot => plus_grains(spot, across, down)))
 }
 
 // As much of a shift as the sheet has room for. A drawing that meets an edge slides along it.
