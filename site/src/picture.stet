@@ -11,7 +11,7 @@ import ./paint/easel { Easel }
 import ./paint/forces { paint_forces }
 import ./paint/melting { paint_brush, paint_debris }
 import ./paint/scenery { paint_foreground, paint_scenery }
-import ./paint/search { paint_search }
+import ./paint/search { paint_descent, paint_search }
 import ./rules/berg { Berg }
 import ./rules/plane { Point, point }
 import ./session
@@ -80,6 +80,7 @@ fn paint(easel: Easel) {
   match session.scene.phase {
     :drawing => paint_drawing(easel)
     :searching(replay) => paint_search(easel, replay, session.scene.sketch.value)
+    :lowering(descent) => paint_descent(easel, descent, session.scene.sketch.value)
     :afloat(berg) => paint_afloat(easel, berg)
     :melted => paint_debris(easel, session.debris, session.scene.sketch.lines)
   }

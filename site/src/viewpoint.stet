@@ -1,6 +1,7 @@
 // The camera, which glides after whatever there is to see.
 import ./rules/berg { Berg }
 import ./rules/camera { Camera }
+import ./rules/descent { Descent }
 import ./rules/plane { Bounds, Point, point }
 import ./rules/replay { Replay }
 import ./session
@@ -28,19 +29,21 @@ fn goal() -> Camera {
   match session.scene.phase {
     :drawing => Camera.for_sketch(session.scene.sketch.lines, @screen)
     :searching(replay) => Camera.around(room_for_search(replay), @screen)
+    :lowering(descent) => Camera.around(room_for_descent(descent), @screen)
     :afloat(berg) => Camera.around(room_for(berg), @screen)
     :melted => Camera { ..@camera, origin: point(@camera.origin.x, @screen.y * 0.4) }
   }
 }
 
-// A drawing that's being lowered is seen from where it starts.
 fn room_for_search(replay: Replay) -> Bounds {
-  room = Bounds.around(replay.on_show().outline + replay.search.kept.outline)
-  if replay.showing() is :lowering(_) and replay.descent is some(descent) {
-    Bounds { ..room, low: room.low - point(0.0, descent.depth) }
-  } else {
-    room
-  }
+  Bounds.around(replay.on_show().outline + replay.search.kept.outline)
+}
+
+// A drawing that's being lowered is seen from where it starts.
+fn room_for_descent(descent: Descent) -> Bounds {
+  room = Bounds.around(descent.kept.outline)
+  if descent.showing() is not :going_down(_) { return room }
+  Bounds { ..room, low: room.low - point(0.0, descent.depth) }
 }
 
 // The camera follows a berg that drifts, and backs away from one that rolls. It never closes in, so

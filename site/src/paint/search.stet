@@ -1,7 +1,7 @@
-// The undersides that are tried, as ghosts under the tip.
+// What shows until a berg is launched: the undersides that are tried, or the drawing going down.
 import browser
 import ../rules/buoyancy { as_drawn }
-import ../rules/easing { eased }
+import ../rules/descent { Descent }
 import ../rules/fitting { Attempt }
 import ../rules/floe { Floe }
 import ../rules/line { Line }
@@ -21,14 +21,9 @@ table complaint(verdict: Verdict) -> Str {
 }
 
 pub fn paint_search(easel: Easel, replay: Replay, sketch: Sketch) {
-  rejected = replay.rejects_shown()
+  rejected = replay.search.rejected
   var depths_shown = 0.0
   match replay.showing() {
-    :lowering(progress) => {
-      descent = replay.descent else panic("only a descent is shown as a lowering")
-      paint_sliding(easel, descent.from.value, point(0.0, descent.depth * eased(progress)))
-      return
-    }
     :rejecting(index, progress) => {
       paint_ghosts(easel, rejected[..index], 1.0)
       paint_candidate(easel, rejected[index], index + 1, progress)
@@ -40,12 +35,24 @@ pub fn paint_search(easel: Easel, replay: Replay, sketch: Sketch) {
     :done => depths_shown = 1.0
   }
 
-  floe = Floe([replay.search.kept.outline], as_drawn)
+  paint_kept(easel, replay.search.kept, sketch, depths_shown)
+}
+
+pub fn paint_descent(easel: Easel, descent: Descent, sketch: Sketch) {
+  match descent.showing() {
+    :going_down(depth) => paint_sliding(easel, descent.from.value, point(0.0, depth))
+    :revealing(progress) => paint_kept(easel, descent.kept.value, sketch, progress)
+    :done => paint_kept(easel, descent.kept.value, sketch, 1.0)
+  }
+}
+
+// As the underside fades in, what's sunk of the drawing fades out.
+fn paint_kept(easel: Easel, kept: Attempt, sketch: Sketch, depths_shown: F64) {
   if sketch.is_partly_sunk() {
     paint_sunk(easel, sketch.lines, strength: 1.0 - depths_shown)
   }
 
-  paint_ice(easel, floe, sketch.lines, depths_shown: depths_shown)
+  paint_ice(easel, Floe([kept.outline], as_drawn), sketch.lines, depths_shown: depths_shown)
 }
 
 fn underside_of(attempt: Attempt) -> Line {

@@ -54,7 +54,7 @@ pub fn caption_for(scene: Scene, setback: Setback?, has_brush: Bool, has_pen: Bo
 
   match scene.phase {
     :drawing => while_drawing(scene, setback, has_pen)
-    :searching(_) if scene.is_lowering() => "Lowering your drawing into the sea…"
+    :lowering(_) => "Lowering your drawing into the sea…"
     :searching(_) => "Trying shapes under the water, to find one that holds it up…"
     :afloat(berg) => while_afloat(berg, scene.sketch.is_partly_sunk(), setback, has_brush)
     :melted => "It's all melted. Undo brings it back, or you can start a new drawing."

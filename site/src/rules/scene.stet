@@ -2,20 +2,22 @@
 // an earlier one, so its claims hold whatever a visitor does.
 import ./berg { Berg, Melt }
 import ./bite { Disc }
-import ./fitting { search }
+import ./descent { Descent }
+import ./fitting { Attempt, search }
 import ./floe { Grip }
 import ./lowering { lower }
 import ./plane { Point, point }
-import ./replay { Descent, Replay }
+import ./replay { Replay }
 import ./sketch { Sketch }
 import ./sliding { shifted }
 import ./stage { Stage }
 
-pub type Phase = drawing | searching(Replay) | afloat(Berg) | melted
+pub type Phase = drawing | searching(Replay) | lowering(Descent) | afloat(Berg) | melted
 
 pub type Scene { pub readonly sketch: Frozen<Sketch>, pub readonly phase: Phase }
   // The undersides that are tried are for this drawing's tip.
   claim if @phase is :searching(replay) { identical(@sketch.tip, some(replay.search.kept.tip)) }
+  claim if @phase is :lowering(descent) { identical(@sketch.tip, some(descent.kept.tip)) }
   // The berg has this drawing's lines. Unless it's from a saved stage, it was fitted to its tip.
   claim if @phase is :afloat(berg) { identical(berg.grooves.value, @sketch.lines) }
   claim if @phase is :afloat(berg) and berg.launched_from is some(attempt) {
@@ -57,9 +59,8 @@ pub fn Scene.can_be_lowered(self) -> Bool {
 pub fn Scene.lowered(self, seed: Int) -> Scene? {
   // The whole drawing goes straight down, and the berg that will be launched has been accepted.
   claim if result is some(scene) {
-    scene.phase is :searching(replay)
-      and replay.search.kept.verdict == :floats
-      and replay.descent is some(descent)
+    scene.phase is :lowering(descent)
+      and descent.kept.verdict == :floats
       and identical(descent.from, @sketch)
       and identical(scene.sketch.lines, shifted(@sketch.lines, point(0.0, descent.depth)))
   }
@@ -67,18 +68,14 @@ pub fn Scene.lowered(self, seed: Int) -> Scene? {
   claim (result is none) == (lower(@sketch.lines, seed) is none)
 
   found = try lower(@sketch.lines, seed)
-  replay = Replay(found.search, descent: Descent { from: @sketch, depth: found.depth })
-  Scene { sketch: Frozen.of(found.sketch), phase: :searching(replay) }
-}
-
-pub fn Scene.is_lowering(self) -> Bool {
-  @phase is :searching(replay) and replay.descent is not none
+  descent = Descent(@sketch, found.depth, found.search.kept)
+  Scene { sketch: Frozen.of(found.sketch), phase: :lowering(descent) }
 }
 
 pub fn Scene.can_stand_up(self) -> Bool { @phase is :afloat(berg) and berg.can_stand_up() }
 pub fn Scene.is_turning(self) -> Bool { @phase is :afloat(berg) and berg.turn is not none }
 
-pub fn Scene.is_changing(self) -> Bool { @is_lowering() or @is_turning() }
+pub fn Scene.is_changing(self) -> Bool { @phase is :lowering(_) or @is_turning() }
 
 pub fn Scene.stand_up(edit self) {
   claim identical(@sketch, old @sketch) and keeps_berg(old self, self)
@@ -94,20 +91,38 @@ pub fn Scene.advance(edit self, seconds: F64, grip: Grip?) -> ignorable Bool {
 
   // What's launched is what the search kept, unturned, and it begins with the tip on the screen.
   claim if (old @phase) is :searching(replay) and @phase is :afloat(berg) {
-    identical(berg.launched_from, some(replay.search.kept))
-      and berg.floe.tilt == 0.0
-      and @sketch.tip is some(tip)
-      and identical(berg.floe.rings.value[0][..tip.points.size], tip.points)
+    is_launched_from(berg, replay.search.kept, @sketch.value)
   }
 
-  if edit @phase is :afloat(berg) { return berg.advance(seconds, grip: grip) }
-  if edit @phase is :searching(replay) { replay.advance(seconds) }
-  if @phase is :searching(replay) and replay.showing() is :done {
-    @phase = :afloat(Berg.launch(replay.search.kept, @sketch.lines))
-    return true
+  claim if (old @phase) is :lowering(descent) and @phase is :afloat(berg) {
+    is_launched_from(berg, descent.kept.value, @sketch.value)
   }
 
-  false
+  match edit @phase {
+    :afloat(berg) => return berg.advance(seconds, grip: grip)
+    :searching(replay) => replay.advance(seconds)
+    :lowering(descent) => descent.advance(seconds)
+    :drawing | :melted => {}
+  }
+
+  match @phase {
+    :searching(replay) if replay.showing() is :done => {
+      @phase = :afloat(Berg.launch(replay.search.kept, @sketch.lines))
+      true
+    }
+    :lowering(descent) if descent.showing() is :done => {
+      @phase = :afloat(Berg.launch(descent.kept.value, @sketch.lines))
+      true
+    }
+    else => false
+  }
+}
+
+spec fn is_launched_from(berg: Berg, kept: Attempt, sketch: Sketch) -> Bool {
+  identical(berg.launched_from, some(kept))
+    and berg.floe.tilt == 0.0
+    and sketch.tip is some(tip)
+    and identical(berg.floe.rings.value[0][..tip.points.size], tip.points)
 }
 
 // If there was a berg, it's still afloat with the same ice, grooves and old waterlines.

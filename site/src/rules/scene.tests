@@ -44,9 +44,7 @@ test "only a rejected berg that hasn't melted can be lowered" {
 test "a lowered drawing goes down, and then its berg is launched with the tip that's left" {
   var scene = searching(:flamingo).lowered(1) else panic("some depth should do")
   scene.advance(1.0, none)
-  expect scene.is_lowering()
-    and scene.phase is :searching(replay)
-    and replay.showing() is :lowering(_)
+  expect scene.phase is :lowering(descent) and descent.showing() is :going_down(_)
   scene.advance(2.0, none)
   :afloat(berg) = scene.phase else panic("it should have been launched")
   tip = scene.sketch.tip else panic("some of it shows")
