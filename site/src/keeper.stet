@@ -1,7 +1,12 @@
 // Keeps the work in hand on the device, for the next visit. It's only shown as the page opens, so
 // no other tab can change what this one shows.
+//
+// A change is a stroke, a drag, a sweep or a command that alters the work, and it takes the place
+// of any tab's work. Most are kept at once. A slow change, which is a lowering or a turn, counts
+// from when it begins but is kept when it finishes.
 import page
 import widgets/toasts
+import ./rules/event { Event }
 import ./rules/scene { Scene }
 import ./rules/sketch { Sketch }
 import ./rules/work { Kept, Work }
@@ -9,7 +14,7 @@ import ./rules/work { Kept, Work }
 // Stages are files, and this is a text. A text is stored at once, so even a quick reload has it.
 const key = "work-in-hand"
 
-// An id for the last lowering or turn to be begun in any tab, until some change is kept.
+// An id for the last slow change to be begun in any tab, until some change is kept.
 const begun_key = "change-begun"
 
 // Any change in any tab alters one of these ids.
@@ -18,7 +23,7 @@ data Latest { kept: Text?, begun: Text? }
 // This tab's work, as it was opened or last kept.
 var own: Kept? = on_device()
 
-// How things stood once this tab's lowering or turn had begun.
+// How things stood once this tab's slow change had begun.
 var when_begun: Latest? = none
 
 // The visitor is told once, and not again until something has been kept.
@@ -26,8 +31,24 @@ var has_warned = false
 
 pub fn first_scene() -> Scene { @own?.work.scene() else Scene(Sketch()) }
 
-// For a stroke, a drag, a sweep or a command, which takes the place of any tab's work.
-pub fn keep_change(scene: Scene) {
+// How a change brought a scene about.
+pub type Cause = new_step | undo_or_redo
+
+// Undo or Redo can come back to the middle of a slow change. That's kept at once, as any Undo is,
+// and the slow change then begins again.
+pub fn note_change(scene: Scene, cause: Cause) {
+  if cause == :undo_or_redo or not scene.is_in_slow_change() { keep_change(scene) }
+  if scene.is_in_slow_change() { begin_slow_change() }
+}
+
+pub fn note_event(scene: Scene, event: Event) {
+  match event {
+    :lowered | :stood_up => finish_slow_change(scene)
+    :launched | :rested => catch_up(scene)
+  }
+}
+
+fn keep_change(scene: Scene) {
   claim never uses Storage except [store, store_begun]
 
   kept = Kept { change: page.uuid(), work: Work.of(scene) }
@@ -36,8 +57,7 @@ pub fn keep_change(scene: Scene) {
   @own = kept
 }
 
-// A lowering or a turn counts as a change from now, though there's nothing to keep until it's over.
-pub fn begin_change() {
+fn begin_slow_change() {
   claim never uses Storage except [latest, store_begun]
 
   store_begun(page.uuid())
@@ -45,7 +65,7 @@ pub fn begin_change() {
 }
 
 // It gives way to any change that another tab has made or begun in the meantime.
-pub fn finish_change(scene: Scene) {
+fn finish_slow_change(scene: Scene) {
   claim never uses Storage except [latest, keep_change]
   claim before keep_change(_) {
     last latest() returned found and some(found) == old @when_begun
@@ -54,8 +74,8 @@ pub fn finish_change(scene: Scene) {
   if some(latest()) == @when_begun { keep_change(scene) } else { @own = none }
 }
 
-// For a berg's launch or its coming to rest, which give way to a later change in another tab.
-pub fn catch_up(scene: Scene) {
+// This only brings the work up to date, and so gives way to a later change in another tab.
+fn catch_up(scene: Scene) {
   claim never uses Storage except [on_device, store]
   claim before store(next) {
     last on_device() returned some(found) and found.change == next.change

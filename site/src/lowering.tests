@@ -57,12 +57,17 @@ test "the castle never offers it, and nor does a rejected berg that has melted" 
   expect reading(tab, "Ice left") < 100 and not tab.is_visible("Lower it")
 }
 
-test "if no depth will do, the page says so, and nothing changes" {
-  set_time_limit(3m)
+fn open_slab_on_post() -> BrowserTab {
   tab = open_page()
   drag_along(tab, [(640.0, horizon), (640.0, 190.0)])
   drag_along(tab, [(440.0, 190.0), (440.0, 130.0), (840.0, 130.0), (840.0, 190.0), (440.0, 190.0)])
   find_the_rest(tab)
+  tab
+}
+
+test "if no depth will do, the page says so, and nothing changes" {
+  set_time_limit(3m)
+  tab = open_slab_on_post()
   tab.click("Lower it")
   expect caption(tab).contains("no depth would do") and is_rejected(tab)
   expect becomes_true(8s, () => reading(tab, "Tilt") > 45) and is_rejected(tab)
@@ -74,6 +79,18 @@ test "if no depth will do, the page says so, and nothing changes" {
   // It wasn't a step, so the second of these takes back the search.
   for _ in 0..2 { tab.click("Undo") }
   expect caption(tab).starts_with("Add more lines")
+}
+
+test "the page still says that no depth would do after a turn, but not after an Undo" {
+  set_time_limit(3m)
+  tab = open_slab_on_post()
+  tab.click("Lower it")
+  expect becomes_true(8s, () => tab.is_enabled("Stand it up"))
+  tab.click("Stand it up")
+  wait(2s)
+  expect caption(tab).contains("no depth would do")
+  tab.click("Undo")
+  expect is_rejected(tab) and not caption(tab).contains("no depth would do")
 }
 
 // The top of the highest ice near the middle of the canvas.

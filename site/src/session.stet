@@ -49,24 +49,22 @@ pub fn find_underside() {
   change_to(@scene.searching(Random.below(1_000_000_000)) else return)
 }
 
-// Returns whether some depth would do. Half a lowering isn't kept, so `advance` does that.
+// Returns whether some depth would do.
 pub fn lower() -> Bool {
   next = @scene.lowered(Random.below(1_000_000_000)) else {
     @setback = :no_depth
     return false
   }
 
-  @history.record(@scene)
-  put_on_show(next)
-  keeper.begin_change()
+  change_to(next)
   true
 }
 
-// Half a turn isn't kept either. Any loose pieces go on floating.
+// It's still the same berg, so nothing is cleared away, and any loose pieces go on floating.
 pub fn stand_up() {
-  @history.record(@scene)
-  @scene.stand_up()
-  keeper.begin_change()
+  var next = @scene
+  next.stand_up()
+  take_step(next)
 }
 
 // Returns the spot of the ice that was pushed, unless the push missed.
@@ -94,42 +92,48 @@ pub fn melt(brush: Disc, begins_step: Bool) -> Bool {
 }
 
 pub fn end_sweep() {
-  if @is_mid_sweep { keeper.keep_change(@scene) }
+  if @is_mid_sweep { keeper.note_change(@scene, :new_step) }
   @is_mid_sweep = false
 }
 
 pub fn advance(seconds: F64, grip: Grip?) {
   @debris.advance(seconds)
-  was_changing = @scene.is_changing()
-  if not @scene.advance(seconds, grip) or @is_mid_sweep { return }
-  if was_changing { keeper.finish_change(@scene) } else { keeper.catch_up(@scene) }
+  event = @scene.advance(seconds, grip) else return
+  if not @is_mid_sweep { keeper.note_event(@scene, event) }
 }
 
 pub fn step_back() {
   var earlier = copy @scene
-  if @history.undo(edit earlier) { show(earlier) }
+  if @history.undo(edit earlier) { come_back_to(earlier) }
 }
 
 pub fn step_forward() {
   var later = copy @scene
-  if @history.redo(edit later) { show(later) }
+  if @history.redo(edit later) { come_back_to(later) }
 }
 
 fn change_to(take next: Scene) {
+  clear_away()
+  take_step(next)
+}
+
+fn take_step(take next: Scene) {
   @history.record(@scene)
-  show(next)
+  show(next, :new_step)
 }
 
-fn show(take next: Scene) {
-  put_on_show(next)
-  keeper.keep_change(@scene)
-
-  // Undo or Redo can come back to the middle of a lowering or a turn.
-  if @scene.is_changing() { keeper.begin_change() }
+fn come_back_to(take other: Scene) {
+  clear_away()
+  show(other, :undo_or_redo)
 }
 
-fn put_on_show(take next: Scene) {
+// Every change but a sweep of the brush comes through here, so the keeper hears of each.
+fn show(take next: Scene, cause: keeper.Cause) {
   @scene = next
+  keeper.note_change(@scene, cause)
+}
+
+fn clear_away() {
   @debris = Debris {}
   @setback = none
 }

@@ -1,6 +1,7 @@
 // A berg in the water, and what it remembers.
 import ./bite { Disc, bite, edges_of, has_edge, is_placed, pieces_of }
 import ./buoyancy { as_drawn, floating_at }
+import ./event { Event }
 import ./fitting { Attempt, fall_of }
 import ./floe { Floe, Grip }
 import ./line { Line, nearest_on }
@@ -81,8 +82,7 @@ fn nudge_over(edit floe: Floe) {
   floe.shove(point(0.0, 0.0), if fall_of(floe.rings.value) < 0 { -nudge } else { nudge })
 }
 
-// Returns true as it's let go after a turn, and each time that it has lain still for a while.
-pub fn Berg.advance(edit self, seconds: F64, grip: Grip? = none) -> ignorable Bool {
+pub fn Berg.advance(edit self, seconds: F64, grip: Grip? = none) -> ignorable Event? {
   claim identical(@floe.rings, old @floe.rings)
   claim identical(self, Berg { ..old self, floe: @floe, marks: @marks, turn: @turn })
 
@@ -92,7 +92,10 @@ pub fn Berg.advance(edit self, seconds: F64, grip: Grip? = none) -> ignorable Bo
   }
 
   claim if (old @turn) is not none {
-    identical(@marks.all, old @marks.all) and result == (@turn is none)
+    identical(@marks.all, old @marks.all)
+      and if @turn is none { result == :stood_up } else { result is none }
+  } else {
+    result is none | some(:rested)
   }
 
   // It's let go upright, where it floats. Only a whole, rejected berg is given any motion.
@@ -108,7 +111,7 @@ pub fn Berg.advance(edit self, seconds: F64, grip: Grip? = none) -> ignorable Bo
 
   if @turn is not none { return @keep_turning(seconds) }
   @floe.advance(seconds, grip: grip)
-  @marks.watch(@floe, seconds, grip is not none)
+  if @marks.watch(@floe, seconds, grip is not none) { :rested } else { none }
 }
 
 pub fn Berg.can_stand_up(self) -> Bool {
@@ -127,15 +130,15 @@ pub fn Berg.stand_up(edit self) {
   if @can_stand_up() { @turn = Turn(@floe) }
 }
 
-// Returns whether it has been let go. The sea gets none of this time, so it's seen quite upright.
-fn Berg.keep_turning(edit self, seconds: F64) -> Bool {
-  var turn = @turn else return false
+// The sea gets none of this time, so it's seen quite upright.
+fn Berg.keep_turning(edit self, seconds: F64) -> Event? {
+  var turn = @turn else return none
   turn.advance(seconds)
   @floe.hold_at(turn.waterline(@floe.rings.value))
   @marks.interrupt_rest()
   @turn = if turn.is_over() { none } else { turn }
   if turn.is_over() and not @was_accepted and not @has_melted() { nudge_over(edit @floe) }
-  turn.is_over()
+  if turn.is_over() { :stood_up } else { none }
 }
 
 pub fn Berg.stripes(self) -> List<Stripe> { @marks.stripes(@floe) }

@@ -240,7 +240,7 @@ test "so does one that was kept as it lingered on the way" (shape: (u8, u8, u8),
   if kept.verdict == :floats { return }
   var berg = Berg.launch(kept, [])
   for _ in 0..150 {
-    if not berg.advance(0.1) { continue }
+    if berg.advance(0.1) is none { continue }
     var back = reopened(berg)
     back.advance(15.0)
     expect back.floe.degrees_from_upright() > 45.0
@@ -376,12 +376,12 @@ test "it turns the short way round, and is let go level and at rest after a seco
   var berg = raft_at(degrees, level: -30.0)
   x = berg.floe.position.x
   berg.stand_up()
-  expect not berg.advance(0.5) and berg.floe.tilt.to_degrees().is_near(halfway, 1e-9)
+  expect berg.advance(0.5) is none and berg.floe.tilt.to_degrees().is_near(halfway, 1e-9)
 
   // Asking again doesn't start it over.
   expect not berg.can_stand_up()
   berg.stand_up()
-  expect not berg.advance(0.49) and berg.advance(0.25) and berg.turn is none
+  expect berg.advance(0.49) is none and berg.advance(0.25) == :stood_up and berg.turn is none
   expect berg.floe.tilt == 0.0 and distance(berg.floe.position, point(x, 20.0)) < 1e-6
   expect berg.floe.velocity == point(0.0, 0.0) and berg.floe.spin == 0.0
 }
@@ -412,7 +412,8 @@ fn expect_clean_turn(edit berg: Berg, frame: F64) {
   var seconds = 0.0
   while berg.turn is not none {
     tilt = berg.floe.degrees_from_upright()
-    expect berg.advance(frame) == (berg.turn is none)
+    event = berg.advance(frame)
+    expect if berg.turn is none { event == :stood_up } else { event is none }
     seconds += frame
     expect berg.floe.degrees_from_upright() <= tilt and seconds < 1.001 + frame
     expect berg.floe.rings == before.floe.rings and berg.grooves == before.grooves

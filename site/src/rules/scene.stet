@@ -3,6 +3,7 @@
 import ./berg { Berg, Melt }
 import ./bite { Disc }
 import ./descent { Descent }
+import ./event { Event }
 import ./fitting { Attempt, search }
 import ./floe { Grip }
 import ./lowering { lower }
@@ -75,7 +76,8 @@ pub fn Scene.lowered(self, seed: Int) -> Scene? {
 pub fn Scene.can_stand_up(self) -> Bool { @phase is :afloat(berg) and berg.can_stand_up() }
 pub fn Scene.is_turning(self) -> Bool { @phase is :afloat(berg) and berg.turn is not none }
 
-pub fn Scene.is_changing(self) -> Bool { @phase is :lowering(_) or @is_turning() }
+// A slow change is one that takes time to show, which is a lowering or a turn.
+pub fn Scene.is_in_slow_change(self) -> Bool { @phase is :lowering(_) or @is_turning() }
 
 pub fn Scene.stand_up(edit self) {
   claim identical(@sketch, old @sketch) and keeps_berg(old self, self)
@@ -83,11 +85,14 @@ pub fn Scene.stand_up(edit self) {
   if edit @phase is :afloat(berg) { berg.stand_up() }
 }
 
-// Returns whether a berg has just been launched or let go, or has lain still for a while.
-pub fn Scene.advance(edit self, seconds: F64, grip: Grip?) -> ignorable Bool {
+pub fn Scene.advance(edit self, seconds: F64, grip: Grip?) -> ignorable Event? {
   claim identical(@sketch, old @sketch)
 
   claim if (old self).is_turning() { keeps_berg(old self, self) }
+
+  // The end of a lowering or a turn is always reported, and nothing else is taken for one.
+  claim (result is some(:lowered | :stood_up))
+    == ((old self).is_in_slow_change() and not @is_in_slow_change())
 
   // What's launched is what the search kept, unturned, and it begins with the tip on the screen.
   claim if (old @phase) is :searching(replay) and @phase is :afloat(berg) {
@@ -108,13 +113,13 @@ pub fn Scene.advance(edit self, seconds: F64, grip: Grip?) -> ignorable Bool {
   match @phase {
     :searching(replay) if replay.showing() is :done => {
       @phase = :afloat(Berg.launch(replay.search.kept, @sketch.lines))
-      true
+      :launched
     }
     :lowering(descent) if descent.showing() is :done => {
       @phase = :afloat(Berg.launch(descent.kept.value, @sketch.lines))
-      true
+      :lowered
     }
-    else => false
+    else => none
   }
 }
 

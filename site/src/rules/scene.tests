@@ -9,9 +9,8 @@ fn searching(sample: Sample) -> Scene {
 test "a search ends with the drawing's berg in the water" {
   for sample in Sample.all {
     var scene = searching(sample)
-    scene.advance(1.0, none)
-    expect scene.phase is :searching(_)
-    scene.advance(6.0, none)
+    expect scene.advance(1.0, none) is none and scene.phase is :searching(_)
+    expect scene.advance(6.0, none) == :launched
     :afloat(berg) = scene.phase else panic("it should have been launched")
     points = tip_of(sample).points
     expect berg.floe.rings.value[0][..points.size] == points
@@ -43,15 +42,15 @@ test "only a rejected berg that hasn't melted can be lowered" {
 
 test "a lowered drawing goes down, and then its berg is launched with the tip that's left" {
   var scene = searching(:flamingo).lowered(1) else panic("some depth should do")
-  scene.advance(1.0, none)
+  expect scene.advance(1.0, none) is none
   expect scene.phase is :lowering(descent) and descent.showing() is :going_down(_)
-  scene.advance(2.0, none)
+  expect scene.advance(2.0, none) == :lowered
   :afloat(berg) = scene.phase else panic("it should have been launched")
   tip = scene.sketch.tip else panic("some of it shows")
   expect berg.was_accepted and berg.floe.rings.value[0][..tip.points.size] == tip.points
 
   // It stays up, and another search leaves the drawing at that depth.
-  scene.advance(20.0, none)
+  expect scene.advance(20.0, none) == :rested
   expect scene.phase is :afloat(later) and later.floe.degrees_from_upright() < 0.1
   expect scene.searching(2)?.sketch == scene.sketch
 }

@@ -92,7 +92,7 @@ test "a rejected berg isn't accepted on the word of what was kept" {
 fn left_alone(edit scene: Scene) -> (Work, Int) {
   var work = Work.of(scene), times = 0
   for _ in 0..400 {
-    if scene.advance(0.1, none) and not work.is_up_to_date(scene) {
+    if scene.advance(0.1, none) is not none and not work.is_up_to_date(scene) {
       work = Work.of(scene)
       times += 1
     }
@@ -119,7 +119,7 @@ test "a berg that stays as it is isn't kept again, and one that's held isn't at 
   var scene = afloat(:castle)
   expect left_alone(edit scene).1 == 0
   grip = Grip { spot: point(150.0, 0.0), target: point(150.0, 200.0) }
-  for _ in 0..200 { expect not scene.advance(0.1, grip) }
+  for _ in 0..200 { expect scene.advance(0.1, grip) is none }
 }
 
 test "a berg follows only its own change, and never with fewer waterlines" {
