@@ -13,12 +13,7 @@ import ./toolbar { IconButton, Toolbar }
 
 var listener = shortcuts.Listener()
 
-live status = caption_for(
-  session.scene,
-  session.setback,
-  hand.tool == :melt,
-  has_pen: hand.drawing_tool == :pen,
-)
+live status = caption_for(session.scene, session.setback, hand.tool)
 
 view Page() {
   <main

@@ -55,11 +55,11 @@ pub fn run(command: Command) {
     :redo => session.step_forward()
     :start_afresh => {
       session.start_afresh()
-      hand.choose_for_drawing(:pen)
+      hand.choose(:pen)
     }
-    :pen => hand.choose_for_drawing(:pen)
-    :move => hand.choose_for_drawing(:move)
-    :rub_out => hand.choose_for_drawing(:eraser)
+    :pen => hand.choose(:pen)
+    :move => hand.choose(:move)
+    :rub_out => hand.choose(:eraser)
     :find | :find_another => {
       session.find_underside()
       hand.choose(:push)

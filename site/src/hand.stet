@@ -5,6 +5,7 @@ import ./rules/floe { Grip }
 import ./rules/line { Line }
 import ./rules/plane { Point, distance, point }
 import ./rules/sliding { shift_within_sheet, shifted }
+import ./rules/tool { Tool }
 import ./session
 import ./viewpoint
 
@@ -19,9 +20,6 @@ const keyboard = -100
 const pixels_per_key = 16.0
 const pixels_with_shift = 2.0
 
-pub type DrawingTool = pen | move | eraser
-pub type Tool = push | melt
-
 // `moving` has the pixel where the drag began, and how far the drawing has gone since. `rubbing`
 // has the lines that are left, and `holding` the spot of the ice that's held.
 pub type Gesture =
@@ -32,8 +30,11 @@ pub type Gesture =
   | holding(Point)
   | melting(has_bitten: Bool)
 
-pub var drawing_tool = DrawingTool.pen
-pub var tool = Tool.push
+// The last choice of each kind is remembered, and `tool` is the one that's in use.
+var drawing_tool = Tool.pen
+var berg_tool = Tool.push
+pub live tool = if session.scene.phase is :drawing { @drawing_tool } else { @berg_tool }
+
 pub var gesture = Gesture.idle
 
 // The pointer that began the gesture. Other fingers are ignored until it lifts.
@@ -60,8 +61,9 @@ pub live brush = Disc {
 
 pub live eraser = Disc { center: @spot, radius: eraser_radius / viewpoint.camera.zoom }
 
-pub fn choose(choice: Tool) { @tool = choice }
-pub fn choose_for_drawing(choice: DrawingTool) { @drawing_tool = choice }
+pub fn choose(choice: Tool) {
+  if choice.is_for_drawing { @drawing_tool = choice } else { @berg_tool = choice }
+}
 
 pub fn press(event: PointerEvent) {
   if event.button == 0 { begin(event.id, point(event.x, event.y)) }
@@ -129,18 +131,15 @@ fn begin(pointer: Int, target: Point) {
   end_gesture()
   @owner = pointer
   point_at(pointer, target)
-  if session.scene.phase is :drawing {
-    @gesture = match @drawing_tool {
-      :pen => :drawing([@spot])
-      :move => :moving(@pixel, point(0.0, 0.0))
-      :eraser => :rubbing(rubbed_out(session.scene.sketch.lines, swipe_from(@pixel)))
-    }
-  } else if @tool == :melt {
-    @gesture = :melting(false)
-    keep_melting()
-  } else if session.push(@spot, push_reach / viewpoint.camera.zoom) is some(held) {
-    @gesture = :holding(held)
+  @gesture = match @tool {
+    :pen => :drawing([@spot])
+    :move => :moving(@pixel, point(0.0, 0.0))
+    :eraser => :rubbing(rubbed_out(session.scene.sketch.lines, swipe_from(@pixel)))
+    :push => :holding(session.push(@spot, push_reach / viewpoint.camera.zoom) else return)
+    :melt => :melting(false)
   }
+
+  keep_melting()
 }
 
 fn finish(pointer: Int) {

@@ -26,7 +26,7 @@ pub view Picture() {
     aria-label="The sea. Move with the arrow keys, and hold Space to use the tool."
     tabindex="0"
     class.pushing={session.scene.phase is :afloat(_) and hand.tool == :push}
-    class.moving={session.scene.phase is :drawing and hand.drawing_tool == :move}
+    class.moving={hand.tool == :move}
     on.pointerdown={hand.press(event)}
     on.pointermove={hand.move(event)}
     on.pointerup={hand.lift(event)}
@@ -103,7 +103,7 @@ fn paint_drawing(easel: Easel) {
     else => paint_sketch(easel, sketch)
   }
 
-  if hand.drawing_tool == :eraser and hand.is_over_canvas { paint_eraser(easel, hand.eraser) }
+  if hand.tool == :eraser and hand.is_over_canvas { paint_eraser(easel, hand.eraser) }
 }
 
 fn paint_afloat(easel: Easel, berg: Berg) {

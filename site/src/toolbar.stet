@@ -17,7 +17,7 @@ pub view Toolbar() {
       <Button command={:find} class="primary"/>
     } else {
       <div class="middle">
-        <Tools/>
+        <BergTools/>
         if commands.is_available(:lower) { <Button command={:lower} class="lower"/> }
       </div>
       <div class="group">
@@ -31,9 +31,9 @@ pub view Toolbar() {
 
 view DrawingTools() {
   <div class="group tools for-drawing" role="group" aria-label="Tools">
-    <Button command={:pen} aria-pressed={hand.drawing_tool == :pen}/>
-    <Button command={:move} aria-pressed={hand.drawing_tool == :move}/>
-    <Button command={:rub_out} aria-pressed={hand.drawing_tool == :eraser}/>
+    <Button command={:pen} aria-pressed={hand.tool == :pen}/>
+    <Button command={:move} aria-pressed={hand.tool == :move}/>
+    <Button command={:rub_out} aria-pressed={hand.tool == :eraser}/>
   </div>
 }
 
@@ -46,7 +46,7 @@ view Samples() {
   </div>
 }
 
-view Tools() {
+view BergTools() {
   <div class="group tools" role="group" aria-label="Tools">
     <Button command={:push} aria-pressed={hand.tool == :push}/>
     <Button command={:melt} class="warm" aria-pressed={hand.tool == :melt}/>

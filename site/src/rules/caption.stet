@@ -3,6 +3,7 @@ import ./berg { Berg }
 import ./pen { Refusal }
 import ./scene { Scene }
 import ./textbook { floats_as_drawn }
+import ./tool { Tool }
 
 // These are degrees from upright.
 const leaning = 8.0
@@ -13,7 +14,7 @@ const how_to_melt = "Rub the ice to melt it. Take enough off its sides, and it w
 // Why a stroke made no ice, or why a drawing wasn't lowered.
 pub type Setback = stroke_refused(Refusal) | no_depth
 
-pub fn caption_for(scene: Scene, setback: Setback?, has_brush: Bool, has_pen: Bool = true) -> Text {
+pub fn caption_for(scene: Scene, setback: Setback?, tool: Tool) -> Text {
   // Only a berg that was accepted, and is still whole and the right way up, is said to float.
   claim if result.contains("floats") {
     scene.phase is :afloat(berg)
@@ -53,15 +54,15 @@ pub fn caption_for(scene: Scene, setback: Setback?, has_brush: Bool, has_pen: Bo
   }
 
   match scene.phase {
-    :drawing => while_drawing(scene, setback, has_pen)
+    :drawing => while_drawing(scene, setback, tool)
     :lowering(_) => "Lowering your drawing into the sea…"
     :searching(_) => "Trying shapes under the water, to find one that holds it up…"
-    :afloat(berg) => while_afloat(berg, scene.sketch.is_partly_sunk(), setback, has_brush)
+    :afloat(berg) => while_afloat(berg, scene.sketch.is_partly_sunk(), setback, tool)
     :melted => "It's all melted. Undo brings it back, or you can start a new drawing."
   }
 }
 
-fn while_drawing(scene: Scene, setback: Setback?, has_pen: Bool) -> Text {
+fn while_drawing(scene: Scene, setback: Setback?, tool: Tool) -> Text {
   claim not result.starts_with("No shape we tried")
   claim not result.contains("over it went") and not result.contains("rolled over")
 
@@ -72,7 +73,7 @@ fn while_drawing(scene: Scene, setback: Setback?, has_pen: Bool) -> Text {
   match setback {
     some(:stroke_refused(:under_water)) => "The sea keeps that part secret. Draw above the water."
     some(:stroke_refused(:too_small)) => "That's too small to be ice. Try a longer line."
-    _ if scene.sketch.tip is none and not has_pen =>
+    _ if scene.sketch.tip is none and tool != :pen =>
       "Draw anything above the water. Choose the Pen first."
     _ if scene.sketch.tip is none =>
       "Draw anything above the water. The sea will work out the rest."
@@ -81,9 +82,9 @@ fn while_drawing(scene: Scene, setback: Setback?, has_pen: Bool) -> Text {
 }
 
 // These go by how the berg really lies, and not by what was expected of it.
-fn while_afloat(berg: Berg, is_partly_sunk: Bool, setback: Setback?, has_brush: Bool) -> Text {
+fn while_afloat(berg: Berg, is_partly_sunk: Bool, setback: Setback?, tool: Tool) -> Text {
   tilt = berg.floe.degrees_from_upright()
-  if berg.has_melted() { return while_melting(berg, tilt, has_brush) }
+  if berg.has_melted() { return while_melting(berg, tilt, tool) }
 
   if not berg.was_accepted and setback == :no_depth {
     "No shape we tried could hold that up, and no depth would do. A wider base would help."
@@ -93,7 +94,7 @@ fn while_afloat(berg: Berg, is_partly_sunk: Bool, setback: Setback?, has_brush: 
     "No shape we tried would keep that steady and upright. Watch what it does…"
   } else if tilt > rolled or (tilt > leaning and berg.has_resettled()) {
     "That was more than a small push! It has found another way to float."
-  } else if has_brush {
+  } else if tool == :melt {
     how_to_melt
   } else if is_partly_sunk {
     "It floats with part of your drawing under water! Give it a push, or melt it with the warm brush."
@@ -102,12 +103,12 @@ fn while_afloat(berg: Berg, is_partly_sunk: Bool, setback: Setback?, has_brush: 
   }
 }
 
-fn while_melting(berg: Berg, tilt: F64, has_brush: Bool) -> Text {
+fn while_melting(berg: Berg, tilt: F64, tool: Tool) -> Text {
   if tilt > rolled and not berg.stripes().is_empty() {
     "It rolled over! Each stripe is a place where the waterline used to be."
   } else if tilt > rolled {
     "It rolled over, to find a new way to float."
-  } else if has_brush {
+  } else if tool == :melt {
     how_to_melt
   } else {
     "Give it a push. Is it as steady as it was?"

@@ -20,7 +20,7 @@ fn said_of(
     was_accepted,
   }
 
-  caption_for(Scene.from_stage(stage) else panic("it's sound"), none, false)
+  caption_for(Scene.from_stage(stage) else panic("it's sound"), none, :push)
 }
 
 fn lying_at(degrees: F64) -> Waterline { Waterline { tilt: degrees.to_radians(), level: 0.0 } }
@@ -67,5 +67,5 @@ test "a column isn't said to float upright just because its stage says that it w
   }
 
   scene = Scene.from_stage(stage) else panic("it's sound")
-  expect caption_for(scene, none, false).starts_with("No shape we tried")
+  expect caption_for(scene, none, :push).starts_with("No shape we tried")
 }
