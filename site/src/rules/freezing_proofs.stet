@@ -27,6 +27,8 @@ proof fn edge_goes_along(lines: [Line], across: F64) {
     left_edge(moved) == left_edge(lines) + grains_in(across) and identical(after, before)
   }
 
+  proof is_counted_exactly(across, 0)
+
   if shifted(lines, point(across, 0.0)) returns moved {
     prove every i, line in lines {
       every j, spot in line {
@@ -36,6 +38,27 @@ proof fn edge_goes_along(lines: [Line], across: F64) {
     } by {
       is_counted_exactly(spot.x, grains_in(across))
       is_counted_exactly(spot.y, 0)
+    }
+
+    if left_edge(lines) returns edge and left_edge(moved) returns moved_edge {
+      prove moved_edge == edge + grains_in(across)
+      prove every line in lines {
+        every spot in line { grains_in(spot.x).abs() <= 1 << 45 }
+      } by {
+        is_counted_exactly(spot.x, 0)
+      }
+
+      prove edge.abs() <= 1 << 45
+      proof is_exact(-edge)
+      proof is_exact(-moved_edge)
+      if from_left_edge(moved) returns after and from_left_edge(lines) returns before {
+        prove every i, line in lines {
+          after[i].size == before[i].size
+            and every j in 0..line.size { identical(after[i][j], before[i][j]) }
+        }
+
+        prove every i in 0..lines.size { identical(after[i], before[i]) }
+      }
     }
   }
 }
