@@ -1,6 +1,7 @@
 import test_tabs { BrowserTab, becomes_true, css, wait }
 import ./visitor {
-  caption, drag_along, find_the_rest, gauge, is_white_ice, open_afloat, open_page, stages,
+  caption, drag_along, find_the_rest, gauge, gauges, is_white_ice, melt_flank, open_afloat,
+  open_page, reopen, stages,
 }
 
 with test_tabs
@@ -10,28 +11,22 @@ fn save_stage(tab: BrowserTab) {
   wait(200ms)
 }
 
-fn melt_flank(tab: BrowserTab) {
-  tab.click("Melt")
-  drag_along(tab, [(800.0, 280.0), (800.0, 720.0)])
-}
-
 test "stages outlast a reload, and each opens as it was saved" {
   set_time_limit(3m)
   tab = open_afloat("Rabbit")
   save_stage(tab)
-  melt_flank(tab)
+  melt_flank(tab, 800.0)
   wait(12s)
-  readings = tab.texts(css(".gauges dd"))
+  readings = gauges(tab)
   left = gauge(tab, "Ice left")
   save_stage(tab)
   expect stages(tab) == ["Stage 2 {left} left", "Stage 1 100% left"] and left != "100%"
 
-  tab.reload()
-  wait(400ms)
+  reopen(tab)
   tab.click("Open stage 2")
-  expect tab.texts(css(".gauges dd")) == readings and gauge(tab, "Old waterlines") == "1"
+  expect gauges(tab) == readings and gauge(tab, "Old waterlines") == "1"
   tab.click("Open stage 1")
-  expect tab.texts(css(".gauges dd")) == ["10%", "0°", "100%", "0"]
+  expect gauges(tab) == ["10%", "0°", "100%", "0"]
 
   // The drawing comes back with its berg.
   tab.click("Change the drawing")
@@ -46,8 +41,7 @@ test "a drawing that was begun at its head comes back from a stage with sky unde
   drag_along(tab, [(540.0, 560.0), (540.0, 400.0), (740.0, 400.0), (740.0, 560.0)])
   find_the_rest(tab)
   save_stage(tab)
-  tab.reload()
-  wait(400ms)
+  reopen(tab)
   tab.click("Open stage 1")
   tab.click("Change the drawing")
   wait(3s)
@@ -60,7 +54,7 @@ test "saving twice keeps one, and melting afterward leaves it alone" {
   save_stage(tab)
   save_stage(tab)
   expect tab.is_visible("That's already saved, as stage 1.")
-  melt_flank(tab)
+  melt_flank(tab, 800.0)
   expect stages(tab) == ["Stage 1 100% left"]
 
   // Opening a stage doesn't lose the berg that was in the water.
@@ -98,8 +92,7 @@ test "a damaged stage is left out, and the rest still show" {
   stage = `"rings":[[]],"waterline":{"tilt":0,"level":0},"grooves":[],"marks":[],"first_area":1,"was_accepted":true`
   tab.store_file("stages/empty", (`{"number":2,"stage":{` + stage + "}}").bytes)
   tab.store_file("stages/junk", "junk".bytes)
-  tab.reload()
-  wait(400ms)
+  reopen(tab)
   expect stages(tab) == ["Stage 1 100% left"]
 }
 
@@ -123,8 +116,7 @@ test "a rejected berg is still called one when its stage is opened" {
   set_time_limit(3m)
   tab = open_afloat("Flamingo")
   save_stage(tab)
-  tab.reload()
-  wait(400ms)
+  reopen(tab)
   tab.click("Open stage 1")
   expect caption(tab).starts_with("No shape we tried")
 }
@@ -154,8 +146,7 @@ test "a stage that found no room isn't called saved, and is saved by a second tr
   tab.set_storage_full(false)
   save_stage(tab)
   expect tab.is_visible("Saved as stage 1.")
-  tab.reload()
-  wait(400ms)
+  reopen(tab)
   expect stages(tab) == ["Stage 1 100% left"]
 }
 

@@ -1,8 +1,8 @@
 import test_tabs { becomes_true, wait }
 import ./commands { Command }
 import ./visitor {
-  canvas, caption, drag_along, draw_hut, gauge, has_stripe, is_blue_ice, is_white_ice, open_afloat,
-  open_page, press_along, reading,
+  canvas, caption, drag_along, draw_hut, gauge, has_stripe, is_blue_ice, is_white_ice,
+  melt_both_flanks, melt_flank, open_afloat, open_page, press_along, reading,
 }
 
 with test_tabs
@@ -64,9 +64,7 @@ test "a brush that only hovers, or that misses, melts nothing and leaves nothing
 test "slicing off both flanks rolls the berg over" {
   set_time_limit(3m)
   tab = open_afloat("Rabbit")
-  tab.click("Melt")
-  drag_along(tab, [(760.0, 280.0), (760.0, 720.0)])
-  drag_along(tab, [(520.0, 280.0), (520.0, 720.0)])
+  melt_both_flanks(tab)
   expect becomes_true(10s, () => caption(tab).starts_with("It rolled over"))
   expect reading(tab, "Tilt") >= 45
 }
@@ -88,8 +86,7 @@ test "a berg that has tilted shows its old waterline, along the foot of its tip"
   set_time_limit(3m)
   tab = open_afloat("Rabbit")
   expect gauge(tab, "Old waterlines") == "0" and not has_stripe(tab, 700.0)
-  tab.click("Melt")
-  drag_along(tab, [(800.0, 280.0), (800.0, 720.0)])
+  melt_flank(tab, 800.0)
   wait(12s)
   expect gauge(tab, "Old waterlines") == "1" and has_stripe(tab, 700.0)
 }

@@ -2,8 +2,9 @@ import random
 import test_tabs { BrowserTab, becomes_true, css, open_blank_tab, wait }
 import ./commands { Command }
 import ./visitor {
-  canvas, caption, drag_along, draw_hut, draw_roof, find_the_rest, gauge, is_blue_ice, is_pink,
-  is_white_ice, messages, open_afloat, open_page, press_along, reading, reopen, stages,
+  canvas, caption, drag_along, draw_hut, draw_roof, find_the_rest, gauge, gauges, is_blue_ice,
+  is_pink, is_white_ice, melt_flank, messages, open_afloat, open_page, press_along, reading, reopen,
+  stages,
 }
 
 with test_tabs
@@ -369,11 +370,6 @@ test "if what was kept is damaged, the page opens empty, with its stages" {
   expect shows_hut(tab)
 }
 
-fn melt_one_side(tab: BrowserTab) {
-  tab.click("Melt")
-  drag_along(tab, [(760.0, 280.0), (760.0, 720.0)])
-}
-
 test "a berg that has rolled comes back as it rested, and isn't a stage" {
   set_time_limit(3m)
   tab = open_page()
@@ -382,7 +378,7 @@ test "a berg that has rolled comes back as it rested, and isn't a stage" {
   castle = ice_in(tab)
   find_the_rest(tab)
   wait(1s)
-  melt_one_side(tab)
+  melt_flank(tab, 760.0)
   wait(15s)
   (left, tilt) = (gauge(tab, "Ice left"), reading(tab, "Tilt"))
   expect tilt > 15 and gauge(tab, "Old waterlines") == "1"
@@ -406,7 +402,7 @@ test "a berg that has rolled comes back as it rested, and isn't a stage" {
 test "a berg that's reloaded in the middle of a roll is kept again once it rests" {
   set_time_limit(3m)
   tab = open_afloat("Castle")
-  melt_one_side(tab)
+  melt_flank(tab, 760.0)
   tab.reload()
   expect reading(tab, "Tilt") < 5
   wait(15s)
@@ -421,7 +417,7 @@ test "a berg that comes to rest, or is pushed, doesn't take the place of another
   second = open_page()
   second.click("New drawing")
   wait(3s)
-  melt_one_side(first)
+  melt_flank(first, 760.0)
   draw_hut(second)
   second.close()
   first.click("Push")
@@ -437,7 +433,7 @@ test "with no room the page goes on working, says so once, and leaves its stages
   tab = open_afloat("Castle")
   tab.click("Save stage")
   wait(3s)
-  readings = tab.texts(css(".gauges dd"))
+  readings = gauges(tab)
   tab.set_storage_full(true)
   tab.click("New drawing")
   wait(3s)
@@ -450,7 +446,7 @@ test "with no room the page goes on working, says so once, and leaves its stages
   reopen(tab)
   expect is_empty(tab) and messages(tab).is_empty() and stages(tab) == ["Stage 1 100% left"]
   tab.click("Open stage 1")
-  expect caption(tab).starts_with("It floats") and tab.texts(css(".gauges dd")) == readings
+  expect caption(tab).starts_with("It floats") and gauges(tab) == readings
 }
 
 test "the notice isn't given again until the work has been kept, which each change tries" {

@@ -1,23 +1,19 @@
 // Stand it up, as a visitor uses it.
-import test_tabs { BrowserTab, becomes_true, css, open_tab, wait }
+import test_tabs { BrowserTab, becomes_true, open_tab, wait }
 import ./visitor {
-  canvas, caption, chosen_tool, drag_along, gauge, is_pink, is_white_ice, open_afloat, open_page,
-  press_along, reading, reopen,
+  canvas, caption, chosen_tool, drag_along, gauge, gauges, is_pink, is_white_ice, melt_both_flanks,
+  open_afloat, open_page, press_along, reading, reopen,
 }
 
 with test_tabs
 
 fn open_rolled_rabbit() -> BrowserTab {
   tab = open_afloat("Rabbit")
-  tab.click("Melt")
-  drag_along(tab, [(760.0, 280.0), (760.0, 720.0)])
-  drag_along(tab, [(520.0, 280.0), (520.0, 720.0)])
+  melt_both_flanks(tab)
   wait(20s)
   expect 65 <= reading(tab, "Tilt") <= 75
   tab
 }
-
-fn gauges(tab: BrowserTab) -> List<Text> { tab.texts(css(".gauges dd")) }
 
 // How many separate runs of ice there are in the sky, at a height that only the ears can reach.
 fn ears_up(tab: BrowserTab) -> Int {

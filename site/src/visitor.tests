@@ -69,6 +69,8 @@ pub fn has_sunk_line(tab: BrowserTab, x: F64, y: F64) -> Bool {
 
 pub fn is_pink(color: TestColor) -> Bool { color.r > 200 and color.g < 170 }
 
+pub fn gauges(tab: BrowserTab) -> List<Text> { tab.texts(css(".gauges dd")) }
+
 pub fn gauge(tab: BrowserTab, name: Str) -> Text {
   tab.texts(css(".gauges div:has(dt) dd"))[
     tab.texts(css(".gauges dt")).find(name) else panic("there's no such gauge")
@@ -95,4 +97,14 @@ pub fn open_afloat(sample: Str) -> BrowserTab {
 // Whether the first stripe's pink shows anywhere in the top of the sea, in this column.
 pub fn has_stripe(tab: BrowserTab, x: F64) -> Bool {
   List.filled_by(30, i => 325.0 + F64(i) * 4.0).any(y => is_pink(tab.color_at(canvas(), x, y)))
+}
+
+// Draws the warm brush straight down through a sample's berg.
+pub fn melt_flank(tab: BrowserTab, x: F64) {
+  tab.click("Melt")
+  drag_along(tab, [(x, 280.0), (x, 720.0)])
+}
+
+pub fn melt_both_flanks(tab: BrowserTab) {
+  for x in [760.0, 520.0] { melt_flank(tab, x) }
 }

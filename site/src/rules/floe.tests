@@ -1,14 +1,12 @@
 import ./buoyancy { as_drawn, floating_at }
 import ./fitting { search }
-import ./helpers { block, scribble, tip_of }
+import ./helpers { block, raft, scribble, tip_of }
 import ./samples { Sample }
 import ./sketch { Sketch }
 
 fn released(outline: Ring, degrees: F64) -> Floe {
   Floe([outline], floating_at([outline], degrees.to_radians()))
 }
-
-fn raft() -> Floe { Floe([block(-300.0, -20.0, 300.0, 180.0)], as_drawn) }
 
 test "a block that's dropped in comes to rest with a tenth showing" {
   var floe = Floe([block(-300.0, -400.0, 300.0, -200.0)], as_drawn)

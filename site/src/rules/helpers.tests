@@ -1,5 +1,7 @@
 // Shapes and slow, plain measurements that several files' tests share.
 import random
+import ./buoyancy { as_drawn }
+import ./floe { Floe }
 import ./plane { Point, heading, point }
 import ./samples { Sample }
 import ./shape { Ring }
@@ -10,6 +12,8 @@ pub fn path(corners: [(F64, F64)]) -> List<Point> { corners.map(((x, y)) => poin
 pub fn block(left: F64, top: F64, right: F64, bottom: F64) -> Ring {
   path([(left, top), (right, top), (right, bottom), (left, bottom)])
 }
+
+pub fn raft() -> Floe { Floe([block(-300.0, -20.0, 300.0, 180.0)], as_drawn) }
 
 // Whether any two edges of the outlines pass through each other.
 pub fn has_crossing(rings: [Ring]) -> Bool {

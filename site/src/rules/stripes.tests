@@ -1,8 +1,6 @@
 import ./buoyancy { as_drawn }
-import ./helpers { block }
+import ./helpers { block, raft }
 import ./plane { point }
-
-fn raft() -> Floe { Floe([block(-300.0, -20.0, 300.0, 180.0)], as_drawn) }
 
 fn pass_time(edit marks: Marks, edit floe: Floe, seconds: Int, is_held: Bool = false) {
   for _ in 0..seconds * 20 {
