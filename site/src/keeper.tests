@@ -22,7 +22,7 @@ test "a drawing outlasts a reload, with nothing to undo and nothing on the shelf
   expect tab.is_enabled("Find the rest") and tab.is_disabled("Undo") and stages(tab).is_empty()
 }
 
-test "so do Undo and New drawing" {
+test "Undo and New drawing outlast a reload" {
   tab = open_page()
   draw_hut(tab)
   draw_roof(tab)
@@ -119,7 +119,7 @@ test "after each kind of change, the next visit shows what this one does" {
   ])
 }
 
-test "so it does after steps that are drawn at random" {
+test "after each of some random steps, the next visit shows what this one does" {
   set_time_limit(3m)
   var rng = random.new(each(0..3))
   expect_each_step_kept(List.filled_by(14, _ => match rng.below(8) {
@@ -312,7 +312,7 @@ test "the next visit gets the change that was asked for last, whichever finishes
   )
 }
 
-test "so it does when Redo has come back to a change that was half done" {
+test "a slow change that Redo has come back to gives way to a later change, and only to that" {
   set_time_limit(3m)
   expect_last_change_kept(
     [each("l", "u"), "ctrl+z", "ctrl+shift+z"],

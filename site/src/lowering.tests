@@ -43,7 +43,7 @@ test "the flamingo is lowered until it floats, and its stage keeps the whole leg
   expect is_white_ice(tab, 640.0, 311.0) and not has_sunk_line(tab, 629.0, 560.0)
 }
 
-test "the castle never offers it, and nor does a rejected berg that has melted" {
+test "the castle never offers Lower it, and nor does a rejected berg that has melted" {
   set_time_limit(3m)
   tab = open_afloat("Castle")
   tab.press("l")

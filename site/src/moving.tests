@@ -63,7 +63,7 @@ test "a hill of two slopes keeps its fill under the same one, wherever it's drag
   }
 }
 
-test "so does one that was lifted out of the sea, even after a reload" {
+test "a hill that was lifted out of the sea keeps its fill through a drag and a reload" {
   tab = open_page()
   drag_along(tab, [(560.0, 560.0), (620.0, 300.0)])
   drag_along(tab, [(620.0, 300.0), (860.0, 560.0)])

@@ -70,7 +70,7 @@ test "on a small phone on its side, each stage can be seen and pressed" {
 }
 
 // The sizes are on each side of every place where style.css changes the layout.
-test "so it can in any window from 568 by 320 or 320 by 568, with a mouse or a finger" {
+test "a stage is in reach of a mouse or a finger in any window from 568 by 320 or 320 by 568" {
   set_time_limit(5m)
   tab = open_blank_tab()
   if each(false, true) { tab.add_touch_screen() }

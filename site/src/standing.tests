@@ -55,7 +55,7 @@ test "the rolled rabbit comes upright in a second, with its ice, and then rolls 
   expect tab.is_enabled("Stand it up")
 }
 
-test "one Undo brings it back as it lay, and the next takes back the last sweep" {
+test "one Undo takes back a turn, and the next takes back the last sweep" {
   set_time_limit(3m)
   tab = open_rolled_rabbit()
   (as_it_lay, left) = (gauges(tab), reading(tab, "Ice left"))
@@ -85,7 +85,7 @@ test "the brush melts nothing until the berg has been let go" {
   expect reading(tab, "Ice left") < left
 }
 
-test "a brush that's still down then begins to melt it, as a step of its own" {
+test "a brush that's still down when a turn ends begins to melt the berg, as a step of its own" {
   set_time_limit(3m)
   tab = open_afloat("Flamingo")
   wait(5s)
@@ -193,7 +193,7 @@ fn kept_tilt() -> Int {
   tilt
 }
 
-test "it's kept once it's let go, and never half turned" {
+test "a berg that's stood up is kept once it's let go, and never half turned" {
   set_time_limit(3m)
   tab = open_rolled_rabbit()
   tilt = reading(tab, "Tilt")

@@ -60,7 +60,12 @@ fn balloon_and_post(height: u8, size: u8, gap: u8) -> Sketch {
   Sketch.of([balloon, path([(F64(gap) * 2.0, 0.0), (F64(gap) * 2.0, -20.0)])])
 }
 
-test "so does one that's top-heavy on a wide base" (height: u8, size: u8, gap: u8, seed: u8) {
+test "a berg that's top-heavy on a wide base stays as drawn if it was accepted, or else goes over" (
+  height: u8,
+  size: u8,
+  gap: u8,
+  seed: u8,
+) {
   _ = expect_as_judged(balloon_and_post(height, size, gap), seed)
 }
 
@@ -235,7 +240,10 @@ test "a rejected berg goes over in good time, at whatever moment it was saved" (
 }
 
 // The work in hand is kept whenever a berg lies still, as it may at the start of a slow fall.
-test "so does one that was kept as it lingered on the way" (shape: (u8, u8, u8), seed: u8) {
+test "a rejected berg that was kept as it lingered goes over in good time" (
+  shape: (u8, u8, u8),
+  seed: u8,
+) {
   kept = search(balloon_and_post(shape.0, shape.1, shape.2).tip else return, seed).kept
   if kept.verdict == :floats { return }
   var berg = Berg.launch(kept, [])
@@ -332,7 +340,7 @@ test "any freehand drawing can be saved, and comes back with the same lines and 
   expect_drawing_comes_back(Sketch.of(List.filled_by(5, _ => freehand(edit rng))))
 }
 
-test "so does one that runs off the sheet, and into the sea at its edge" {
+test "a drawing that runs off the sheet and into the sea can be saved, and comes back the same" {
   expect_drawing_comes_back(Sketch.of([path([(-9e3, 70.0), (-9e3, -9e3), (-1900.0, -9e3)])]))
 }
 
@@ -371,7 +379,7 @@ test "a berg can be stood up from more than 10°, however often it has gone roun
   for degrees in [10.1, -10.1, 180.0, 349.0, 731.0] { expect raft_at(degrees).can_stand_up() }
 }
 
-test "it turns the short way round, and is let go level and at rest after a second" {
+test "a berg is stood up the short way round, and is let go level and at rest after a second" {
   (degrees, halfway) = each((70.0, 35.0), (-170.0, -85.0), (190.0, -85.0), (-680.0, 20.0))
   var berg = raft_at(degrees, level: -30.0)
   x = berg.floe.position.x
@@ -386,7 +394,7 @@ test "it turns the short way round, and is let go level and at rest after a seco
   expect berg.floe.velocity == point(0.0, 0.0) and berg.floe.spin == 0.0
 }
 
-test "it can't be pushed, pulled or melted until it's let go" {
+test "a berg that's being stood up can't be pushed, pulled or melted" {
   var berg = raft_at(70.0)
   berg.stand_up()
   var left_alone = copy berg

@@ -39,7 +39,7 @@ test "a drawing, and the sea under it, show in any window" (
   expect 0.0 < camera.to_screen(point(0.0, 0.0)).y < screen.y - 10.0
 }
 
-test "so does one that's sunk to any depth, and the sky over it" (
+test "a drawing that's sunk to any depth, and the sky over it, show in any window" (
   size: (u8, u8),
   corners: [(i8, i8); 2],
 ) {
@@ -86,7 +86,7 @@ test "on any canvas, a gap of up to ten pixels at the end of a stroke is closed"
   }
 }
 
-test "so is one to the stroke's own side, as when a flag is drawn with its pole" (
+test "on any canvas, a gap of up to ten pixels from a stroke's end to its own side is closed" (
   size: (u8, u8),
   narrower_by: u8,
   is_reversed: Bool,

@@ -89,7 +89,7 @@ test "a swipe takes what's under it, moves nothing, and has nothing more to take
   expect_only_what_is_under_it_taken(scribble(steps), swipe)
 }
 
-test "so it does with a freehand curve" (seed: u16) {
+test "a swipe takes only what's under it from a freehand curve" (seed: u16) {
   var rng = random.new(seed)
   line = freehand(edit rng)
   from = line[rng.below(line.size)] + point(rng.float(), rng.float()) * 20.0

@@ -25,7 +25,7 @@ test "the flamingo floats with some of its leg sunk, and its body above the wate
   }
 }
 
-test "so do a tree, a heart and a house in the air, which don't where they were drawn" {
+test "a tree, a heart and a house in the air float once they're lowered, and not before" {
   crown = path([
     (0.0, -170.0), (-110.0, -210.0), (-90.0, -320.0), (0.0, -360.0), (90.0, -320.0),
     (110.0, -210.0), (0.0, -170.0),
@@ -59,7 +59,7 @@ test "no depth will do for a slab on a tall post" {
   for seed in 0..40 { expect lower(post(-322.0, 0.0) + [slab], seed) is none }
 }
 
-test "nor for a drawing that would go off the sheet, or that doesn't show" {
+test "no depth will do for a drawing that would go off the sheet, or that doesn't show" {
   expect lower(Sample.flamingo.strokes() + post(1900.0, 1990.0), 1) is none
   expect lower(post(10.0, 90.0), 1) is none and lower([], 1) is none
 }

@@ -229,7 +229,7 @@ test "a hill stays filled with grass at the foot that's in the sea, on either si
   }
 }
 
-test "so it does beside a reed that crosses that foot, under a flag, or with a twin" {
+test "a hill stays filled beside a reed that crosses its foot, under a flag, or with a twin" {
   hill = on_screen([(640, 550), (740, 250), (940, 480)])
   reed = on_screen([(643, 550), (660, 250)])
   flag = on_screen([(740, 250), (740, 150), (1000, 150)])
@@ -459,7 +459,10 @@ test "moving a drawing sideways moves all of its ice, and changes none of it" (
   expect_ice_goes_along(lines, drags.map(drag => F64(drag) * 3.7))
 }
 
-test "so it does for a freehand drawing, and for each sample" (seed: u16, sample: Sample) {
+test "moving a freehand drawing or a sample sideways changes none of its ice" (
+  seed: u16,
+  sample: Sample,
+) {
   var rng = random.new(seed)
   drags = List.filled_by(2, _ => between(edit rng, -500.0, 500.0))
   expect_ice_goes_along(Sketch.of(List.filled_by(4, _ => freehand(edit rng))).lines, drags)

@@ -69,7 +69,7 @@ test "a text that's cut short, or has any one character changed, is refused" {
   }
 }
 
-test "so is work that couldn't have been made here, even with the right checksum" {
+test "work that couldn't have been made here is refused, even with the right checksum" {
   :berg(stage) = Work.of(afloat(:castle)) else panic("it's afloat")
   for work in [
     Work.drawing([[]]),
