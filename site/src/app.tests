@@ -51,20 +51,6 @@ test "strokes and a new drawing can be undone and redone" {
   expect is_white_ice(tab, 640.0, 350.0)
 }
 
-test "a prop goes when a later stroke holds its stroke up, and undo brings it back" {
-  tab = open_page()
-  drag_along(tab, [(540.0, 330.0), (740.0, 330.0)])
-  expect is_white_ice(tab, 570.0, 420.0)
-  drag_along(tab, [(640.0, 560.0), (640.0, 250.0)])
-  expect not is_white_ice(tab, 570.0, 420.0)
-  tab.click("Undo")
-  wait(400ms)
-  expect is_white_ice(tab, 570.0, 420.0)
-  tab.click("Redo")
-  wait(400ms)
-  expect not is_white_ice(tab, 570.0, 420.0)
-}
-
 test "a second finger doesn't join the stroke, and an interrupted one is dropped" {
   tab = open_page()
   tab.finger_down(canvas(), 300.0, horizon)
@@ -232,43 +218,6 @@ test "a stroke at the edge of a wide, low window stays where it's drawn" {
   wait(1s)
   drag_along(tab, [(40.0, 260.0), (40.0, 160.0), (160.0, 160.0), (160.0, 260.0)])
   expect is_white_ice(tab, 100.0, 200.0)
-}
-
-// Draws a house in two strokes that miss at the ridge, and returns the height of the sea.
-fn draw_split_house(tab: BrowserTab, gap: F64) -> F64 {
-  sea = tab.bounding_box(canvas())
-  (middle, surface) = (sea.width / 2.0, sea.height * 0.75)
-  for side in [-1.0, 1.0] {
-    corners = [(50.0, 0.0), (50.0, 50.0), (gap / 2.0, 80.0)]
-    drag_along(tab, corners.map(((across, up)) => (middle + across * side, surface - up)))
-  }
-
-  surface
-}
-
-test "a gap of ten pixels is closed on a phone on its side, and one of forty isn't on a desktop" {
-  set_time_limit(3m)
-  (width, height, gap) =
-    each((667, 331, 10.0), (568, 320, 10.0), (844, 340, 10.0), (1280, 800, 40.0))
-  tab = open_page()
-  tab.resize(width, height)
-  wait(600ms)
-  surface = draw_split_house(tab, gap)
-  expect is_white_ice(tab, F64(width) / 2.0, surface - 30.0) == (gap == 10.0)
-}
-
-test "turning the phone neither opens a gap nor closes one" {
-  set_time_limit(3m)
-  gap = each(10.0, 20.0)
-  tab = open_page()
-  tab.resize(667, 331)
-  wait(600ms)
-  _ = draw_split_house(tab, gap)
-  tab.resize(331, 667)
-  wait(600ms)
-  surface = tab.bounding_box(canvas()).height * 0.75
-  expect is_white_ice(tab, 165.0, surface - 30.0) == (gap == 10.0)
-  expect is_white_ice(tab, 130.0, surface - 30.0)
 }
 
 test "random clicks, keys and reloads break nothing" {

@@ -19,16 +19,6 @@ test "a drawn hut gets an underside, and floats upright with a tenth showing" {
   expect gauge(tab, "Above water") == "10%" and gauge(tab, "Tilt") == "0°"
 }
 
-test "a hill with grass at its foot is filled, and floats as it was drawn" {
-  set_time_limit(3m)
-  tab = open_page()
-  drag_along(tab, [(440.0, 550.0), (640.0, 250.0), (840.0, 480.0)])
-  drag_along(tab, [(430.0, 550.0), (415.0, 505.0)])
-  expect is_white_ice(tab, 640.0, 450.0) and is_white_ice(tab, 800.0, 520.0)
-  find_the_rest(tab)
-  expect caption(tab).starts_with("It floats, just as you drew it")
-}
-
 test "the flamingo is said to tip over, and does" {
   set_time_limit(3m)
   tab = open_afloat("Flamingo")

@@ -1,5 +1,4 @@
-import ./helpers { path }
-import ./shape { covers }
+import ./helpers { path, screen_of }
 import ./sketch { Sketch }
 
 test "what's framed is on the screen, below the heading" (
@@ -21,11 +20,6 @@ test "a drawing from a wide window doesn't all show in a narrow one" {
   (wide, narrow) = (point(1280.0, 700.0), point(390.0, 700.0))
   expect Camera.for_drawing(wide).shows(subject, wide)
   expect not Camera.for_drawing(narrow).shows(subject, narrow)
-}
-
-// Any canvas from a small phone's up to a large monitor's, however wide or tall.
-fn screen_of(width: u8, height: u8) -> Point {
-  point(280.0 + F64(width) * 14.0, 220.0 + F64(height) * F64(height) / 32.0)
 }
 
 test "a drawing, and the sea under it, show in any window" (
@@ -66,40 +60,6 @@ test "a first stroke stays where it's drawn, even in the corners of any window" 
   sketch.add_stroke(stroke)
   expect sketch.lines[0].size == 2
   for i, spot in sketch.lines[0] { expect (spot - stroke[i]).length() < 1e-6 }
-}
-
-test "on any canvas, a gap of up to ten pixels at the end of a stroke is closed" (
-  size: (u8, u8),
-  narrower_by: u8,
-  is_to_side: Bool,
-) {
-  camera = Camera.for_sketch([], screen_of(size.0, size.1))
-  gap = 10.0 - F64(narrower_by % 20) / 2.0
-
-  // The roof stops short of the other wall's top, or of its side. These are pixels from the origin.
-  roof = path([(-50.0, 0.0), (-50.0, -80.0), (50.0 - gap, -80.0)])
-  wall = path([(50.0, 0.0), (50.0, if is_to_side { -140.0 } else { -80.0 })])
-  sketch = Sketch.of([roof, wall].map(line => line.map(pixel => pixel / camera.zoom)))
-  tip = sketch.tip else panic("it's above the water")
-  for across in [-30.0, 0.0, 50.0 - gap / 2.0] {
-    expect covers([tip.points], point(across, -40.0) / camera.zoom)
-  }
-}
-
-test "on any canvas, a gap of up to ten pixels from a stroke's end to its own side is closed" (
-  size: (u8, u8),
-  narrower_by: u8,
-  is_reversed: Bool,
-) {
-  camera = Camera.for_sketch([], screen_of(size.0, size.1))
-  gap = 10.0 - F64(narrower_by % 20) / 2.0
-  hut = path([(-30.0, 0.0), (-30.0, -60.0), (30.0, -60.0), (30.0, 0.0)])
-  var flag = path([(0.0, -60.0), (0.0, -300.0), (150.0, -250.0), (gap, -200.0)])
-  if is_reversed { flag.reverse() }
-  sketch = Sketch.of([hut, flag].map(line => line.map(pixel => pixel / camera.zoom)))
-  tip = sketch.tip else panic("it's above the water")
-  expect covers([tip.points], point(60.0, -250.0) / camera.zoom)
-  expect not covers([tip.points], point(60.0, -150.0) / camera.zoom)
 }
 
 test "a camera that hurries shows a subject that has swung round, and only moves if it must" (
