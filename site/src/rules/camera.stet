@@ -4,9 +4,12 @@ import ./plane { Bounds, Point, point }
 import ./sheet { edge_of_sheet }
 import ./stroke { fingertip }
 
-// These are in pixels, and follow style.css. The heading covers the top of the canvas. On a wide
-// screen the gauges and the album cover its sides, and otherwise the gauges cover its bottom.
-const heading_height = 104.0
+// The pixels that are left clear for the heading, at the top of the canvas. It's enough for the
+// usual heading. In a low window that's smaller, and the camera leaves less than this.
+const room_for_heading = 104.0
+
+// These are in pixels too, and follow style.css. In its wide layout the gauges and the saved stages
+// cover the canvas's sides, and otherwise the gauges cover its bottom.
 const wide_screen = 780.0
 const side_width = 190.0
 const gauges_height = 48.0
@@ -31,7 +34,7 @@ pub fn Camera.for_drawing(screen: Point) -> Camera {
   }
 
   horizon = screen.y * 0.75
-  zoom = min(screen.x / 560.0, (horizon - heading_height) / 400.0)
+  zoom = min(screen.x / 560.0, (horizon - room_for_heading) / 400.0)
   least_zoom = max(zoom_for_fingers, max(screen.x / 2.0, horizon) / edge_of_sheet)
   Camera { origin: point(screen.x / 2.0, horizon), zoom: max(zoom, least_zoom) }
 }
@@ -60,7 +63,7 @@ pub fn Camera.around(subject: Bounds, screen: Point) -> Camera {
 
 // Fits the subject into the part of the canvas that nothing covers.
 pub fn Camera.framing(subject: Bounds, screen: Point) -> Camera {
-  top = min(heading_height, screen.y / 4.0)
+  top = min(room_for_heading, screen.y / 4.0)
   (sides, bottom) = if screen.x >= max(wide_screen, screen.y) {
     (side_width, 0.0)
   } else {

@@ -11,7 +11,7 @@ test "what's framed is on the screen, below the heading" (
   low = point(F64(left) * 10.0, -300.0)
   subject = Bounds { low, high: low + point(F64(width) + 1.0, F64(height) + 1.0) * 10.0 }
   camera = Camera.framing(subject, screen)
-  expect camera.shows(subject, screen) and camera.to_screen(low).y >= heading_height - 1e-6
+  expect camera.shows(subject, screen) and camera.to_screen(low).y >= room_for_heading - 1e-6
   expect (camera.to_world(camera.to_screen(low)) - low).length() < 1e-6
 }
 
