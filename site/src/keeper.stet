@@ -37,11 +37,15 @@ pub type Cause = new_step | undo_or_redo
 // Undo or Redo can come back to the middle of a slow change. That's kept at once, as any Undo is,
 // and the slow change then begins again.
 pub fn note_change(scene: Scene, cause: Cause) {
+  claim never uses Storage except [keep_change, begin_slow_change]
+
   if cause == :undo_or_redo or not scene.is_in_slow_change() { keep_change(scene) }
   if scene.is_in_slow_change() { begin_slow_change() }
 }
 
 pub fn note_event(scene: Scene, event: Event) {
+  claim never uses Storage except [finish_slow_change, catch_up]
+
   match event {
     :lowered | :stood_up => finish_slow_change(scene)
     :launched | :rested => catch_up(scene)

@@ -14,7 +14,7 @@ pub proof fn ice_goes_along(drawn: [Line], across: F64) {
   proof edge_goes_along(drawn, across)
 }
 
-// Seen from their left edge, lines are exactly the same wherever they've been slid to.
+// Seen from their left edge, lines are exactly the same wherever they've been moved to.
 proof fn edge_goes_along(lines: [Line], across: F64) {
   require not lines.is_empty() and across.abs() <= 4096.0
   require every line in lines {
@@ -29,6 +29,7 @@ proof fn edge_goes_along(lines: [Line], across: F64) {
 
   proof is_counted_exactly(across, 0)
 
+  // Every point goes the same whole number of grains, and so does the edge.
   if shifted(lines, point(across, 0.0)) returns moved {
     prove every i, line in lines {
       every j, spot in line {
@@ -42,6 +43,8 @@ proof fn edge_goes_along(lines: [Line], across: F64) {
 
     if left_edge(lines) returns edge and left_edge(moved) returns moved_edge {
       prove moved_edge == edge + grains_in(across)
+
+      // Each edge is near enough for the shift back from it to be exact.
       prove every line in lines {
         every spot in line { grains_in(spot.x).abs() <= 1 << 45 }
       } by {
@@ -51,6 +54,8 @@ proof fn edge_goes_along(lines: [Line], across: F64) {
       prove edge.abs() <= 1 << 45
       proof is_exact(-edge)
       proof is_exact(-moved_edge)
+
+      // So every point lands in the same place.
       if from_left_edge(moved) returns after and from_left_edge(lines) returns before {
         prove every i, line in lines {
           after[i].size == before[i].size
